@@ -1,0 +1,13 @@
+# Notes
+
+## Open questions about the spec
+- It doesn't say what a reverse move costs. Each move has its own optional `reverse_cost`, and a move without one can't be reversed.
+- It doesn't say what to answer while the tables are incomplete. A target that they can't solve yet is `undecided`.
+
+## Rules that must always hold
+1. If I make the moves that I'm given, I get exactly my target.
+2. I'm never told to reverse a move that I didn't permit in reverse.
+3. A table entry is only ever replaced by a cheaper one, and is never lost.
+4. I'm told that a target is unreachable only once the tables are verified complete, and only if no sequence of my moves gives it.
+5. Once the tables are complete, every target that my moves can reach is solved.
+6. An answer never has moves in a row that undo each other, and its cost is the sum of its moves' costs.

@@ -1,0 +1,3 @@
+# rearrange
+
+Expresses a wanted rearrangement as a sequence of your permitted moves.

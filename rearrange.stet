@@ -1,0 +1,3 @@
+// Expresses a wanted rearrangement as a sequence of permitted moves.
+
+pub module
