@@ -1,0 +1,33 @@
+// A mapping is a permutation as a bare list: the item at position i goes to position mapping[i].
+// The inner loops work on these, since they can be changed in place.
+
+// Whether the mapping has `size` positions, and sends each of them to one of those.
+pub spec fn fits(mapping: [Int], size: Int) -> Bool {
+  mapping.size == size and every position in mapping { 0 <= position < size }
+}
+
+// What doing `first` and then `second` comes to.
+pub spec fn composed(first: [Int], second: [Int]) -> [Int] {
+  first.map(position => second.get(position) else position)
+}
+
+pub fn identity(size: Size) -> List<Int> {
+  claim result == range_list(0, size)
+
+  List.filled_by(size, position => position)
+}
+
+// Changes `mapping` so that it also does `next` afterward.
+pub fn follow(edit mapping: [Int], next: [Int]) {
+  claim mapping == composed(old mapping, next)
+
+  for edit position in mapping { position = next[position] }
+}
+
+pub fn compose(first: [Int], second: [Int]) -> List<Int> {
+  claim result == composed(first, second)
+
+  var both = copy first
+  follow(edit both, second)
+  both
+}
