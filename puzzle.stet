@@ -1,0 +1,104 @@
+// A set of permitted moves, and what a list of steps does and costs.
+import ./mapping { composed, fits, follow, identity }
+import ./permutation { Permutation }
+
+// A move can be made in reverse only if it has a `reverse_cost`.
+pub data Move { name: Text, effect: Permutation, cost: Int = 1, reverse_cost: Int? = none }
+
+// Making one move once. `move` is its position in the puzzle's list.
+pub data Step { move: Size, is_reversed: Bool = false }
+
+// Each case holds the move's position in the list.
+pub type BadMove = wrong_size(Size) | negative_cost(Size)
+
+BadMove is Shown {
+  fn text(self) -> Text {
+    match self {
+      :wrong_size(move) => "move {move} doesn't have as many positions as the puzzle"
+      :negative_cost(move) => "move {move} has a negative cost"
+    }
+  }
+}
+
+pub type Puzzle { pub readonly size: Size, pub readonly moves: List<Move> }
+  claim every move in @moves { move.effect.destinations.size == @size }
+
+// A puzzle with the positions from 0 to `size - 1`.
+pub fn Puzzle.new(size: Size, take moves: List<Move>) -> Puzzle fails BadMove {
+  claim if succeeds { result.size == size and result.moves == old moves }
+
+  for at, move in moves {
+    if move.effect.size() != size { fail :wrong_size(at) }
+
+    // With a negative cost, going around in circles would make any sequence cheaper without end.
+    if move.cost < 0 or (move.reverse_cost is some(cost) and cost < 0) { fail :negative_cost(at) }
+  }
+
+  Puzzle { size, moves }
+}
+
+pub fn Puzzle.permits(self, step: Step) -> Bool {
+  step.move < @moves.size and (not step.is_reversed or @moves[step.move].reverse_cost is not none)
+}
+
+// What the steps cost together. Each has to be permitted.
+pub fn Puzzle.cost_of(self, steps: [Step]) -> i128 {
+  require steps.all(step => @permits(step))
+  claim result == steps.sum(step => @price(step))
+
+  var total: i128 = 0
+  for step in steps {
+    move = @moves[step.move]
+    total += if step.is_reversed {
+      move.reverse_cost else panic("it's permitted")
+    } else {
+      move.cost
+    }
+  }
+
+  total
+}
+
+// The rearrangement that the steps make, from first to last. Each has to name one of the moves.
+pub fn Puzzle.effect_of(self, steps: [Step]) -> Permutation {
+  require steps.all(step => step.move < @moves.size)
+  claim result.destinations == @outcome(steps)
+
+  var destinations = identity(@size)
+  for at, step in steps {
+    invariant destinations == @outcome(steps[..at])
+
+    follow(edit destinations, @mapping_of(step))
+  }
+
+  Permutation.from_destinations(destinations) catch _ { panic("moves are permutations") }
+}
+
+// Where one step sends the item at each position.
+pub fn Puzzle.mapping_of(self, step: Step) -> [Int] {
+  effect = @moves[step.move].effect
+  if step.is_reversed { effect.sources } else { effect.destinations }
+}
+
+// The steps' names with spaces between them, and an apostrophe after each reverse move.
+pub fn Puzzle.describe(self, steps: [Step]) -> Text {
+  require steps.all(step => step.move < @moves.size)
+
+  steps.map(step => "{@moves[step.move].name}{if step.is_reversed { "'" } else { "" }}").join(" ")
+}
+
+// Where the item from each position is after the steps. A step that names no move does nothing.
+pub spec fn Puzzle.outcome(self, steps: [Step]) -> [Int] {
+  claim fits(result, @size)
+
+  last = steps.last() else return range_list(0, @size)
+  before = @outcome(steps[..steps.size - 1])
+  move = @moves.get(last.move) else return before
+  composed(before, if last.is_reversed { move.effect.sources } else { move.effect.destinations })
+}
+
+// What the user pays for a permitted step.
+pub spec fn Puzzle.price(self, step: Step) -> Int {
+  move = @moves.get(step.move) else return 0
+  if step.is_reversed { move.reverse_cost else 0 } else { move.cost }
+}
