@@ -17,6 +17,22 @@ pub fn identity(size: Size) -> List<Int> {
   List.filled_by(size, position => position)
 }
 
+pub fn is_identity(mapping: [Int]) -> Bool {
+  claim result == (mapping == range_list(0, mapping.size))
+
+  for from, to in mapping {
+    if from != to { return false }
+  }
+
+  true
+}
+
+pub fn inverted(mapping: [Int]) -> List<Int> {
+  var inverse = List.filled(mapping.size, 0)
+  for from, to in mapping { inverse[to] = from }
+  inverse
+}
+
 // Changes `mapping` so that it also does `next` afterward.
 pub fn follow(edit mapping: [Int], next: [Int]) {
   claim mapping == composed(old mapping, next)

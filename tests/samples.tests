@@ -1,0 +1,97 @@
+// Puzzles for the tests to share, and a slow model of what they can reach.
+import random
+import ../permutation { Permutation }
+import ../puzzle { Move, Puzzle }
+
+pub fn cycles(size: Size, lists: [List<Int>]) -> Permutation {
+  Permutation.from_cycles(size, lists) catch e { panic("{e}") }
+}
+
+pub fn two_way(name: Str, effect: Permutation) -> Move { Move { name, effect, reverse_cost: 1 } }
+
+pub fn puzzle_of(moves: [Move]) -> Puzzle {
+  Puzzle.new(moves[0].effect.size(), moves) catch e { panic("{e}") }
+}
+
+pub fn rotation(size: Size) -> Permutation { cycles(size, [List.filled_by(size, at => at)]) }
+
+pub fn shuffled(size: Size, edit rng: random.Rng) -> Permutation {
+  var destinations = List.filled_by(size, at => at)
+  rng.shuffle(edit destinations)
+  Permutation.from_destinations(destinations) catch e { panic("{e}") }
+}
+
+// The 48 stickers that move on a Rubik's Cube, numbered as in the manual of GAP, but from 0.
+pub fn cube() -> Puzzle {
+  face = [
+    ("U", [[0, 2, 7, 5], [1, 4, 6, 3], [8, 32, 24, 16], [9, 33, 25, 17], [10, 34, 26, 18]]),
+    ("L", [[8, 10, 15, 13], [9, 12, 14, 11], [0, 16, 40, 39], [3, 19, 43, 36], [5, 21, 45, 34]]),
+    ("F", [[16, 18, 23, 21], [17, 20, 22, 19], [5, 24, 42, 15], [6, 27, 41, 12], [7, 29, 40, 10]]),
+    ("R", [[24, 26, 31, 29], [25, 28, 30, 27], [2, 37, 42, 18], [4, 35, 44, 20], [7, 32, 47, 23]]),
+    ("B", [[32, 34, 39, 37], [33, 36, 38, 35], [2, 8, 45, 31], [1, 11, 46, 28], [0, 13, 47, 26]]),
+    (
+      "D",
+      [[40, 42, 47, 45], [41, 44, 46, 43], [13, 21, 29, 37], [14, 22, 30, 38], [15, 23, 31, 39]],
+    ),
+  ]
+
+  puzzle_of(
+    face.map(((name, lists)) => two_way(name, cycles(48, lists.map(list => copy list[..]))))
+  )
+}
+
+// The two perfect riffle shuffles of a deck, which can't be done backward.
+pub fn riffles(cards: Size) -> Puzzle {
+  half = cards / 2
+  puzzle_of([("out", 0), ("in", 1)].map(((name, offset)) => {
+    destinations = List.filled_by(cards, at => 2 * (at % half) + (at / half + offset) % 2)
+    Move { name, effect: Permutation.from_destinations(destinations) catch e { panic("{e}") } }
+  }))
+}
+
+// A puzzle that's small enough to search in full. Its moves may be free, one-way, the same as each
+// other or do nothing, and many of them move only a few positions, so some targets are out of
+// reach.
+pub fn small_puzzle(seed: Int) -> Puzzle {
+  var rng = random.new(seed)
+  size = rng.below(6)
+  moves = List.filled_by(rng.below(4), number => {
+    positions = rng.sample(List.filled_by(size, at => at), rng.below(size + 1))
+    effect = if rng.chance(0.5) { shuffled(size, edit rng) } else { cycles(size, [positions]) }
+    reverse_cost = if rng.chance(0.5) { some(rng.below(6)) } else { none }
+    Move { name: "m{number}", effect, cost: rng.below(6), reverse_cost }
+  })
+
+  Puzzle.new(size, moves) catch e { panic("{e}") }
+}
+
+pub fn all_permutations(size: Size) -> List<List<Int>> {
+  if size == 0 { return [[]] }
+  all_permutations(size - 1).flat_map(shorter => {
+    List.filled_by(size, at => (copy shorter[..at]) + [size - 1] + shorter[at..])
+  })
+}
+
+// The destinations of every permutation that the puzzle can reach, with the least that it costs.
+pub fn cheapest_costs(puzzle: Puzzle) -> Map<List<Int>, Int> {
+  var ways = List<(List<Int>, Int)>()
+  for move in puzzle.moves {
+    ways.push((move.effect.destinations, move.cost))
+    if move.reverse_cost is some(cost) { ways.push((move.effect.sources, cost)) }
+  }
+
+  start = List.filled_by(puzzle.size, at => at)
+  var costs = Map.of_pairs([(start, 0)]), waiting = Deque<List<Int>>()
+  waiting.push_back(start)
+  while waiting.pop_front() is some(state) {
+    so_far = costs.get(state) else panic("it was reached")
+    for (way, cost) in ways {
+      next = state.map(position => way[position])
+      if costs.get(next) is some(known) and known <= so_far + cost { continue }
+      costs[next] = so_far + cost
+      waiting.push_back(next)
+    }
+  }
+
+  costs
+}
