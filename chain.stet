@@ -4,7 +4,7 @@
 //
 // Each level of a chain is about one position, its base, and covers the reachable permutations that
 // leave the bases of all earlier levels alone.
-import ./mapping { compose, follow, identity, inverted, is_identity }
+import ./mapping { compose, composed, follow, identity, inverted, is_identity }
 
 // `coset_at` says, for each position that the base's item can reach, which coset takes it there.
 // The first coset leaves it at the base.
@@ -38,14 +38,30 @@ pub fn build_chain(order: [Int], moves: [List<Int>]) -> List<Level> {
 
 // Whether the levels from `depth` on can take the mapping back to the identity.
 pub fn sifts(levels: [Level], depth: Size, mapping: [Int]) -> Bool {
+  claim result == covers(levels, depth, mapping)
+
   var rest = copy mapping
   for at in depth..levels.size {
+    invariant covers(levels, at, rest) == covers(levels, depth, mapping)
+
     level = levels[at]
     coset = level.coset_at[rest[level.base]] else return false
     if coset != 0 { follow(edit rest, level.cosets[coset].homeward) }
   }
 
   is_identity(rest)
+}
+
+pub spec fn covers(levels: [Level], depth: Int, mapping: [Int]) -> Bool {
+  decreases levels.size - depth
+
+  level = levels.get(depth) else return mapping == range_list(0, mapping.size)
+  position = mapping.get(level.base) else return false
+  slot = level.coset_at.get(position) else return false
+  at = slot else return false
+  if at == 0 { return covers(levels, depth + 1, mapping) }
+  coset = level.cosets.get(at) else return false
+  covers(levels, depth + 1, composed(mapping, coset.homeward))
 }
 
 // Extends the levels from `depth` on until they cover the generator, and all its products with what
@@ -63,6 +79,7 @@ fn include(edit levels: List<Level>, order: [Int], depth: Size, take generator: 
     for each_generator in (if coset < old_cosets { newest } else { 0 })..=newest {
       origin = Edge { coset, generator: each_generator }
       if levels[depth].explore(origin) is some(mapping) {
+        // allow(may-not-terminate): each level fixes one more position, so `order` bounds the depth.
         include(edit levels, order, depth + 1, Generator { mapping, origin })
       }
     }

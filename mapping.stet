@@ -11,6 +11,12 @@ pub spec fn composed(first: [Int], second: [Int]) -> [Int] {
   first.map(position => second.get(position) else position)
 }
 
+pub fn has_size(mapping: [Int], size: Size) -> Bool {
+  claim result == fits(mapping, size)
+
+  mapping.size == size and mapping.all(position => 0 <= position < size)
+}
+
 pub fn identity(size: Size) -> List<Int> {
   claim result == range_list(0, size)
 

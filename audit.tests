@@ -1,0 +1,29 @@
+import ./chain { build_chain }
+import ./mapping { identity }
+import ./puzzle { Puzzle }
+import ./tests/samples { cube, small_puzzle }
+
+fn chain_of(puzzle: Puzzle) -> List<Level> {
+  build_chain(identity(puzzle.size), puzzle.moves.map(move => move.effect.destinations))
+}
+
+test "a chain that was built in full passes" (seed: Int) {
+  puzzle = small_puzzle(seed)
+  expect passes_audit(chain_of(puzzle), puzzle.size)
+}
+
+type Damage = drop_level | drop_coset | wrong_way_home | wrong_origin | wrong_generator
+
+test "a damaged chain doesn't pass" {
+  var levels = chain_of(cube())
+  expect passes_audit(levels, 48)
+  match each(Damage.all) {
+    :drop_level => _ = levels.pop()
+    :drop_coset => levels[1].coset_at[3] = none
+    :wrong_way_home => levels[1].cosets[2].homeward.swap(20, 30)
+    :wrong_origin => levels[0].cosets[1].origin.coset = 1
+    :wrong_generator => levels[1].generators[0].mapping = identity(48)
+  }
+
+  expect not passes_audit(levels, 48)
+}
