@@ -1,10 +1,12 @@
 // Works out which permutations the moves can reach, with no thought for the moves that it takes.
-// This is the Schreier-Sims algorithm, in the form that Knuth gives in "Efficient representation of
-// perm groups" (1991).
+// This is the Schreier-Sims algorithm.
 //
 // Each level of a chain is about one position, its base, and covers the reachable permutations that
 // leave the bases of all earlier levels alone.
+import random
 import ./mapping { compose, composed, follow, identity, inverted, is_identity }
+
+const guesses_per_level = 3
 
 // `coset_at` says, for each position that the base's item can reach, which coset takes it there.
 // The first coset leaves it at the base.
@@ -28,9 +30,33 @@ pub data Edge { coset: Size = 0, generator: Size = 0 }
 
 // `order` has every position once, and the levels take their bases from it in turn.
 pub fn build_chain(order: [Int], moves: [List<Int>]) -> List<Level> {
-  var levels = List<Level>()
-  for move in moves {
-    include(edit levels, order, 0, Generator { mapping: move, origin: Edge {} })
+  var levels = draft_chain(order, moves)
+  for depth in reverse 0..levels.size { complete_level(edit levels, order, depth, 0, 0) }
+  levels
+}
+
+// Guesses each level's generators, as a few random round trips of the level above. The guess is
+// often enough. Without it, generators would be found one at a time, and would pile up from level
+// to level.
+fn draft_chain(order: [Int], moves: [List<Int>]) -> List<Level> {
+  var levels = List<Level>(), rng = random.new(0)
+  var generators = moves.map(mapping => Generator { mapping, origin: Edge {} })
+  for base in order {
+    generators.retain(generator => not is_identity(generator.mapping))
+    if generators.is_empty() { break }
+
+    var level = new_level(order.size, base, generators), trips = List<Generator>(), coset = 0
+    while coset < level.cosets.size {
+      for generator in 0..level.generators.size {
+        trip = level.explore(Edge { coset, generator }) else continue
+        if not is_identity(trip.mapping) { trips.push(trip) }
+      }
+
+      coset += 1
+    }
+
+    levels.push(level)
+    generators = rng.sample(trips, min(trips.size, guesses_per_level))
   }
 
   levels
@@ -64,44 +90,50 @@ pub spec fn covers(levels: [Level], depth: Int, mapping: [Int]) -> Bool {
   covers(levels, depth + 1, composed(mapping, coset.homeward))
 }
 
-// Extends the levels from `depth` on until they cover the generator, and all its products with what
-// they covered before.
-fn include(edit levels: List<Level>, order: [Int], depth: Size, take generator: Generator) {
-  if sifts(levels, depth, generator.mapping) { return }
-  if depth == levels.size { levels.push(new_level(order.size, order[depth])) }
-
-  newest = levels[depth].generators.size
-  old_cosets = levels[depth].cosets.size
-  levels[depth].generators.push(generator)
-
+// Explores the edges of one level, and extends the deeper levels until they cover each round trip.
+// Those levels have to be complete already. So do the edges that join this level's first
+// `old_cosets` cosets and first `old_generators` generators, which are skipped.
+fn complete_level(
+  edit levels: List<Level>,
+  order: [Int],
+  depth: Size,
+  old_cosets: Size,
+  old_generators: Size,
+) {
   var coset = 0
   while coset < levels[depth].cosets.size {
-    for each_generator in (if coset < old_cosets { newest } else { 0 })..=newest {
-      origin = Edge { coset, generator: each_generator }
-      if levels[depth].explore(origin) is some(mapping) {
-        // allow(may-not-terminate): each level fixes one more position, so `order` bounds the depth.
-        include(edit levels, order, depth + 1, Generator { mapping, origin })
-      }
+    first = if coset < old_cosets { old_generators } else { 0 }
+    for generator in first..levels[depth].generators.size {
+      trip = levels[depth].explore(Edge { coset, generator }) else continue
+      if sifts(levels, depth + 1, trip.mapping) { continue }
+      if depth + 1 == levels.size { levels.push(new_level(order.size, order[depth + 1], [])) }
+
+      edit next = levels[depth + 1]
+      (cosets, generators) = (next.cosets.size, next.generators.size)
+      next.generators.push(trip)
+
+      // allow(may-not-terminate): each level fixes one more position, so `order` bounds the depth.
+      complete_level(edit levels, order, depth + 1, cosets, generators)
     }
 
     coset += 1
   }
 }
 
-fn new_level(size: Size, base: Int) -> Level {
+fn new_level(size: Size, base: Int, take generators: List<Generator>) -> Level {
   var coset_at = List<Size?>.filled(size, none)
   coset_at[base] = 0
   at_home = Coset { outward: identity(size), homeward: identity(size), origin: Edge {} }
-  Level { base, generators: [], cosets: [at_home], coset_at }
+  Level { base, generators, cosets: [at_home], coset_at }
 }
 
 // Adds a coset if the edge leads to a new position. Otherwise it returns the round trip through
 // that edge, which leaves the base alone, and so has to be covered by the next level.
-fn Level.explore(edit self, edge: Edge) -> List<Int>? {
+fn Level.explore(edit self, edge: Edge) -> Generator? {
   var trip = compose(@cosets[edge.coset].outward, @generators[edge.generator].mapping)
   if @coset_at[trip[@base]] is some(known) {
     follow(edit trip, @cosets[known].homeward)
-    return trip
+    return Generator { mapping: trip, origin: edge }
   }
 
   @coset_at[trip[@base]] = @cosets.size
