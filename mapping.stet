@@ -53,3 +53,33 @@ pub fn compose(first: [Int], second: [Int]) -> List<Int> {
   follow(edit both, second)
   both
 }
+
+// The lengths of the cycles that move something.
+pub fn cycle_lengths(mapping: [Int]) -> List<Int> {
+  var lengths = List<Int>(), is_seen = List.filled(mapping.size, false)
+  for start in 0..mapping.size {
+    var position = start, length = 0
+    while not is_seen[position] {
+      decreases is_seen.count(seen => not seen)
+
+      is_seen[position] = true
+      position = mapping[position]
+      length += 1
+    }
+
+    if length > 1 { lengths.push(length) }
+  }
+
+  lengths
+}
+
+// How many times the mapping has to be done before everything is back, unless that's over `limit`.
+pub fn period(mapping: [Int], limit: Int) -> Int? {
+  var times = 1
+  for length in cycle_lengths(mapping) {
+    times = try (times / times.gcd(length)).checked_mul(length)
+    if times > limit { return none }
+  }
+
+  times
+}

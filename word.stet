@@ -1,0 +1,149 @@
+// Words are sequences of moves in a compact form, in which moves cancel as they're joined.
+import ./mapping { compose, is_identity, period }
+import ./puzzle { Puzzle, Step }
+
+// Making one move `turns` times, or its opposite if that's negative.
+pub data Run { axis: Size, turns: Int }
+
+// `length` counts single moves.
+pub data Word { runs: List<Run> = [], cost: i128 = 0, length: Int = 0 }
+
+// A move and its opposite, each by the cheapest step that has its effect. The opposite may be the
+// move in reverse, or another of the user's moves.
+type Axis { forward: Way, backward: Way?, period: Int? }
+type Way { step: Step, cost: Int }
+
+// What words are spelled with. `commutes[a][b]` says that the order of two axes makes no
+// difference.
+pub type Alphabet { axes: List<Axis>, commutes: List<List<Bool>> }
+
+// A move that takes more than `longest_run` turns to come full circle is treated as if it never
+// did.
+pub fn Alphabet.new(puzzle: Puzzle, longest_run: Int) -> Alphabet {
+  var cheapest = Map<List<Int>, Way>()
+  for number, move in puzzle.moves {
+    keep_cheaper(edit cheapest, move.effect.destinations, Way {
+      step: Step { move: number },
+      cost: move.cost,
+    })
+
+    if move.reverse_cost is some(cost) {
+      keep_cheaper(edit cheapest, move.effect.sources, Way {
+        step: Step { move: number, is_reversed: true },
+        cost,
+      })
+    }
+  }
+
+  var axes = List<Axis>(), mappings = List<List<Int>>()
+  for move in puzzle.moves {
+    (mapping, opposite) = (move.effect.destinations, move.effect.sources)
+    if is_identity(mapping) or mappings.has(mapping) or mappings.has(opposite) { continue }
+    forward = cheapest.get(mapping) else panic("every move was added")
+    axes.push(Axis {
+      forward,
+      backward: cheapest.get(opposite),
+      period: period(mapping, longest_run),
+    })
+
+    mappings.push(mapping)
+  }
+
+  commutes = mappings.map(a => mappings.map(b => compose(a, b) == compose(b, a)))
+  Alphabet { axes, commutes }
+}
+
+fn keep_cheaper(edit cheapest: Map<List<Int>, Way>, mapping: [Int], way: Way) {
+  edit known = cheapest.get_or_insert(mapping, way)
+  if way.cost < known.cost { known = way }
+}
+
+// The single turns that can be made, with one for each different effect.
+pub fn Alphabet.letters(self) -> List<Run> {
+  var letters = List<Run>()
+  for axis, ways in @axes {
+    letters.push(Run { axis, turns: 1 })
+    if ways.backward is not none and ways.period != 2 { letters.push(Run { axis, turns: -1 }) }
+  }
+
+  letters
+}
+
+// The step that the run makes over and over.
+pub fn Alphabet.step_of(self, run: Run) -> Step { @way_of(run).step }
+
+pub fn Alphabet.steps(self, word: Word) -> List<Step> {
+  var steps = List<Step>()
+  for run in word.runs { steps.grow_by(run.turns.abs(), @step_of(run)) }
+  steps
+}
+
+// Adds a letter, or a run of one, to the end of the word.
+pub fn Alphabet.push(self, edit word: Word, run: Run) {
+  cheapest = Run { ..run, turns: @cheapest_turns(run) }
+  if cheapest.turns == 0 { return }
+  @count_in(edit word, cheapest, 1)
+  @join(edit word, cheapest)
+}
+
+pub fn Alphabet.append(self, edit word: Word, next: Word) {
+  word.cost += next.cost
+  word.length += next.length
+  for run in next.runs { @join(edit word, run) }
+}
+
+// The word that undoes this one. A one-way move is undone by going on around its circle, so there's
+// no such word if that circle is too long.
+pub fn Alphabet.inverse(self, word: Word) -> Word? {
+  var inverse = Word {}
+  for run in reverse word.runs {
+    if @axes[run.axis].backward is none and @axes[run.axis].period is none { return none }
+    @push(edit inverse, Run { ..run, turns: -run.turns })
+  }
+
+  inverse
+}
+
+// Adds a run that the word's totals already count. It merges with the last run on the same axis, if
+// it commutes with all that's in between.
+fn Alphabet.join(self, edit word: Word, run: Run) {
+  commutes = @commutes[run.axis]
+  for at in reverse 0..word.runs.size {
+    earlier = word.runs[at]
+    if not commutes[earlier.axis] { break }
+    if earlier.axis != run.axis { continue }
+
+    merged = Run { ..run, turns: @cheapest_turns(Run { ..run, turns: earlier.turns + run.turns }) }
+    @count_in(edit word, earlier, -1)
+    @count_in(edit word, run, -1)
+    @count_in(edit word, merged, 1)
+    if merged.turns == 0 { word.runs.remove(at) } else { word.runs[at] = merged }
+    return
+  }
+
+  word.runs.push(run)
+}
+
+// The turns that have the run's effect for the least cost, or else in the fewest moves.
+fn Alphabet.cheapest_turns(self, run: Run) -> Int {
+  axis = @axes[run.axis]
+  circle = axis.period else return run.turns
+  ahead = run.turns.floor_mod(circle)
+  backward = axis.backward else return ahead
+  behind = circle - ahead
+  is_nearer_behind =
+    (i128(behind) * backward.cost, behind) < (i128(ahead) * axis.forward.cost, ahead)
+  if is_nearer_behind { -behind } else { ahead }
+}
+
+fn Alphabet.count_in(self, edit word: Word, run: Run, sign: Int) {
+  moves = sign * run.turns.abs()
+  word.length += moves
+  word.cost += i128(moves) * @way_of(run).cost
+}
+
+fn Alphabet.way_of(self, run: Run) -> Way {
+  axis = @axes[run.axis]
+  if run.turns >= 0 { return axis.forward }
+  axis.backward else panic("a one-way move only turns forward")
+}
