@@ -1,0 +1,109 @@
+// The tables, which put one position right at a time without disturbing the earlier ones.
+import ./group { Orbit }
+import ./word { Word }
+
+// A word, with where it sends the item at each position.
+pub data Sequence { word: Word, effect: List<Int> }
+
+// `entries[p]` brings the item at p to `base`. The table is full when it has an entry for each of
+// `sources`, which are the other positions that such an item can be at.
+pub data Table { base: Int, sources: List<Int>, entries: List<Sequence?> }
+
+pub type Tables { pub readonly list: List<Table> }
+  claim every pub method { @improves_on(old self) }
+  claim every level, each_table in @list {
+    every source, entry in each_table.entries {
+      if entry is some(sequence) { belongs_at(@list, level, source, sequence.effect) }
+    }
+  }
+
+pub fn Tables.new(size: Size, orbits: [Orbit]) -> Tables {
+  list = orbits.map(orbit => Table {
+    base: orbit.base,
+    sources: orbit.positions.filter(position => position != orbit.base),
+    entries: List<Sequence?>.filled(size, none),
+  })
+
+  Tables { list }
+}
+
+// Stores the sequence in the first table whose base it disturbs, unless the entry there is as
+// cheap. Returns whether it was stored.
+pub fn Tables.offer(edit self, sequence: Sequence) -> Bool {
+  claim result or identical(self, old self)
+
+  level = @list.find_where(each_table => sequence.effect[each_table.base] != each_table.base)
+    else return false
+  source = sequence.effect.find(@list[level].base) else panic("an effect is a permutation")
+  if not @wants(level, source, sequence.word.cost) { return false }
+  @list[level].entries[source] = sequence
+  true
+}
+
+// Whether a sequence of this cost would be stored as this entry.
+pub fn Tables.wants(self, level: Size, source: Int, cost: i128) -> Bool {
+  entry = @list[level].entries[source] else return true
+  cost < entry.word.cost
+}
+
+// The number of entries that are still to be found.
+pub fn Tables.missing(self) -> Int {
+  claim (result == 0) == @are_full()
+
+  @list.sum(each_table => each_table.sources.count(source => each_table.entries[source] is none))
+}
+
+// For each level, the most that the entries from there on cost, or none while one is missing.
+pub fn Tables.ceilings(self) -> List<i128?> {
+  var ceilings = List<i128?>.filled(@list.size, none), ceiling: i128 = 0
+  for level, each_table in reverse @list {
+    for source in each_table.sources {
+      entry = each_table.entries[source] else return ceilings
+      ceiling = max(ceiling, entry.word.cost)
+    }
+
+    ceilings[level] = ceiling
+  }
+
+  ceilings
+}
+
+// The dearest entry of each table, added up. No answer from the tables costs more than that.
+pub fn Tables.cost_bound(self) -> i128 {
+  var bound: i128 = 0
+  for each_table in @list {
+    bound += each_table.entries.filter_map(entry => entry?.word.cost).max() else 0
+  }
+
+  bound
+}
+
+pub spec fn Tables.are_full(self) -> Bool {
+  every each_table in @list {
+    every source in each_table.sources {
+      each_table.entries.get(source) is some(entry) and entry is not none
+    }
+  }
+}
+
+// Whether each of the earlier entries is either still there, or was replaced by a cheaper one.
+pub spec fn Tables.improves_on(self, earlier: Tables) -> Bool {
+  @list.size == earlier.list.size and every level, before in earlier.list {
+    after = @list[level]
+    after.base == before.base
+      and after.sources == before.sources
+      and after.entries.size == before.entries.size
+      and every source, entry in before.entries {
+        if entry is some(was) {
+          after.entries[source] is some(now) and (now == was or now.word.cost < was.word.cost)
+        }
+      }
+  }
+}
+
+// The effect brings the item at `source` to this level's base, and leaves the earlier bases alone.
+spec fn belongs_at(list: [Table], level: Int, source: Int, effect: [Int]) -> Bool {
+  0 <= level < list.size
+    and effect.get(source) == list[level].base
+    and every earlier in 0..level { effect.get(list[earlier].base) == list[earlier].base }
+}
