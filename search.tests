@@ -1,0 +1,28 @@
+import ./group { Group }
+import ./tests/samples { small_puzzle }
+
+test "the search fills the tables with entries that do and cost what they say" (seed: Int) {
+  puzzle = small_puzzle(seed)
+  var tables = Tables.new(puzzle.size, Group.new(puzzle, identity(puzzle.size)).orbits())
+  var search = Search.new(puzzle, 1000, seed)
+  for _ in 0..12 { search.run_round(edit tables) }
+
+  expect tables.missing() == 0
+  for each_table in tables.list {
+    for entry in each_table.entries.filter_map(entry => entry) {
+      steps = search.alphabet.steps(entry.word)
+      expect puzzle.effect_of(steps).destinations == entry.effect
+      expect puzzle.cost_of(steps) == entry.word.cost
+    }
+  }
+}
+
+test "no entry is longer than the limit" (seed: Int) {
+  puzzle = small_puzzle(seed)
+  var tables = Tables.new(puzzle.size, Group.new(puzzle, identity(puzzle.size)).orbits())
+  var search = Search.new(puzzle, 2, seed)
+  for _ in 0..4 { search.run_round(edit tables) }
+  expect tables.list.all(
+    each_table => each_table.entries.all(entry => (entry?.word.length else 0) <= 2)
+  )
+}
