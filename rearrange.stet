@@ -4,6 +4,9 @@ pub module
 
 import ./permutation
 import ./puzzle
+import ./solver
+
+pub type MoveLimit = solver.MoveLimit
 
 pub type Permutation = permutation.Permutation
 pub type NotAPermutation = permutation.NotAPermutation
@@ -11,3 +14,9 @@ pub type Move = puzzle.Move
 pub type Step = puzzle.Step
 pub type Puzzle = puzzle.Puzzle
 pub type BadMove = puzzle.BadMove
+pub type Solver = solver.Solver
+pub type Options = solver.Options
+pub type Answer = solver.Answer
+pub type Solution = solver.Solution
+pub type GaveUp = solver.GaveUp
+pub type WrongSize = solver.WrongSize

@@ -1,0 +1,116 @@
+import random
+import ./tests/samples {
+  all_permutations, cheapest_costs, cube, cycles, puzzle_of, riffles, rotation, small_puzzle,
+}
+
+// Makes the steps one at a time on a row of items, apart from the package's own replay, and returns
+// where each item ends up and what was paid.
+fn played(game: Puzzle, steps: [Step]) -> (List<Int>, Int) {
+  var items = List.filled_by(game.size, at => at), paid = 0
+  for step in steps {
+    move = game.moves[step.move]
+    before = copy items
+    for from, to in move.effect.destinations {
+      if step.is_reversed { items[from] = before[to] } else { items[to] = before[from] }
+    }
+
+    paid += if step.is_reversed {
+      move.reverse_cost else panic("a forbidden reverse")
+    } else {
+      move.cost
+    }
+  }
+
+  (List.filled_by(game.size, item => items.find(item) else panic("an item was lost")), paid)
+}
+
+fn solution_for(tables: Solver, target: Permutation) -> Solution {
+  :solved(solution) = tables.solve(target) else panic("it wasn't solved")
+  (destinations, paid) = played(tables.puzzle(), solution.steps)
+  expect destinations == target.destinations and paid == solution.cost
+  if tables.cost_bound() is some(bound) { expect solution.cost <= bound }
+  solution
+}
+
+fn scramble(game: Puzzle, edit rng: random.Rng) -> Permutation {
+  game.effect_of(List.filled_by(1000 + rng.below(2), _ => Step {
+    move: rng.below(game.moves.size),
+  }))
+}
+
+// Builds a solver, and returns the most that any of ten scrambles costs.
+fn dearest_of_ten(game: Puzzle) -> i128 {
+  tables = Solver.new(game)
+  var rng = random.new(1), dearest: i128 = 0
+  for _ in 0..10 {
+    dearest = max(dearest, solution_for(tables, scramble(game, edit rng)).cost)
+  }
+
+  dearest
+}
+
+test "every target is solved or unreachable, just as a full search finds" (seed: Int) {
+  game = small_puzzle(seed)
+  tables = Solver.new(game, Options { seed })
+  reached = cheapest_costs(game)
+  expect tables.is_complete() and tables.arrangement_count().decimal() == "{reached.size}"
+  for destinations in all_permutations(game.size) {
+    target = Permutation.from_destinations(destinations)
+    if reached.get(destinations) is some(least) {
+      expect solution_for(tables, target).cost >= least
+    } else {
+      expect tables.solve(target) == :unreachable
+    }
+  }
+}
+
+test "a Rubik's Cube is solved" { expect dearest_of_ten(cube()) <= 400 }
+
+test "a deck is put in order by shuffles that only go forward" {
+  expect dearest_of_ten(riffles(24)) <= 400
+}
+
+test "nothing is called unreachable until the tables are complete" {
+  var tables = Solver.start(cube())
+  flipped_edge = cycles(48, [[6, 17]])
+  expect tables.solve(flipped_edge) == :undecided and tables.cost_bound() is none
+  expect tables.solve(cycles(48, [[6, 17], [4, 25]])) == :undecided
+  expect solution_for(tables, Permutation.identity(48)).steps.is_empty()
+
+  tables.complete()
+  expect tables.solve(flipped_edge) == :unreachable and tables.missing_entries() == 0
+}
+
+test "a limit that's too tight is reported, and what was found can still be used" {
+  carousel = puzzle_of([Move { name: "turn", effect: rotation(10) }])
+  options = Options { max_entry_moves: 6 }
+  expect Solver.new(carousel, options) fails GaveUp { missing_entries: 3, max_entry_moves: 6 }
+
+  var tables = Solver.start(carousel, options)
+  expect tables.complete() fails GaveUp { .. }
+  expect solution_for(tables, rotation(10)).cost == 1
+  expect tables.solve(cycles(10, [[0, 1]])) == :undecided
+}
+
+test "improving the tables lowers their bound, and never raises it" {
+  var tables = Solver.start(riffles(24)), bounds = List<i128>()
+  tables.complete()
+  for _ in 0..20 {
+    bounds.push(tables.cost_bound() else panic("they're complete"))
+    tables.improve(1)
+  }
+
+  expect bounds.reversed().is_sorted() and bounds[19] < bounds[0]
+}
+
+test "a target of another size is refused" {
+  tables = Solver.new(riffles(4))
+  expect tables.solve(rotation(5)) fails WrongSize { target: 5, puzzle: 4 }
+}
+
+test "costs that add up past 64 bits are exact" {
+  tables =
+    Solver.new(puzzle_of([Move { name: "turn", effect: rotation(4), cost: Int.max_value() }]))
+  expect tables.solve(rotation(4).inverse()) is :solved(solution)
+    and solution.cost == 3 * i128(Int.max_value())
+}

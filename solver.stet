@@ -1,0 +1,147 @@
+// Builds the tables for a puzzle, and answers targets from them.
+import big
+import ./group { Group }
+import ./lookup { look_up }
+import ./mapping { identity }
+import ./permutation { Permutation }
+import ./puzzle { Puzzle, Step }
+import ./search { Search }
+import ./tables { Tables }
+
+// How many rounds `Solver.new` spends on making complete tables cheaper.
+const polishing_rounds = 20
+
+// `complete` gives up after this many rounds in a row, at full reach, that find no missing entry.
+const patience = 20
+
+pub type MoveLimit = Int where it >= 1
+
+pub data Options {
+  // The most moves that one table entry may have, which keeps the tables from filling the memory.
+  max_entry_moves: MoveLimit = 100_000,
+  // The same puzzle, options and calls always give the same answers.
+  seed: Int = 0,
+}
+
+pub data Solution { steps: List<Step>, cost: i128 }
+
+// `undecided` means that the tables aren't complete, and can't solve this target yet.
+pub type Answer = solved(Solution) | unreachable | undecided
+
+// The search found no sequence that's short enough for some of the entries.
+pub data GaveUp { missing_entries: Int, max_entry_moves: Int }
+
+GaveUp is Shown {
+  fn text(self) -> Text {
+    "no sequence within max_entry_moves ({@max_entry_moves}) was found for {@missing_entries} of the table entries"
+  }
+}
+
+pub data WrongSize { target: Size, puzzle: Size }
+
+WrongSize is Shown {
+  fn text(self) -> Text {
+    "the target has {@target} positions, but the puzzle has {@puzzle}"
+  }
+}
+
+pub type Solver { group: Group, tables: Tables, search: Search }
+
+// A solver whose tables are complete, and already fairly cheap.
+pub fn Solver.new(take puzzle: Puzzle, options: Options = Options {}) -> Solver fails GaveUp {
+  var solver = Solver.start(puzzle, options)
+  solver.complete()
+  solver.improve(polishing_rounds)
+  solver
+}
+
+// A solver whose tables are still empty, for a caller that wants to decide how long to search.
+pub fn Solver.start(take puzzle: Puzzle, options: Options = Options {}) -> Solver {
+  search = Search.new(puzzle, options.max_entry_moves, options.seed)
+  group = Group.new(puzzle, identity(puzzle.size))
+  Solver { tables: Tables.new(puzzle.size, group.orbits()), group, search }
+}
+
+// Searches for missing and cheaper entries. A round makes a few tries for each entry.
+pub fn Solver.improve(edit self, rounds: Size) {
+  for _ in 0..rounds { @search.run_round(edit @tables) }
+}
+
+// Searches until the tables are complete. If it gives up, they keep what it found.
+pub fn Solver.complete(edit self) fails GaveUp {
+  claim succeeds == @is_complete()
+
+  var idle_rounds = 0
+  while not @is_complete() {
+    missing_entries = @missing_entries()
+    if idle_rounds == patience {
+      fail GaveUp { missing_entries, max_entry_moves: @search.max_entry_moves }
+    }
+
+    @improve(1)
+    is_idle = @search.is_at_full_reach() and @missing_entries() == missing_entries
+    idle_rounds = if is_idle { idle_rounds + 1 } else { 0 }
+  }
+}
+
+// Finds moves whose effect is the target. To undo a scramble, pass its inverse.
+pub fn Solver.solve(self, target: Permutation) -> Answer fails WrongSize {
+  spec puzzle = @puzzle()
+
+  claim fails == (target.size() != puzzle.size)
+  claim if succeeds and result is :solved(solution) {
+    puzzle.outcome(solution.steps) == target.destinations
+      and (every step in solution.steps {
+        step.move < puzzle.moves.size
+          and (puzzle.moves[step.move].reverse_cost is not none or not step.is_reversed)
+      })
+      and solution.cost == solution.steps.sum(step => puzzle.price(step))
+  }
+
+  claim if succeeds and result is :unreachable {
+    @is_complete() and every steps: List<Step> { puzzle.outcome(steps) != target.destinations }
+  }
+
+  claim if succeeds and result is :undecided { not @is_complete() }
+
+  if target.size() != @puzzle().size {
+    fail WrongSize { target: target.size(), puzzle: @puzzle().size }
+  }
+
+  if not @group.has(target) {
+    return if @is_complete() { :unreachable } else { :undecided }
+  }
+
+  word = look_up(@tables, @search.alphabet, target) else {
+    if @is_complete() { panic("complete tables solve every reachable target") }
+    return :undecided
+  }
+
+  :solved(checked(@puzzle(), @search.alphabet.steps(word), target))
+}
+
+// Replays the steps, so that a mistake in the search can't become a wrong answer.
+fn checked(puzzle: Puzzle, take steps: List<Step>, target: Permutation) -> Solution {
+  if not steps.all(step => puzzle.permits(step)) { panic("a step isn't permitted") }
+  if puzzle.effect_of(steps) != target { panic("the steps miss the target") }
+  Solution { cost: puzzle.cost_of(steps), steps }
+}
+
+pub fn Solver.puzzle(self) -> read Puzzle { @group.puzzle }
+
+// Whether the tables have every entry that the verified list of reachable positions calls for.
+pub fn Solver.is_complete(self) -> Bool {
+  claim result == @tables.are_full()
+
+  @missing_entries() == 0
+}
+
+pub fn Solver.missing_entries(self) -> Int { @tables.missing() }
+
+// No answer costs more than this. It's none until the tables are complete, and never rises.
+pub fn Solver.cost_bound(self) -> i128? {
+  if @is_complete() { @tables.cost_bound() } else { none }
+}
+
+// How many arrangements the moves can reach, including the one at the start.
+pub fn Solver.arrangement_count(self) -> big.Nat { @group.count() }
