@@ -1,0 +1,59 @@
+// Times the package on each puzzle, or on those whose names have the argument in them.
+import random
+import rearrange { Puzzle, Solver, Step }
+import ./puzzles { carousel, cube, hungarian_rings, one_way, riffles, shuffler }
+
+const targets = 20
+
+fn report(name: Str, puzzle: Puzzle) {
+  started = Clock.monotonic()
+  var solver = Solver.new(puzzle)
+  building = Clock.monotonic() - started
+  Console.print("{name.pad_end(22)} built in {building.ms()} ms; {answers(solver)}")
+  _ = Stdout.flush()
+  solver.improve(200)
+  Console.print(
+    "{"".pad_end(22)} 200 more rounds by {(Clock.monotonic() - started).ms()} ms; {answers(solver)}"
+  )
+}
+
+fn answers(solver: Solver) -> Text {
+  puzzle = solver.puzzle()
+  var rng = random.new(1)
+  scrambles = List.filled_by(targets, _ => {
+    puzzle.effect_of(List.filled_by(100_000 + rng.below(2), _ => Step {
+      move: rng.below(puzzle.moves.size),
+    }))
+  })
+
+  started = Clock.monotonic()
+  var total: i128 = 0
+  for target in scrambles {
+    :solved(solution) = solver.solve(target) else panic("a scramble can be reached")
+    total += solution.cost
+  }
+
+  "{total / targets} moves on average, in {((Clock.monotonic() - started) / targets).micros()} us"
+}
+
+fn main() {
+  wanted = Env.args().first()?.utf8_lossy() else ""
+  all = [
+    ("cube 3", cube(3)),
+    ("cube 4", cube(4)),
+    ("cube 5", cube(5)),
+    ("one-way cube 3", one_way(cube(3))),
+    ("top spin", carousel(20, 4)),
+    ("hungarian rings", hungarian_rings()),
+    ("carousel 100", carousel(100, 2)),
+    ("one-way carousel 100", one_way(carousel(100, 2))),
+    ("one-way riffles 52", one_way(riffles(52))),
+    ("shuffler 52", shuffler(52)),
+    ("one-way shuffler 52", one_way(shuffler(52))),
+    ("shuffler 100", shuffler(100)),
+  ]
+
+  for (name, puzzle) in all {
+    if name.contains(wanted) { report(name, puzzle) }
+  }
+}
