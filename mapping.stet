@@ -54,9 +54,12 @@ pub fn compose(first: [Int], second: [Int]) -> List<Int> {
   both
 }
 
-// The lengths of the cycles that move something.
-pub fn cycle_lengths(mapping: [Int]) -> List<Int> {
-  var lengths = List<Int>(), is_seen = List.filled(mapping.size, false)
+// One of the cycles of a mapping, with the lowest position on it.
+pub data Cycle { start: Int, length: Int }
+
+// The cycles that move something.
+pub fn cycles_of(mapping: [Int]) -> List<Cycle> {
+  var cycles = List<Cycle>(), is_seen = List.filled(mapping.size, false)
   for start in 0..mapping.size {
     var position = start, length = 0
     while not is_seen[position] {
@@ -67,19 +70,19 @@ pub fn cycle_lengths(mapping: [Int]) -> List<Int> {
       length += 1
     }
 
-    if length > 1 { lengths.push(length) }
+    if length > 1 { cycles.push(Cycle { start, length }) }
   }
 
-  lengths
+  cycles
 }
 
-// How many times the mapping has to be done before everything is back, unless that's over `limit`.
-pub fn period(mapping: [Int], limit: Int) -> Int? {
-  var times = 1
-  for length in cycle_lengths(mapping) {
-    times = try (times / times.gcd(length)).checked_mul(length)
-    if times > limit { return none }
+// How many steps it takes for all these cycles to come around together, unless that's over `limit`.
+pub fn period(cycles: [Cycle], limit: Int) -> Int? {
+  var steps = 1
+  for cycle in cycles {
+    steps = try (steps / steps.gcd(cycle.length)).checked_mul(cycle.length)
+    if steps > limit { return none }
   }
 
-  times
+  steps
 }

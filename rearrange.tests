@@ -1,6 +1,7 @@
 import random
 import ./tests/samples {
-  all_permutations, cheapest_costs, cube, cycles, puzzle_of, riffles, rotation, small_puzzle,
+  all_permutations, cheapest_costs, cube, cycles, puzzle_of, riffles, rotation, shuffled,
+  small_puzzle, two_way,
 }
 
 // Makes the steps one at a time on a row of items, apart from the package's own replay, and returns
@@ -68,6 +69,13 @@ test "a Rubik's Cube is solved" { expect dearest_of_ten(cube()) <= 400 }
 
 test "a deck is put in order by shuffles that only go forward" {
   expect dearest_of_ten(riffles(24)) <= 400
+}
+
+// With products of entries alone, the deep entries would have millions of moves.
+test "two shuffles with no pattern are solved in few moves" {
+  var rng = random.new(1)
+  shuffler = puzzle_of(["a", "b"].map(name => two_way(name, shuffled(40, edit rng))))
+  expect dearest_of_ten(shuffler) <= 4000
 }
 
 test "nothing is called unreachable until the tables are complete" {

@@ -2,16 +2,17 @@
 // the factorization problem in permutation groups" (1998). It only proposes entries, and the tables
 // decide which to keep.
 import random
-import ./mapping { follow, identity, inverted }
+import ./mapping { cycles_of, follow, identity, inverted, period }
 import ./puzzle { Puzzle }
 import ./tables { Sequence, Tables }
+import ./tricks { Tricks }
 import ./word { Alphabet, Run, Word }
 
 // While entries are missing, the longest sequence that's tried starts at this many moves, and grows
 // by a quarter in each round. Short entries come first that way, and the longer ones build on them.
 const first_reach = 16
 
-const tries_per_entry = 8
+const products_per_entry = 8
 const longest_walk = 24
 
 // A single turn, with where it sends the item at each position.
@@ -25,6 +26,7 @@ pub type Search {
   reach: Int,
   pub readonly max_entry_moves: Int,
   ceilings: List<i128?>,
+  tricks: Tricks,
 }
 
 pub fn Search.new(puzzle: Puzzle, max_entry_moves: Int, seed: Int) -> Search {
@@ -40,6 +42,7 @@ pub fn Search.new(puzzle: Puzzle, max_entry_moves: Int, seed: Int) -> Search {
     reach,
     max_entry_moves,
     ceilings: [],
+    tricks: Tricks.new(puzzle),
   }
 }
 
@@ -51,8 +54,10 @@ pub fn Search.run_round(edit self, edit tables: Tables) {
   @ceilings = tables.ceilings()
   for level in 0..tables.list.size {
     @try_walk(edit tables)
-    for _ in 0..tries_per_entry * tables.list[level].sources.size {
-      @try_product(edit tables, level)
+    for _ in 0..tables.list[level].sources.size {
+      for _ in 0..products_per_entry { @try_product(edit tables, level) }
+      if @tricks.pick(edit @rng) is some(trick) { @try_setups(edit tables, copy trick) }
+      if any_entry(tables, level, edit @rng) is some(entry) { @try_setups(edit tables, copy entry) }
     }
   }
 
@@ -62,12 +67,67 @@ pub fn Search.run_round(edit self, edit tables: Tables) {
 // Tries each beginning of a random word.
 fn Search.try_walk(edit self, edit tables: Tables) {
   var walk = Sequence { word: Word {}, effect: identity(@size) }
-  for _ in 0..longest_walk {
-    letter = @letters[@rng.below(@letters.size)]
-    @alphabet.push(edit walk.word, letter.run)
-    follow(edit walk.effect, letter.mapping)
+  for letter in @random_letters() {
+    @alphabet.push(edit walk.word, @letters[letter].run)
+    follow(edit walk.effect, @letters[letter].mapping)
     @sift(edit tables, walk)
+    @try_repeating(walk)
   }
+}
+
+// Repeats a sequence until all but its shortest cycles have come around, which often makes a trick.
+fn Search.try_repeating(edit self, sequence: Sequence) {
+  cycles = cycles_of(sequence.effect)
+  shortest = cycles.map(cycle => cycle.length).min() else return
+  others = cycles.filter(cycle => cycle.length != shortest)
+  times = period(others, @reach / sequence.word.length) else return
+  if times % shortest == 0 { return }
+
+  var repeated = copy sequence
+  for _ in 1..times { @extend(edit repeated, sequence) }
+  @tricks.offer(repeated)
+}
+
+// Tries the trick on other positions, as a person would: make a few setup moves, do the trick, and
+// undo the setup. That only adds to its length, where each product of entries doubles it.
+fn Search.try_setups(edit self, edit tables: Tables, trick: Sequence) {
+  // After each letter, `before`, the trick and `after` would send `sources` to `destinations`, and
+  // move nothing else. `before` is built in reverse, and is only there for its cost and length.
+  var sources = identity(@size).filter(position => trick.effect[position] != position)
+  var destinations = sources.map(source => trick.effect[source])
+  var before = Word {}, after = Word {}
+  for letter in @random_letters() {
+    Letter { run, mapping } = @letters[letter]
+    if not @alphabet.can_undo(run) { return }
+    @alphabet.push(edit before, Run { ..run, turns: -run.turns })
+    @alphabet.push(edit after, run)
+    if before.length + trick.word.length + after.length > @reach { return }
+    follow(edit sources, mapping)
+    follow(edit destinations, mapping)
+
+    first = destinations.find_min_by(position => tables.level_of[position]) else return
+    cost = before.cost + trick.word.cost + after.cost
+    if not tables.wants(tables.level_of[destinations[first]], sources[first], cost) { continue }
+
+    var word = @alphabet.inverse(after) else panic("each letter can be undone")
+    @alphabet.append(edit word, trick.word)
+    @alphabet.append(edit word, after)
+    var effect = identity(@size)
+    for at, source in sources { effect[source] = destinations[at] }
+    @sift(edit tables, Sequence { word, effect })
+  }
+}
+
+// Now and then a letter is repeated, since a walk by single turns seldom gets far around a
+// carousel.
+fn Search.random_letters(edit self) -> List<Int> {
+  var letters = List<Int>()
+  while letters.size < longest_walk {
+    times = if @rng.chance(0.1) { 1 + @rng.below(longest_walk - letters.size) } else { 1 }
+    letters.grow_by(times, @rng.below(@letters.size))
+  }
+
+  letters
 }
 
 // Tries an entry of this level together with one of the same level or a deeper one.
@@ -93,7 +153,7 @@ fn any_entry(tables: Tables, level: Size, edit rng: random.Rng) -> read Sequence
 
 // Offers the sequence at the first level that it disturbs. Then it puts that level right with an
 // entry, which gives a candidate for a deeper level, and so on until it's too dear or too long.
-fn Search.sift(self, edit tables: Tables, take start: Sequence) {
+fn Search.sift(edit self, edit tables: Tables, take start: Sequence) {
   var candidate = start
   for level in 0..tables.list.size {
     base = tables.list[level].base
@@ -104,7 +164,7 @@ fn Search.sift(self, edit tables: Tables, take start: Sequence) {
     if @ceilings[level] is some(ceiling) and cost >= ceiling { return }
 
     source = candidate.effect.find(base) else panic("an effect is a permutation")
-    if tables.wants(level, source, cost) { _ = tables.offer(candidate) }
+    if tables.wants(level, source, cost) and tables.offer(candidate) { @tricks.offer(candidate) }
     if tables.wants(level, strayed_to, cost) and @inverse(candidate) is some(inverse) {
       _ = tables.offer(inverse)
     }

@@ -9,7 +9,9 @@ pub data Sequence { word: Word, effect: List<Int> }
 // `sources`, which are the other positions that such an item can be at.
 pub data Table { base: Int, sources: List<Int>, entries: List<Sequence?> }
 
-pub type Tables { pub readonly list: List<Table> }
+// `level_of[p]` is the place in the list of the table whose base is p, or the list's size if none
+// is.
+pub type Tables { pub readonly list: List<Table>, pub readonly level_of: List<Size> }
   claim every pub method { @improves_on(old self) }
   claim every level, each_table in @list {
     every source, entry in each_table.entries {
@@ -24,7 +26,9 @@ pub fn Tables.new(size: Size, orbits: [Orbit]) -> Tables {
     entries: List<Sequence?>.filled(size, none),
   })
 
-  Tables { list }
+  var level_of = List<Size>.filled(size, orbits.size)
+  for level, orbit in orbits { level_of[orbit.base] = level }
+  Tables { list, level_of }
 }
 
 // Stores the sequence in the first table whose base it disturbs, unless the entry there is as

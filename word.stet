@@ -1,5 +1,5 @@
 // Words are sequences of moves in a compact form, in which moves cancel as they're joined.
-import ./mapping { compose, is_identity, period }
+import ./mapping { compose, cycles_of, is_identity, period }
 import ./puzzle { Puzzle, Step }
 
 // Making one move `turns` times, or its opposite if that's negative.
@@ -43,7 +43,7 @@ pub fn Alphabet.new(puzzle: Puzzle, longest_run: Int) -> Alphabet {
     axes.push(Axis {
       forward,
       backward: cheapest.get(opposite),
-      period: period(mapping, longest_run),
+      period: period(cycles_of(mapping), longest_run),
     })
 
     mappings.push(mapping)
@@ -92,12 +92,16 @@ pub fn Alphabet.append(self, edit word: Word, next: Word) {
   for run in next.runs { @join(edit word, run) }
 }
 
-// The word that undoes this one. A one-way move is undone by going on around its circle, so there's
-// no such word if that circle is too long.
+// A one-way move is undone by going on around its circle, unless that circle is too long.
+pub fn Alphabet.can_undo(self, run: Run) -> Bool {
+  @axes[run.axis].backward is not none or @axes[run.axis].period is not none
+}
+
+// The word that undoes this one, if each of its runs can be undone.
 pub fn Alphabet.inverse(self, word: Word) -> Word? {
   var inverse = Word {}
   for run in reverse word.runs {
-    if @axes[run.axis].backward is none and @axes[run.axis].period is none { return none }
+    if not @can_undo(run) { return none }
     @push(edit inverse, Run { ..run, turns: -run.turns })
   }
 

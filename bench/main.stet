@@ -11,9 +11,9 @@ fn report(name: Str, puzzle: Puzzle) {
   building = Clock.monotonic() - started
   Console.print("{name.pad_end(22)} built in {building.ms()} ms; {answers(solver)}")
   _ = Stdout.flush()
-  solver.improve(200)
+  solver.improve(100)
   Console.print(
-    "{"".pad_end(22)} 200 more rounds by {(Clock.monotonic() - started).ms()} ms; {answers(solver)}"
+    "{"".pad_end(22)} 100 more rounds by {(Clock.monotonic() - started).ms()} ms; {answers(solver)}"
   )
 }
 

@@ -1,0 +1,65 @@
+// A stock of tricks, which are sequences that disturb few positions. The deep tables need those,
+// since their entries have to leave nearly everything alone.
+import random
+import ./mapping { cycles_of, identity }
+import ./puzzle { Puzzle }
+import ./tables { Sequence }
+
+const capacity = 64
+
+// A track is a set of positions that an item can travel among, such as a cube's corners. Two tricks
+// have the same shape if they have cycles of the same lengths on the same tracks.
+type Trick { disturbed: Int, shape: List<(Int, Int)>, sequence: Sequence }
+
+// `list` has the cheapest trick of each shape, with those that disturb the fewest positions first.
+pub type Tricks { track_of: List<Int>, list: List<Trick> }
+
+pub fn Tricks.new(puzzle: Puzzle) -> Tricks { Tricks { track_of: tracks(puzzle), list: [] } }
+
+// Keeps the sequence if it's the cheapest of its shape, and disturbs little enough.
+pub fn Tricks.offer(edit self, sequence: Sequence) {
+  cycles = cycles_of(sequence.effect)
+  disturbed = cycles.sum(cycle => cycle.length)
+  if disturbed == 0 or (@list.size == capacity and disturbed > @list[capacity - 1].disturbed) {
+    return
+  }
+
+  shape = cycles.map(cycle => (@track_of[cycle.start], cycle.length)).sorted()
+  if edit @list.first_where(trick => trick.shape == shape) is some(known) {
+    if sequence.word.cost < known.sequence.word.cost { known.sequence = sequence }
+    return
+  }
+
+  @list.insert(@list.partition_point(trick => trick.disturbed <= disturbed), Trick {
+    disturbed,
+    shape,
+    sequence,
+  })
+
+  @list.truncate(capacity)
+}
+
+// A random trick, which is likelier to be one that disturbs little.
+pub fn Tricks.pick(self, edit rng: random.Rng) -> read Sequence? {
+  if @list.is_empty() { return none }
+  @list[rng.below(1 + rng.below(1 + rng.below(@list.size)))].sequence
+}
+
+// Names each position's track by the lowest position on it.
+fn tracks(puzzle: Puzzle) -> List<Int> {
+  var track_of = identity(puzzle.size)
+  for start in 0..puzzle.size {
+    if track_of[start] != start { continue }
+    var waiting: List<Int> = [start]
+    while waiting.pop() is some(position) {
+      for move in puzzle.moves {
+        next = move.effect.destinations[position]
+        if track_of[next] == start { continue }
+        track_of[next] = start
+        waiting.push(next)
+      }
+    }
+  }
+
+  track_of
+}
