@@ -52,13 +52,16 @@ fn dearest_of_ten(game: Puzzle) -> i128 {
 
 test "every target is solved or unreachable, just as a full search finds" (seed: Int) {
   game = small_puzzle(seed)
-  tables = Solver.new(game, Options { seed })
+  openings = each(0, 5, 1000)
+  tables = Solver.new(game, Options { seed, openings })
   reached = cheapest_costs(game)
   expect tables.is_complete() and tables.arrangement_count().decimal() == "{reached.size}"
   for destinations in all_permutations(game.size) {
     target = Permutation.from_destinations(destinations)
     if reached.get(destinations) is some(least) {
-      expect solution_for(tables, target).cost >= least
+      cost = solution_for(tables, target).cost
+      is_an_opening = reached.count((_, other) => other <= least) <= openings + 1
+      expect cost == least or (cost > least and not is_an_opening)
     } else {
       expect tables.solve(target) == :unreachable
     }
@@ -66,6 +69,22 @@ test "every target is solved or unreachable, just as a full search finds" (seed:
 }
 
 test "a Rubik's Cube is solved" { expect dearest_of_ten(cube()) <= 400 }
+
+test "a single move is never answered with something dearer" {
+  game = puzzle_of([
+    Move { name: "turn", effect: rotation(12) },
+    Move { name: "swap", effect: cycles(12, [[0, 5]]), cost: 500 },
+  ])
+  tables = Solver.new(game, Options { openings: each(0, 3) })
+  for move in game.moves { expect solution_for(tables, move.effect).cost == move.cost }
+}
+
+test "a cube that's three turns from home is solved in three" {
+  game = cube()
+  target = game.effect_of([Step { move: 3 }, Step { move: 0, is_reversed: true }, Step { move: 2 }])
+  tables = Solver.new(game, Options { openings: 1200 })
+  expect game.describe(solution_for(tables, target.inverse()).steps) == "F' U R'"
+}
 
 test "a deck is put in order by shuffles that only go forward" {
   expect dearest_of_ten(riffles(24)) <= 400

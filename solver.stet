@@ -3,10 +3,11 @@ import big
 import ./group { Group }
 import ./lookup { look_up }
 import ./mapping { identity }
+import ./openings { find_openings }
 import ./permutation { Permutation }
 import ./puzzle { Puzzle, Step }
 import ./search { Search }
-import ./tables { Tables }
+import ./tables { Sequence, Tables }
 
 // How many rounds `Solver.new` spends on making complete tables cheaper.
 const polishing_rounds = 20
@@ -19,6 +20,9 @@ pub type MoveLimit = Int where it >= 1
 pub data Options {
   // The most moves that one table entry may have, which keeps the tables from filling the memory.
   max_entry_moves: MoveLimit = 100_000,
+  // How many of the cheapest sequences `solve` tries as a beginning. More give cheaper answers, and
+  // take longer.
+  openings: Size = 1000,
   // The same puzzle, options and calls always give the same answers.
   seed: Int = 0,
 }
@@ -45,7 +49,7 @@ WrongSize is Shown {
   }
 }
 
-pub type Solver { group: Group, tables: Tables, search: Search }
+pub type Solver { group: Group, tables: Tables, search: Search, openings: List<Sequence> }
 
 // A solver whose tables are complete, and already fairly cheap.
 pub fn Solver.new(take puzzle: Puzzle, options: Options = Options {}) -> Solver fails GaveUp {
@@ -58,8 +62,9 @@ pub fn Solver.new(take puzzle: Puzzle, options: Options = Options {}) -> Solver 
 // A solver whose tables are still empty, for a caller that wants to decide how long to search.
 pub fn Solver.start(take puzzle: Puzzle, options: Options = Options {}) -> Solver {
   search = Search.new(puzzle, options.max_entry_moves, options.seed)
+  openings = find_openings(puzzle, search.alphabet, options.openings)
   group = Group.new(puzzle, identity(puzzle.size))
-  Solver { tables: Tables.new(puzzle.size, group.orbits()), group, search }
+  Solver { tables: Tables.new(puzzle.size, group.orbits()), group, search, openings }
 }
 
 // Searches for missing and cheaper entries. A round makes a few tries for each entry.
@@ -112,7 +117,7 @@ pub fn Solver.solve(self, target: Permutation) -> Answer fails WrongSize {
     return if @is_complete() { :unreachable } else { :undecided }
   }
 
-  word = look_up(@tables, @search.alphabet, target) else {
+  word = look_up(@tables, @search.alphabet, @openings, target) else {
     if @is_complete() { panic("complete tables solve every reachable target") }
     return :undecided
   }

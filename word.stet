@@ -72,6 +72,8 @@ pub fn Alphabet.letters(self) -> List<Run> {
 // The step that the run makes over and over.
 pub fn Alphabet.step_of(self, run: Run) -> Step { @way_of(run).step }
 
+pub fn Alphabet.cost_of(self, run: Run) -> i128 { i128(run.turns.abs()) * @way_of(run).cost }
+
 pub fn Alphabet.steps(self, word: Word) -> List<Step> {
   var steps = List<Step>()
   for run in word.runs { steps.grow_by(run.turns.abs(), @step_of(run)) }
@@ -141,9 +143,8 @@ fn Alphabet.cheapest_turns(self, run: Run) -> Int {
 }
 
 fn Alphabet.count_in(self, edit word: Word, run: Run, sign: Int) {
-  moves = sign * run.turns.abs()
-  word.length += moves
-  word.cost += i128(moves) * @way_of(run).cost
+  word.length += sign * run.turns.abs()
+  word.cost += sign * @cost_of(run)
 }
 
 fn Alphabet.way_of(self, run: Run) -> Way {
