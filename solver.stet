@@ -2,8 +2,8 @@
 import big
 import ./group { Group }
 import ./lookup { look_up }
-import ./mapping { identity }
 import ./openings { find_openings }
+import ./order { choose_order }
 import ./permutation { Permutation }
 import ./puzzle { Puzzle, Step }
 import ./search { Search }
@@ -63,7 +63,7 @@ pub fn Solver.new(take puzzle: Puzzle, options: Options = Options {}) -> Solver 
 pub fn Solver.start(take puzzle: Puzzle, options: Options = Options {}) -> Solver {
   search = Search.new(puzzle, options.max_entry_moves, options.seed)
   openings = find_openings(puzzle, search.alphabet, options.openings)
-  group = Group.new(puzzle, identity(puzzle.size))
+  group = Group.new(puzzle, choose_order(puzzle.size, openings))
   Solver { tables: Tables.new(puzzle.size, group.orbits()), group, search, openings }
 }
 

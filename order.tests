@@ -1,0 +1,24 @@
+import ./openings { find_openings }
+import ./puzzle { Puzzle }
+import ./tests/samples { cycles, puzzle_of, small_puzzle, two_way }
+import ./word { Alphabet }
+
+fn order_for(puzzle: Puzzle) -> List<Int> {
+  choose_order(puzzle.size, find_openings(puzzle, Alphabet.new(puzzle, 100), 50))
+}
+
+test "the order has each position once" (seed: Int) {
+  puzzle = small_puzzle(seed)
+  expect order_for(puzzle).sorted() == identity(puzzle.size)
+}
+
+test "a row with swaps between neighbors is put right from its ends" {
+  row = [2, 4, 0, 3, 1]
+  var left: List<Int> = copy row[..]
+  for position in order_for(puzzle_of(List.filled_by(4, at => two_way("swap", cycles(5, [
+    [row[at], row[at + 1]],
+  ]))))) {
+    expect left.first() == position or left.last() == position
+    left.retain(other => other != position)
+  }
+}
