@@ -5,16 +5,18 @@ import ./tests/samples {
 }
 
 // Makes the steps one at a time on a row of items, apart from the package's own replay, and returns
-// where each item ends up and what was paid.
+// where each item ends up and what was paid. No order of the items may come up twice.
 fn played(game: Puzzle, steps: [Step]) -> (List<Int>, Int) {
-  var items = List.filled_by(game.size, at => at), paid = 0
+  var items = List.filled_by(game.size, at => at), paid = 0, visited = Set<List<Int>>()
   for step in steps {
     move = game.moves[step.move]
     before = copy items
+    visited.add(before)
     for from, to in move.effect.destinations {
       if step.is_reversed { items[from] = before[to] } else { items[to] = before[from] }
     }
 
+    expect not visited.has(items)
     paid += if step.is_reversed {
       move.reverse_cost else panic("a forbidden reverse")
     } else {

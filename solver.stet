@@ -1,5 +1,6 @@
 // Builds the tables for a puzzle, and answers targets from them.
 import big
+import ./detours { without_detours }
 import ./group { Group }
 import ./lookup { look_up }
 import ./openings { find_openings }
@@ -122,7 +123,8 @@ pub fn Solver.solve(self, target: Permutation) -> Answer fails WrongSize {
     return :undecided
   }
 
-  :solved(checked(@puzzle(), @search.alphabet.steps(word), target))
+  direct = without_detours(@puzzle(), @search.alphabet, word)
+  :solved(checked(@puzzle(), @search.alphabet.steps(direct), target))
 }
 
 // Replays the steps, so that a mistake in the search can't become a wrong answer.
