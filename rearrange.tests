@@ -132,6 +132,17 @@ test "improving the tables lowers their bound, and never raises it" {
   expect bounds.reversed().is_sorted() and bounds[19] < bounds[0]
 }
 
+test "a short, dear entry gives way to a much longer one that's cheaper" {
+  jumps = [5, 10, 20, 40].map(places => {
+    effect = Permutation.from_destinations(List.filled_by(80, at => (at + places) % 80))
+    Move { name: "jump {places}", effect, cost: 1000 }
+  })
+
+  game = puzzle_of(jumps + [Move { name: "turn", effect: rotation(80) }])
+  tables = Solver.new(game, Options { openings: 0 })
+  expect solution_for(tables, rotation(80).inverse()).cost == 79 and tables.cost_bound() == 79
+}
+
 test "a target of another size is refused" {
   tables = Solver.new(riffles(4))
   expect tables.solve(rotation(5)) fails WrongSize { target: 5, puzzle: 4 }

@@ -8,8 +8,9 @@ import ./tables { Sequence, Tables }
 import ./tricks { Tricks }
 import ./word { Alphabet, Run, Word }
 
-// While entries are missing, the longest sequence that's tried starts at this many moves, and grows
-// by a quarter in each round. Short entries come first that way, and the longer ones build on them.
+// The longest sequence that's tried starts at this many moves, and grows by a quarter in each
+// round. Short entries come first that way, and the longer ones build on them. It goes on growing
+// when the tables are full, since a longer sequence may be a cheaper one.
 const first_reach = 16
 
 const products_per_entry = 8
@@ -61,7 +62,7 @@ pub fn Search.run_round(edit self, edit tables: Tables) {
     }
   }
 
-  if tables.missing() > 0 { @reach += min(@reach / 4 + 1, @max_entry_moves - @reach) }
+  @reach += min(@reach / 4 + 1, @max_entry_moves - @reach)
 }
 
 // Tries each beginning of a random word.
@@ -82,6 +83,7 @@ fn Search.try_repeating(edit self, sequence: Sequence) {
   others = cycles.filter(cycle => cycle.length != shortest)
   times = period(others, @reach / sequence.word.length) else return
   if times % shortest == 0 { return }
+  if @ceilings[0] is some(ceiling) and times * sequence.word.cost >= ceiling { return }
 
   var repeated = copy sequence
   for _ in 1..times { @extend(edit repeated, sequence) }
