@@ -52,11 +52,22 @@ pub fn Search.is_at_full_reach(self) -> Bool { @reach == @max_entry_moves }
 
 // Makes a few tries for each entry that the tables have room for.
 pub fn Search.run_round(edit self, edit tables: Tables) {
+  claim tables.improves_on(old tables)
+
   @ceilings = tables.ceilings()
   for level in 0..tables.list.size {
+    invariant tables.improves_on(old tables)
+
     @try_walk(edit tables)
     for _ in 0..tables.list[level].sources.size {
-      for _ in 0..products_per_entry { @try_product(edit tables, level) }
+      invariant tables.improves_on(old tables)
+
+      for _ in 0..products_per_entry {
+        invariant tables.improves_on(old tables)
+
+        @try_product(edit tables, level)
+      }
+
       if @tricks.pick(edit @rng) is some(trick) { @try_setups(edit tables, copy trick) }
       if any_entry(tables, level, edit @rng) is some(entry) { @try_setups(edit tables, copy entry) }
     }
@@ -67,8 +78,12 @@ pub fn Search.run_round(edit self, edit tables: Tables) {
 
 // Tries each beginning of a random word.
 fn Search.try_walk(edit self, edit tables: Tables) {
+  claim tables.improves_on(old tables)
+
   var walk = Sequence { word: Word {}, effect: identity(@size) }
   for letter in @random_letters() {
+    invariant tables.improves_on(old tables)
+
     @alphabet.push(edit walk.word, @letters[letter].run)
     follow(edit walk.effect, @letters[letter].mapping)
     @sift(edit tables, walk)
@@ -93,12 +108,16 @@ fn Search.try_repeating(edit self, sequence: Sequence) {
 // Tries the trick on other positions, as a person would: make a few setup moves, do the trick, and
 // undo the setup. That only adds to its length, where each product of entries doubles it.
 fn Search.try_setups(edit self, edit tables: Tables, trick: Sequence) {
+  claim tables.improves_on(old tables)
+
   // After each letter, `before`, the trick and `after` would send `sources` to `destinations`, and
   // move nothing else. `before` is built in reverse, and is only there for its cost and length.
   var sources = identity(@size).filter(position => trick.effect[position] != position)
   var destinations = sources.map(source => trick.effect[source])
   var before = Word {}, after = Word {}
   for letter in @random_letters() {
+    invariant tables.improves_on(old tables)
+
     Letter { run, mapping } = @letters[letter]
     if not @alphabet.can_undo(run) { return }
     @alphabet.push(edit before, Run { ..run, turns: -run.turns })
@@ -134,6 +153,8 @@ fn Search.random_letters(edit self) -> List<Int> {
 
 // Tries an entry of this level together with one of the same level or a deeper one.
 fn Search.try_product(edit self, edit tables: Tables, level: Size) {
+  claim tables.improves_on(old tables)
+
   other_level = if @rng.chance(0.5) { level } else { level + @rng.below(tables.list.size - level) }
   (first_level, second_level) = if @rng.chance(0.5) {
     (level, other_level)
@@ -156,8 +177,12 @@ fn any_entry(tables: Tables, level: Size, edit rng: random.Rng) -> read Sequence
 // Offers the sequence at the first level that it disturbs. Then it puts that level right with an
 // entry, which gives a candidate for a deeper level, and so on until it's too dear or too long.
 fn Search.sift(edit self, edit tables: Tables, take start: Sequence) {
+  claim tables.improves_on(old tables)
+
   var candidate = start
   for level in 0..tables.list.size {
+    invariant tables.improves_on(old tables)
+
     base = tables.list[level].base
     strayed_to = candidate.effect[base]
     if strayed_to == base { continue }

@@ -51,9 +51,14 @@ WrongSize is Shown {
 }
 
 pub type Solver { group: Group, tables: Tables, search: Search, openings: List<Sequence> }
+  claim every pub method {
+    @tables.improves_on(old @tables) and identical(@group, old @group)
+  }
 
 // A solver whose tables are complete, and already fairly cheap.
 pub fn Solver.new(take puzzle: Puzzle, options: Options = Options {}) -> Solver fails GaveUp {
+  claim if succeeds { result.puzzle() == old puzzle and result.has_full_tables() }
+
   var solver = Solver.start(puzzle, options)
   solver.complete()
   solver.improve(polishing_rounds)
@@ -62,6 +67,8 @@ pub fn Solver.new(take puzzle: Puzzle, options: Options = Options {}) -> Solver 
 
 // A solver whose tables are still empty, for a caller that wants to decide how long to search.
 pub fn Solver.start(take puzzle: Puzzle, options: Options = Options {}) -> Solver {
+  claim result.puzzle() == old puzzle
+
   search = Search.new(puzzle, options.max_entry_moves, options.seed)
   openings = find_openings(puzzle, search.alphabet, options.openings)
   group = Group.new(puzzle, choose_order(puzzle.size, openings))
@@ -70,15 +77,21 @@ pub fn Solver.start(take puzzle: Puzzle, options: Options = Options {}) -> Solve
 
 // Searches for missing and cheaper entries. A round makes a few tries for each entry.
 pub fn Solver.improve(edit self, rounds: Size) {
-  for _ in 0..rounds { @search.run_round(edit @tables) }
+  for _ in 0..rounds {
+    invariant @tables.improves_on(old @tables)
+
+    @search.run_round(edit @tables)
+  }
 }
 
 // Searches until the tables are complete. If it gives up, they keep what it found.
 pub fn Solver.complete(edit self) fails GaveUp {
-  claim succeeds == @is_complete()
+  claim succeeds == @has_full_tables()
 
   var idle_rounds = 0
   while not @is_complete() {
+    invariant @tables.improves_on(old @tables) and identical(@group, old @group)
+
     missing_entries = @missing_entries()
     if idle_rounds == patience {
       fail GaveUp { missing_entries, max_entry_moves: @search.max_entry_moves }
@@ -105,10 +118,10 @@ pub fn Solver.solve(self, target: Permutation) -> Answer fails WrongSize {
   }
 
   claim if succeeds and result is :unreachable {
-    @is_complete() and every steps: List<Step> { puzzle.outcome(steps) != target.destinations }
+    @has_full_tables() and every steps: List<Step> { puzzle.outcome(steps) != target.destinations }
   }
 
-  claim if succeeds and result is :undecided { not @is_complete() }
+  claim if succeeds and result is :undecided { not @has_full_tables() }
 
   if target.size() != @puzzle().size {
     fail WrongSize { target: target.size(), puzzle: @puzzle().size }
@@ -136,12 +149,15 @@ fn checked(puzzle: Puzzle, take steps: List<Step>, target: Permutation) -> Solut
 
 pub fn Solver.puzzle(self) -> read Puzzle { @group.puzzle }
 
-// Whether the tables have every entry that the verified list of reachable positions calls for.
+// Whether the tables have an entry for each position that an item can be at when its turn comes.
+// `start` worked those positions out, and verified them.
 pub fn Solver.is_complete(self) -> Bool {
-  claim result == @tables.are_full()
+  claim result == @has_full_tables()
 
   @missing_entries() == 0
 }
+
+pub spec fn Solver.has_full_tables(self) -> Bool { @tables.are_full() }
 
 pub fn Solver.missing_entries(self) -> Int { @tables.missing() }
 

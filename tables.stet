@@ -92,6 +92,7 @@ pub spec fn Tables.are_full(self) -> Bool {
 
 // Whether each of the earlier entries is either still there, or was replaced by a cheaper one.
 pub spec fn Tables.improves_on(self, earlier: Tables) -> Bool {
+  opaque
   @list.size == earlier.list.size and every level, before in earlier.list {
     after = @list[level]
     after.base == before.base
@@ -103,6 +104,22 @@ pub spec fn Tables.improves_on(self, earlier: Tables) -> Bool {
         }
       }
   }
+}
+
+pub proof fn improvements_add_up(first: Tables, second: Tables, third: Tables) {
+  about second.improves_on(first), third.improves_on(second)
+
+  require second.improves_on(first), third.improves_on(second)
+
+  claim third.improves_on(first)
+}
+
+pub proof fn full_tables_stay_full(earlier: Tables, later: Tables) {
+  about later.improves_on(earlier), earlier.are_full()
+
+  require later.improves_on(earlier), earlier.are_full()
+
+  claim later.are_full()
 }
 
 // The effect brings the item at `source` to this level's base, and leaves the earlier bases alone.
