@@ -70,7 +70,23 @@ test "every target is solved or unreachable, just as a full search finds" (seed:
   }
 }
 
-test "a Rubik's Cube is solved" { expect dearest_of_ten(cube()) <= 400 }
+test "a puzzle too large to search, with uneven costs and one-way moves, is solved" (seed: Int) {
+  var rng = random.new(seed)
+  size = 6 + rng.below(8)
+  prices = [0, 1, 1, 3, 100]
+  game = puzzle_of(List.filled_by(1 + rng.below(4), number => {
+    positions = rng.sample(List.filled_by(size, at => at), 2 + rng.below(size - 1))
+    effect = cycles(size, positions.chunks(2 + rng.below(size)).map(cycle => copy cycle))
+    reverse_cost = if rng.chance(0.5) { rng.choice(prices) } else { none }
+    Move { name: "m{number}", effect, cost: prices[rng.below(prices.size)], reverse_cost }
+  }))
+
+  var tables = Solver.start(game, Options { seed, openings: 20 })
+  tables.complete()
+  for _ in 0..3 { _ = solution_for(tables, scramble(game, edit rng)) }
+}
+
+test "a Rubik's Cube is solved" { expect dearest_of_ten(cube()) <= 80 }
 
 test "a single move is never answered with something dearer" {
   game = puzzle_of([
@@ -89,7 +105,7 @@ test "a cube that's three turns from home is solved in three" {
 }
 
 test "a deck is put in order by shuffles that only go forward" {
-  expect dearest_of_ten(riffles(24)) <= 400
+  expect dearest_of_ten(riffles(24)) <= 100
 }
 
 // With products of entries alone, the deep entries would have millions of moves.
@@ -153,4 +169,32 @@ test "costs that add up past 64 bits are exact" {
     Solver.new(puzzle_of([Move { name: "turn", effect: rotation(4), cost: Int.max_value() }]))
   expect tables.solve(rotation(4).inverse()) is :solved(solution)
     and solution.cost == 3 * i128(Int.max_value())
+}
+
+test "the same puzzle and seed give the same answer" {
+  var rng = random.new(1)
+  target = scramble(riffles(24), edit rng)
+  expect Solver.new(riffles(24)).solve(target) == Solver.new(riffles(24)).solve(target)
+}
+
+test "a puzzle with no moves reaches only its start" {
+  tables = Solver.new(Puzzle.new(3, []))
+  expect tables.solve(Permutation.identity(3)) == :solved(Solution { steps: [], cost: 0 })
+  expect tables.solve(rotation(3)) == :unreachable
+}
+
+test "a move whose circle is too long for 64 bits is reported as too long" {
+  var lists = List<List<Int>>(), size = 0
+  for prime in [2, 3, 5, 7, 11, 13, 17, 19, 23, 29, 31, 37, 41, 43, 47, 53] {
+    lists.push(List.filled_by(prime, at => size + at))
+    size += prime
+  }
+
+  gears = puzzle_of([
+    Move { name: "turn", effect: cycles(size, lists), reverse_cost: each(none, some(1)) },
+  ])
+  var tables = Solver.start(gears, Options { max_entry_moves: 20, openings: 5 })
+  expect tables.arrangement_count().decimal() == "32589158477190044730"
+  expect tables.complete() fails GaveUp { .. }
+  expect solution_for(tables, gears.moves[0].effect).cost == 1
 }
