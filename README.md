@@ -1,3 +1,83 @@
 # rearrange
 
-Expresses a wanted rearrangement as a sequence of your permitted moves.
+Expresses a wanted rearrangement as a sequence of your permitted moves, for twisting puzzles, carousels and shuffling machines that have far too many arrangements to search.
+
+You give each move as a permutation with a cost. The package builds tables that put one position right at a time without disturbing the earlier ones, and replaces their entries as it finds cheaper ones. Then it answers any target in milliseconds. Answers are cheap, but for a far target they're seldom the cheapest.
+
+## Using it
+
+Add it with `stet add PATH_TO_THIS_FOLDER local/rearrange`.
+
+```stet
+import local/rearrange { Move, Permutation, Puzzle, Solver }
+
+fn main() {
+  // Six cups on a carousel that turns either way, and an arm that swaps the first two.
+  turn = Permutation.from_cycles(6, [[0, 1, 2, 3, 4, 5]])
+  puzzle = Puzzle.new(6, [
+    Move { name: "turn", effect: turn, cost: 1, reverse_cost: 2 },
+    Move { name: "swap", effect: Permutation.from_cycles(6, [[0, 1]]), cost: 5 },
+  ])
+
+  solver = Solver.new(puzzle)
+  target = Permutation.from_sources([2, 1, 0, 4, 5, 3])  // LISTEN becomes SILENT.
+  match solver.solve(target) {
+    :solved(solution) => Console.print("{puzzle.describe(solution.steps)} costs {solution.cost}")
+    :unreachable => Console.print("no moves do that")
+    :undecided => Console.print("the tables aren't complete yet")
+  }
+}
+```
+
+This prints `turn swap turn swap turn turn swap turn swap turn' swap costs 32`. demo/main.stet is a longer example.
+
+- Positions count from 0. `from_sources` says which item each position gets, `from_destinations` says where each item goes, and `from_cycles` takes cycles. A permutation has `then`, `inverse` and `apply`.
+- A move can be reversed only if it has a `reverse_cost`. Costs are whole numbers from 0 up.
+- Each of a solution's `steps` has `move`, which is a position in your list, and `is_reversed`.
+- To undo a scramble, solve its `inverse()`. Every item counts as different, even stickers of one color.
+
+| Call | What it does |
+|-|-|
+| `Solver.new(puzzle, options)` | Builds complete tables, and improves them for 20 rounds. |
+| `Solver.start(puzzle, options)` | Works out what's reachable, and leaves the tables empty. |
+| `complete()` | Searches until the tables are complete. Like `new`, it fails with `GaveUp` if it finds nothing short enough for some entry. |
+| `improve(rounds)` | Searches for missing and cheaper entries. Call it as often as you like. |
+| `solve(target)` | Returns `:solved`, `:unreachable` or, only while the tables are incomplete, `:undecided`. |
+| `is_complete()`, `missing_entries()` | Say how far the tables have got. |
+| `cost_bound()` | What no answer will cost more than, once the tables are complete. |
+| `arrangement_count()` | How many arrangements the moves can reach. |
+
+The options can be left out. `max_entry_moves` (100,000) limits the length of one table entry, `openings` (1,000) is how many of the cheapest sequences `solve` tries as a beginning, and `seed` (0) varies the search.
+
+## Speed
+
+These are from bench/main.stet, on one core, with the default options. Every move costs 1, and targets are random.
+
+| Puzzle | Positions | `Solver.new` | `solve` | Moves in an answer |
+|-|-:|-:|-:|-:|
+| Rubik's Cube, in quarter turns | 54 | 0.1 s | 0.3 ms | 55 |
+| The same, turning one way only | 54 | 0.1 s | 0.2 ms | 91 |
+| 5×5×5 cube | 150 | 0.9 s | 4 ms | 402 |
+| Top Spin | 20 | 0.04 s | 0.1 ms | 124 |
+| Carousel with one swap | 100 | 2.3 s | 6 ms | 5,077 |
+| Perfect riffles, one way only | 52 | 0.4 s | 1 ms | 2,402 |
+| Two shuffles with no pattern | 100 | 2.4 s | 14 ms | 20,366 |
+
+Building takes up to a minute for 200 positions that can go in any order, or for one ring of 3,000.
+
+## What's proved, checked and tested
+
+**Proved**
+- A target is called unreachable only when the tables are complete, and then no sequence of your moves gives it, however long. This rests on a check that `start` runs on its account of what's reachable. The check is proved to be enough, and it panics if it fails.
+- A target is undecided only while the tables are incomplete, and `new` returns only complete ones.
+- No call removes a table entry, or replaces it with one whose recorded cost isn't lower. Each entry's recorded effect puts its position right and leaves the earlier ones alone.
+- A solution's cost is the sum of its moves' costs.
+
+**Checked on every call.** `solve` replays its answer, and panics unless the moves give exactly the target and each reverse move is permitted. It's proved that no answer skips this check.
+
+**Only tested,** against a full search of small puzzles, and on large ones with known numbers of arrangements:
+- Those checks pass, the search completes the tables, and complete tables solve every reachable target.
+- An entry's recorded cost and effect are those of its moves.
+- No stretch of an answer comes to nothing, and no answer costs more than `cost_bound()`.
+- A target that's among the openings gets its cheapest answer.
+- `arrangement_count()` is right.
