@@ -22,8 +22,6 @@ pub fn passes_audit(levels: [Level], size: Size) -> Bool {
 
   if not levels.all(level => check_shape(level, size)) { return false }
   for depth, level in levels {
-    invariant every above in 0..depth { is_sound_at(levels, above) }
-
     if not check_cosets(level) or not check_round_trips(levels, depth) { return false }
     if depth + 1 < levels.size and not check_generators(level, levels[depth + 1]) { return false }
   }

@@ -68,8 +68,6 @@ pub fn sifts(levels: [Level], depth: Size, mapping: [Int]) -> Bool {
 
   var rest = copy mapping
   for at in depth..levels.size {
-    invariant covers(levels, at, rest) == covers(levels, depth, mapping)
-
     level = levels[at]
     coset = level.coset_at[rest[level.base]] else return false
     if coset != 0 { follow(edit rest, level.cosets[coset].homeward) }

@@ -32,15 +32,6 @@ pub fn Permutation.from_destinations(destinations: [Int]) -> Permutation fails N
 
   var sources = List.filled(destinations.size, -1)
   for from, to in destinations {
-    invariant sources.size == destinations.size
-    invariant every done in 0..from {
-      0 <= destinations[done] < sources.size and sources[destinations[done]] == done
-    }
-
-    invariant every at, source in sources {
-      source == -1 or (0 <= source < from and destinations[source] == at)
-    }
-
     if not 0 <= to < destinations.size { fail :out_of_range(to) }
     if sources[to] >= 0 { fail :repeated(to) }
     sources[to] = from

@@ -60,13 +60,7 @@ pub fn Search.run_round(edit self, edit tables: Tables) {
 
     @try_walk(edit tables)
     for _ in 0..tables.list[level].sources.size {
-      invariant tables.improves_on(old tables)
-
-      for _ in 0..products_per_entry {
-        invariant tables.improves_on(old tables)
-
-        @try_product(edit tables, level)
-      }
+      for _ in 0..products_per_entry { @try_product(edit tables, level) }
 
       if @tricks.pick(edit @rng) is some(trick) { @try_setups(edit tables, copy trick) }
       if any_entry(tables, level, edit @rng) is some(entry) { @try_setups(edit tables, copy entry) }
@@ -82,8 +76,6 @@ fn Search.try_walk(edit self, edit tables: Tables) {
 
   var walk = Sequence { word: Word {}, effect: identity(@size) }
   for letter in @random_letters() {
-    invariant tables.improves_on(old tables)
-
     @alphabet.push(edit walk.word, @letters[letter].run)
     follow(edit walk.effect, @letters[letter].mapping)
     @sift(edit tables, walk)
@@ -116,8 +108,6 @@ fn Search.try_setups(edit self, edit tables: Tables, trick: Sequence) {
   var destinations = sources.map(source => trick.effect[source])
   var before = Word {}, after = Word {}
   for letter in @random_letters() {
-    invariant tables.improves_on(old tables)
-
     Letter { run, mapping } = @letters[letter]
     if not @alphabet.can_undo(run) { return }
     @alphabet.push(edit before, Run { ..run, turns: -run.turns })
@@ -181,8 +171,6 @@ fn Search.sift(edit self, edit tables: Tables, take start: Sequence) {
 
   var candidate = start
   for level in 0..tables.list.size {
-    invariant tables.improves_on(old tables)
-
     base = tables.list[level].base
     strayed_to = candidate.effect[base]
     if strayed_to == base { continue }

@@ -77,11 +77,7 @@ pub fn Solver.start(take puzzle: Puzzle, options: Options = Options {}) -> Solve
 
 // Searches for missing and cheaper entries. A round makes a few tries for each entry.
 pub fn Solver.improve(edit self, rounds: Size) {
-  for _ in 0..rounds {
-    invariant @tables.improves_on(old @tables)
-
-    @search.run_round(edit @tables)
-  }
+  for _ in 0..rounds { @search.run_round(edit @tables) }
 }
 
 // Searches until the tables are complete. If it gives up, they keep what it found.
@@ -90,8 +86,6 @@ pub fn Solver.complete(edit self) fails GaveUp {
 
   var idle_rounds = 0
   while not @is_complete() {
-    invariant @tables.improves_on(old @tables) and identical(@group, old @group)
-
     missing_entries = @missing_entries()
     if idle_rounds == patience {
       fail GaveUp { missing_entries, max_entry_moves: @search.max_entry_moves }

@@ -35,21 +35,9 @@ proof fn identity_does_nothing(mapping: [Int], size: Int) {
   claim composed(mapping, range_list(0, size)) == mapping
 }
 
-proof fn use_absorbs(levels: [Level], size: Int, depth: Int, extra: [Int], mapping: [Int]) {
-  require absorbs(levels, size, depth, extra), fits(mapping, size)
-  claim fits(extra, size) and fits(composed(mapping, extra), size)
-  claim covers(levels, depth, composed(mapping, extra)) == covers(levels, depth, mapping)
-}
-
 proof fn absorbs_identity(levels: [Level], size: Int, depth: Int) {
   require size >= 0
   claim absorbs(levels, size, depth, range_list(0, size))
-
-  prove every mapping: List<Int> {
-    if fits(mapping, size) { composed(mapping, range_list(0, size)) == mapping }
-  } by {
-    identity_does_nothing(mapping, size)
-  }
 }
 
 // If a level absorbs `second`, it absorbs `first` exactly when it absorbs their product.
@@ -64,7 +52,6 @@ proof fn absorbs_product(levels: [Level], size: Int, depth: Int, first: [Int], s
     }
   } by {
     composing_is_associative(mapping, first, second, size)
-    use_absorbs(levels, size, depth, second, composed(mapping, first))
   }
 }
 
@@ -85,7 +72,6 @@ proof fn generator_keeps_cover(
   level = levels[depth]
   from = mapping[level.base]
   moved = composed(mapping, generator)
-  prove moved[level.base] == generator[from]
   if level.coset_at[from] is some(out) and level.coset_at[generator[from]] is some(back) {
     start = level.cosets[out]
     end = level.cosets[back]
@@ -96,11 +82,10 @@ proof fn generator_keeps_cover(
     composing_is_associative(rest, start.outward, generator, size)
     composing_is_associative(rest, composed(start.outward, generator), end.homeward, size)
     identity_does_nothing(moved, size)
+
+    // What's left for the next level, with and without the generator, differs by one round trip.
     prove composed(rest, trip) == composed(moved, end.homeward)
     prove absorbs(levels, size, depth + 1, trip)
-    use_absorbs(levels, size, depth + 1, trip, rest)
-    prove covers(levels, depth, mapping) == covers(levels, depth + 1, rest)
-    prove covers(levels, depth, moved) == covers(levels, depth + 1, composed(moved, end.homeward))
   }
 }
 
@@ -181,8 +166,6 @@ proof fn absorbs_next_generators(
     )
     prove every coset in level.cosets {
       absorbs(levels, size, depth, composed(along(level, origin), coset.homeward))
-    } by {
-      absorbs_product(levels, size, depth, along(level, origin), coset.homeward)
     }
   }
 }
@@ -196,10 +179,10 @@ proof fn absorbs_deeper(levels: [Level], size: Int, depth: Int, deeper: Int, ext
   decreases levels.size - deeper
 
   if deeper == levels.size {
+    // Below the last level, only the identity is covered.
     absorbs_identity(levels, size, depth)
   } else if levels[deeper].coset_at[extra[levels[deeper].base]] is some(at) {
     level = levels[deeper]
-    prove is_well_shaped(level, size) and is_sound_at(levels, deeper)
     prove every each_at in 0..level.cosets.size {
       absorbs(levels, size, depth, level.cosets[each_at].outward)
         and absorbs(levels, size, depth, level.cosets[each_at].homeward)
@@ -212,7 +195,6 @@ proof fn absorbs_deeper(levels: [Level], size: Int, depth: Int, deeper: Int, ext
     }
 
     homeward = level.cosets[at].homeward
-    identity_does_nothing(extra, size)
     absorbs_deeper(levels, size, depth, deeper + 1, composed(extra, homeward))
     absorbs_product(levels, size, depth, extra, homeward)
   }
@@ -225,7 +207,6 @@ proof fn each_level_absorbs(levels: [Level], size: Int, depth: Int) {
 
   if depth < levels.size {
     each_level_absorbs(levels, size, depth + 1)
-    prove is_well_shaped(levels[depth], size) and is_sound_at(levels, depth)
     absorbs_own_generators(levels, size, depth)
   }
 
