@@ -1,4 +1,4 @@
-import ./tests/samples { cycles, puzzle_of, small_puzzle, two_way }
+import ./tests/samples { cycles, puzzle_of, rotation, small_puzzle, two_way }
 
 test "different moves that come to nothing are cut, and the moves around them merge" {
   puzzle = puzzle_of([
@@ -12,6 +12,23 @@ test "different moves that come to nothing are cut, and the moves around them me
   for axis in [2, 1, 0, 1, 0, 1, 0, 2] { alphabet.push(edit word, Run { axis, turns: 1 }) }
   expect word.length == 8
   expect puzzle.describe(alphabet.steps(without_detours(puzzle, alphabet, word))) == "c'"
+}
+
+test "a detour that only appears after another is cut is cut too" {
+  (first, second) = (cycles(5, [[0, 1]]), cycles(5, [[1, 2]]))
+  puzzle = puzzle_of([
+    two_way("turn", rotation(5)),
+    two_way("a", first),
+    two_way("b", second),
+    two_way("rest", first.then(rotation(5))),
+  ])
+
+  // Without `a b a b a b`, three turns merge into two in reverse, and one of those undoes `a rest`.
+  alphabet = Alphabet.new(puzzle, 100)
+  var word = Word {}
+  for axis in [1, 3, 0, 0, 1, 2, 1, 2, 1, 2, 0] { alphabet.push(edit word, Run { axis, turns: 1 }) }
+  expect word.length == 11
+  expect puzzle.describe(alphabet.steps(without_detours(puzzle, alphabet, word))) == "turn'"
 }
 
 test "what's left has the same effect, and visits no arrangement twice" (

@@ -177,6 +177,19 @@ test "the same puzzle and seed give the same answer" {
   expect Solver.new(riffles(24)).solve(target) == Solver.new(riffles(24)).solve(target)
 }
 
+// On a smaller puzzle, different tables often share the best route to a target.
+test "another seed gives another search, and so another answer" {
+  var rng = random.new(1)
+  target = scramble(cube(), edit rng)
+  answers = [0, 1, -1].map(seed => {
+    var tables = Solver.start(cube(), Options { seed })
+    tables.complete()
+    solution_for(tables, target)
+  })
+
+  expect answers[0] != answers[1] and answers[0] != answers[2] and answers[1] != answers[2]
+}
+
 test "a puzzle with no moves reaches only its start" {
   tables = Solver.new(Puzzle.new(3, []))
   expect tables.solve(Permutation.identity(3)) == :solved(Solution { steps: [], cost: 0 })

@@ -1,5 +1,6 @@
 import ./group { Group }
-import ./tests/samples { small_puzzle }
+import ./puzzle { Move }
+import ./tests/samples { cycles, puzzle_of, rotation, small_puzzle }
 
 test "the search fills the tables with entries that do and cost what they say" (seed: Int) {
   puzzle = small_puzzle(seed)
@@ -25,4 +26,22 @@ test "no entry is longer than the limit" (seed: Int) {
   expect tables.list.all(
     each_table => each_table.entries.all(entry => (entry?.word.length else 0) <= 2)
   )
+}
+
+test "an entry's inverse is held to the limit too, where undoing a move takes several" (seed: Int) {
+  puzzle = puzzle_of([
+    Move { name: "turn", effect: rotation(6) },
+    Move { name: "swap", effect: cycles(6, [[0, 1]]) },
+  ])
+
+  var tables = Tables.new(puzzle.size, Group.new(puzzle, identity(puzzle.size)).orbits())
+  var search = Search.new(puzzle, 6, seed)
+  for _ in 0..4 {
+    search.run_round(edit tables)
+    for each_table in tables.list {
+      for entry in each_table.entries.filter_map(entry => entry) {
+        expect search.alphabet.steps(entry.word).size <= 6
+      }
+    }
+  }
 }

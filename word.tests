@@ -43,6 +43,17 @@ test "separate moves that are opposites cancel, and of two alike the cheaper is 
   expect spelled(puzzle, [(0, 1), (0, -2)]) == "right"
 }
 
+test "of moves that are alike and cost the same, the first is used" {
+  left = Move { name: "left", effect: rotation(9), reverse_cost: 1 }
+  right = Move { name: "right", effect: rotation(9).inverse(), reverse_cost: 1 }
+  puzzle = puzzle_of([left, right, Move { ..left, name: "again" }])
+  expect spelled(puzzle, [(0, 1)]) == "left" and spelled(puzzle, [(0, -1)]) == "left'"
+
+  // A swap is its own reverse.
+  swap = Move { name: "swap", effect: cycles(2, [[0, 1]]), reverse_cost: 1 }
+  expect spelled(puzzle_of([swap]), [(0, each(1, -1))]) == "swap"
+}
+
 test "a one-way move has no inverse if its circle is too long" {
   puzzle = puzzle_of([Move { name: "t", effect: cycles(5, [[0, 1], [2, 3, 4]]) }])
   (short, long) = (Alphabet.new(puzzle, 5), Alphabet.new(puzzle, 6))
