@@ -6,6 +6,13 @@ pub spec fn fits(mapping: [Int], size: Int) -> Bool {
   mapping.size == size and every position in mapping { 0 <= position < size }
 }
 
+// Whether no two items go to the same position.
+pub spec fn is_one_to_one(mapping: [Int]) -> Bool {
+  every a in 0..mapping.size {
+    every b in 0..mapping.size { mapping[a] != mapping[b] or a == b }
+  }
+}
+
 // What doing `first` and then `second` comes to.
 pub spec fn composed(first: [Int], second: [Int]) -> [Int] {
   first.map(position => second.get(position) else position)

@@ -1,5 +1,5 @@
 // Rearrangements of the positions 0, 1, 2 and so on, which is how moves and targets are given.
-import ./mapping { compose, composed, fits, identity }
+import ./mapping { compose, composed, fits, identity, is_one_to_one }
 
 // The item at position i goes to `destinations[i]`, and position i gets the item at `sources[i]`.
 pub type Permutation { pub readonly destinations: List<Int>, pub readonly sources: List<Int> }
@@ -28,10 +28,15 @@ pub fn Permutation.identity(size: Size) -> Permutation {
 
 // Sends the item at position i to `destinations[i]`.
 pub fn Permutation.from_destinations(destinations: [Int]) -> Permutation fails NotAPermutation {
+  claim succeeds == (fits(destinations, destinations.size) and is_one_to_one(destinations))
   claim if succeeds { result.destinations == destinations }
 
   var sources = List.filled(destinations.size, -1)
   for from, to in destinations {
+    invariant every position, source in sources {
+      source == -1 or (0 <= source < from and destinations[source] == position)
+    }
+
     if not 0 <= to < destinations.size { fail :out_of_range(to) }
     if sources[to] >= 0 { fail :repeated(to) }
     sources[to] = from
@@ -44,6 +49,7 @@ pub fn Permutation.from_destinations(destinations: [Int]) -> Permutation fails N
 // Brings the item at `sources[i]` to position i. So if you number the items by where they start,
 // `sources` is the order that they end in.
 pub fn Permutation.from_sources(sources: [Int]) -> Permutation fails NotAPermutation {
+  claim succeeds == (fits(sources, sources.size) and is_one_to_one(sources))
   claim if succeeds { result.sources == sources }
 
   Permutation.from_destinations(sources).inverse()
@@ -71,6 +77,8 @@ pub fn Permutation.size(self) -> Size { @destinations.size }
 
 // The permutation that undoes this one.
 pub fn Permutation.inverse(self) -> Permutation {
+  claim result.destinations == @sources and result.sources == @destinations
+
   Permutation { destinations: @sources, sources: @destinations }
 }
 
@@ -88,6 +96,8 @@ pub fn Permutation.then(self, next: Permutation) -> Permutation {
 // Returns the items in their new order.
 pub fn Permutation.apply<T: Copy>(self, items: [T]) -> List<T> {
   require items.size == @size()
+  claim result.size == items.size
+  claim every from, to in @destinations { identical(result[to], items[from]) }
 
   @sources.map(from => items[from])
 }

@@ -21,10 +21,11 @@ BadMove is Shown {
 }
 
 pub type Puzzle { pub readonly size: Size, pub readonly moves: List<Move> }
-  claim every move in @moves { move.effect.destinations.size == @size }
+  claim every move in @moves { suits(move, @size) }
 
 // A puzzle with the positions from 0 to `size - 1`.
 pub fn Puzzle.new(size: Size, take moves: List<Move>) -> Puzzle fails BadMove {
+  claim succeeds == every move in old moves { suits(move, size) }
   claim if succeeds { result.size == size and result.moves == old moves }
 
   for at, move in moves {
@@ -85,6 +86,10 @@ pub fn Puzzle.describe(self, steps: [Step]) -> Text {
   require steps.all(step => step.move < @moves.size)
 
   steps.map(step => "{@moves[step.move].name}{if step.is_reversed { "'" } else { "" }}").join(" ")
+}
+
+spec fn suits(move: Move, size: Int) -> Bool {
+  move.effect.destinations.size == size and move.cost >= 0 and (move.reverse_cost else 0) >= 0
 }
 
 // Where the item from each position is after the steps. A step that names no move does nothing.
