@@ -1,6 +1,8 @@
 // A mapping is a permutation as a bare list: the item at position i goes to position mapping[i].
 // The inner loops work on these, since they can be changed in place.
 
+part proofs/repeating
+
 // Whether the mapping has `size` positions, and sends each of them to one of those.
 pub spec fn fits(mapping: [Int], size: Int) -> Bool {
   mapping.size == size and every position in mapping { 0 <= position < size }
@@ -16,6 +18,20 @@ pub spec fn is_one_to_one(mapping: [Int]) -> Bool {
 // What doing `first` and then `second` comes to.
 pub spec fn composed(first: [Int], second: [Int]) -> [Int] {
   first.map(position => second.get(position) else position)
+}
+
+// What doing the mapping `times` times comes to.
+pub spec fn repeated(mapping: [Int], times: Int) -> [Int] {
+  claim result.size == mapping.size
+  claim if fits(mapping, mapping.size) { fits(result, mapping.size) }
+
+  if times <= 0 { return range_list(0, mapping.size) }
+  composed(repeated(mapping, times - 1), mapping)
+}
+
+// Whether doing the mapping `times` times brings the item at `position` back there.
+pub spec fn comes_back(mapping: [Int], times: Int, position: Int) -> Bool {
+  repeated(mapping, times).get(position) == position
 }
 
 pub fn has_size(mapping: [Int], size: Size) -> Bool {
@@ -66,30 +82,94 @@ pub data Cycle { start: Int, length: Int }
 
 // The cycles that move something.
 pub fn cycles_of(mapping: [Int]) -> List<Cycle> {
+  spec is_permutation = fits(mapping, mapping.size) and is_one_to_one(mapping)
+
+  claim every cycle in result { cycle.length > 1 }
+  claim if is_permutation {
+    every position in 0..mapping.size { is_accounted_for(mapping, result, position) }
+  }
+
   var cycles = List<Cycle>(), is_seen = List.filled(mapping.size, false)
   for start in 0..mapping.size {
+    invariant every cycle in cycles { cycle.length > 1 }
+    invariant every earlier in 0..start { is_seen[earlier] }
+    invariant if is_permutation {
+      every from, to in mapping { is_seen[from] == is_seen[to] }
+    }
+
+    invariant if is_permutation {
+      every other in 0..mapping.size {
+        if is_seen[other] { is_accounted_for(mapping, cycles, other) }
+      }
+    }
+
+    spec was_seen = is_seen
     var position = start, length = 0
     while not is_seen[position] {
       decreases is_seen.count(seen => not seen)
+      invariant length >= 0 and position == repeated(mapping, length)[start]
+      invariant length == 0 or is_seen[start]
+      invariant every other in 0..mapping.size {
+        if was_seen[other] { is_seen[other] }
+      }
+
+      invariant every other in 0..mapping.size {
+        if is_seen[other] { was_seen[other] or is_passed(mapping, start, length, other) }
+      }
+
+      // The path so far begins at `start`, and leads to `position`.
+      invariant if is_permutation {
+        every from, to in mapping {
+          Int(is_seen[from]) + Int(to == start) == Int(is_seen[to]) + Int(to == position)
+        }
+      }
 
       is_seen[position] = true
       position = mapping[position]
       length += 1
     }
 
+    prove if is_permutation { position == start }
     if length > 1 { cycles.push(Cycle { start, length }) }
+    prove if is_permutation {
+      every other in 0..mapping.size {
+        if is_seen[other] { is_accounted_for(mapping, cycles, other) }
+      }
+    } by {
+      whole_cycle_comes_back(mapping, start, length)
+    }
   }
 
   cycles
 }
 
+// Whether the item at `position` stays there, or is back after the length of one of the cycles.
+pub spec fn is_accounted_for(mapping: [Int], cycles: [Cycle], position: Int) -> Bool {
+  comes_back(mapping, 1, position)
+    or any cycle in cycles { comes_back(mapping, cycle.length, position) }
+}
+
 // How many steps it takes for all these cycles to come around together, unless that's over `limit`.
 pub fn period(cycles: [Cycle], limit: Int) -> Int? {
+  proved require every cycle in cycles { cycle.length > 0 }
+  claim if result is some(steps) {
+    steps > 0 and every cycle in cycles { divides(cycle.length, steps) }
+  }
+
   var steps = 1
-  for cycle in cycles {
-    steps = try (steps / steps.gcd(cycle.length)).checked_mul(cycle.length)
+  for at, cycle in cycles {
+    invariant steps > 0 and every earlier in cycles[..at] { divides(earlier.length, steps) }
+
+    factor = steps.gcd(cycle.length)
+    proof common_multiple(steps, cycle.length, factor)
+    steps = try (steps / factor).checked_mul(cycle.length)
     if steps > limit { return none }
   }
 
   steps
+}
+
+pub spec fn divides(divisor: Int, whole: Int) -> Bool {
+  opaque
+  divisor > 0 and whole % divisor == 0
 }

@@ -1,0 +1,94 @@
+// Proves that a permutation comes full circle after the period of its cycles.
+part of mapping
+
+pub proof fn repeats_add_up(mapping: [Int], first: Int, second: Int) {
+  require fits(mapping, mapping.size), first >= 0, second >= 0
+  claim composed(repeated(mapping, first), repeated(mapping, second))
+    == repeated(mapping, first + second)
+  decreases second
+
+  if second > 0 { repeats_add_up(mapping, first, second - 1) }
+}
+
+// Whether the item from `start` is at `position` after fewer than `times` steps.
+spec fn is_passed(mapping: [Int], start: Int, times: Int, position: Int) -> Bool {
+  times > 0
+    and (repeated(mapping, times - 1).get(start) == position
+      or is_passed(mapping, start, times - 1, position))
+}
+
+proof fn passed_comes_back(mapping: [Int], start: Int, length: Int, times: Int, position: Int) {
+  require fits(mapping, mapping.size), length >= 0, comes_back(mapping, length, start)
+  require is_passed(mapping, start, times, position)
+  claim comes_back(mapping, length, position)
+  decreases times
+
+  repeats_add_up(mapping, times - 1, length)
+  repeats_add_up(mapping, length, times - 1)
+  if is_passed(mapping, start, times - 1, position) {
+    passed_comes_back(mapping, start, length, times - 1, position)
+  }
+}
+
+proof fn whole_cycle_comes_back(mapping: [Int], start: Int, length: Int) {
+  require fits(mapping, mapping.size), length >= 0, comes_back(mapping, length, start)
+  claim every position in 0..mapping.size {
+    if is_passed(mapping, start, length, position) { comes_back(mapping, length, position) }
+  } by {
+    passed_comes_back(mapping, start, length, length, position)
+  }
+}
+
+proof fn multiple_is_divided(divisor: Int, times: Int) {
+  require divisor > 0, times >= 0
+  claim divides(divisor, times * divisor)
+}
+
+proof fn common_multiple(a: Int, b: Int, factor: Int) {
+  require a > 0, b > 0, factor > 0, a % factor == 0, b % factor == 0
+  claim a / factor * b > 0 and divides(b, a / factor * b) and divides(a, a / factor * b)
+
+  multiple_is_divided(b, a / factor)
+  prove a / factor * b == b / factor * a
+  multiple_is_divided(a, b / factor)
+}
+
+proof fn dividing_is_transitive(a: Int, b: Int, c: Int) {
+  about divides(a, b), divides(b, c)
+
+  require divides(a, b), divides(b, c), c >= 0
+
+  claim divides(a, c)
+
+  prove c == c / b * (b / a) * a
+  multiple_is_divided(a, c / b * (b / a))
+}
+
+proof fn comes_back_again(mapping: [Int], length: Int, laps: Int, position: Int) {
+  require fits(mapping, mapping.size), length > 0, laps >= 0, comes_back(mapping, length, position)
+  claim comes_back(mapping, laps * length, position)
+  decreases laps
+
+  if laps > 0 {
+    comes_back_again(mapping, length, laps - 1, position)
+    repeats_add_up(mapping, (laps - 1) * length, length)
+  }
+}
+
+pub proof fn period_is_a_full_circle(mapping: [Int], cycles: [Cycle], steps: Int) {
+  require fits(mapping, mapping.size), steps > 0
+  require every position in 0..mapping.size { is_accounted_for(mapping, cycles, position) }
+  require every cycle in cycles { divides(cycle.length, steps) }
+  claim repeated(mapping, steps) == range_list(0, mapping.size)
+
+  prove every position in 0..mapping.size { repeated(mapping, steps)[position] == position } by {
+    prove is_accounted_for(mapping, cycles, position)
+    if cycles.first_where(cycle => comes_back(mapping, cycle.length, position)) is some(cycle) {
+      prove divides(cycle.length, steps)
+      prove cycle.length > 0 and steps / cycle.length * cycle.length == steps
+      comes_back_again(mapping, cycle.length, steps / cycle.length, position)
+    } else {
+      comes_back_again(mapping, 1, steps, position)
+    }
+  }
+}
