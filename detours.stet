@@ -4,6 +4,10 @@ import ./mapping { follow, identity, is_identity }
 import ./puzzle { Puzzle }
 import ./word { Alphabet, Run, Word }
 
+// The fingerprints of the arrangements that were visited, in order.
+type Trail { fingerprints: List<u64> = [], counts: Map<u64, Int> = Map() }
+  claim every key: u64 { (@counts.get(key) else 0) == @fingerprints.count_of(key) }
+
 // Returns a word with the same effect, and no higher cost, that never visits an arrangement twice.
 pub fn without_detours(puzzle: Puzzle, alphabet: Alphabet, take start: Word) -> Word {
   var word = start
@@ -22,25 +26,43 @@ fn direct_letters(puzzle: Puzzle, alphabet: Alphabet, word: Word) -> List<Run> {
   var state = identity(puzzle.size), letters = List<Run>()
 
   // Whole arrangements would take too much memory, so a match is confirmed by a replay.
-  var fingerprints: List<u64> = [fingerprint(state)]
-  var visited_at = Map.of_pairs([(fingerprint(state), 0)])
+  var trail = Trail {}
+  trail.push(fingerprint(state))
   for run in word.runs {
     letter = Run { ..run, turns: run.turns.sign() }
     for _ in 0..run.turns.abs() {
       follow(edit state, puzzle.mapping_of(alphabet.step_of(letter)))
       letters.push(letter)
       now = fingerprint(state)
-      if visited_at.get(now) is some(first) and does_nothing(puzzle, alphabet, letters[first..]) {
+      if find_detour(puzzle, alphabet, letters, trail, now) is some(first) {
         letters.truncate(first)
-        for later in fingerprints.split_off(first + 1) { _ = visited_at.swap_remove(later) }
+        trail.truncate(first + 1)
       } else {
-        fingerprints.push(now)
-        visited_at[now] = letters.size
+        trail.push(now)
       }
     }
   }
 
   letters
+}
+
+// Where the letters begin a stretch that runs to their end, and comes to nothing. Different
+// arrangements can share a fingerprint, so each earlier visit that had the one `now` is tried.
+fn find_detour(
+  puzzle: Puzzle,
+  alphabet: Alphabet,
+  letters: [Run],
+  trail: Trail,
+  now: u64,
+) -> Size? {
+  if not trail.has(now) { return none }
+
+  // Going backward, this only passes over what is then cut.
+  for first, earlier in reverse trail.fingerprints {
+    if earlier == now and does_nothing(puzzle, alphabet, letters[first..]) { return first }
+  }
+
+  none
 }
 
 fn does_nothing(puzzle: Puzzle, alphabet: Alphabet, letters: [Run]) -> Bool {
@@ -54,4 +76,26 @@ fn fingerprint(mapping: [Int]) -> u64 {
   }
 
   hash
+}
+
+fn Trail.has(self, key: u64) -> Bool {
+  claim result == @fingerprints.has(key)
+
+  (@counts.get(key) else 0) > 0
+}
+
+fn Trail.push(edit self, key: u64) {
+  claim @fingerprints == old @fingerprints + [key]
+
+  @fingerprints.push(key)
+  @counts.increment(key)
+}
+
+fn Trail.truncate(edit self, size: Size) {
+  require size <= @fingerprints.size
+  claim @fingerprints == (old @fingerprints)[..size]
+
+  while @fingerprints.size > size and @fingerprints.pop() is some(key) {
+    @counts.get_or_insert(key, 0) -= 1
+  }
 }
