@@ -1,7 +1,10 @@
 // Verifies that a chain is complete. Nothing about how it was built is trusted: a chain that passes
 // is proved to cover every product of the permutations that it covers.
 import ./chain { Edge, Level, covers, sifts }
-import ./mapping { compose, composed, fits, follow, has_size, is_identity }
+import ./mapping {
+  compose, composed, composing_is_associative, fits, follow, has_size, identity_does_nothing,
+  is_identity,
+}
 
 part proofs/closure
 

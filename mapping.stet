@@ -1,7 +1,7 @@
 // A mapping is a permutation as a bare list: the item at position i goes to position mapping[i].
 // The inner loops work on these, since they can be changed in place.
 
-part proofs/repeating
+part proofs/composing
 
 // Whether the mapping has `size` positions, and sends each of them to one of those.
 pub spec fn fits(mapping: [Int], size: Int) -> Bool {
@@ -19,6 +19,9 @@ pub spec fn is_one_to_one(mapping: [Int]) -> Bool {
 pub spec fn composed(first: [Int], second: [Int]) -> [Int] {
   first.map(position => second.get(position) else position)
 }
+
+// Whether the order of the two makes no difference.
+pub spec fn commute(a: [Int], b: [Int]) -> Bool { composed(a, b) == composed(b, a) }
 
 // What doing the mapping `times` times comes to.
 pub spec fn repeated(mapping: [Int], times: Int) -> [Int] {

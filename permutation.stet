@@ -1,5 +1,9 @@
 // Rearrangements of the positions 0, 1, 2 and so on, which is how moves and targets are given.
-import ./mapping { compose, composed, fits, identity, is_one_to_one }
+import ./mapping {
+  commute, compose, composed, composing_is_associative, fits, identity, is_one_to_one, repeated,
+}
+
+part proofs/turning
 
 // The item at position i goes to `destinations[i]`, and position i gets the item at `sources[i]`.
 pub type Permutation { pub readonly destinations: List<Int>, pub readonly sources: List<Int> }
@@ -100,4 +104,11 @@ pub fn Permutation.apply<T: Copy>(self, items: [T]) -> List<T> {
   claim every from, to in @destinations { identical(result[to], items[from]) }
 
   @sources.map(from => items[from])
+}
+
+// What doing this `turns` times comes to, or undoing it if that's negative.
+pub spec fn Permutation.turned(self, turns: Int) -> [Int] {
+  claim fits(result, @destinations.size)
+
+  if turns >= 0 { repeated(@destinations, turns) } else { repeated(@sources, -turns) }
 }

@@ -24,17 +24,6 @@ spec fn absorbs_all_it_covers(levels: [Level], size: Int, depth: Int) -> Bool {
   }
 }
 
-proof fn composing_is_associative(a: [Int], b: [Int], c: [Int], size: Int) {
-  require fits(a, size), fits(b, size), fits(c, size)
-  claim composed(composed(a, b), c) == composed(a, composed(b, c))
-  claim fits(composed(a, b), size) and fits(composed(b, c), size)
-}
-
-proof fn identity_does_nothing(mapping: [Int], size: Int) {
-  require fits(mapping, size)
-  claim composed(mapping, range_list(0, size)) == mapping
-}
-
 proof fn absorbs_identity(levels: [Level], size: Int, depth: Int) {
   require size >= 0
   claim absorbs(levels, size, depth, range_list(0, size))

@@ -1,7 +1,20 @@
-// Proves that a permutation comes full circle after the period of its cycles.
+// Proves the laws of composing mappings, and that a permutation comes full circle after the period
+// of its cycles.
 part of mapping
 
-pub proof fn repeats_add_up(mapping: [Int], first: Int, second: Int) {
+pub proof fn composing_is_associative(a: [Int], b: [Int], c: [Int], size: Int) {
+  require fits(a, size), fits(b, size), fits(c, size)
+  claim composed(composed(a, b), c) == composed(a, composed(b, c))
+  claim fits(composed(a, b), size) and fits(composed(b, c), size)
+}
+
+pub proof fn identity_does_nothing(mapping: [Int], size: Int) {
+  require fits(mapping, size)
+  claim composed(mapping, range_list(0, size)) == mapping
+  claim composed(range_list(0, size), mapping) == mapping
+}
+
+proof fn repeats_add_up(mapping: [Int], first: Int, second: Int) {
   require fits(mapping, mapping.size), first >= 0, second >= 0
   claim composed(repeated(mapping, first), repeated(mapping, second))
     == repeated(mapping, first + second)

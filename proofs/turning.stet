@@ -1,0 +1,72 @@
+// Proves the rules by which turns of a permutation merge, go around its circle and change places.
+part of permutation
+
+proof fn one_more_turn(effect: Permutation, turns: Int) {
+  claim effect.turned(turns + 1) == composed(effect.turned(turns), effect.destinations)
+  claim effect.turned(turns) == composed(effect.turned(turns + 1), effect.sources)
+}
+
+pub proof fn turns_add_up(effect: Permutation, first: Int, second: Int) {
+  claim composed(effect.turned(first), effect.turned(second)) == effect.turned(first + second)
+  decreases max(second, -second)
+
+  if second > 0 {
+    turns_add_up(effect, first, second - 1)
+    one_more_turn(effect, second - 1)
+    one_more_turn(effect, first + second - 1)
+  } else if second < 0 {
+    turns_add_up(effect, first, second + 1)
+    one_more_turn(effect, second)
+    one_more_turn(effect, first + second)
+  }
+}
+
+pub proof fn laps_do_nothing(effect: Permutation, circle: Int, turns: Int, laps: Int) {
+  require effect.turned(circle) == range_list(0, effect.destinations.size)
+  claim effect.turned(turns + laps * circle) == effect.turned(turns)
+  decreases max(laps, -laps)
+
+  if laps > 0 {
+    laps_do_nothing(effect, circle, turns, laps - 1)
+    turns_add_up(effect, turns + (laps - 1) * circle, circle)
+  } else if laps < 0 {
+    laps_do_nothing(effect, circle, turns, laps + 1)
+    turns_add_up(effect, turns + laps * circle, circle)
+  }
+}
+
+pub proof fn turns_commute(other: [Int], effect: Permutation, turns: Int) {
+  require fits(other, effect.destinations.size), commute(other, effect.destinations)
+  claim commute(other, effect.turned(turns))
+  decreases max(turns, -turns)
+
+  if turns > 0 {
+    turns_commute(other, effect, turns - 1)
+    one_more_turn(effect, turns - 1)
+    products_commute(other, effect.turned(turns - 1), effect.destinations)
+  } else if turns < 0 {
+    turns_commute(other, effect, turns + 1)
+    one_more_turn(effect, turns)
+    inverse_commutes(other, effect)
+    products_commute(other, effect.turned(turns + 1), effect.sources)
+  }
+}
+
+proof fn inverse_commutes(other: [Int], effect: Permutation) {
+  require fits(other, effect.destinations.size), commute(other, effect.destinations)
+  claim commute(other, effect.sources)
+
+  prove every to, from in effect.sources { effect.sources[other[to]] == other[from] } by {
+    prove composed(other, effect.destinations)[from] == composed(effect.destinations, other)[from]
+  }
+}
+
+pub proof fn products_commute(other: [Int], first: [Int], second: [Int]) {
+  require fits(other, other.size), fits(first, other.size), fits(second, other.size)
+  require commute(other, first), commute(other, second)
+  claim commute(other, composed(first, second))
+
+  composing_is_associative(other, first, second, other.size)
+  composing_is_associative(first, other, second, other.size)
+  composing_is_associative(first, second, other, other.size)
+}
