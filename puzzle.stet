@@ -39,6 +39,8 @@ pub fn Puzzle.new(size: Size, take moves: List<Move>) -> Puzzle fails BadMove {
 }
 
 pub fn Puzzle.permits(self, step: Step) -> Bool {
+  claim result == @allows(step)
+
   step.move < @moves.size and (not step.is_reversed or @moves[step.move].reverse_cost is not none)
 }
 
@@ -77,6 +79,8 @@ pub fn Puzzle.effect_of(self, steps: [Step]) -> Permutation {
 
 // Where one step sends the item at each position.
 pub fn Puzzle.mapping_of(self, step: Step) -> [Int] {
+  claim result == @change(step)
+
   effect = @moves[step.move].effect
   if step.is_reversed { effect.sources } else { effect.destinations }
 }
@@ -106,4 +110,18 @@ pub spec fn Puzzle.outcome(self, steps: [Step]) -> [Int] {
 pub spec fn Puzzle.price(self, step: Step) -> Int {
   move = @moves.get(step.move) else return 0
   if step.is_reversed { move.reverse_cost else 0 } else { move.cost }
+}
+
+// Whether the step names a move, and only reverses one that has a reverse cost.
+pub spec fn Puzzle.allows(self, step: Step) -> Bool {
+  move = @moves.get(step.move) else return false
+  move.reverse_cost is not none or not step.is_reversed
+}
+
+// Where the item from each position is after one step.
+pub spec fn Puzzle.change(self, step: Step) -> [Int] {
+  claim fits(result, @size)
+
+  move = @moves.get(step.move) else return range_list(0, @size)
+  if step.is_reversed { move.effect.sources } else { move.effect.destinations }
 }

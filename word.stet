@@ -1,5 +1,9 @@
 // Words are sequences of moves in a compact form, in which moves cancel as they're joined.
-import ./mapping { compose, cycles_of, is_identity, period }
+import ./mapping {
+  commute, compose, composed, composing_is_associative, cycles_of, fits, is_identity, period,
+  period_is_a_full_circle, repeated,
+}
+import ./permutation { Permutation, laps_do_nothing, products_commute, turns_add_up, turns_commute }
 import ./puzzle { Puzzle, Step }
 
 // Making one move `turns` times, or its opposite if that's negative.
@@ -10,18 +14,32 @@ pub data Word { runs: List<Run> = [], cost: i128 = 0, length: Int = 0 }
 
 // A move and its opposite, each by the cheapest step that has its effect. The opposite may be the
 // move in reverse, or another of the user's moves.
-type Axis { forward: Way, backward: Way?, period: Int? }
+type Axis { forward: Way, backward: Way?, period: Int?, effect: ProofOnly<Permutation> }
 type Way { step: Step, cost: Int }
 
 // What words are spelled with. `commutes[a][b]` says that the order of two axes makes no
 // difference.
-pub type Alphabet { axes: List<Axis>, commutes: List<List<Bool>> }
+pub type Alphabet {
+  axes: List<Axis>,
+  commutes: List<List<Bool>>,
+  pub readonly puzzle: ProofOnly<Puzzle>,
+}
+  claim every axis in @axes { is_axis_of(@puzzle, axis) }
+  claim @commutes.size == @axes.size and every a, row in @commutes {
+    row.size == @axes.size and every b, does in row {
+      does == commute(@axes[a].effect.destinations, @axes[b].effect.destinations)
+    }
+  }
 
 // A move that takes more than `longest_run` turns to come full circle is treated as if it never
 // did.
 pub fn Alphabet.new(puzzle: Puzzle, longest_run: Int) -> Alphabet {
+  claim identical(result.puzzle, puzzle)
+
   var cheapest = Map<List<Int>, Way>()
   for number, move in puzzle.moves {
+    invariant every mapping, way in cheapest { is_way_to(puzzle, way, mapping) }
+
     keep_cheaper(edit cheapest, move.effect.destinations, Way {
       step: Step { move: number },
       cost: move.cost,
@@ -37,20 +55,35 @@ pub fn Alphabet.new(puzzle: Puzzle, longest_run: Int) -> Alphabet {
 
   var axes = List<Axis>(), mappings = List<List<Int>>()
   for move in puzzle.moves {
+    invariant every axis in axes { is_axis_of(puzzle, axis) }
+    invariant mappings.size == axes.size
+      and every at, axis in axes { mappings[at] == axis.effect.destinations }
+
     (mapping, opposite) = (move.effect.destinations, move.effect.sources)
     if is_identity(mapping) or mappings.has(mapping) or mappings.has(opposite) { continue }
     forward = cheapest.get(mapping) else panic("every move was added")
     axes.push(Axis {
       forward,
       backward: cheapest.get(opposite),
-      period: period(cycles_of(mapping), longest_run),
+      period: circle_of(move.effect, longest_run),
+      effect: proof_only(move.effect),
     })
 
     mappings.push(mapping)
   }
 
   commutes = mappings.map(a => mappings.map(b => compose(a, b) == compose(b, a)))
-  Alphabet { axes, commutes }
+  Alphabet { axes, commutes, puzzle: proof_only(puzzle) }
+}
+
+// How many turns bring every item back, unless that's over `limit`.
+fn circle_of(effect: Permutation, limit: Int) -> Int? {
+  claim if result is some(turns) { is_full_circle(effect, turns) }
+
+  cycles = cycles_of(effect.destinations)
+  turns = try period(cycles, limit)
+  proof period_is_a_full_circle(effect.destinations, cycles, turns)
+  turns
 }
 
 fn keep_cheaper(edit cheapest: Map<List<Int>, Way>, mapping: [Int], way: Way) {
@@ -151,4 +184,23 @@ fn Alphabet.way_of(self, run: Run) -> Way {
   axis = @axes[run.axis]
   if run.turns >= 0 { return axis.forward }
   axis.backward else panic("a one-way move only turns forward")
+}
+
+// Whether the way is a permitted step with this effect, and has that step's cost.
+spec fn is_way_to(puzzle: Puzzle, way: Way, mapping: [Int]) -> Bool {
+  puzzle.allows(way.step)
+    and puzzle.change(way.step) == mapping
+    and way.cost == puzzle.price(way.step)
+    and way.cost >= 0
+}
+
+spec fn is_full_circle(effect: Permutation, turns: Int) -> Bool {
+  turns > 0 and effect.turned(turns) == range_list(0, effect.destinations.size)
+}
+
+spec fn is_axis_of(puzzle: Puzzle, axis: Axis) -> Bool {
+  axis.effect.destinations.size == puzzle.size
+    and is_way_to(puzzle, axis.forward, axis.effect.destinations)
+    and (if axis.backward is some(way) { is_way_to(puzzle, way, axis.effect.sources) })
+    and (if axis.period is some(turns) { is_full_circle(axis.effect, turns) })
 }
