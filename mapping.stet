@@ -20,6 +20,14 @@ pub spec fn composed(first: [Int], second: [Int]) -> [Int] {
   first.map(position => second.get(position) else position)
 }
 
+// Whether each of the two undoes the other.
+pub spec fn are_opposite(a: [Int], b: [Int]) -> Bool {
+  fits(a, a.size)
+    and fits(b, a.size)
+    and (every from, to in a { b[to] == from })
+    and every to, from in b { a[from] == to }
+}
+
 // Whether the order of the two makes no difference.
 pub spec fn commute(a: [Int], b: [Int]) -> Bool { composed(a, b) == composed(b, a) }
 

@@ -1,10 +1,12 @@
 // Words are sequences of moves in a compact form, in which moves cancel as they're joined.
 import ./mapping {
-  commute, compose, composed, composing_is_associative, cycles_of, fits, is_identity, period,
-  period_is_a_full_circle, repeated,
+  are_opposite, commute, compose, composed, composing_is_associative, cycles_of, fits, is_identity,
+  period, period_is_a_full_circle,
 }
 import ./permutation { Permutation, laps_do_nothing, products_commute, turns_add_up, turns_commute }
 import ./puzzle { Puzzle, Step }
+
+part proofs/words
 
 // Making one move `turns` times, or its opposite if that's negative.
 pub data Run { axis: Size, turns: Int }
@@ -93,6 +95,8 @@ fn keep_cheaper(edit cheapest: Map<List<Int>, Way>, mapping: [Int], way: Way) {
 
 // The single turns that can be made, with one for each different effect.
 pub fn Alphabet.letters(self) -> List<Run> {
+  claim every letter in result { @is_letter(letter) }
+
   var letters = List<Run>()
   for axis, ways in @axes {
     letters.push(Run { axis, turns: 1 })
@@ -103,9 +107,17 @@ pub fn Alphabet.letters(self) -> List<Run> {
 }
 
 // The step that the run makes over and over.
-pub fn Alphabet.step_of(self, run: Run) -> Step { @way_of(run).step }
+pub fn Alphabet.step_of(self, run: Run) -> Step {
+  claim result == @way(run).step
 
-pub fn Alphabet.cost_of(self, run: Run) -> i128 { i128(run.turns.abs()) * @way_of(run).cost }
+  @way_of(run).step
+}
+
+pub fn Alphabet.cost_of(self, run: Run) -> i128 {
+  claim result == @price(run)
+
+  i128(run.turns.abs()) * @way_of(run).cost
+}
 
 pub fn Alphabet.steps(self, word: Word) -> List<Step> {
   var steps = List<Step>()
@@ -115,6 +127,13 @@ pub fn Alphabet.steps(self, word: Word) -> List<Step> {
 
 // Adds a letter, or a run of one, to the end of the word.
 pub fn Alphabet.push(self, edit word: Word, run: Run) {
+  proved require @is_true(word) and (@can_make(run) or @can_go_around(run))
+  claim @is_true(word)
+  claim @effect_of(word.runs) == composed(@effect_of((old word).runs), @change(run))
+  claim if @can_make(run) {
+    is_no_worse(word, (old word).cost + @price(run), (old word).length + moves_in(run))
+  }
+
   cheapest = Run { ..run, turns: @cheapest_turns(run) }
   if cheapest.turns == 0 { return }
   @count_in(edit word, cheapest, 1)
@@ -122,9 +141,23 @@ pub fn Alphabet.push(self, edit word: Word, run: Run) {
 }
 
 pub fn Alphabet.append(self, edit word: Word, next: Word) {
+  proved require @is_true(word) and @is_true(next)
+  claim @is_true(word)
+  claim @effect_of(word.runs) == composed(@effect_of((old word).runs), @effect_of(next.runs))
+  claim word.cost <= (old word).cost + next.cost
+
   word.cost += next.cost
   word.length += next.length
-  for run in next.runs { @join(edit word, run) }
+  for at, run in next.runs {
+    invariant @can_make_all(word.runs)
+    invariant word.cost == @total_price(word.runs) + @total_price(next.runs[at..])
+    invariant word.length == total_moves(word.runs) + total_moves(next.runs[at..])
+    invariant word.cost <= (old word).cost + next.cost
+    invariant @effect_of(word.runs)
+      == composed(@effect_of((old word).runs), @effect_of(next.runs[..at]))
+
+    @join(edit word, run)
+  }
 }
 
 // A one-way move is undone by going on around its circle, unless that circle is too long.
@@ -134,9 +167,18 @@ pub fn Alphabet.can_undo(self, run: Run) -> Bool {
 
 // The word that undoes this one, if each of its runs can be undone.
 pub fn Alphabet.inverse(self, word: Word) -> Word? {
+  proved require @is_true(word)
+  claim if result is some(inverse) {
+    @is_true(inverse) and are_opposite(@effect_of(word.runs), @effect_of(inverse.runs))
+  }
+
   var inverse = Word {}
-  for run in reverse word.runs {
+  for at, run in reverse word.runs {
+    invariant @is_true(inverse)
+      and are_opposite(@effect_of(word.runs[at..]), @effect_of(inverse.runs))
+
     if not @can_undo(run) { return none }
+    proof undoing_one_more(self, word.runs[at..], @effect_of(inverse.runs))
     @push(edit inverse, Run { ..run, turns: -run.turns })
   }
 
@@ -146,13 +188,26 @@ pub fn Alphabet.inverse(self, word: Word) -> Word? {
 // Adds a run that the word's totals already count. It merges with the last run on the same axis, if
 // it commutes with all that's in between.
 fn Alphabet.join(self, edit word: Word, run: Run) {
+  proved require @can_make_all(word.runs) and @can_make(run)
+  claim @can_make_all(word.runs)
+  claim @effect_of(word.runs) == composed(@effect_of((old word).runs), @change(run))
+  claim word.cost - @total_price(word.runs)
+    == (old word).cost - @total_price((old word).runs) - @price(run)
+  claim word.length - total_moves(word.runs)
+    == (old word).length - total_moves((old word).runs) - moves_in(run)
+  claim is_no_worse(word, (old word).cost, (old word).length)
+
   commutes = @commutes[run.axis]
   for at in reverse 0..word.runs.size {
+    invariant every later in word.runs[at..] { commutes[later.axis] }
+
     earlier = word.runs[at]
     if not commutes[earlier.axis] { break }
     if earlier.axis != run.axis { continue }
 
     merged = Run { ..run, turns: @cheapest_turns(Run { ..run, turns: earlier.turns + run.turns }) }
+    proof merging_keeps_effect(self, word.runs, at, run, merged)
+    proof merging_costs_no_more(self, earlier, run)
     @count_in(edit word, earlier, -1)
     @count_in(edit word, run, -1)
     @count_in(edit word, merged, 1)
@@ -165,9 +220,17 @@ fn Alphabet.join(self, edit word: Word, run: Run) {
 
 // The turns that have the run's effect for the least cost, or else in the fewest moves.
 fn Alphabet.cheapest_turns(self, run: Run) -> Int {
+  proved require @can_make(run) or @can_go_around(run)
+  claim @can_make(Run { ..run, turns: result })
+  claim @turned(run.axis, result) == @change(run)
+  claim if @can_make(run) {
+    (@price_of_turns(run.axis, result), magnitude(result)) <= (@price(run), moves_in(run))
+  }
+
   axis = @axes[run.axis]
   circle = axis.period else return run.turns
   ahead = run.turns.floor_mod(circle)
+  proof nearest_turns_are_cheapest(self, run.axis, circle, run.turns, ahead)
   backward = axis.backward else return ahead
   behind = circle - ahead
   is_nearer_behind =
@@ -181,9 +244,81 @@ fn Alphabet.count_in(self, edit word: Word, run: Run, sign: Int) {
 }
 
 fn Alphabet.way_of(self, run: Run) -> Way {
+  claim result == @way(run)
+
   axis = @axes[run.axis]
   if run.turns >= 0 { return axis.forward }
   axis.backward else panic("a one-way move only turns forward")
+}
+
+// Whether the word's moves can all be made, and its recorded cost and length are theirs.
+pub spec fn Alphabet.is_true(self, word: Word) -> Bool {
+  @can_make_all(word.runs)
+    and word.cost == @total_price(word.runs)
+    and word.length == total_moves(word.runs)
+}
+
+// Where the item from each position is after the runs.
+pub spec fn Alphabet.effect_of(self, runs: [Run]) -> [Int] {
+  claim fits(result, @puzzle.size)
+
+  last = runs.last() else return range_list(0, @puzzle.size)
+  composed(@effect_of(runs[..runs.size - 1]), @change(last))
+}
+
+pub spec fn Alphabet.change(self, run: Run) -> [Int] { @turned(run.axis, run.turns) }
+
+spec fn Alphabet.turned(self, axis: Int, turns: Int) -> [Int] {
+  claim fits(result, @puzzle.size)
+
+  known = @axes.get(axis) else return range_list(0, @puzzle.size)
+  known.effect.turned(turns)
+}
+
+pub spec fn Alphabet.can_make(self, run: Run) -> Bool {
+  axis = @axes.get(run.axis) else return false
+  run.turns >= 0 or axis.backward is not none
+}
+
+pub spec fn Alphabet.can_make_all(self, runs: [Run]) -> Bool {
+  every run in runs { @can_make(run) }
+}
+
+pub spec fn Alphabet.is_letter(self, run: Run) -> Bool { @can_make(run) and moves_in(run) == 1 }
+
+pub spec fn Alphabet.can_go_around(self, run: Run) -> Bool {
+  @axes.get(run.axis) is some(axis) and axis.period is not none
+}
+
+pub spec fn Alphabet.price(self, run: Run) -> Int { @price_of_turns(run.axis, run.turns) }
+
+spec fn Alphabet.price_of_turns(self, axis: Int, turns: Int) -> Int {
+  claim result >= 0
+
+  known = @axes.get(axis) else return 0
+  if turns >= 0 {
+    turns * known.forward.cost
+  } else {
+    -turns * (known.backward else known.forward).cost
+  }
+}
+
+pub spec fn Alphabet.total_price(self, runs: [Run]) -> Int { runs.sum(run => @price(run)) }
+
+pub spec fn moves_in(run: Run) -> Int { magnitude(run.turns) }
+
+pub spec fn total_moves(runs: [Run]) -> Int { runs.sum(run => moves_in(run)) }
+
+spec fn magnitude(turns: Int) -> Int { max(turns, -turns) }
+
+// Whether the word is cheaper than `cost`, or as cheap and no longer than `length`.
+pub spec fn is_no_worse(word: Word, cost: Int, length: Int) -> Bool {
+  word.cost < cost or (word.cost == cost and word.length <= length)
+}
+
+spec fn Alphabet.way(self, run: Run) -> Way {
+  axis = @axes.get(run.axis) else return Way { step: Step { move: 0 }, cost: 0 }
+  if run.turns >= 0 { axis.forward } else { axis.backward else axis.forward }
 }
 
 // Whether the way is a permitted step with this effect, and has that step's cost.
