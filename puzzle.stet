@@ -106,6 +106,13 @@ pub spec fn Puzzle.outcome(self, steps: [Step]) -> [Int] {
   composed(before, if last.is_reversed { move.effect.sources } else { move.effect.destinations })
 }
 
+// Whether no stretch of the steps comes to nothing.
+pub spec fn Puzzle.is_direct(self, steps: [Step]) -> Bool {
+  every end in 1..=steps.size {
+    every first in 0..end { @outcome(steps[first..end]) != range_list(0, @size) }
+  }
+}
+
 // What the user pays for a permitted step.
 pub spec fn Puzzle.price(self, step: Step) -> Int {
   move = @moves.get(step.move) else return 0

@@ -6,7 +6,7 @@ import ./mapping {
 import ./permutation { Permutation, laps_do_nothing, products_commute, turns_add_up, turns_commute }
 import ./puzzle { Puzzle, Step }
 
-part proofs/words
+part proofs/words, proofs/spelling
 
 // Making one move `turns` times, or its opposite if that's negative.
 pub data Run { axis: Size, turns: Int }
@@ -109,6 +109,9 @@ pub fn Alphabet.letters(self) -> List<Run> {
 // The step that the run makes over and over.
 pub fn Alphabet.step_of(self, run: Run) -> Step {
   claim result == @way(run).step
+  claim if @is_letter(run) { @puzzle.change(result) == @change(run) } by {
+    letter_is_its_step(self, run)
+  }
 
   @way_of(run).step
 }
@@ -120,8 +123,15 @@ pub fn Alphabet.cost_of(self, run: Run) -> i128 {
 }
 
 pub fn Alphabet.steps(self, word: Word) -> List<Step> {
+  claim result == @spelling(letters_of(word.runs))
+
   var steps = List<Step>()
-  for run in word.runs { steps.grow_by(run.turns.abs(), @step_of(run)) }
+  for at, run in word.runs {
+    invariant steps == @spelling(letters_of(word.runs[..at]))
+
+    steps.grow_by(run.turns.abs(), @step_of(run))
+  }
+
   steps
 }
 
@@ -266,6 +276,26 @@ pub spec fn Alphabet.effect_of(self, runs: [Run]) -> [Int] {
   composed(@effect_of(runs[..runs.size - 1]), @change(last))
 }
 
+// The runs as single turns.
+pub spec fn letters_of(runs: [Run]) -> [Run] {
+  last = runs.last() else return []
+  letters_of(runs[..runs.size - 1]) + copies_of(letter_of(last), moves_in(last))
+}
+
+pub spec fn letter_of(run: Run) -> Run {
+  Run { axis: run.axis, turns: if run.turns < 0 { -1 } else { 1 } }
+}
+
+pub spec fn copies_of(letter: Run, count: Int) -> [Run] { range_list(0, count).map(_ => letter) }
+
+pub spec fn Alphabet.spelling(self, letters: [Run]) -> [Step] {
+  letters.map(letter => @way(letter).step)
+}
+
+pub spec fn Alphabet.are_letters(self, runs: [Run]) -> Bool {
+  every run in runs { @is_letter(run) }
+}
+
 pub spec fn Alphabet.change(self, run: Run) -> [Int] { @turned(run.axis, run.turns) }
 
 spec fn Alphabet.turned(self, axis: Int, turns: Int) -> [Int] {
@@ -303,11 +333,19 @@ spec fn Alphabet.price_of_turns(self, axis: Int, turns: Int) -> Int {
   }
 }
 
-pub spec fn Alphabet.total_price(self, runs: [Run]) -> Int { runs.sum(run => @price(run)) }
+pub spec fn Alphabet.total_price(self, runs: [Run]) -> Int {
+  claim result >= 0
+
+  runs.sum(run => @price(run))
+}
 
 pub spec fn moves_in(run: Run) -> Int { magnitude(run.turns) }
 
-pub spec fn total_moves(runs: [Run]) -> Int { runs.sum(run => moves_in(run)) }
+pub spec fn total_moves(runs: [Run]) -> Int {
+  claim result >= 0
+
+  runs.sum(run => moves_in(run))
+}
 
 spec fn magnitude(turns: Int) -> Int { max(turns, -turns) }
 

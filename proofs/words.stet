@@ -12,10 +12,6 @@ pub proof fn effects_join(alphabet: Alphabet, first: [Run], second: [Run]) {
   }
 }
 
-proof fn effect_of_one(alphabet: Alphabet, run: Run) {
-  claim alphabet.effect_of([run]) == alphabet.change(run)
-}
-
 proof fn passes_over(alphabet: Alphabet, run: Run, runs: [Run]) {
   require run.axis < alphabet.axes.size, alphabet.can_make_all(runs)
   require every other in runs { alphabet.commutes[run.axis][other.axis] }

@@ -1,0 +1,69 @@
+// Proves that a word's steps do and cost what its runs do.
+part of word
+
+proof fn letter_is_its_step(alphabet: Alphabet, letter: Run) {
+  spec step = alphabet.way(letter).step
+
+  require alphabet.is_letter(letter)
+
+  claim alphabet.puzzle.allows(step) and alphabet.puzzle.price(step) == alphabet.price(letter)
+  claim alphabet.puzzle.change(step) == alphabet.change(letter)
+
+  prove is_axis_of(alphabet.puzzle, alphabet.axes[letter.axis])
+}
+
+pub proof fn letters_are_their_steps(alphabet: Alphabet, letters: [Run]) {
+  spec puzzle = alphabet.puzzle
+  spec steps = alphabet.spelling(letters)
+
+  require alphabet.are_letters(letters)
+
+  claim every step in steps { puzzle.allows(step) }
+  claim puzzle.outcome(steps) == alphabet.effect_of(letters)
+  claim steps.sum(step => puzzle.price(step)) == alphabet.total_price(letters)
+
+  decreases letters.size
+
+  if letters.last() is some(last) {
+    letters_are_their_steps(alphabet, letters[..letters.size - 1])
+    letter_is_its_step(alphabet, last)
+    prove steps[..steps.size - 1] == alphabet.spelling(letters[..letters.size - 1])
+  }
+}
+
+proof fn copies_make_a_run(alphabet: Alphabet, letter: Run, count: Int) {
+  spec letters = copies_of(letter, count)
+
+  require alphabet.is_letter(letter), count >= 0
+
+  claim alphabet.effect_of(letters) == alphabet.turned(letter.axis, count * letter.turns)
+  claim alphabet.total_price(letters) == alphabet.price_of_turns(letter.axis, count * letter.turns)
+
+  decreases count
+
+  if count > 0 {
+    copies_make_a_run(alphabet, letter, count - 1)
+    prove letters[..count - 1] == copies_of(letter, count - 1)
+    turns_add_up(alphabet.axes[letter.axis].effect, (count - 1) * letter.turns, letter.turns)
+  }
+}
+
+pub proof fn runs_are_their_letters(alphabet: Alphabet, runs: [Run]) {
+  spec letters = letters_of(runs)
+
+  require alphabet.can_make_all(runs)
+
+  claim alphabet.are_letters(letters) and letters.size == total_moves(runs)
+  claim alphabet.effect_of(letters) == alphabet.effect_of(runs)
+  claim alphabet.total_price(letters) == alphabet.total_price(runs)
+
+  decreases runs.size
+
+  if runs.last() is some(last) {
+    before = runs[..runs.size - 1]
+    runs_are_their_letters(alphabet, before)
+    copies_make_a_run(alphabet, letter_of(last), moves_in(last))
+    prove moves_in(last) * letter_of(last).turns == last.turns
+    effects_join(alphabet, letters_of(before), copies_of(letter_of(last), moves_in(last)))
+  }
+}
