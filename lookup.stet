@@ -1,5 +1,6 @@
 // Reads answers off the tables.
 import ./mapping { follow }
+import ./openings { are_openings }
 import ./permutation { Permutation }
 import ./tables { Sequence, Tables }
 import ./word { Alphabet, Word }
@@ -12,6 +13,9 @@ pub fn look_up(
   openings: [Sequence],
   target: Permutation,
 ) -> Word? {
+  proved require tables.are_true(alphabet) and are_openings(openings, alphabet)
+  claim if result is some(word) { alphabet.is_true(word) }
+
   items = tables.list.map(each_table => target.sources[each_table.base])
   var route = copy items
   var best_route = copy items

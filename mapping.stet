@@ -68,6 +68,11 @@ pub fn is_identity(mapping: [Int]) -> Bool {
 }
 
 pub fn inverted(mapping: [Int]) -> List<Int> {
+  claim result.size == mapping.size
+  claim if is_one_to_one(mapping) {
+    every from, to in mapping { result[to] == from }
+  }
+
   var inverse = List.filled(mapping.size, 0)
   for from, to in mapping { inverse[to] = from }
   inverse

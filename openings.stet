@@ -11,12 +11,18 @@ type Lead { cost: i128, length: Int, opening: Size, letter: Run }
 // Returns the empty sequence, the cheapest sequences for the `count` cheapest other effects, and
 // any single move that isn't among those. This is Dijkstra's algorithm.
 pub fn find_openings(puzzle: Puzzle, alphabet: Alphabet, count: Size) -> List<Sequence> {
+  proved require identical(alphabet.puzzle, puzzle)
+  claim are_openings(result, alphabet)
+
   letters = alphabet.letters()
   var openings: List<Sequence> = [Sequence { word: Word {}, effect: identity(puzzle.size) }]
   var seen = Set.of([openings[0].effect]), leads = Heap<Lead>()
   add_leads(edit leads, alphabet, letters, openings)
 
   while leads.pop(is_nearer) is some(lead) {
+    invariant are_openings(openings, alphabet)
+    invariant every waiting in leads.items() { alphabet.is_letter(waiting.letter) }
+
     if openings.size > count and lead.opening != 0 { continue }
     start = openings[lead.opening]
     effect = compose(start.effect, puzzle.mapping_of(alphabet.step_of(lead.letter)))
@@ -34,6 +40,8 @@ pub fn find_openings(puzzle: Puzzle, alphabet: Alphabet, count: Size) -> List<Se
 
 // Adds the ways to go on from the last opening.
 fn add_leads(edit leads: Heap<Lead>, alphabet: Alphabet, letters: [Run], openings: [Sequence]) {
+  claim every lead in leads.items() { (old leads).items().has(lead) or letters.has(lead.letter) }
+
   opening = openings.size - 1
   word = openings[opening].word
   for letter in letters {
@@ -45,3 +53,10 @@ fn add_leads(edit leads: Heap<Lead>, alphabet: Alphabet, letters: [Run], opening
 }
 
 fn is_nearer(a: Lead, b: Lead) -> Bool { (a.cost, a.length) < (b.cost, b.length) }
+
+// Whether the sequences are true, and the first is free.
+pub spec fn are_openings(openings: [Sequence], alphabet: Alphabet) -> Bool {
+  openings.size > 0
+    and openings[0].word.cost == 0
+    and every opening in openings { opening.is_true(alphabet) }
+}

@@ -2,11 +2,13 @@
 // the factorization problem in permutation groups" (1998). It only proposes entries, and the tables
 // decide which to keep.
 import random
-import ./mapping { cycles_of, follow, identity, inverted, period }
+import ./mapping { are_opposite, composed, cycles_of, fits, follow, identity, inverted, period }
 import ./puzzle { Puzzle }
 import ./tables { Sequence, Tables }
 import ./tricks { Tricks }
 import ./word { Alphabet, Run, Word }
+
+part proofs/setups
 
 // The longest sequence that's tried starts at this many moves, and grows by a quarter in each
 // round. Short entries come first that way, and the longer ones build on them. It goes on growing
@@ -29,8 +31,16 @@ pub type Search {
   ceilings: List<i128?>,
   tricks: Tricks,
 }
+  claim @size == @alphabet.puzzle.size
+    and @reach <= @max_entry_moves
+    and @tricks.are_true(@alphabet)
+  claim every letter in @letters {
+    @alphabet.is_letter(letter.run) and letter.mapping == @alphabet.change(letter.run)
+  }
 
 pub fn Search.new(puzzle: Puzzle, max_entry_moves: Int, seed: Int) -> Search {
+  claim identical(result.alphabet.puzzle, puzzle) and result.max_entry_moves == max_entry_moves
+
   alphabet = Alphabet.new(puzzle, max_entry_moves)
   letters =
     alphabet.letters().map(run => Letter { run, mapping: puzzle.mapping_of(alphabet.step_of(run)) })
@@ -52,11 +62,12 @@ pub fn Search.is_at_full_reach(self) -> Bool { @reach == @max_entry_moves }
 
 // Makes a few tries for each entry that the tables have room for.
 pub fn Search.run_round(edit self, edit tables: Tables) {
-  claim tables.improves_on(old tables)
+  proved require @can_build_on(tables)
+  claim tables.improves_on(old tables) and @can_build_on(tables)
 
   @ceilings = tables.ceilings()
   for level in 0..tables.list.size {
-    invariant tables.improves_on(old tables)
+    invariant tables.improves_on(old tables) and @can_build_on(tables)
 
     @try_walk(edit tables)
     for _ in 0..tables.list[level].sources.size {
@@ -72,10 +83,13 @@ pub fn Search.run_round(edit self, edit tables: Tables) {
 
 // Tries each beginning of a random word.
 fn Search.try_walk(edit self, edit tables: Tables) {
-  claim tables.improves_on(old tables)
+  proved require @can_build_on(tables)
+  claim tables.improves_on(old tables) and @can_build_on(tables)
 
   var walk = Sequence { word: Word {}, effect: identity(@size) }
   for letter in @random_letters() {
+    invariant walk.is_true(@alphabet) and @can_build_on(tables)
+
     @alphabet.push(edit walk.word, @letters[letter].run)
     follow(edit walk.effect, @letters[letter].mapping)
     @sift(edit tables, walk)
@@ -85,6 +99,8 @@ fn Search.try_walk(edit self, edit tables: Tables) {
 
 // Repeats a sequence until all but its shortest cycles have come around, which often makes a trick.
 fn Search.try_repeating(edit self, sequence: Sequence) {
+  proved require sequence.is_true(@alphabet)
+
   cycles = cycles_of(sequence.effect)
   shortest = cycles.map(cycle => cycle.length).min() else return
   others = cycles.filter(cycle => cycle.length != shortest)
@@ -93,23 +109,34 @@ fn Search.try_repeating(edit self, sequence: Sequence) {
   if @ceilings[0] is some(ceiling) and times * sequence.word.cost >= ceiling { return }
 
   var repeated = copy sequence
-  for _ in 1..times { @extend(edit repeated, sequence) }
+  for _ in 1..times {
+    invariant repeated.is_true(@alphabet)
+
+    @extend(edit repeated, sequence)
+  }
+
   @tricks.offer(repeated)
 }
 
 // Tries the trick on other positions, as a person would: make a few setup moves, do the trick, and
 // undo the setup. That only adds to its length, where each product of entries doubles it.
 fn Search.try_setups(edit self, edit tables: Tables, trick: Sequence) {
-  claim tables.improves_on(old tables)
+  proved require @can_build_on(tables) and trick.is_true(@alphabet)
+  claim tables.improves_on(old tables) and @can_build_on(tables)
 
   // After each letter, `before`, the trick and `after` would send `sources` to `destinations`, and
   // move nothing else. `before` is built in reverse, and is only there for its cost and length.
   var sources = identity(@size).filter(position => trick.effect[position] != position)
   var destinations = sources.map(source => trick.effect[source])
   var before = Word {}, after = Word {}
+  proof nothing_is_carried_yet(trick.effect, sources, destinations)
   for letter in @random_letters() {
+    invariant @alphabet.is_true(before) and @alphabet.is_true(after) and @can_build_on(tables)
+    invariant is_carried(trick.effect, @alphabet.effect_of(after.runs), sources, destinations)
+
     Letter { run, mapping } = @letters[letter]
     if not @alphabet.can_undo(run) { return }
+    proof carrying_on(trick.effect, @alphabet.effect_of(after.runs), sources, destinations, mapping)
     @alphabet.push(edit before, Run { ..run, turns: -run.turns })
     @alphabet.push(edit after, run)
     if before.length + trick.word.length + after.length > @reach { return }
@@ -120,13 +147,42 @@ fn Search.try_setups(edit self, edit tables: Tables, trick: Sequence) {
     cost = before.cost + trick.word.cost + after.cost
     if not tables.wants(tables.level_of[destinations[first]], sources[first], cost) { continue }
 
-    var word = @alphabet.inverse(after) else panic("each letter can be undone")
-    @alphabet.append(edit word, trick.word)
-    @alphabet.append(edit word, after)
-    var effect = identity(@size)
-    for at, source in sources { effect[source] = destinations[at] }
-    @sift(edit tables, Sequence { word, effect })
+    @sift(edit tables, @with_setup(trick, after, sources, destinations))
   }
+}
+
+// Undoes `after`, does the trick and makes `after`, which sends `sources` to `destinations`.
+fn Search.with_setup(
+  self,
+  trick: Sequence,
+  after: Word,
+  sources: [Int],
+  destinations: [Int],
+) -> Sequence {
+  spec setup = @alphabet.effect_of(after.runs)
+
+  proved require trick.is_true(@alphabet) and @alphabet.is_true(after)
+  proved require is_carried(trick.effect, setup, sources, destinations)
+  claim result.is_true(@alphabet)
+
+  var word = @alphabet.inverse(after) else panic("each letter can be undone")
+  spec undoing = @alphabet.effect_of(word.runs)
+  spec wanted = composed(composed(undoing, trick.effect), setup)
+  proof setup_carries_the_trick(undoing, trick.effect, setup, sources, destinations, wanted)
+  @alphabet.append(edit word, trick.word)
+  @alphabet.append(edit word, after)
+  prove @alphabet.effect_of(word.runs) == wanted
+
+  var effect = identity(@size)
+  for at, source in sources {
+    invariant effect.size == wanted.size and every position, to in effect {
+      to == wanted[position] or (to == position and not sources[..at].has(position))
+    }
+
+    effect[source] = destinations[at]
+  }
+
+  Sequence { word, effect }
 }
 
 // Now and then a letter is repeated, since a walk by single turns seldom gets far around a
@@ -143,7 +199,8 @@ fn Search.random_letters(edit self) -> List<Int> {
 
 // Tries an entry of this level together with one of the same level or a deeper one.
 fn Search.try_product(edit self, edit tables: Tables, level: Size) {
-  claim tables.improves_on(old tables)
+  proved require @can_build_on(tables)
+  claim tables.improves_on(old tables) and @can_build_on(tables)
 
   other_level = if @rng.chance(0.5) { level } else { level + @rng.below(tables.list.size - level) }
   (first_level, second_level) = if @rng.chance(0.5) {
@@ -167,10 +224,13 @@ fn any_entry(tables: Tables, level: Size, edit rng: random.Rng) -> read Sequence
 // Offers the sequence at the first level that it disturbs. Then it puts that level right with an
 // entry, which gives a candidate for a deeper level, and so on until it's too dear or too long.
 fn Search.sift(edit self, edit tables: Tables, take start: Sequence) {
-  claim tables.improves_on(old tables)
+  proved require @can_build_on(tables) and start.is_true(@alphabet)
+  claim tables.improves_on(old tables) and @can_build_on(tables)
 
   var candidate = start
   for level in 0..tables.list.size {
+    invariant candidate.is_true(@alphabet) and @can_build_on(tables)
+
     base = tables.list[level].base
     strayed_to = candidate.effect[base]
     if strayed_to == base { continue }
@@ -190,13 +250,26 @@ fn Search.sift(edit self, edit tables: Tables, take start: Sequence) {
 }
 
 fn Search.extend(self, edit sequence: Sequence, next: Sequence) {
+  proved require sequence.is_true(@alphabet) and next.is_true(@alphabet)
+  claim sequence.is_true(@alphabet)
+
   @alphabet.append(edit sequence.word, next.word)
   follow(edit sequence.effect, next.effect)
 }
 
 // Returns none if the inverse would be too long.
 fn Search.inverse(self, sequence: Sequence) -> Sequence? {
+  proved require sequence.is_true(@alphabet)
+  claim if result is some(inverse) {
+    inverse.is_true(@alphabet) and inverse.word.length <= @max_entry_moves
+  }
+
   word = try @alphabet.inverse(sequence.word)
   if word.length > @reach { return none }
   Sequence { word, effect: inverted(sequence.effect) }
+}
+
+// Whether the entries are true sequences of this puzzle's moves, and none is too long.
+pub spec fn Search.can_build_on(self, tables: Tables) -> Bool {
+  tables.are_true(@alphabet) and tables.are_within(@max_entry_moves)
 }

@@ -3,7 +3,7 @@ import big
 import ./detours { without_detours }
 import ./group { Group }
 import ./lookup { look_up }
-import ./openings { find_openings }
+import ./openings { are_openings, find_openings }
 import ./order { choose_order }
 import ./permutation { Permutation }
 import ./puzzle { Puzzle, Step }
@@ -51,13 +51,19 @@ WrongSize is Shown {
 }
 
 pub type Solver { group: Group, tables: Tables, search: Search, openings: List<Sequence> }
+  claim identical(@search.alphabet.puzzle, @group.puzzle)
+  claim @tables.are_true(@search.alphabet) and @tables.are_within(@move_limit())
+  claim are_openings(@openings, @search.alphabet)
   claim every pub method {
-    @tables.improves_on(old @tables) and identical(@group, old @group)
+    @tables.improves_on(old @tables)
+      and identical(@group, old @group)
+      and @move_limit() == (old self).move_limit()
   }
 
 // A solver whose tables are complete, and already fairly cheap.
 pub fn Solver.new(take puzzle: Puzzle, options: Options = Options {}) -> Solver fails GaveUp {
   claim if succeeds { result.puzzle() == old puzzle and result.has_full_tables() }
+  claim if succeeds { result.move_limit() == options.max_entry_moves }
 
   var solver = Solver.start(puzzle, options)
   solver.complete()
@@ -67,7 +73,7 @@ pub fn Solver.new(take puzzle: Puzzle, options: Options = Options {}) -> Solver 
 
 // A solver whose tables are still empty, for a caller that wants to decide how long to search.
 pub fn Solver.start(take puzzle: Puzzle, options: Options = Options {}) -> Solver {
-  claim result.puzzle() == old puzzle
+  claim result.puzzle() == old puzzle and result.move_limit() == options.max_entry_moves
 
   search = Search.new(puzzle, options.max_entry_moves, options.seed)
   openings = find_openings(puzzle, search.alphabet, options.openings)
@@ -152,6 +158,8 @@ pub fn Solver.is_complete(self) -> Bool {
 }
 
 pub spec fn Solver.has_full_tables(self) -> Bool { @tables.are_full() }
+
+pub spec fn Solver.move_limit(self) -> Int { @search.max_entry_moves }
 
 pub fn Solver.missing_entries(self) -> Int { @tables.missing() }
 

@@ -1,6 +1,6 @@
 // The tables, which put one position right at a time without disturbing the earlier ones.
 import ./group { Orbit }
-import ./word { Word }
+import ./word { Alphabet, Word, letters_are_their_steps, letters_of, runs_are_their_letters }
 
 // A word, with where it sends the item at each position.
 pub data Sequence { word: Word, effect: List<Int> }
@@ -20,6 +20,10 @@ pub type Tables { pub readonly list: List<Table>, pub readonly level_of: List<Si
   }
 
 pub fn Tables.new(size: Size, orbits: [Orbit]) -> Tables {
+  claim every each_table in result.list {
+    every entry in each_table.entries { entry is none }
+  }
+
   list = orbits.map(orbit => Table {
     base: orbit.base,
     sources: orbit.positions.filter(position => position != orbit.base),
@@ -35,6 +39,11 @@ pub fn Tables.new(size: Size, orbits: [Orbit]) -> Tables {
 // cheap. Returns whether it was stored.
 pub fn Tables.offer(edit self, sequence: Sequence) -> Bool {
   claim result or identical(self, old self)
+  claim every level, each_table in @list {
+    every source, entry in each_table.entries {
+      entry == sequence or entry == (old @list)[level].entries[source]
+    }
+  }
 
   level = @list.find_where(each_table => sequence.effect[each_table.base] != each_table.base)
     else return false
@@ -80,6 +89,43 @@ pub fn Tables.cost_bound(self) -> i128 {
   }
 
   bound
+}
+
+// Whether the recorded effect, cost and length are those of the sequence's moves.
+pub spec fn Sequence.is_true(self, alphabet: Alphabet) -> Bool {
+  alphabet.is_true(@word) and @effect == alphabet.effect_of(@word.runs)
+}
+
+// What being true means in the user's terms.
+pub proof fn true_sequence_is_what_its_steps_do(sequence: Sequence, alphabet: Alphabet) {
+  spec puzzle = alphabet.puzzle
+  spec steps = alphabet.spelling(letters_of(sequence.word.runs))
+
+  require sequence.is_true(alphabet)
+
+  claim every step in steps { puzzle.allows(step) }
+  claim sequence.effect == puzzle.outcome(steps)
+  claim sequence.word.cost == steps.sum(step => puzzle.price(step))
+  claim sequence.word.length == steps.size
+
+  runs_are_their_letters(alphabet, sequence.word.runs)
+  letters_are_their_steps(alphabet, letters_of(sequence.word.runs))
+}
+
+pub spec fn Tables.are_true(self, alphabet: Alphabet) -> Bool {
+  every each_table in @list {
+    every entry in each_table.entries {
+      if entry is some(sequence) { sequence.is_true(alphabet) }
+    }
+  }
+}
+
+pub spec fn Tables.are_within(self, max_moves: Int) -> Bool {
+  every each_table in @list {
+    every entry in each_table.entries {
+      if entry is some(sequence) { sequence.word.length <= max_moves }
+    }
+  }
 }
 
 pub spec fn Tables.are_full(self) -> Bool {

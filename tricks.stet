@@ -4,6 +4,7 @@ import random
 import ./mapping { cycles_of, identity }
 import ./puzzle { Puzzle }
 import ./tables { Sequence }
+import ./word { Alphabet }
 
 const capacity = 64
 
@@ -43,6 +44,10 @@ pub fn Tricks.offer(edit self, sequence: Sequence) {
 pub fn Tricks.pick(self, edit rng: random.Rng) -> read Sequence? {
   if @list.is_empty() { return none }
   @list[rng.below(1 + rng.below(1 + rng.below(@list.size)))].sequence
+}
+
+pub spec fn Tricks.are_true(self, alphabet: Alphabet) -> Bool {
+  every trick in @list { trick.sequence.is_true(alphabet) }
 }
 
 // Names each position's track by the lowest position on it.
