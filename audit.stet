@@ -8,22 +8,22 @@ import ./mapping {
 
 part proofs/closure
 
-// Whether the chain covers the identity, and with any two permutations, their product.
+// Whether the chain covers the identity, and following a mapping by one that it covers never
+// changes whether it's covered. So it covers products and inverses.
 pub spec fn is_closed(levels: [Level], size: Int) -> Bool {
   covers(levels, 0, range_list(0, size)) and every first: List<Int>, second: List<Int> {
-    if fits(first, size)
-        and fits(second, size)
-        and covers(levels, 0, first)
-        and covers(levels, 0, second) {
-      covers(levels, 0, composed(first, second))
+    if fits(first, size) and fits(second, size) and covers(levels, 0, second) {
+      covers(levels, 0, composed(first, second)) == covers(levels, 0, first)
     }
   }
 }
 
 pub fn passes_audit(levels: [Level], size: Size) -> Bool {
-  claim if result { is_closed(levels, size) }
+  claim if result {
+    is_closed(levels, size) and every level in levels { is_indexed(level, size) }
+  }
 
-  if not levels.all(level => check_shape(level, size)) { return false }
+  if not levels.all(level => check_shape(level, size) and check_index(level, size)) { return false }
   for depth, level in levels {
     if not check_cosets(level) or not check_round_trips(levels, depth) { return false }
     if depth + 1 < levels.size and not check_generators(level, levels[depth + 1]) { return false }
@@ -78,6 +78,28 @@ fn check_shape(level: Level, size: Size) -> Bool {
     and is_identity(level.cosets[0].homeward)
     and level.coset_at.all(slot => (slot else 0) < level.cosets.size)
     and level.generators.all(generator => has_size(generator.mapping, size))
+}
+
+// The coset that's listed for a position takes the base's item there, and the base has the first.
+pub spec fn is_indexed(level: Level, size: Int) -> Bool {
+  level.coset_at.size == size
+    and level.coset_at.get(level.base) is some(home)
+    and home == 0
+    and every position, slot in level.coset_at {
+      if slot is some(at) {
+        level.cosets.get(at) is some(coset) and coset.outward.get(level.base) == position
+      }
+    }
+}
+
+fn check_index(level: Level, size: Size) -> Bool {
+  claim if result and is_well_shaped(level, size) { is_indexed(level, size) }
+
+  for position, slot in level.coset_at {
+    if slot is some(at) and level.cosets[at].outward[level.base] != position { return false }
+  }
+
+  true
 }
 
 // Each coset after the first is an earlier one followed by a generator.

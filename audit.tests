@@ -1,7 +1,7 @@
 import ./chain { build_chain }
 import ./mapping { identity }
 import ./puzzle { Puzzle }
-import ./tests/samples { cube, small_puzzle }
+import ./tests/samples { cube, cycles, puzzle_of, small_puzzle, two_way }
 
 fn chain_of(puzzle: Puzzle) -> List<Level> {
   build_chain(identity(puzzle.size), puzzle.moves.map(move => move.effect.destinations))
@@ -10,6 +10,14 @@ fn chain_of(puzzle: Puzzle) -> List<Level> {
 test "a chain that was built in full passes" (seed: Int) {
   puzzle = small_puzzle(seed)
   expect passes_audit(chain_of(puzzle), puzzle.size)
+}
+
+// Every round trip is still covered, so only the check of the index sees this.
+test "a chain that lists a coset for positions that it doesn't lead to doesn't pass" {
+  var levels = chain_of(puzzle_of([two_way("swap", cycles(3, [[1, 2]]))]))
+  expect passes_audit(levels, 3)
+  levels[0].coset_at = [0, 0, 0]
+  expect not passes_audit(levels, 3)
 }
 
 type Damage = drop_level | drop_coset | wrong_way_home | wrong_origin | wrong_generator

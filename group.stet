@@ -1,12 +1,16 @@
 // The arrangements that a puzzle's moves can reach.
 import big
-import ./audit { is_closed, passes_audit }
+import ./audit { is_closed, is_indexed, passes_audit }
 import ./chain { Level, build_chain, covers, sifts }
+import ./mapping { composed, fits }
 import ./permutation { Permutation }
 import ./puzzle { Puzzle, Step }
 
+part proofs/orbits
+
 pub type Group { pub readonly puzzle: Puzzle, levels: List<Level> }
   claim is_closed(@levels, @puzzle.size) and covers_moves(@levels, @puzzle)
+  claim every level in @levels { is_indexed(level, @puzzle.size) }
 
 // The positions whose items can be brought to `base` without disturbing any earlier base. They
 // include `base` itself.
@@ -27,6 +31,7 @@ pub fn Group.new(take puzzle: Puzzle, order: [Int]) -> Group {
 
 pub fn Group.has(self, target: Permutation) -> Bool {
   require target.size() == @puzzle.size
+  claim result == @contains(target.destinations)
   claim if not result {
     every steps: List<Step> { @puzzle.outcome(steps) != target.destinations }
   }
@@ -47,25 +52,69 @@ pub fn Group.count(self) -> big.Nat {
 
 // An orbit for each position that has to be put right. The others come right by themselves.
 pub fn Group.orbits(self) -> List<Orbit> {
+  claim every orbit in result { 0 <= orbit.base < @puzzle.size }
+  claim every mapping: List<Int> {
+    if @contains(mapping) { is_placed_by(result, mapping) }
+  }
+
   var orbits = List<Orbit>()
-  for level in @levels {
+  for depth, level in @levels {
+    invariant every orbit in orbits { 0 <= orbit.base < @puzzle.size }
+    invariant every mapping: List<Int> {
+      if @contains(mapping) { is_sifted_to(@levels, depth, orbits, mapping) }
+    }
+
     positions = level.cosets.map(coset => coset.outward[level.base])
+    prove every mapping: List<Int> {
+      if @contains(mapping) {
+        is_sifted_to(
+          @levels,
+          depth + 1,
+          if positions.size > 1 {
+            orbits + [Orbit { base: level.base, positions }]
+          } else {
+            orbits
+          },
+          mapping,
+        )
+      }
+    } by {
+      one_level_deeper(@levels, depth, orbits, Orbit { base: level.base, positions }, mapping)
+    }
+
     if positions.size > 1 { orbits.push(Orbit { base: level.base, positions }) }
   }
 
   orbits
 }
 
+pub spec fn Group.contains(self, mapping: [Int]) -> Bool {
+  opaque
+  fits(mapping, @puzzle.size) and covers(@levels, 0, mapping)
+}
+
+// Whether each base's item stays in its orbit as long as the earlier bases are left alone, and
+// nothing moves at all if every base is.
+pub spec fn is_placed_by(orbits: [Orbit], mapping: [Int]) -> Bool {
+  stays_in(orbits, mapping)
+    and (if fixes(orbits, orbits.size, mapping) { mapping == range_list(0, mapping.size) })
+}
+
+pub spec fn stays_in(orbits: [Orbit], mapping: [Int]) -> Bool {
+  every at, orbit in orbits {
+    if fixes(orbits, at, mapping) {
+      mapping.get(orbit.base) is some(to) and orbit.positions.has(to)
+    }
+  }
+}
+
+// Whether the mapping leaves the first `count` bases alone.
+pub spec fn fixes(orbits: [Orbit], count: Int, mapping: [Int]) -> Bool {
+  every at, orbit in orbits { at >= count or mapping.get(orbit.base) == orbit.base }
+}
+
 spec fn covers_moves(levels: [Level], puzzle: Puzzle) -> Bool {
   every move in puzzle.moves {
     covers(levels, 0, move.effect.destinations) and covers(levels, 0, move.effect.sources)
   }
-}
-
-proof fn outcome_is_covered(levels: [Level], puzzle: Puzzle, steps: [Step]) {
-  require is_closed(levels, puzzle.size), covers_moves(levels, puzzle)
-  claim covers(levels, 0, puzzle.outcome(steps))
-  decreases steps.size
-
-  if steps.size > 0 { outcome_is_covered(levels, puzzle, steps[..steps.size - 1]) }
 }
