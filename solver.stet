@@ -8,7 +8,7 @@ import ./order { choose_order }
 import ./permutation { Permutation }
 import ./puzzle { Puzzle, Step }
 import ./search { Search }
-import ./tables { Sequence, Tables }
+import ./tables { Sequence, Tables, orbits_give_slots }
 
 // How many rounds `Solver.new` spends on making complete tables cheaper.
 const polishing_rounds = 20
@@ -53,6 +53,7 @@ WrongSize is Shown {
 pub type Solver { group: Group, tables: Tables, search: Search, openings: List<Sequence> }
   claim identical(@search.alphabet.puzzle, @group.puzzle)
   claim @tables.are_true(@search.alphabet) and @tables.are_within(@move_limit())
+  claim @tables.have_slots_for(@group)
   claim are_openings(@openings, @search.alphabet)
   claim every pub method {
     @tables.improves_on(old @tables)
@@ -78,7 +79,10 @@ pub fn Solver.start(take puzzle: Puzzle, options: Options = Options {}) -> Solve
   search = Search.new(puzzle, options.max_entry_moves, options.seed)
   openings = find_openings(puzzle, search.alphabet, options.openings)
   group = Group.new(puzzle, choose_order(puzzle.size, openings))
-  Solver { tables: Tables.new(puzzle.size, group.orbits()), group, search, openings }
+  orbits = group.orbits()
+  tables = Tables.new(puzzle.size, orbits)
+  proof orbits_give_slots(tables, group, orbits)
+  Solver { group, tables, search, openings }
 }
 
 // Searches for missing and cheaper entries. A round makes a few tries for each entry.
@@ -157,7 +161,10 @@ pub fn Solver.is_complete(self) -> Bool {
   @missing_entries() == 0
 }
 
-pub spec fn Solver.has_full_tables(self) -> Bool { @tables.are_full() }
+// Whether there's a slot for all that the verified group can do, and each slot has an entry.
+pub spec fn Solver.has_full_tables(self) -> Bool {
+  @tables.have_slots_for(@group) and @tables.are_full()
+}
 
 pub spec fn Solver.move_limit(self) -> Int { @search.max_entry_moves }
 

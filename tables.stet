@@ -1,6 +1,8 @@
 // The tables, which put one position right at a time without disturbing the earlier ones.
-import ./group { Orbit }
+import ./group { Group, Orbit, fixes, is_placed_by }
 import ./word { Alphabet, Word, letters_are_their_steps, letters_of, runs_are_their_letters }
+
+part proofs/slots
 
 // A word, with where it sends the item at each position.
 pub data Sequence { word: Word, effect: List<Int> }
@@ -20,6 +22,8 @@ pub type Tables { pub readonly list: List<Table>, pub readonly level_of: List<Si
   }
 
 pub fn Tables.new(size: Size, orbits: [Orbit]) -> Tables {
+  claim result.list.size == orbits.size
+    and every level, orbit in orbits { is_table_for(result.list[level], orbit) }
   claim every each_table in result.list {
     every entry in each_table.entries { entry is none }
   }
@@ -128,6 +132,38 @@ pub spec fn Tables.are_within(self, max_moves: Int) -> Bool {
   }
 }
 
+pub spec fn is_table_for(slots: Table, orbit: Orbit) -> Bool {
+  slots.base == orbit.base
+    and every position in orbit.positions { position == orbit.base or slots.sources.has(position) }
+}
+
+// Whether the tables have a slot for whatever the group can do.
+pub spec fn Tables.have_slots_for(self, group: Group) -> Bool {
+  opaque
+  (every each_table in @list { 0 <= each_table.base < group.puzzle.size })
+    and every mapping: List<Int> {
+      if group.contains(mapping) { @have_slot_for(mapping) }
+    }
+}
+
+// Whether the first table whose base the mapping disturbs has a slot for putting that right. Only
+// the identity may disturb no base.
+pub spec fn Tables.have_slot_for(self, mapping: [Int]) -> Bool {
+  (every level, each_table in @list {
+    if @are_left_alone(level, mapping) {
+      mapping.get(each_table.base) is some(to)
+        and (to == each_table.base or each_table.sources.has(to))
+    }
+  }) and (if @are_left_alone(@list.size, mapping) { mapping == range_list(0, mapping.size) })
+}
+
+// Whether the mapping leaves the bases of the first `count` tables alone.
+pub spec fn Tables.are_left_alone(self, count: Int, mapping: [Int]) -> Bool {
+  every level, each_table in @list {
+    level >= count or mapping.get(each_table.base) == each_table.base
+  }
+}
+
 pub spec fn Tables.are_full(self) -> Bool {
   every each_table in @list {
     every source in each_table.sources {
@@ -171,6 +207,7 @@ pub proof fn full_tables_stay_full(earlier: Tables, later: Tables) {
 // The effect brings the item at `source` to this level's base, and leaves the earlier bases alone.
 spec fn belongs_at(list: [Table], level: Int, source: Int, effect: [Int]) -> Bool {
   0 <= level < list.size
+    and source != list[level].base
     and effect.get(source) == list[level].base
     and every earlier in 0..level { effect.get(list[earlier].base) == list[earlier].base }
 }

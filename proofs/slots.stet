@@ -1,0 +1,38 @@
+// Proves that tables made from a group's orbits have a slot for all that it can do, and keep them.
+part of tables
+
+pub proof fn orbits_give_slots(tables: Tables, group: Group, orbits: [Orbit]) {
+  require tables.list.size == orbits.size
+  require every level, orbit in orbits { is_table_for(tables.list[level], orbit) }
+  require every orbit in orbits { 0 <= orbit.base < group.puzzle.size }
+  require every mapping: List<Int> {
+    if group.contains(mapping) { is_placed_by(orbits, mapping) }
+  }
+
+  claim tables.have_slots_for(group)
+
+  prove every mapping: List<Int> {
+    if group.contains(mapping) { tables.have_slot_for(mapping) }
+  } by {
+    prove every count in 0..=orbits.size {
+      tables.are_left_alone(count, mapping) == fixes(orbits, count, mapping)
+    }
+  }
+}
+
+pub proof fn slots_stay(earlier: Tables, later: Tables, group: Group) {
+  about later.improves_on(earlier), earlier.have_slots_for(group)
+
+  require later.improves_on(earlier), earlier.have_slots_for(group)
+
+  claim later.have_slots_for(group)
+
+  prove every mapping: List<Int> {
+    if group.contains(mapping) { later.have_slot_for(mapping) }
+  } by {
+    prove earlier.have_slot_for(mapping)
+    prove every count in 0..=later.list.size {
+      later.are_left_alone(count, mapping) == earlier.are_left_alone(count, mapping)
+    }
+  }
+}
