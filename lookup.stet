@@ -1,20 +1,28 @@
 // Reads answers off the tables.
-import ./mapping { follow }
+import ./group { Group, contains_inverse, contains_outcome, contains_product }
+import ./mapping { composed, fits, follow }
 import ./openings { are_openings }
 import ./permutation { Permutation }
-import ./tables { Sequence, Tables }
-import ./word { Alphabet, Word }
+import ./tables { Sequence, Tables, true_sequence_is_what_its_steps_do }
+import ./word { Alphabet, Word, letters_of }
 
-// Takes the opening from which the tables finish most cheaply. The target has to be reachable.
-// Returns none if every opening leads to a missing entry.
+part proofs/routes
+
+// Takes the opening from which the tables finish most cheaply. Returns none if every opening leads
+// to a missing entry.
 pub fn look_up(
   tables: Tables,
   alphabet: Alphabet,
   openings: [Sequence],
   target: Permutation,
+  group: ProofOnly<Group>,
 ) -> Word? {
-  proved require tables.are_true(alphabet) and are_openings(openings, alphabet)
-  claim if result is some(word) { alphabet.is_true(word) }
+  proved require are_tables_of(tables, group, alphabet) and are_openings(openings, alphabet)
+  proved require group.contains(target.destinations)
+  claim if tables.are_full() { result is not none }
+  claim if result is some(word) {
+    alphabet.is_true(word) and alphabet.effect_of(word.runs) == target.destinations
+  }
 
   items = tables.list.map(each_table => target.sources[each_table.base])
   var route = copy items
@@ -22,27 +30,64 @@ pub fn look_up(
   var best_opening: Size? = none
   var best_cost: i128? = none
   for at, opening in openings {
+    invariant route.size == items.size and best_route.size == items.size
+    invariant (best_opening is none) == (best_cost is none)
+    invariant if tables.are_full() and at > 0 { best_opening is not none }
+    invariant if best_opening is some(best) {
+      best < openings.size
+        and is_route(tables, composed(target.sources, openings[best].effect), best_route)
+    }
+
+    spec start = composed(target.sources, opening.effect)
+    proof opening_stays_in_group(tables, group, alphabet, target, opening)
+    proof tables_put_bases_right(tables, group, alphabet, start, tables.list.size)
     route.copy_from(items)
     follow(edit route, opening.effect)
-    best_cost = trace_route(tables, edit route, opening.word.cost, best_cost) else continue
+    best_cost =
+      trace_route(tables, edit route, opening.word.cost, best_cost, proof_only(start)) else continue
     best_opening = at
     swap(edit route, edit best_route)
   }
 
-  var word = openings[try best_opening].word
+  best = openings[try best_opening]
+  spec best_start = composed(target.sources, best.effect)
+  proof opening_stays_in_group(tables, group, alphabet, target, best)
+  var word = best.word
   for level, source in best_route {
+    invariant alphabet.is_true(word)
+    invariant composed(target.sources, alphabet.effect_of(word.runs))
+      == rest_at(tables, best_start, level)
+
     if tables.list[level].entries[source] is some(entry) { alphabet.append(edit word, entry.word) }
   }
 
+  proof route_leaves_nothing(tables, group, alphabet, best_start)
+  proof nothing_left_is_the_target(target, alphabet.effect_of(word.runs))
   word
 }
 
 // `route` begins with the position of the item that belongs at each base, and ends with where each
 // one is when its turn comes. Returns the total cost, unless an entry is missing or it reaches
-// `to_beat`.
-fn trace_route(tables: Tables, edit route: [Int], paid: i128, to_beat: i128?) -> i128? {
+// `to_beat`. `start` has those first positions for every item, and not just the bases'.
+fn trace_route(
+  tables: Tables,
+  edit route: [Int],
+  paid: i128,
+  to_beat: i128?,
+  start: ProofOnly<List<Int>>,
+) -> i128? {
+  proved require route.size == tables.list.size
+    and every level, each_table in tables.list { start.get(each_table.base) == route[level] }
+  claim if result is not none { is_route(tables, start, route) }
+  claim if to_beat is none and has_entries(tables, start, tables.list.size) { result is not none }
+
   var cost = paid
   for level, each_table in tables.list {
+    invariant has_entries(tables, start, level)
+    invariant every at, position in route {
+      position == source_at(tables, start, min(at, level), at)
+    }
+
     if to_beat is some(limit) and cost >= limit { return none }
     if route[level] == each_table.base { continue }
     entry = try each_table.entries[route[level]]
@@ -51,4 +96,11 @@ fn trace_route(tables: Tables, edit route: [Int], paid: i128, to_beat: i128?) ->
   }
 
   if to_beat is some(limit) and cost >= limit { none } else { cost }
+}
+
+// Whether these are true tables for the group, spelled in its puzzle's moves.
+pub spec fn are_tables_of(tables: Tables, group: Group, alphabet: Alphabet) -> Bool {
+  identical(alphabet.puzzle, group.puzzle)
+    and tables.are_true(alphabet)
+    and tables.have_slots_for(group)
 }

@@ -8,7 +8,7 @@ import ./order { choose_order }
 import ./permutation { Permutation }
 import ./puzzle { Puzzle, Step }
 import ./search { Search }
-import ./tables { Sequence, Tables, orbits_give_slots }
+import ./tables { Sequence, Tables, orbits_give_slots, true_sequence_is_what_its_steps_do }
 
 // How many rounds `Solver.new` spends on making complete tables cheaper.
 const polishing_rounds = 20
@@ -121,11 +121,17 @@ pub fn Solver.solve(self, target: Permutation) -> Answer fails WrongSize {
       and solution.cost == solution.steps.sum(step => puzzle.price(step))
   }
 
+  claim if succeeds and result is :solved(solution) { puzzle.is_direct(solution.steps) }
   claim if succeeds and result is :unreachable {
     @has_full_tables() and every steps: List<Step> { puzzle.outcome(steps) != target.destinations }
   }
 
   claim if succeeds and result is :undecided { not @has_full_tables() }
+  claim every steps: List<Step> {
+    if @has_full_tables() and puzzle.outcome(steps) == target.destinations {
+      succeeds and result is :solved(_)
+    }
+  }
 
   if target.size() != @puzzle().size {
     fail WrongSize { target: target.size(), puzzle: @puzzle().size }
@@ -135,20 +141,14 @@ pub fn Solver.solve(self, target: Permutation) -> Answer fails WrongSize {
     return if @is_complete() { :unreachable } else { :undecided }
   }
 
-  word = look_up(@tables, @search.alphabet, @openings, target) else {
-    if @is_complete() { panic("complete tables solve every reachable target") }
-    return :undecided
-  }
-
+  word =
+    look_up(@tables, @search.alphabet, @openings, target, proof_only(@group)) else return :undecided
   direct = without_detours(@puzzle(), @search.alphabet, word)
-  :solved(checked(@puzzle(), @search.alphabet.steps(direct), target))
-}
-
-// Replays the steps, so that a mistake in the search can't become a wrong answer.
-fn checked(puzzle: Puzzle, take steps: List<Step>, target: Permutation) -> Solution {
-  if not steps.all(step => puzzle.permits(step)) { panic("a step isn't permitted") }
-  if puzzle.effect_of(steps) != target { panic("the steps miss the target") }
-  Solution { cost: puzzle.cost_of(steps), steps }
+  proof true_sequence_is_what_its_steps_do(
+    Sequence { word: direct, effect: target.destinations },
+    @search.alphabet,
+  )
+  :solved(Solution { steps: @search.alphabet.steps(direct), cost: direct.cost })
 }
 
 pub fn Solver.puzzle(self) -> read Puzzle { @group.puzzle }
