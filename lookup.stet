@@ -24,6 +24,10 @@ pub fn look_up(
     alphabet.is_true(word) and alphabet.effect_of(word.runs) == target.destinations
   }
 
+  claim if tables.are_full() and result is some(word) {
+    word.cost <= tables.bound_on(tables.list.size)
+  }
+
   items = tables.list.map(each_table => target.sources[each_table.base])
   var route = copy items
   var best_route = copy items
@@ -32,7 +36,17 @@ pub fn look_up(
   for at, opening in openings {
     invariant route.size == items.size and best_route.size == items.size
     invariant (best_opening is none) == (best_cost is none)
-    invariant if tables.are_full() and at > 0 { best_opening is not none }
+    invariant if tables.are_full() and at > 0 {
+      best_cost is some(cost) and cost <= tables.bound_on(tables.list.size)
+    }
+
+    invariant if best_opening is some(best) and best_cost is some(cost) {
+      best < openings.size
+        and cost
+          == openings[best].word.cost
+            + price_to(tables, composed(target.sources, openings[best].effect), tables.list.size)
+    }
+
     invariant if best_opening is some(best) {
       best < openings.size
         and is_route(tables, composed(target.sources, openings[best].effect), best_route)
@@ -41,6 +55,7 @@ pub fn look_up(
     spec start = composed(target.sources, opening.effect)
     proof opening_stays_in_group(tables, group, alphabet, target, opening)
     proof tables_put_bases_right(tables, group, alphabet, start, tables.list.size)
+    proof price_is_within_bound(tables, group, alphabet, start, tables.list.size)
     route.copy_from(items)
     follow(edit route, opening.effect)
     best_cost =
@@ -55,6 +70,7 @@ pub fn look_up(
   var word = best.word
   for level, source in best_route {
     invariant alphabet.is_true(word)
+      and word.cost <= best.word.cost + price_to(tables, best_start, level)
     invariant composed(target.sources, alphabet.effect_of(word.runs))
       == rest_at(tables, best_start, level)
 
@@ -78,12 +94,16 @@ fn trace_route(
 ) -> i128? {
   proved require route.size == tables.list.size
     and every level, each_table in tables.list { start.get(each_table.base) == route[level] }
-  claim if result is not none { is_route(tables, start, route) }
+  claim if result is some(cost) {
+    is_route(tables, start, route) and cost == paid + price_to(tables, start, tables.list.size)
+  }
+
+  claim if result is some(cost) and to_beat is some(limit) { cost < limit }
   claim if to_beat is none and has_entries(tables, start, tables.list.size) { result is not none }
 
   var cost = paid
   for level, each_table in tables.list {
-    invariant has_entries(tables, start, level)
+    invariant has_entries(tables, start, level) and cost == paid + price_to(tables, start, level)
     invariant every at, position in route {
       position == source_at(tables, start, min(at, level), at)
     }

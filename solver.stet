@@ -60,6 +60,9 @@ pub type Solver { group: Group, tables: Tables, search: Search, openings: List<S
       and identical(@group, old @group)
       and @move_limit() == (old self).move_limit()
   }
+  claim every pub method {
+    if (old self).has_full_tables() { @has_full_tables() and @bound() <= (old self).bound() }
+  }
 
 // A solver whose tables are complete, and already fairly cheap.
 pub fn Solver.new(take puzzle: Puzzle, options: Options = Options {}) -> Solver fails GaveUp {
@@ -122,6 +125,10 @@ pub fn Solver.solve(self, target: Permutation) -> Answer fails WrongSize {
   }
 
   claim if succeeds and result is :solved(solution) { puzzle.is_direct(solution.steps) }
+  claim if succeeds and result is :solved(solution) and @has_full_tables() {
+    solution.cost <= @bound()
+  }
+
   claim if succeeds and result is :unreachable {
     @has_full_tables() and every steps: List<Step> { puzzle.outcome(steps) != target.destinations }
   }
@@ -172,8 +179,14 @@ pub fn Solver.missing_entries(self) -> Int { @tables.missing() }
 
 // No answer costs more than this. It's none until the tables are complete, and never rises.
 pub fn Solver.cost_bound(self) -> i128? {
+  claim (result is not none) == @has_full_tables()
+  claim if result is some(bound) { bound == @bound() }
+
   if @is_complete() { @tables.cost_bound() } else { none }
 }
+
+// What `cost_bound` returns once the tables are complete.
+pub spec fn Solver.bound(self) -> Int { @tables.bound_on(@tables.list.size) }
 
 // How many arrangements the moves can reach, including the one at the start.
 pub fn Solver.arrangement_count(self) -> big.Nat { @group.count() }

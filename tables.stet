@@ -87,12 +87,51 @@ pub fn Tables.ceilings(self) -> List<i128?> {
 
 // The dearest entry of each table, added up. No answer from the tables costs more than that.
 pub fn Tables.cost_bound(self) -> i128 {
+  claim result == @bound_on(@list.size)
+
   var bound: i128 = 0
-  for each_table in @list {
-    bound += each_table.entries.filter_map(entry => entry?.word.cost).max() else 0
+  for level, each_table in @list {
+    invariant bound == @bound_on(level)
+
+    bound += each_table.dearest()
   }
 
   bound
+}
+
+fn Table.dearest(self) -> i128 {
+  claim result == @top_price(@sources.size)
+
+  var dearest: i128 = 0
+  for at, source in @sources {
+    invariant dearest == @top_price(at)
+
+    if @entries[source] is some(entry) { dearest = max(dearest, entry.word.cost) }
+  }
+
+  dearest
+}
+
+// The dearest entries of the first `count` tables, added up.
+pub spec fn Tables.bound_on(self, count: Int) -> Int {
+  last = @list.get(count - 1) else return 0
+  @bound_on(count - 1) + last.top_price(last.sources.size)
+}
+
+// The most that the entries for the first `count` sources cost.
+pub spec fn Table.top_price(self, count: Int) -> Int {
+  claim result >= 0
+  claim if count <= @sources.size {
+    every at in 0..count { @price(@sources[at]) <= result }
+  }
+
+  last = @sources.get(count - 1) else return 0
+  max(@top_price(count - 1), @price(last))
+}
+
+pub spec fn Table.price(self, source: Int) -> Int {
+  slot = @entries.get(source) else return 0
+  slot?.word.cost else 0
 }
 
 // Whether the recorded effect, cost and length are those of the sequence's moves.

@@ -36,6 +36,13 @@ spec fn has_entries(tables: Tables, start: [Int], count: Int) -> Bool {
   }
 }
 
+// What the entries from the first `count` tables cost.
+spec fn price_to(tables: Tables, start: [Int], count: Int) -> Int {
+  if count <= 0 { return 0 }
+  entry = entry_for(tables, count - 1, rest_at(tables, start, count - 1))
+  price_to(tables, start, count - 1) + (entry?.word.cost else 0)
+}
+
 spec fn is_route(tables: Tables, start: [Int], route: [Int]) -> Bool {
   has_entries(tables, start, tables.list.size)
     and route.size == tables.list.size
@@ -107,6 +114,27 @@ proof fn tables_put_bases_right(
   decreases count
 
   if count > 0 {
+    tables_put_bases_right(tables, group, alphabet, start, count - 1)
+    rest_stays_in_group(tables, group, alphabet, start, count - 1)
+    prove tables.have_slot_for(rest_at(tables, start, count - 1))
+  }
+}
+
+proof fn price_is_within_bound(
+  tables: Tables,
+  group: Group,
+  alphabet: Alphabet,
+  start: [Int],
+  count: Int,
+) {
+  require are_tables_of(tables, group, alphabet),
+    group.contains(start),
+    0 <= count <= tables.list.size
+  claim if tables.are_full() { price_to(tables, start, count) <= tables.bound_on(count) }
+  decreases count
+
+  if count > 0 {
+    price_is_within_bound(tables, group, alphabet, start, count - 1)
     tables_put_bases_right(tables, group, alphabet, start, count - 1)
     rest_stays_in_group(tables, group, alphabet, start, count - 1)
     prove tables.have_slot_for(rest_at(tables, start, count - 1))
