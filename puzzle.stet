@@ -106,6 +106,21 @@ pub spec fn Puzzle.outcome(self, steps: [Step]) -> [Int] {
   composed(before, if last.is_reversed { move.effect.sources } else { move.effect.destinations })
 }
 
+// Whether the step does something, and is the cheapest way to do that, or the first of those.
+pub spec fn Puzzle.prefers(self, step: Step) -> Bool {
+  opaque
+  @change(step) != range_list(0, @size) and every other: Step {
+    if @allows(other) and @change(other) == @change(step) { @is_as_good(step, other) }
+  }
+}
+
+pub spec fn Puzzle.is_as_good(self, step: Step, other: Step) -> Bool {
+  @price(step) < @price(other) or (@price(step) == @price(other) and rank(step) <= rank(other))
+}
+
+// The moves come in their order, and each is followed by its reverse.
+pub spec fn rank(step: Step) -> Int { 2 * step.move + Int(step.is_reversed) }
+
 // Whether no stretch of the steps comes to nothing.
 pub spec fn Puzzle.is_direct(self, steps: [Step]) -> Bool {
   every end in 1..=steps.size {

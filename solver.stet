@@ -124,7 +124,10 @@ pub fn Solver.solve(self, target: Permutation) -> Answer fails WrongSize {
       and solution.cost == solution.steps.sum(step => puzzle.price(step))
   }
 
-  claim if succeeds and result is :solved(solution) { puzzle.is_direct(solution.steps) }
+  claim if succeeds and result is :solved(solution) {
+    puzzle.is_direct(solution.steps) and every step in solution.steps { puzzle.prefers(step) }
+  }
+
   claim if succeeds and result is :solved(solution) and @has_full_tables() {
     solution.cost <= @bound()
   }

@@ -146,7 +146,7 @@ pub proof fn true_sequence_is_what_its_steps_do(sequence: Sequence, alphabet: Al
 
   require sequence.is_true(alphabet)
 
-  claim every step in steps { puzzle.allows(step) }
+  claim every step in steps { puzzle.allows(step) and puzzle.prefers(step) }
   claim sequence.effect == puzzle.outcome(steps)
   claim sequence.word.cost == steps.sum(step => puzzle.price(step))
   claim sequence.word.length == steps.size

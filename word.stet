@@ -4,7 +4,7 @@ import ./mapping {
   period, period_is_a_full_circle,
 }
 import ./permutation { Permutation, laps_do_nothing, products_commute, turns_add_up, turns_commute }
-import ./puzzle { Puzzle, Step }
+import ./puzzle { Puzzle, Step, rank }
 
 part proofs/words, proofs/spelling
 
@@ -38,23 +38,7 @@ pub type Alphabet {
 pub fn Alphabet.new(puzzle: Puzzle, longest_run: Int) -> Alphabet {
   claim identical(result.puzzle, puzzle)
 
-  var cheapest = Map<List<Int>, Way>()
-  for number, move in puzzle.moves {
-    invariant every mapping, way in cheapest { is_way_to(puzzle, way, mapping) }
-
-    keep_cheaper(edit cheapest, move.effect.destinations, Way {
-      step: Step { move: number },
-      cost: move.cost,
-    })
-
-    if move.reverse_cost is some(cost) {
-      keep_cheaper(edit cheapest, move.effect.sources, Way {
-        step: Step { move: number, is_reversed: true },
-        cost,
-      })
-    }
-  }
-
+  cheapest = cheapest_ways(puzzle)
   var axes = List<Axis>(), mappings = List<List<Int>>()
   for move in puzzle.moves {
     invariant every axis in axes { is_axis_of(puzzle, axis) }
@@ -86,6 +70,31 @@ fn circle_of(effect: Permutation, limit: Int) -> Int? {
   turns = try period(cycles, limit)
   proof period_is_a_full_circle(effect.destinations, cycles, turns)
   turns
+}
+
+// The cheapest step for each effect that one step can have.
+fn cheapest_ways(puzzle: Puzzle) -> Map<List<Int>, Way> {
+  claim has_best_ways(puzzle, result, 2 * puzzle.moves.size)
+
+  var cheapest = Map<List<Int>, Way>()
+  for number, move in puzzle.moves {
+    invariant has_best_ways(puzzle, cheapest, 2 * number)
+
+    keep_cheaper(edit cheapest, move.effect.destinations, Way {
+      step: Step { move: number },
+      cost: move.cost,
+    })
+
+    prove has_best_ways(puzzle, cheapest, 2 * number + 1)
+    if move.reverse_cost is some(cost) {
+      keep_cheaper(edit cheapest, move.effect.sources, Way {
+        step: Step { move: number, is_reversed: true },
+        cost,
+      })
+    }
+  }
+
+  cheapest
 }
 
 fn keep_cheaper(edit cheapest: Map<List<Int>, Way>, mapping: [Int], way: Way) {
@@ -367,6 +376,16 @@ spec fn is_way_to(puzzle: Puzzle, way: Way, mapping: [Int]) -> Bool {
     and way.cost >= 0
 }
 
+// Whether the map has the best of the first `count` steps for each of their effects.
+spec fn has_best_ways(puzzle: Puzzle, ways: Map<List<Int>, Way>, count: Int) -> Bool {
+  (every mapping, way in ways { is_way_to(puzzle, way, mapping) and rank(way.step) < count })
+    and every step: Step {
+      if puzzle.allows(step) and rank(step) < count {
+        ways.get(puzzle.change(step)) is some(way) and puzzle.is_as_good(way.step, step)
+      }
+    }
+}
+
 spec fn is_full_circle(effect: Permutation, turns: Int) -> Bool {
   turns > 0 and effect.turned(turns) == range_list(0, effect.destinations.size)
 }
@@ -374,6 +393,9 @@ spec fn is_full_circle(effect: Permutation, turns: Int) -> Bool {
 spec fn is_axis_of(puzzle: Puzzle, axis: Axis) -> Bool {
   axis.effect.destinations.size == puzzle.size
     and is_way_to(puzzle, axis.forward, axis.effect.destinations)
-    and (if axis.backward is some(way) { is_way_to(puzzle, way, axis.effect.sources) })
+    and puzzle.prefers(axis.forward.step)
+    and (if axis.backward is some(way) {
+      is_way_to(puzzle, way, axis.effect.sources) and puzzle.prefers(way.step)
+    })
     and (if axis.period is some(turns) { is_full_circle(axis.effect, turns) })
 }

@@ -6,7 +6,8 @@ proof fn letter_is_its_step(alphabet: Alphabet, letter: Run) {
 
   require alphabet.is_letter(letter)
 
-  claim alphabet.puzzle.allows(step) and alphabet.puzzle.price(step) == alphabet.price(letter)
+  claim alphabet.puzzle.allows(step) and alphabet.puzzle.prefers(step)
+  claim alphabet.puzzle.price(step) == alphabet.price(letter)
   claim alphabet.puzzle.change(step) == alphabet.change(letter)
 
   prove is_axis_of(alphabet.puzzle, alphabet.axes[letter.axis])
@@ -18,7 +19,7 @@ pub proof fn letters_are_their_steps(alphabet: Alphabet, letters: [Run]) {
 
   require alphabet.are_letters(letters)
 
-  claim every step in steps { puzzle.allows(step) }
+  claim every step in steps { puzzle.allows(step) and puzzle.prefers(step) }
   claim puzzle.outcome(steps) == alphabet.effect_of(letters)
   claim steps.sum(step => puzzle.price(step)) == alphabet.total_price(letters)
 
