@@ -1,6 +1,6 @@
 // Verifies that a chain is complete. Nothing about how it was built is trusted: a chain that passes
 // is proved to cover every product of the permutations that it covers.
-import ./chain { Edge, Level, covers, sifts }
+import ./chain { Edge, Level, can_sift, covers, sifts }
 import ./mapping {
   compose, composed, composing_is_associative, fits, follow, has_size, identity_does_nothing,
   is_identity,
@@ -19,6 +19,7 @@ pub spec fn is_closed(levels: [Level], size: Int) -> Bool {
 }
 
 pub fn passes_audit(levels: [Level], size: Size) -> Bool {
+  claim if result { can_sift(levels, size) }
   claim if result {
     is_closed(levels, size) and every level in levels { is_indexed(level, size) }
   }

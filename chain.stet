@@ -4,7 +4,7 @@
 // Each level of a chain is about one position, its base, and covers the reachable permutations that
 // leave the bases of all earlier levels alone.
 import random
-import ./mapping { compose, composed, follow, identity, inverted, is_identity }
+import ./mapping { compose, composed, fits, follow, identity, inverted, is_identity }
 
 const guesses_per_level = 3
 
@@ -68,12 +68,26 @@ pub fn sifts(levels: [Level], depth: Size, mapping: [Int]) -> Bool {
 
   var rest = copy mapping
   for at in depth..levels.size {
+    invariant if can_sift(levels, mapping.size) and fits(mapping, mapping.size) {
+      fits(rest, mapping.size)
+    }
+
     level = levels[at]
     coset = level.coset_at[rest[level.base]] else return false
     if coset != 0 { follow(edit rest, level.cosets[coset].homeward) }
   }
 
   is_identity(rest)
+}
+
+// Whether every index that `sifts` follows is in range.
+pub spec fn can_sift(levels: [Level], size: Int) -> Bool {
+  every level in levels {
+    0 <= level.base < size
+      and level.coset_at.size == size
+      and (every slot in level.coset_at { (slot else 0) < level.cosets.size })
+      and every coset in level.cosets { fits(coset.outward, size) and fits(coset.homeward, size) }
+  }
 }
 
 pub spec fn covers(levels: [Level], depth: Int, mapping: [Int]) -> Bool {

@@ -1,7 +1,7 @@
 // The arrangements that a puzzle's moves can reach.
 import big
 import ./audit { is_closed, is_indexed, passes_audit }
-import ./chain { Level, build_chain, covers, sifts }
+import ./chain { Level, build_chain, can_sift, covers, sifts }
 import ./mapping { composed, fits }
 import ./permutation { Permutation }
 import ./puzzle { Puzzle, Step }
@@ -10,7 +10,8 @@ part proofs/orbits
 
 pub type Group { pub readonly puzzle: Puzzle, levels: List<Level> }
   claim is_closed(@levels, @puzzle.size) and covers_moves(@levels, @puzzle)
-  claim every level in @levels { is_indexed(level, @puzzle.size) }
+  claim can_sift(@levels, @puzzle.size)
+    and every level in @levels { is_indexed(level, @puzzle.size) }
 
 // The positions whose items can be brought to `base` without disturbing any earlier base. They
 // include `base` itself.
@@ -52,14 +53,14 @@ pub fn Group.count(self) -> big.Nat {
 
 // An orbit for each position that has to be put right. The others come right by themselves.
 pub fn Group.orbits(self) -> List<Orbit> {
-  claim every orbit in result { 0 <= orbit.base < @puzzle.size }
+  claim every orbit in result { is_inside(orbit, @puzzle.size) }
   claim every mapping: List<Int> {
     if @contains(mapping) { is_placed_by(result, mapping) }
   }
 
   var orbits = List<Orbit>()
   for depth, level in @levels {
-    invariant every orbit in orbits { 0 <= orbit.base < @puzzle.size }
+    invariant every orbit in orbits { is_inside(orbit, @puzzle.size) }
     invariant every mapping: List<Int> {
       if @contains(mapping) { is_sifted_to(@levels, depth, orbits, mapping) }
     }
@@ -91,6 +92,10 @@ pub fn Group.orbits(self) -> List<Orbit> {
 pub spec fn Group.contains(self, mapping: [Int]) -> Bool {
   opaque
   fits(mapping, @puzzle.size) and covers(@levels, 0, mapping)
+}
+
+pub spec fn is_inside(orbit: Orbit, size: Int) -> Bool {
+  0 <= orbit.base < size and every position in orbit.positions { 0 <= position < size }
 }
 
 // Whether each base's item stays in its orbit as long as the earlier bases are left alone, and

@@ -28,6 +28,8 @@ pub fn look_up(
     word.cost <= tables.bound_on(tables.list.size)
   }
 
+  proof contains_inverse(group, target)
+  proof true_tables_can_be_followed(tables, group, alphabet)
   items = tables.list.map(each_table => target.sources[each_table.base])
   var route = copy items
   var best_route = copy items
@@ -35,6 +37,7 @@ pub fn look_up(
   var best_cost: i128? = none
   for at, opening in openings {
     invariant route.size == items.size and best_route.size == items.size
+    invariant every source in best_route { 0 <= source < group.puzzle.size }
     invariant (best_opening is none) == (best_cost is none)
     invariant if tables.are_full() and at > 0 {
       best_cost is some(cost) and cost <= tables.bound_on(tables.list.size)
@@ -92,12 +95,15 @@ fn trace_route(
   to_beat: i128?,
   start: ProofOnly<List<Int>>,
 ) -> i128? {
+  proved require fits(start, start.size) and can_follow(tables, start.size)
+  claim never panics except [cost_overflows]
   proved require route.size == tables.list.size
     and every level, each_table in tables.list { start.get(each_table.base) == route[level] }
   claim if result is some(cost) {
     is_route(tables, start, route) and cost == paid + price_to(tables, start, tables.list.size)
   }
 
+  claim every position in route { 0 <= position < start.size }
   claim if result is some(cost) and to_beat is some(limit) { cost < limit }
   claim if to_beat is none and has_entries(tables, start, tables.list.size) { result is not none }
 
@@ -108,19 +114,24 @@ fn trace_route(
       position == source_at(tables, start, min(at, level), at)
     }
 
+    invariant every position in route { 0 <= position < start.size }
+
     if to_beat is some(limit) and cost >= limit { return none }
     if route[level] == each_table.base { continue }
     entry = try each_table.entries[route[level]]
-    cost += entry.word.cost
+    cost = cost.checked_add(entry.word.cost) else cost_overflows()
     follow(edit route[level + 1..], entry.effect)
   }
 
   if to_beat is some(limit) and cost >= limit { none } else { cost }
 }
 
+pub fn cost_overflows() -> never { panic("the cost doesn't fit in 128 bits") }
+
 // Whether these are true tables for the group, spelled in its puzzle's moves.
 pub spec fn are_tables_of(tables: Tables, group: Group, alphabet: Alphabet) -> Bool {
   identical(alphabet.puzzle, group.puzzle)
+    and tables.have_size(group.puzzle.size)
     and tables.are_true(alphabet)
     and tables.have_slots_for(group)
 }

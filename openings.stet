@@ -40,6 +40,7 @@ pub fn find_openings(puzzle: Puzzle, alphabet: Alphabet, count: Size) -> List<Se
 
 // Adds the ways to go on from the last opening.
 fn add_leads(edit leads: Heap<Lead>, alphabet: Alphabet, letters: [Run], openings: [Sequence]) {
+  proved require alphabet.are_letters(letters)
   claim every lead in leads.items() { (old leads).items().has(lead) or letters.has(lead.letter) }
 
   opening = openings.size - 1

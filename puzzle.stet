@@ -1,5 +1,5 @@
 // A set of permitted moves, and what a list of steps does and costs.
-import ./mapping { composed, fits, follow, identity }
+import ./mapping { composed, fits, follow, identity, is_one_to_one }
 import ./permutation { Permutation }
 
 // A move can be made in reverse only if it has a `reverse_cost`.
@@ -65,6 +65,7 @@ pub fn Puzzle.cost_of(self, steps: [Step]) -> i128 {
 // The rearrangement that the steps make, from first to last. Each has to name one of the moves.
 pub fn Puzzle.effect_of(self, steps: [Step]) -> Permutation {
   require steps.all(step => step.move < @moves.size)
+  claim never panics
   claim result.destinations == @outcome(steps)
 
   var destinations = identity(@size)
@@ -98,7 +99,7 @@ spec fn suits(move: Move, size: Int) -> Bool {
 
 // Where the item from each position is after the steps. A step that names no move does nothing.
 pub spec fn Puzzle.outcome(self, steps: [Step]) -> [Int] {
-  claim fits(result, @size)
+  claim fits(result, @size) and is_one_to_one(result)
 
   last = steps.last() else return range_list(0, @size)
   before = @outcome(steps[..steps.size - 1])

@@ -2,12 +2,13 @@
 import big
 import ./detours { without_detours }
 import ./group { Group }
-import ./lookup { look_up }
+import ./lookup { cost_overflows, look_up }
 import ./openings { are_openings, find_openings }
 import ./order { choose_order }
 import ./permutation { Permutation }
 import ./puzzle { Puzzle, Step }
 import ./search { Search }
+import ./word { Alphabet }
 import ./tables { Sequence, Tables, orbits_give_slots, true_sequence_is_what_its_steps_do }
 
 // How many rounds `Solver.new` spends on making complete tables cheaper.
@@ -53,7 +54,7 @@ WrongSize is Shown {
 pub type Solver { group: Group, tables: Tables, search: Search, openings: List<Sequence> }
   claim identical(@search.alphabet.puzzle, @group.puzzle)
   claim @tables.are_true(@search.alphabet) and @tables.are_within(@move_limit())
-  claim @tables.have_slots_for(@group)
+  claim @tables.have_size(@group.puzzle.size) and @tables.have_slots_for(@group)
   claim are_openings(@openings, @search.alphabet)
   claim every pub method {
     @tables.improves_on(old @tables)
@@ -114,6 +115,14 @@ pub fn Solver.complete(edit self) fails GaveUp {
 pub fn Solver.solve(self, target: Permutation) -> Answer fails WrongSize {
   spec puzzle = @puzzle()
 
+  claim terminates
+  claim never panics except [
+    Alphabet.append,
+    Alphabet.count_in,
+    cost_overflows,
+    prelude.Int.abs,
+    prelude.Slice.sum,
+  ]
   claim fails == (target.size() != puzzle.size)
   claim if succeeds and result is :solved(solution) {
     puzzle.outcome(solution.steps) == target.destinations

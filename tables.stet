@@ -1,5 +1,5 @@
 // The tables, which put one position right at a time without disturbing the earlier ones.
-import ./group { Group, Orbit, fixes, is_placed_by }
+import ./group { Group, Orbit, fixes, is_inside, is_placed_by }
 import ./word { Alphabet, Word, letters_are_their_steps, letters_of, runs_are_their_letters }
 
 part proofs/slots
@@ -24,6 +24,7 @@ pub type Tables { pub readonly list: List<Table>, pub readonly level_of: List<Si
 pub fn Tables.new(size: Size, orbits: [Orbit]) -> Tables {
   claim result.list.size == orbits.size
     and every level, orbit in orbits { is_table_for(result.list[level], orbit) }
+  claim if every orbit in orbits { is_inside(orbit, size) } { result.have_size(size) }
   claim every each_table in result.list {
     every entry in each_table.entries { entry is none }
   }
@@ -176,13 +177,21 @@ pub spec fn is_table_for(slots: Table, orbit: Orbit) -> Bool {
     and every position in orbit.positions { position == orbit.base or slots.sources.has(position) }
 }
 
+// Whether the tables are about the positions from 0 to `size - 1`.
+pub spec fn Tables.have_size(self, size: Int) -> Bool {
+  every each_table in @list {
+    0 <= each_table.base < size
+      and each_table.entries.size == size
+      and every source in each_table.sources { 0 <= source < size }
+  }
+}
+
 // Whether the tables have a slot for whatever the group can do.
 pub spec fn Tables.have_slots_for(self, group: Group) -> Bool {
   opaque
-  (every each_table in @list { 0 <= each_table.base < group.puzzle.size })
-    and every mapping: List<Int> {
-      if group.contains(mapping) { @have_slot_for(mapping) }
-    }
+  every mapping: List<Int> {
+    if group.contains(mapping) { @have_slot_for(mapping) }
+  }
 }
 
 // Whether the first table whose base the mapping disturbs has a slot for putting that right. Only

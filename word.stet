@@ -117,7 +117,9 @@ pub fn Alphabet.letters(self) -> List<Run> {
 
 // The step that the run makes over and over.
 pub fn Alphabet.step_of(self, run: Run) -> Step {
+  proved require @can_make(run)
   claim result == @way(run).step
+  claim @puzzle.allows(result)
   claim if @is_letter(run) { @puzzle.change(result) == @change(run) } by {
     letter_is_its_step(self, run)
   }
@@ -126,12 +128,14 @@ pub fn Alphabet.step_of(self, run: Run) -> Step {
 }
 
 pub fn Alphabet.cost_of(self, run: Run) -> i128 {
+  proved require @can_make(run)
   claim result == @price(run)
 
   i128(run.turns.abs()) * @way_of(run).cost
 }
 
 pub fn Alphabet.steps(self, word: Word) -> List<Step> {
+  proved require @can_make_all(word.runs)
   claim result == @spelling(letters_of(word.runs))
 
   var steps = List<Step>()
@@ -208,6 +212,7 @@ pub fn Alphabet.inverse(self, word: Word) -> Word? {
 // it commutes with all that's in between.
 fn Alphabet.join(self, edit word: Word, run: Run) {
   proved require @can_make_all(word.runs) and @can_make(run)
+  proved require word.length >= total_moves(word.runs) + moves_in(run)
   claim @can_make_all(word.runs)
   claim @effect_of(word.runs) == composed(@effect_of((old word).runs), @change(run))
   claim word.cost - @total_price(word.runs)
@@ -224,6 +229,7 @@ fn Alphabet.join(self, edit word: Word, run: Run) {
     if not commutes[earlier.axis] { break }
     if earlier.axis != run.axis { continue }
 
+    prove moves_in(earlier) <= total_moves(word.runs)
     merged = Run { ..run, turns: @cheapest_turns(Run { ..run, turns: earlier.turns + run.turns }) }
     proof merging_keeps_effect(self, word.runs, at, run, merged)
     proof merging_costs_no_more(self, earlier, run)
@@ -258,11 +264,15 @@ fn Alphabet.cheapest_turns(self, run: Run) -> Int {
 }
 
 fn Alphabet.count_in(self, edit word: Word, run: Run, sign: Int) {
+  proved require @can_make(run)
+
   word.length += sign * run.turns.abs()
   word.cost += sign * @cost_of(run)
 }
 
 fn Alphabet.way_of(self, run: Run) -> Way {
+  proved require @can_make(run)
+  claim never panics
   claim result == @way(run)
 
   axis = @axes[run.axis]

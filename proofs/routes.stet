@@ -49,6 +49,19 @@ spec fn is_route(tables: Tables, start: [Int], route: [Int]) -> Bool {
     and every level, source in route { source == source_at(tables, start, level, level) }
 }
 
+spec fn can_follow(tables: Tables, size: Int) -> Bool {
+  every each_table in tables.list {
+    each_table.entries.size == size and every entry in each_table.entries {
+      if entry is some(sequence) { fits(sequence.effect, size) }
+    }
+  }
+}
+
+proof fn true_tables_can_be_followed(tables: Tables, group: Group, alphabet: Alphabet) {
+  require are_tables_of(tables, group, alphabet)
+  claim can_follow(tables, group.puzzle.size)
+}
+
 proof fn true_sequence_is_in_group(group: Group, alphabet: Alphabet, sequence: Sequence) {
   require identical(alphabet.puzzle, group.puzzle), sequence.is_true(alphabet)
   claim group.contains(sequence.effect)

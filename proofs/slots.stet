@@ -5,7 +5,6 @@ part of tables
 pub proof fn orbits_give_slots(tables: Tables, group: Group, orbits: [Orbit]) {
   require tables.list.size == orbits.size
   require every level, orbit in orbits { is_table_for(tables.list[level], orbit) }
-  require every orbit in orbits { 0 <= orbit.base < group.puzzle.size }
   require every mapping: List<Int> {
     if group.contains(mapping) { is_placed_by(orbits, mapping) }
   }
