@@ -126,6 +126,38 @@ test "nothing is called unreachable until the tables are complete" {
   expect tables.solve(flipped_edge) == :unreachable and tables.missing_entries() == 0
 }
 
+test "whatever the limit, no answer is wrong while the tables fill" (seed: Int) {
+  game = small_puzzle(seed)
+  reached = cheapest_costs(game)
+  var tables =
+    Solver.start(game, Options { seed, openings: 0, max_entry_moves: each(1, 3, Int.max_value()) })
+  for _ in 0..3 {
+    for destinations in all_permutations(game.size) {
+      target = Permutation.from_destinations(destinations)
+      match tables.solve(target) {
+        :solved(_) => _ = solution_for(tables, target)
+        :unreachable => expect tables.is_complete() and not reached.has(destinations)
+        :undecided => expect not tables.is_complete()
+      }
+    }
+
+    tables.improve(1)
+  }
+}
+
+test "empty tables solve just the openings, and miss an entry for each choice" {
+  game = puzzle_of([
+    Move { name: "turn", effect: rotation(5) },
+    Move { name: "swap", effect: cycles(5, [[0, 1]]), cost: 9 },
+  ])
+
+  openings = each(2, 3)
+  tables = Solver.start(game, Options { openings })
+  expect tables.missing_entries() == 4 + 3 + 2 + 1
+  three_turns = game.effect_of(List.filled(3, Step { move: 0 }))
+  expect (tables.solve(three_turns) == :undecided) == (openings == 2)
+}
+
 test "a limit that's too tight is reported, and what was found can still be used" {
   carousel = puzzle_of([Move { name: "turn", effect: rotation(10) }])
   options = Options { max_entry_moves: 6 }
@@ -135,6 +167,21 @@ test "a limit that's too tight is reported, and what was found can still be used
   expect tables.complete() fails GaveUp { .. }
   expect solution_for(tables, rotation(10)).cost == 1
   expect tables.solve(cycles(10, [[0, 1]])) == :undecided
+}
+
+// These limits are so tight that the last entries turn up slowly, and some never do.
+test "building gives up only after 20 rounds in a row that find nothing" {
+  game = puzzle_of([two_way("turn", rotation(9)), two_way("swap", cycles(9, [[0, 1]]))])
+  var tables = Solver.start(game, Options { max_entry_moves: each(11, 12), seed: each(0..9) })
+  var by_hand = copy tables
+  var history: List<Int> = [by_hand.missing_entries()]
+  while not by_hand.is_complete() and history.count(missing => missing == history.last()) <= 20 {
+    by_hand.improve(1)
+    history.push(by_hand.missing_entries())
+  }
+
+  tables.complete() catch e { expect e.missing_entries == by_hand.missing_entries() }
+  expect tables.missing_entries() == by_hand.missing_entries()
 }
 
 test "improving the tables lowers their bound, and never raises it" {
@@ -210,4 +257,18 @@ test "a move whose circle is too long for 64 bits is reported as too long" {
   expect tables.arrangement_count().decimal() == "32589158477190044730"
   expect tables.complete() fails GaveUp { .. }
   expect solution_for(tables, gears.moves[0].effect).cost == 1
+}
+
+expect Options {} == Options { max_entry_moves: 100_000, openings: 1000, seed: 0 }
+
+test "each failure says what's wrong" {
+  expect "{NotAPermutation.out_of_range(7)}" == "there is no position 7"
+  expect "{NotAPermutation.repeated(2)}" == "position 2 is given twice"
+  expect "{BadMove.wrong_size(1)}" == "move 1 doesn't have as many positions as the puzzle"
+  expect "{BadMove.negative_cost(3)}" == "move 3 has a negative cost"
+  (wrong_size, gave_up) =
+    (WrongSize { target: 5, puzzle: 4 }, GaveUp { missing_entries: 3, max_entry_moves: 6 })
+  expect "{wrong_size}" == "the target has 5 positions, but the puzzle has 4"
+  expect "{gave_up}"
+    == "no sequence within max_entry_moves (6) was found for 3 of the table entries"
 }

@@ -97,9 +97,12 @@ pub fn Solver.improve(edit self, rounds: Size) {
 // Searches until the tables are complete. If it gives up, they keep what it found.
 pub fn Solver.complete(edit self) fails GaveUp {
   claim succeeds == @has_full_tables()
+  claim if fails { @search.is_at_full_reach() }
 
   var idle_rounds = 0
   while not @is_complete() {
+    invariant idle_rounds == 0 or @search.is_at_full_reach()
+
     missing_entries = @missing_entries()
     if idle_rounds == patience {
       fail GaveUp { missing_entries, max_entry_moves: @search.max_entry_moves }

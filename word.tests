@@ -30,6 +30,16 @@ test "a run goes around whichever way is cheaper and permitted" {
   expect spelled(puzzle_of([Move { ..turn, reverse_cost: 9 }]), [(0, -1)]) == "t t t t"
 }
 
+test "a free move goes around the shorter way" {
+  free = puzzle_of([Move { name: "t", effect: rotation(5), cost: 0, reverse_cost: 0 }])
+  expect spelled(free, [(0, 4)]) == "t'" and spelled(free, [(0, -4)]) == "t"
+}
+
+test "a move can be reversed even if its circle is too long" {
+  puzzle = puzzle_of([Move { name: "t", effect: rotation(5), reverse_cost: 1 }])
+  expect Alphabet.new(puzzle, each(4, 5)).letters().map(letter => letter.turns) == [1, -1]
+}
+
 test "separate moves that are opposites cancel, and of two alike the cheaper is used" {
   puzzle = puzzle_of([
     Move { name: "left", effect: rotation(9), cost: 5 },
