@@ -24,8 +24,6 @@ pub fn without_detours(puzzle: Puzzle, alphabet: Alphabet, take start: Word) -> 
   var word = start
   loop {
     decreases (word.cost, word.length)
-    invariant alphabet.is_true(word) and word.cost <= (old start).cost
-    invariant alphabet.effect_of(word.runs) == alphabet.effect_of((old start).runs)
 
     proof runs_are_their_letters(alphabet, word.runs)
     letters = direct_letters(puzzle, alphabet, word)

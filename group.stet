@@ -60,7 +60,6 @@ pub fn Group.orbits(self) -> List<Orbit> {
 
   var orbits = List<Orbit>()
   for depth, level in @levels {
-    invariant every orbit in orbits { is_inside(orbit, @puzzle.size) }
     invariant every mapping: List<Int> {
       if @contains(mapping) { is_sifted_to(@levels, depth, orbits, mapping) }
     }

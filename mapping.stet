@@ -107,8 +107,7 @@ pub fn cycles_of(mapping: [Int]) -> List<Cycle> {
 
   var cycles = List<Cycle>(), is_seen = List.filled(mapping.size, false)
   for start in 0..mapping.size {
-    invariant every cycle in cycles { cycle.length > 1 }
-    invariant every earlier in 0..start { is_seen[earlier] }
+    // What has been seen is made of whole cycles.
     invariant if is_permutation {
       every from, to in mapping { is_seen[from] == is_seen[to] }
     }
@@ -173,12 +172,8 @@ pub fn period(cycles: [Cycle], limit: Int) -> Int? {
   }
 
   var steps = 1
-  for at, cycle in cycles {
-    invariant steps > 0 and every earlier in cycles[..at] { divides(earlier.length, steps) }
-
-    factor = steps.gcd(cycle.length)
-    proof common_multiple(steps, cycle.length, factor)
-    steps = try (steps / factor).checked_mul(cycle.length)
+  for cycle in cycles {
+    steps = try (steps / steps.gcd(cycle.length)).checked_mul(cycle.length)
     if steps > limit { return none }
   }
 

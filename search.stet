@@ -88,8 +88,6 @@ fn Search.try_walk(edit self, edit tables: Tables) {
 
   var walk = Sequence { word: Word {}, effect: identity(@size) }
   for letter in @random_letters() {
-    invariant walk.is_true(@alphabet) and @can_build_on(tables)
-
     @alphabet.push(edit walk.word, @letters[letter].run)
     follow(edit walk.effect, @letters[letter].mapping)
     @sift(edit tables, walk)
@@ -109,11 +107,7 @@ fn Search.try_repeating(edit self, sequence: Sequence) {
   if @ceilings[0] is some(ceiling) and times * sequence.word.cost >= ceiling { return }
 
   var repeated = copy sequence
-  for _ in 1..times {
-    invariant repeated.is_true(@alphabet)
-
-    @extend(edit repeated, sequence)
-  }
+  for _ in 1..times { @extend(edit repeated, sequence) }
 
   @tricks.offer(repeated)
 }
@@ -131,7 +125,6 @@ fn Search.try_setups(edit self, edit tables: Tables, trick: Sequence) {
   var before = Word {}, after = Word {}
   proof nothing_is_carried_yet(trick.effect, sources, destinations)
   for letter in @random_letters() {
-    invariant @alphabet.is_true(before) and @alphabet.is_true(after) and @can_build_on(tables)
     invariant is_carried(trick.effect, @alphabet.effect_of(after.runs), sources, destinations)
 
     Letter { run, mapping } = @letters[letter]

@@ -101,8 +101,6 @@ pub fn Solver.complete(edit self) fails GaveUp {
 
   var idle_rounds = 0
   while not @is_complete() {
-    invariant idle_rounds == 0 or @search.is_at_full_reach()
-
     missing_entries = @missing_entries()
     if idle_rounds == patience {
       fail GaveUp { missing_entries, max_entry_moves: @search.max_entry_moves }

@@ -91,11 +91,7 @@ pub fn Tables.cost_bound(self) -> i128 {
   claim result == @bound_on(@list.size)
 
   var bound: i128 = 0
-  for level, each_table in @list {
-    invariant bound == @bound_on(level)
-
-    bound += each_table.dearest()
-  }
+  for each_table in @list { bound += each_table.dearest() }
 
   bound
 }
@@ -104,9 +100,7 @@ fn Table.dearest(self) -> i128 {
   claim result == @top_price(@sources.size)
 
   var dearest: i128 = 0
-  for at, source in @sources {
-    invariant dearest == @top_price(at)
-
+  for source in @sources {
     if @entries[source] is some(entry) { dearest = max(dearest, entry.word.cost) }
   }
 

@@ -120,9 +120,7 @@ pub fn Alphabet.step_of(self, run: Run) -> Step {
   proved require @can_make(run)
   claim result == @way(run).step
   claim @puzzle.allows(result)
-  claim if @is_letter(run) { @puzzle.change(result) == @change(run) } by {
-    letter_is_its_step(self, run)
-  }
+  claim if @is_letter(run) { @puzzle.change(result) == @change(run) }
 
   @way_of(run).step
 }
@@ -172,10 +170,8 @@ pub fn Alphabet.append(self, edit word: Word, next: Word) {
   word.cost += next.cost
   word.length += next.length
   for at, run in next.runs {
-    invariant @can_make_all(word.runs)
     invariant word.cost == @total_price(word.runs) + @total_price(next.runs[at..])
     invariant word.length == total_moves(word.runs) + total_moves(next.runs[at..])
-    invariant word.cost <= (old word).cost + next.cost
     invariant @effect_of(word.runs)
       == composed(@effect_of((old word).runs), @effect_of(next.runs[..at]))
 
@@ -197,8 +193,8 @@ pub fn Alphabet.inverse(self, word: Word) -> Word? {
 
   var inverse = Word {}
   for at, run in reverse word.runs {
-    invariant @is_true(inverse)
-      and are_opposite(@effect_of(word.runs[at..]), @effect_of(inverse.runs))
+    // So far, it undoes the end of the word.
+    invariant are_opposite(@effect_of(word.runs[at..]), @effect_of(inverse.runs))
 
     if not @can_undo(run) { return none }
     proof undoing_one_more(self, word.runs[at..], @effect_of(inverse.runs))
@@ -223,13 +219,13 @@ fn Alphabet.join(self, edit word: Word, run: Run) {
 
   commutes = @commutes[run.axis]
   for at in reverse 0..word.runs.size {
+    // The run can be moved back past all of these.
     invariant every later in word.runs[at..] { commutes[later.axis] }
 
     earlier = word.runs[at]
     if not commutes[earlier.axis] { break }
     if earlier.axis != run.axis { continue }
 
-    prove moves_in(earlier) <= total_moves(word.runs)
     merged = Run { ..run, turns: @cheapest_turns(Run { ..run, turns: earlier.turns + run.turns }) }
     proof merging_keeps_effect(self, word.runs, at, run, merged)
     proof merging_costs_no_more(self, earlier, run)

@@ -66,11 +66,9 @@ proof fn generator_keeps_cover(
     end = level.cosets[back]
     rest = composed(mapping, start.homeward)
     trip = composed(composed(start.outward, generator), end.homeward)
-    identity_does_nothing(mapping, size)
     composing_is_associative(mapping, start.homeward, start.outward, size)
     composing_is_associative(rest, start.outward, generator, size)
     composing_is_associative(rest, composed(start.outward, generator), end.homeward, size)
-    identity_does_nothing(moved, size)
 
     // What's left for the next level, with and without the generator, differs by one round trip.
     prove composed(rest, trip) == composed(moved, end.homeward)
@@ -117,9 +115,10 @@ proof fn absorbs_coset(levels: [Level], size: Int, depth: Int, level: Level, at:
   decreases at
 
   coset = level.cosets[at]
-  absorbs_identity(levels, size, depth)
   if at > 0 {
     absorbs_coset(levels, size, depth, level, coset.origin.coset)
+
+    // Going outward is an earlier coset followed by a generator, and going home undoes that.
     parent = level.cosets[coset.origin.coset]
     absorbs_product(
       levels,

@@ -52,29 +52,12 @@ proof fn whole_cycle_comes_back(mapping: [Int], start: Int, length: Int) {
   }
 }
 
-proof fn multiple_is_divided(divisor: Int, times: Int) {
-  require divisor > 0, times >= 0
-  claim divides(divisor, times * divisor)
-}
-
-proof fn common_multiple(a: Int, b: Int, factor: Int) {
-  require a > 0, b > 0, factor > 0, a % factor == 0, b % factor == 0
-  claim a / factor * b > 0 and divides(b, a / factor * b) and divides(a, a / factor * b)
-
-  multiple_is_divided(b, a / factor)
-  prove a / factor * b == b / factor * a
-  multiple_is_divided(a, b / factor)
-}
-
 proof fn dividing_is_transitive(a: Int, b: Int, c: Int) {
   about divides(a, b), divides(b, c)
 
   require divides(a, b), divides(b, c), c >= 0
 
   claim divides(a, c)
-
-  prove c == c / b * (b / a) * a
-  multiple_is_divided(a, c / b * (b / a))
 }
 
 proof fn comes_back_again(mapping: [Int], length: Int, laps: Int, position: Int) {
@@ -95,10 +78,7 @@ pub proof fn period_is_a_full_circle(mapping: [Int], cycles: [Cycle], steps: Int
   claim repeated(mapping, steps) == range_list(0, mapping.size)
 
   prove every position in 0..mapping.size { repeated(mapping, steps)[position] == position } by {
-    prove is_accounted_for(mapping, cycles, position)
     if cycles.first_where(cycle => comes_back(mapping, cycle.length, position)) is some(cycle) {
-      prove divides(cycle.length, steps)
-      prove cycle.length > 0 and steps / cycle.length * cycle.length == steps
       comes_back_again(mapping, cycle.length, steps / cycle.length, position)
     } else {
       comes_back_again(mapping, 1, steps, position)

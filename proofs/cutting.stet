@@ -60,7 +60,6 @@ proof fn cutting_back(
     == composed(alphabet.effect_of(letters), alphabet.change(letter))
 
   detour_leads_back(alphabet, letters + [letter], first)
-  prove (letters + [letter])[..first] == letters[..first]
 }
 
 proof fn going_on(
@@ -86,7 +85,6 @@ proof fn going_on(
     if is_nothing(alphabet, longer[first..]) {
       detour_leads_back(alphabet, longer, first)
       prove longer[..first] == letters[..first]
-      prove fingerprints[first] == now
     }
   }
 }
@@ -102,6 +100,5 @@ proof fn direct_letters_are_direct_steps(alphabet: Alphabet, letters: [Run]) {
     }
   } by {
     letters_are_their_steps(alphabet, letters[first..end])
-    prove steps[first..end] == alphabet.spelling(letters[first..end])
   }
 }

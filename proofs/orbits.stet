@@ -12,6 +12,7 @@ proof fn outcome_is_covered(levels: [Level], puzzle: Puzzle, steps: [Step]) {
 pub proof fn contains_outcome(group: Group, steps: [Step]) {
   claim group.contains(group.puzzle.outcome(steps))
 
+  // The chain covers each move, and with them, their products.
   outcome_is_covered(group.levels, group.puzzle, steps)
 }
 
@@ -23,8 +24,6 @@ pub proof fn contains_product(group: Group, first: [Int], second: [Int]) {
 pub proof fn contains_inverse(group: Group, member: Permutation) {
   require group.contains(member.destinations)
   claim group.contains(member.sources) and member.destinations.size == group.puzzle.size
-
-  prove composed(member.sources, member.destinations) == range_list(0, group.puzzle.size)
 }
 
 // `orbits` are those of the levels above `depth`. A mapping that leaves their bases alone is left
@@ -51,18 +50,4 @@ proof fn one_level_deeper(
 
   claim is_sifted_to(levels, depth + 1, orbits + [orbit], mapping)
   claim orbit.positions.size > 1 or is_sifted_to(levels, depth + 1, orbits, mapping)
-
-  longer = orbits + [orbit]
-  prove every count in 0..=orbits.size {
-    fixes(longer, count, mapping) == fixes(orbits, count, mapping)
-  }
-
-  prove fixes(longer, longer.size, mapping)
-    == (fixes(orbits, orbits.size, mapping) and mapping.get(orbit.base) == orbit.base)
-  if fixes(orbits, orbits.size, mapping) {
-    prove covers(levels, depth, mapping)
-    if levels[depth].coset_at[mapping[orbit.base]] is some(at) {
-      prove orbit.positions[at] == mapping[orbit.base]
-    }
-  }
 }

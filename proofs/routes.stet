@@ -85,7 +85,6 @@ proof fn opening_stays_in_group(
 
   contains_inverse(group, target)
   true_sequence_is_in_group(group, alphabet, opening)
-  contains_product(group, target.sources, opening.effect)
 }
 
 proof fn rest_stays_in_group(
@@ -104,7 +103,6 @@ proof fn rest_stays_in_group(
     before = rest_at(tables, start, count - 1)
     if entry_for(tables, count - 1, before) is some(entry) {
       true_sequence_is_in_group(group, alphabet, entry)
-      contains_product(group, before, entry.effect)
     }
   }
 }
@@ -161,15 +159,10 @@ proof fn route_leaves_nothing(tables: Tables, group: Group, alphabet: Alphabet, 
 
   tables_put_bases_right(tables, group, alphabet, start, tables.list.size)
   rest_stays_in_group(tables, group, alphabet, start, tables.list.size)
-  prove tables.have_slot_for(rest_at(tables, start, tables.list.size))
 }
 
 proof fn nothing_left_is_the_target(target: Permutation, effect: [Int]) {
   require fits(effect, target.destinations.size)
   require composed(target.sources, effect) == range_list(0, target.destinations.size)
   claim effect == target.destinations
-
-  prove every from, to in target.destinations { effect[from] == to } by {
-    prove composed(target.sources, effect)[to] == to
-  }
 }

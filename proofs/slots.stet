@@ -10,14 +10,6 @@ pub proof fn orbits_give_slots(tables: Tables, group: Group, orbits: [Orbit]) {
   }
 
   claim tables.have_slots_for(group)
-
-  prove every mapping: List<Int> {
-    if group.contains(mapping) { tables.have_slot_for(mapping) }
-  } by {
-    prove every count in 0..=orbits.size {
-      tables.are_left_alone(count, mapping) == fixes(orbits, count, mapping)
-    }
-  }
 }
 
 pub proof fn slots_stay(earlier: Tables, later: Tables, group: Group) {
@@ -26,15 +18,6 @@ pub proof fn slots_stay(earlier: Tables, later: Tables, group: Group) {
   require later.improves_on(earlier), earlier.have_slots_for(group)
 
   claim later.have_slots_for(group)
-
-  prove every mapping: List<Int> {
-    if group.contains(mapping) { later.have_slot_for(mapping) }
-  } by {
-    prove earlier.have_slot_for(mapping)
-    prove every count in 0..=later.list.size {
-      later.are_left_alone(count, mapping) == earlier.are_left_alone(count, mapping)
-    }
-  }
 }
 
 proof fn top_price_never_rises(earlier: Table, later: Table, count: Int) {

@@ -9,8 +9,6 @@ proof fn letter_is_its_step(alphabet: Alphabet, letter: Run) {
   claim alphabet.puzzle.allows(step) and alphabet.puzzle.prefers(step)
   claim alphabet.puzzle.price(step) == alphabet.price(letter)
   claim alphabet.puzzle.change(step) == alphabet.change(letter)
-
-  prove is_axis_of(alphabet.puzzle, alphabet.axes[letter.axis])
 }
 
 pub proof fn letters_are_their_steps(alphabet: Alphabet, letters: [Run]) {
@@ -28,7 +26,6 @@ pub proof fn letters_are_their_steps(alphabet: Alphabet, letters: [Run]) {
   if letters.last() is some(last) {
     letters_are_their_steps(alphabet, letters[..letters.size - 1])
     letter_is_its_step(alphabet, last)
-    prove steps[..steps.size - 1] == alphabet.spelling(letters[..letters.size - 1])
   }
 }
 
@@ -64,7 +61,6 @@ pub proof fn runs_are_their_letters(alphabet: Alphabet, runs: [Run]) {
     before = runs[..runs.size - 1]
     runs_are_their_letters(alphabet, before)
     copies_make_a_run(alphabet, letter_of(last), moves_in(last))
-    prove moves_in(last) * letter_of(last).turns == last.turns
     effects_join(alphabet, letters_of(before), copies_of(letter_of(last), moves_in(last)))
   }
 }

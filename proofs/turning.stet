@@ -42,23 +42,16 @@ pub proof fn turns_commute(other: [Int], effect: Permutation, turns: Int) {
 
   if turns > 0 {
     turns_commute(other, effect, turns - 1)
-    one_more_turn(effect, turns - 1)
     products_commute(other, effect.turned(turns - 1), effect.destinations)
   } else if turns < 0 {
     turns_commute(other, effect, turns + 1)
-    one_more_turn(effect, turns)
     inverse_commutes(other, effect)
-    products_commute(other, effect.turned(turns + 1), effect.sources)
   }
 }
 
 proof fn inverse_commutes(other: [Int], effect: Permutation) {
   require fits(other, effect.destinations.size), commute(other, effect.destinations)
   claim commute(other, effect.sources)
-
-  prove every to, from in effect.sources { effect.sources[other[to]] == other[from] } by {
-    prove composed(other, effect.destinations)[from] == composed(effect.destinations, other)[from]
-  }
 }
 
 pub proof fn products_commute(other: [Int], first: [Int], second: [Int]) {
@@ -67,6 +60,4 @@ pub proof fn products_commute(other: [Int], first: [Int], second: [Int]) {
   claim commute(other, composed(first, second))
 
   composing_is_associative(other, first, second, other.size)
-  composing_is_associative(first, other, second, other.size)
-  composing_is_associative(first, second, other, other.size)
 }

@@ -6,10 +6,7 @@ pub proof fn effects_join(alphabet: Alphabet, first: [Run], second: [Run]) {
     == composed(alphabet.effect_of(first), alphabet.effect_of(second))
   decreases second.size
 
-  if second.size > 0 {
-    effects_join(alphabet, first, second[..second.size - 1])
-    prove (first + second)[..first.size + second.size - 1] == first + second[..second.size - 1]
-  }
+  if second.size > 0 { effects_join(alphabet, first, second[..second.size - 1]) }
 }
 
 proof fn passes_over(alphabet: Alphabet, run: Run, runs: [Run]) {
@@ -37,8 +34,6 @@ proof fn effect_around(alphabet: Alphabet, runs: [Run], at: Int) {
     composed(alphabet.effect_of(runs[..at]), alphabet.change(runs[at])),
     alphabet.effect_of(runs[at + 1..]),
   )
-
-  effects_join(alphabet, runs[..at + 1], runs[at + 1..])
 }
 
 proof fn merging_keeps_effect(alphabet: Alphabet, runs: [Run], at: Int, run: Run, merged: Run) {
