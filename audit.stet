@@ -2,8 +2,7 @@
 // is proved to cover every product of the permutations that it covers.
 import ./chain { Edge, Level, can_sift, covers, sifts }
 import ./mapping {
-  compose, composed, composing_is_associative, fits, follow, has_size, identity_does_nothing,
-  is_identity,
+  compose, composed, composing_is_associative, fits, follow, has_size, is_identity,
 }
 
 part proofs/closure

@@ -1,5 +1,5 @@
 // Reads answers off the tables.
-import ./group { Group, contains_inverse, contains_outcome, contains_product }
+import ./group { Group, contains_inverse, contains_outcome }
 import ./mapping { composed, fits, follow }
 import ./openings { are_openings }
 import ./permutation { Permutation }
@@ -45,14 +45,10 @@ pub fn look_up(
 
     invariant if best_opening is some(best) and best_cost is some(cost) {
       best < openings.size
+        and is_route(tables, composed(target.sources, openings[best].effect), best_route)
         and cost
           == openings[best].word.cost
             + price_to(tables, composed(target.sources, openings[best].effect), tables.list.size)
-    }
-
-    invariant if best_opening is some(best) {
-      best < openings.size
-        and is_route(tables, composed(target.sources, openings[best].effect), best_route)
     }
 
     spec start = composed(target.sources, opening.effect)
@@ -96,9 +92,9 @@ fn trace_route(
   start: ProofOnly<List<Int>>,
 ) -> i128? {
   proved require fits(start, start.size) and can_follow(tables, start.size)
-  claim never panics except [cost_overflows]
   proved require route.size == tables.list.size
     and every level, each_table in tables.list { start.get(each_table.base) == route[level] }
+  claim never panics except [cost_overflows]
   claim if result is some(cost) {
     is_route(tables, start, route) and cost == paid + price_to(tables, start, tables.list.size)
   }
@@ -126,6 +122,7 @@ fn trace_route(
   if to_beat is some(limit) and cost >= limit { none } else { cost }
 }
 
+// This has a name so that claims can allow this panic, and no other.
 pub fn cost_overflows() -> never { panic("the cost doesn't fit in 128 bits") }
 
 // Whether these are true tables for the group, spelled in its puzzle's moves.

@@ -53,14 +53,17 @@ WrongSize is Shown {
 
 pub type Solver { group: Group, tables: Tables, search: Search, openings: List<Sequence> }
   claim identical(@search.alphabet.puzzle, @group.puzzle)
+  // Each entry's recorded effect, cost and length are those of its moves.
   claim @tables.are_true(@search.alphabet) and @tables.are_within(@move_limit())
   claim @tables.have_size(@group.puzzle.size) and @tables.have_slots_for(@group)
   claim are_openings(@openings, @search.alphabet)
+  // No entry is lost, or replaced by one that isn't cheaper.
   claim every pub method {
     @tables.improves_on(old @tables)
       and identical(@group, old @group)
       and @move_limit() == (old self).move_limit()
   }
+  // Complete tables stay complete, and `cost_bound` never rises.
   claim every pub method {
     if (old self).has_full_tables() { @has_full_tables() and @bound() <= (old self).bound() }
   }
@@ -116,6 +119,7 @@ pub fn Solver.complete(edit self) fails GaveUp {
 pub fn Solver.solve(self, target: Permutation) -> Answer fails WrongSize {
   spec puzzle = @puzzle()
 
+  // It always answers, unless a count of moves or entries overflows 64 bits, or a cost 128.
   claim terminates
   claim never panics except [
     Alphabet.append,
@@ -125,6 +129,8 @@ pub fn Solver.solve(self, target: Permutation) -> Answer fails WrongSize {
     prelude.Slice.sum,
   ]
   claim fails == (target.size() != puzzle.size)
+
+  // The moves give exactly the target, are permitted, and cost what the solution says.
   claim if succeeds and result is :solved(solution) {
     puzzle.outcome(solution.steps) == target.destinations
       and (every step in solution.steps {
@@ -134,6 +140,7 @@ pub fn Solver.solve(self, target: Permutation) -> Answer fails WrongSize {
       and solution.cost == solution.steps.sum(step => puzzle.price(step))
   }
 
+  // None of them come to nothing, and none has a cheaper move that's just like it.
   claim if succeeds and result is :solved(solution) {
     puzzle.is_direct(solution.steps) and every step in solution.steps { puzzle.prefers(step) }
   }
@@ -147,6 +154,8 @@ pub fn Solver.solve(self, target: Permutation) -> Answer fails WrongSize {
   }
 
   claim if succeeds and result is :undecided { not @has_full_tables() }
+
+  // Complete tables solve whatever some sequence of moves gives.
   claim every steps: List<Step> {
     if @has_full_tables() and puzzle.outcome(steps) == target.destinations {
       succeeds and result is :solved(_)

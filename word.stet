@@ -303,6 +303,7 @@ pub spec fn letter_of(run: Run) -> Run {
 
 pub spec fn copies_of(letter: Run, count: Int) -> [Run] { range_list(0, count).map(_ => letter) }
 
+// The step for each single turn.
 pub spec fn Alphabet.spelling(self, letters: [Run]) -> [Step] {
   letters.map(letter => @way(letter).step)
 }
@@ -311,6 +312,7 @@ pub spec fn Alphabet.are_letters(self, runs: [Run]) -> Bool {
   every run in runs { @is_letter(run) }
 }
 
+// Where the item from each position is after one run.
 pub spec fn Alphabet.change(self, run: Run) -> [Int] { @turned(run.axis, run.turns) }
 
 spec fn Alphabet.turned(self, axis: Int, turns: Int) -> [Int] {
@@ -320,6 +322,7 @@ spec fn Alphabet.turned(self, axis: Int, turns: Int) -> [Int] {
   known.effect.turned(turns)
 }
 
+// A run can only turn backward if its move has an opposite.
 pub spec fn Alphabet.can_make(self, run: Run) -> Bool {
   axis = @axes.get(run.axis) else return false
   run.turns >= 0 or axis.backward is not none

@@ -8,12 +8,6 @@ pub proof fn composing_is_associative(a: [Int], b: [Int], c: [Int], size: Int) {
   claim fits(composed(a, b), size) and fits(composed(b, c), size)
 }
 
-pub proof fn identity_does_nothing(mapping: [Int], size: Int) {
-  require fits(mapping, size)
-  claim composed(mapping, range_list(0, size)) == mapping
-  claim composed(range_list(0, size), mapping) == mapping
-}
-
 proof fn repeats_add_up(mapping: [Int], first: Int, second: Int) {
   require fits(mapping, mapping.size), first >= 0, second >= 0
   claim composed(repeated(mapping, first), repeated(mapping, second))

@@ -16,11 +16,6 @@ pub proof fn contains_outcome(group: Group, steps: [Step]) {
   outcome_is_covered(group.levels, group.puzzle, steps)
 }
 
-pub proof fn contains_product(group: Group, first: [Int], second: [Int]) {
-  require group.contains(first), group.contains(second)
-  claim group.contains(composed(first, second)) and fits(first, group.puzzle.size)
-}
-
 pub proof fn contains_inverse(group: Group, member: Permutation) {
   require group.contains(member.destinations)
   claim group.contains(member.sources) and member.destinations.size == group.puzzle.size
