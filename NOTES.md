@@ -11,11 +11,12 @@
 3. A table entry is only ever replaced by a cheaper one, and is never lost.
 4. I'm told that a target is unreachable only once the tables are verified complete, and only if no sequence of my moves gives it.
 5. Once the tables are complete, every target that my moves can reach is solved.
-6. An answer never has moves in a row that undo each other, and its cost is the sum of its moves' costs.
+6. An answer never has moves in a row that undo each other, however many, and its cost is the sum of its moves' costs.
 
 ## Other rules
 - A move of the wrong size or with a negative cost is refused, and so is a target of the wrong size.
 - Of several moves with the same effect, answers use only the cheapest, or the first if they tie. A move that does nothing is never used.
+- Building gives up after 20 rounds in a row that try sequences as long as `max_entry_moves`, and find no missing entry.
 - Only cost is minimized, so free moves can make an answer long.
 - Improving the tables never raises `cost_bound()`, but one target's answer can get dearer, since a cheaper entry leaves the later positions in another order.
 - The same puzzle, options and calls always give the same answers.

@@ -67,17 +67,27 @@ Building takes up to a minute for 200 positions that can go in any order, or for
 
 ## What's proved, checked and tested
 
-**Proved**
-- A target is called unreachable only when the tables are complete, and then no sequence of your moves gives it, however long. This rests on a check that `start` runs on its account of what's reachable. The check is proved to be enough, and it panics if it fails.
-- A target is undecided only while the tables are incomplete, and `new` returns only complete ones.
-- No call removes a table entry, or replaces it with one whose recorded cost isn't lower. Each entry's recorded effect puts its position right and leaves the earlier ones alone.
-- A solution's cost is the sum of its moves' costs.
+**Proved of every answer**
+- Its moves give exactly the target, it only reverses moves that have a `reverse_cost`, and its cost is the sum of theirs.
+- No stretch of it comes to nothing. Of several moves with the same effect it uses only the cheapest, or the first if they tie.
+- Once the tables are complete, every target that your moves can reach is solved, for no more than `cost_bound()`.
+- A target is called unreachable only when the tables are complete, and then no sequence of your moves gives it, however long. It's undecided only while they're incomplete.
+- `solve` always ends, and refuses just the targets of the wrong size. It can't panic, unless memory runs out, a count of moves or entries overflows 64 bits, or a cost overflows 128.
 
-**Checked on every call.** `solve` replays its answer, and panics unless the moves give exactly the target and each reverse move is permitted. It's proved that no answer skips this check.
+**Proved of the tables**
+- Each entry's moves put its position right and leave the earlier ones alone. They cost what's recorded, and there are no more of them than `max_entry_moves`.
+- No call removes an entry, or replaces it with one whose moves don't cost less.
+- Complete tables stay complete, and their `cost_bound()` never rises.
+- `new` and `complete` succeed only with complete tables, and `complete` doesn't give up before the search is trying sequences as long as `max_entry_moves`.
+
+**Proved of your input.** `from_destinations` and `from_sources` accept exactly the lists that have each position once. `Puzzle.new` accepts exactly the moves of the right size with no negative cost.
+
+**Checked at run time.** `start` works out what your moves can reach, checks that account, and panics if the check fails. It's proved that an account which passes is enough for all of the above. That it always passes is only tested.
 
 **Only tested,** against a full search of small puzzles, and on large ones with known numbers of arrangements:
-- Those checks pass, the search completes the tables, and complete tables solve every reachable target.
-- An entry's recorded cost and effect are those of its moves.
-- No stretch of an answer comes to nothing, and no answer costs more than `cost_bound()`.
-- A target that's among the openings gets its cheapest answer.
-- `arrangement_count()` is right.
+- The search finds the missing entries, and goes on finding cheaper ones. The proofs only say that what it stores is right, so they would also hold of a search that found nothing.
+- `new`, `start`, `improve` and `complete` end, and don't panic.
+- Answers are cheap, and a target that's among the openings gets its cheapest answer.
+- `arrangement_count()` and the number from `missing_entries()` are right.
+- The same puzzle, options and calls give the same answers, and `seed` varies them.
+- `from_cycles` and `describe` are right, and each failure names what's at fault.
