@@ -1,6 +1,6 @@
 import random
 import ./tests/samples {
-  all_permutations, cheapest_costs, cube, cycles, puzzle_of, riffles, rotation, shuffled,
+  all_permutations, cheapest_costs, cube, cycles, gears, puzzle_of, riffles, rotation, shuffled,
   small_puzzle, two_way,
 }
 
@@ -182,6 +182,12 @@ test "building gives up only after 20 rounds in a row that find nothing" {
 
   tables.complete() catch e { expect e.missing_entries == by_hand.missing_entries() }
   expect tables.missing_entries() == by_hand.missing_entries()
+}
+
+test "two large gears on one crank are solved" {
+  game = puzzle_of([two_way("crank", gears([100, 101]))])
+  tables = Solver.new(game, Options { max_entry_moves: 5050, seed: 20 })
+  expect solution_for(tables, game.effect_of(List.filled(5000, Step { move: 0 }))).cost == 5000
 }
 
 test "improving the tables lowers their bound, and never raises it" {

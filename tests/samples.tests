@@ -15,6 +15,17 @@ pub fn puzzle_of(moves: [Move]) -> Puzzle {
 
 pub fn rotation(size: Size) -> Permutation { cycles(size, [List.filled_by(size, at => at)]) }
 
+// Rings of these sizes, side by side, which all turn by one place.
+pub fn gears(sizes: [Int]) -> Permutation {
+  var rings = List<List<Int>>(), size = 0
+  for teeth in sizes {
+    rings.push(List.filled_by(teeth, at => size + at))
+    size += teeth
+  }
+
+  cycles(size, rings)
+}
+
 pub fn shuffled(size: Size, edit rng: random.Rng) -> Permutation {
   var destinations = List.filled_by(size, at => at)
   rng.shuffle(edit destinations)
