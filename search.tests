@@ -1,6 +1,7 @@
+import random
 import ./group { Group }
 import ./puzzle { Move }
-import ./tests/samples { cycles, puzzle_of, rotation, small_puzzle }
+import ./tests/samples { cycles, gears, puzzle_of, rotation, small_puzzle }
 
 test "the search fills the tables with entries that do and cost what they say" (seed: Int) {
   puzzle = small_puzzle(seed)
@@ -44,4 +45,18 @@ test "an entry's inverse is held to the limit too, where undoing a move takes se
       }
     }
   }
+}
+
+// Random words are too short to get into the deep tables of gears, so those have to grow from one
+// or two entries. If that took anything like 20 rounds, building would give up.
+test "tables that start with few entries are soon full" (seed: Int) {
+  var rng = random.new(seed)
+  sizes = List.filled_by(2, _ => 2 + rng.below(150))
+  reverse_cost = if rng.chance(0.7) { some(1) } else { none }
+  puzzle = puzzle_of([Move { name: "crank", effect: gears(sizes), reverse_cost }])
+  var tables = Tables.new(puzzle.size, Group.new(puzzle, identity(puzzle.size)).orbits())
+  var search = Search.new(puzzle, 100_000, seed)
+  search.reach = search.max_entry_moves
+  for _ in 0..3 { search.run_round(edit tables) }
+  expect tables.missing() == 0
 }
