@@ -4,7 +4,7 @@
 import random
 import ./mapping { are_opposite, composed, cycles_of, fits, follow, identity, inverted, period }
 import ./puzzle { Puzzle }
-import ./tables { Sequence, Tables }
+import ./tables { Sequence, Table, Tables }
 import ./tricks { Tricks }
 import ./word { Alphabet, Run, Word }
 
@@ -209,9 +209,14 @@ fn Search.try_product(edit self, edit tables: Tables, level: Size) {
   @sift(edit tables, product)
 }
 
+// A random one of the entries that the level has so far.
 fn any_entry(tables: Tables, level: Size, edit rng: random.Rng) -> read Sequence? {
-  sources = tables.list[level].sources
-  try tables.list[level].entries[sources[rng.below(sources.size)]]
+  Table { sources, entries, .. } = tables.list[level]
+  if entries[sources[rng.below(sources.size)]] is some(entry) { return entry }
+
+  // Without this, a table with few entries would waste nearly all of its tries, and stay that way.
+  found = sources.filter(source => entries[source] is not none)
+  try entries[try rng.choice(found)]
 }
 
 // Offers the sequence at the first level that it disturbs. Then it puts that level right with an
