@@ -190,6 +190,15 @@ test "two large gears on one crank are solved" {
   expect solution_for(tables, game.effect_of(List.filled(5000, Step { move: 0 }))).cost == 5000
 }
 
+test "a dial that can jump to any place is solved with one move for each entry" {
+  game = puzzle_of(List.filled_by(99, at => {
+    effect = Permutation.from_destinations(List.filled_by(100, from => (from + at + 1) % 100))
+    Move { name: "jump {at + 1}", effect }
+  }))
+
+  expect Solver.new(game, Options { max_entry_moves: 1, seed: each(0..4) }).cost_bound() == 1
+}
+
 test "improving the tables lowers their bound, and never raises it" {
   var tables = Solver.start(riffles(24)), bounds = List<i128>()
   tables.complete()
