@@ -1,7 +1,7 @@
 import random
 import ./group { Group }
 import ./puzzle { Move }
-import ./tests/samples { cycles, gears, puzzle_of, rotation, small_puzzle }
+import ./tests/samples { cycles, gears, puzzle_of, rotation, shuffled, small_puzzle }
 
 test "the search fills the tables with entries that do and cost what they say" (seed: Int) {
   puzzle = small_puzzle(seed)
@@ -59,4 +59,20 @@ test "tables that start with few entries are soon full" (seed: Int) {
   search.reach = search.max_entry_moves
   for _ in 0..3 { search.run_round(edit tables) }
   expect tables.missing() == 0
+}
+
+test "however many moves there are, none would fill or beat an entry after a round" (seed: Int) {
+  var rng = random.new(seed)
+  size = 2 + rng.below(7)
+  puzzle = puzzle_of(List.filled_by(1 + rng.below(100), number => {
+    Move { name: "m{number}", effect: shuffled(size, edit rng), cost: rng.below(20) }
+  }))
+
+  var tables = Tables.new(puzzle.size, Group.new(puzzle, identity(puzzle.size)).orbits())
+  var search = Search.new(puzzle, each(1, 1000), seed)
+  search.run_round(edit tables)
+  for move in puzzle.moves {
+    word = Word { cost: move.cost }
+    expect not tables.offer(Sequence { word, effect: move.effect.destinations })
+  }
 }
