@@ -66,6 +66,7 @@ pub fn Search.run_round(edit self, edit tables: Tables) {
   claim tables.improves_on(old tables) and @can_build_on(tables)
 
   @ceilings = tables.ceilings()
+  @try_letters(edit tables)
   for level in 0..tables.list.size {
     invariant tables.improves_on(old tables) and @can_build_on(tables)
 
@@ -81,15 +82,26 @@ pub fn Search.run_round(edit self, edit tables: Tables) {
   @reach += min(@reach / 4 + 1, @max_entry_moves - @reach)
 }
 
+// Tries each move by itself, since among many moves the random words can miss one that's needed.
+fn Search.try_letters(edit self, edit tables: Tables) {
+  proved require @can_build_on(tables)
+  claim tables.improves_on(old tables) and @can_build_on(tables)
+
+  for letter in 0..@letters.size {
+    var single = @nothing()
+    @add_letter(edit single, letter)
+    @sift(edit tables, single)
+  }
+}
+
 // Tries each beginning of a random word.
 fn Search.try_walk(edit self, edit tables: Tables) {
   proved require @can_build_on(tables)
   claim tables.improves_on(old tables) and @can_build_on(tables)
 
-  var walk = Sequence { word: Word {}, effect: identity(@size) }
+  var walk = @nothing()
   for letter in @random_letters() {
-    @alphabet.push(edit walk.word, @letters[letter].run)
-    follow(edit walk.effect, @letters[letter].mapping)
+    @add_letter(edit walk, letter)
     @sift(edit tables, walk)
     @try_repeating(walk)
   }
@@ -245,6 +257,20 @@ fn Search.sift(edit self, edit tables: Tables, take start: Sequence) {
     entry = tables.list[level].entries[strayed_to] else return
     @extend(edit candidate, entry)
   }
+}
+
+fn Search.nothing(self) -> Sequence {
+  claim result.is_true(@alphabet)
+
+  Sequence { word: Word {}, effect: identity(@size) }
+}
+
+fn Search.add_letter(self, edit sequence: Sequence, letter: Int) {
+  proved require sequence.is_true(@alphabet)
+  claim sequence.is_true(@alphabet)
+
+  @alphabet.push(edit sequence.word, @letters[letter].run)
+  follow(edit sequence.effect, @letters[letter].mapping)
 }
 
 fn Search.extend(self, edit sequence: Sequence, next: Sequence) {
