@@ -199,6 +199,12 @@ test "a dial that can jump to any place is solved with one move for each entry" 
   expect Solver.new(game, Options { max_entry_moves: 1, seed: each(0..4) }).cost_bound() == 1
 }
 
+test "gears that take millions of turns to come around are built quickly" {
+  game = puzzle_of([Move { name: "crank", effect: gears([2, 3, 5, 7, 11, 13, 17, 19, 23]) }])
+  tables = Solver.new(game, Options { max_entry_moves: 1_000_000_000 })
+  expect tables.is_complete() and solution_for(tables, game.moves[0].effect).cost == 1
+}
+
 test "improving the tables lowers their bound, and never raises it" {
   var tables = Solver.start(riffles(24)), bounds = List<i128>()
   tables.complete()
