@@ -76,3 +76,19 @@ test "however many moves there are, none would fill or beat an entry after a rou
     expect not tables.offer(Sequence { word, effect: move.effect.destinations })
   }
 }
+
+const primes: List<Int> = [2, 3, 5, 7, 11, 13, 17, 19, 23, 29, 31, 37, 41, 43, 47, 53, 59]
+
+// It's the time limit that fails this if some part of the search makes the turns one by one.
+test "a round's work doesn't grow with the turns in a run" (seed: Int) {
+  var rng = random.new(seed)
+  sizes = rng.sample(primes[..9], 7 + rng.below(3))
+  reverse_cost = if rng.chance(0.5) { some(1) } else { none }
+  puzzle =
+    puzzle_of([Move { name: "crank", effect: gears(sizes), cost: rng.below(2), reverse_cost }])
+  var tables = Tables.new(puzzle.size, Group.new(puzzle, identity(puzzle.size)).orbits())
+  var search = Search.new(puzzle, 1_000_000_000, seed)
+  search.reach = search.max_entry_moves
+  for _ in 0..5 { search.run_round(edit tables) }
+  expect tables.missing() == 0
+}
