@@ -118,10 +118,24 @@ fn Search.try_repeating(edit self, sequence: Sequence) {
   if times % shortest == 0 { return }
   if @ceilings[0] is some(ceiling) and times * sequence.word.cost >= ceiling { return }
 
-  var repeated = copy sequence
-  for _ in 1..times { @extend(edit repeated, sequence) }
+  @tricks.offer(@repeat(sequence, times))
+}
 
-  @tricks.offer(repeated)
+// This works by doubling, since a single move may be repeated millions of times.
+fn Search.repeat(self, sequence: Sequence, times: Int) -> Sequence {
+  proved require sequence.is_true(@alphabet)
+  claim result.is_true(@alphabet)
+
+  var repeated = @nothing(), doubled = sequence, left = times
+  while left > 0 {
+    invariant repeated.is_true(@alphabet) and doubled.is_true(@alphabet)
+
+    if left % 2 == 1 { @extend(edit repeated, doubled) }
+    left /= 2
+    if left > 0 { @extend(edit doubled, copy doubled) }
+  }
+
+  repeated
 }
 
 // Tries the trick on other positions, as a person would: make a few setup moves, do the trick, and
