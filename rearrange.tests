@@ -280,6 +280,14 @@ test "a move whose circle is too long for 64 bits is reported as too long" {
   expect solution_for(tables, gears.moves[0].effect).cost == 1
 }
 
+test "the largest limit doesn't make a count of moves overflow" {
+  teeth = [2, 3, 5, 7, 11, 13, 17, 19, 23, 29, 31, 37, 41, 43, 47, 53]
+  game = puzzle_of([two_way("crank", gears(teeth))])
+  expect Solver.new(game, Options { max_entry_moves: Int.max_value(), openings: 5 }) fails GaveUp {
+    ..,
+  }
+}
+
 expect Options {} == Options { max_entry_moves: 100_000, openings: 1000, seed: 0 }
 
 test "each failure says what's wrong" {
