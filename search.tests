@@ -92,3 +92,16 @@ test "a round's work doesn't grow with the turns in a run" (seed: Int) {
   for _ in 0..5 { search.run_round(edit tables) }
   expect tables.missing() == 0
 }
+
+test "whatever the limit and the costs, the totals fit" (seed: Int, limit: Int) {
+  var rng = random.new(seed)
+  costs = [0, 1, Int.max_value()]
+  effect = gears(rng.sample(primes, 14 + rng.below(4)))
+  reverse_cost = if rng.chance(0.5) { rng.choice(costs) } else { none }
+  puzzle = puzzle_of([Move { name: "crank", effect, cost: costs[rng.below(3)], reverse_cost }])
+  var tables = Tables.new(puzzle.size, Group.new(puzzle, identity(puzzle.size)).orbits())
+  var search = Search.new(puzzle, if limit >= 1 { limit } else { Int.max_value() }, seed)
+  search.reach = search.max_entry_moves
+  search.run_round(edit tables)
+  expect tables.cost_bound() >= 0
+}
