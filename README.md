@@ -47,7 +47,7 @@ This prints `turn swap turn swap turn turn swap turn swap turn' swap costs 32`. 
 | `cost_bound()` | What no answer will cost more than, once the tables are complete. |
 | `arrangement_count()` | How many arrangements the moves can reach. |
 
-The options can be left out. `max_entry_moves` (100,000) limits the length of one table entry, `openings` (1,000) is how many of the cheapest sequences `solve` tries as a beginning, and `seed` (0) varies the search.
+The options can be left out. `max_entry_moves` (100,000) limits the length of one table entry, and counts as 2,000,000,000 if it's more. `openings` (1,000) is how many of the cheapest sequences `solve` tries as a beginning, and `seed` (0) varies the search.
 
 ## Speed
 

@@ -283,9 +283,8 @@ test "a move whose circle is too long for 64 bits is reported as too long" {
 test "the largest limit doesn't make a count of moves overflow" {
   teeth = [2, 3, 5, 7, 11, 13, 17, 19, 23, 29, 31, 37, 41, 43, 47, 53]
   game = puzzle_of([two_way("crank", gears(teeth))])
-  expect Solver.new(game, Options { max_entry_moves: Int.max_value(), openings: 5 }) fails GaveUp {
-    ..,
-  }
+  options = Options { max_entry_moves: Int.max_value(), openings: 5 }
+  expect Solver.new(game, options) fails GaveUp { max_entry_moves: 2_000_000_000, .. }
 }
 
 expect Options {} == Options { max_entry_moves: 100_000, openings: 1000, seed: 0 }

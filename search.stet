@@ -15,6 +15,11 @@ part proofs/setups
 // when the tables are full, since a longer sequence may be a cheaper one.
 const first_reach = 16
 
+// No entry is longer than this, whatever limit is asked for. Undoing a word can make each of its
+// moves a run as long as the limit, so the limit's square has to fit in 64 bits. An answer with
+// such an entry would already take tens of gigabytes.
+const highest_limit = 2_000_000_000
+
 const products_per_entry = 8
 const longest_walk = 24
 
@@ -38,9 +43,11 @@ pub type Search {
     @alphabet.is_letter(letter.run) and letter.mapping == @alphabet.change(letter.run)
   }
 
-pub fn Search.new(puzzle: Puzzle, max_entry_moves: Int, seed: Int) -> Search {
-  claim identical(result.alphabet.puzzle, puzzle) and result.max_entry_moves == max_entry_moves
+pub fn Search.new(puzzle: Puzzle, limit: Int, seed: Int) -> Search {
+  claim identical(result.alphabet.puzzle, puzzle)
+  claim result.max_entry_moves == min(limit, highest_limit)
 
+  max_entry_moves = min(limit, highest_limit)
   alphabet = Alphabet.new(puzzle, max_entry_moves)
   letters =
     alphabet.letters().map(run => Letter { run, mapping: puzzle.mapping_of(alphabet.step_of(run)) })

@@ -21,6 +21,7 @@ pub type MoveLimit = Int where it >= 1
 
 pub data Options {
   // The most moves that one table entry may have, which keeps the tables from filling the memory.
+  // A limit above 2,000,000,000 counts as that.
   max_entry_moves: MoveLimit = 100_000,
   // How many of the cheapest sequences `solve` tries as a beginning. More give cheaper answers, and
   // take longer.
@@ -71,7 +72,9 @@ pub type Solver { group: Group, tables: Tables, search: Search, openings: List<S
 // A solver whose tables are complete, and already fairly cheap.
 pub fn Solver.new(take puzzle: Puzzle, options: Options = Options {}) -> Solver fails GaveUp {
   claim if succeeds { result.puzzle() == old puzzle and result.has_full_tables() }
-  claim if succeeds { result.move_limit() == options.max_entry_moves }
+  claim if succeeds {
+    result.move_limit() == min(options.max_entry_moves, 2_000_000_000)
+  }
 
   var solver = Solver.start(puzzle, options)
   solver.complete()
@@ -81,7 +84,8 @@ pub fn Solver.new(take puzzle: Puzzle, options: Options = Options {}) -> Solver 
 
 // A solver whose tables are still empty, for a caller that wants to decide how long to search.
 pub fn Solver.start(take puzzle: Puzzle, options: Options = Options {}) -> Solver {
-  claim result.puzzle() == old puzzle and result.move_limit() == options.max_entry_moves
+  claim result.puzzle() == old puzzle
+  claim result.move_limit() == min(options.max_entry_moves, 2_000_000_000)
 
   search = Search.new(puzzle, options.max_entry_moves, options.seed)
   openings = find_openings(puzzle, search.alphabet, options.openings)
