@@ -115,6 +115,21 @@ test "two shuffles with no pattern are solved in few moves" {
   expect dearest_of_ten(shuffler) <= 4000
 }
 
+// Two shuffles, each of which has cycles of these lengths on random cards.
+fn shuffles_with(lengths: [Int], reverse_cost: Int?, edit rng: random.Rng) -> Puzzle {
+  puzzle_of(["a", "b"].map(name => {
+    cards = shuffled(lengths.sum(), edit rng)
+    Move { name, effect: cards.inverse().then(gears(lengths)).then(cards), reverse_cost }
+  }))
+}
+
+test "a deck is solved by one-way shuffles that take 180,180 turns to come around" {
+  var rng = random.new(2)
+  var tables = Solver.start(shuffles_with([3, 4, 5, 7, 9, 11, 13], none, edit rng))
+  tables.complete()
+  _ = solution_for(tables, scramble(tables.puzzle(), edit rng))
+}
+
 test "nothing is called unreachable until the tables are complete" {
   var tables = Solver.start(cube())
   flipped_edge = cycles(48, [[6, 17]])
