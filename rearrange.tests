@@ -130,6 +130,18 @@ test "a deck is solved by one-way shuffles that take 180,180 turns to come aroun
   _ = solution_for(tables, scramble(tables.puzzle(), edit rng))
 }
 
+// The circles take 4,620 turns. A reverse at that price is dearer than going around.
+test "shuffles are solved when going around them is too long, or nearly" {
+  seed = each(0..16)
+  var rng = random.new(seed)
+  reverse_cost = if rng.chance(0.5) { some(1_000_000) } else { none }
+  game = shuffles_with([3, 4, 5, 7, 11], reverse_cost, edit rng)
+  max_entry_moves = 4500 + rng.below(300)
+  var tables = Solver.start(game, Options { seed, max_entry_moves, openings: 20 })
+  tables.complete()
+  _ = solution_for(tables, scramble(game, edit rng))
+}
+
 test "nothing is called unreachable until the tables are complete" {
   var tables = Solver.start(cube())
   flipped_edge = cycles(48, [[6, 17]])
