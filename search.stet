@@ -2,13 +2,11 @@
 // the factorization problem in permutation groups" (1998). It only proposes entries, and the tables
 // decide which to keep.
 import random
-import ./mapping { are_opposite, composed, cycles_of, fits, follow, identity, inverted, period }
+import ./mapping { cycles_of, follow, identity, inverted, period }
 import ./puzzle { Puzzle }
 import ./tables { Sequence, Table, Tables }
 import ./tricks { Tricks }
 import ./word { Alphabet, Run, Word }
-
-part proofs/setups
 
 // The longest sequence that's tried starts at this many moves, and grows by a quarter in each
 // round. Short entries come first that way, and the longer ones build on them. It goes on growing
@@ -23,8 +21,9 @@ const highest_limit = 2_000_000_000
 const products_per_entry = 8
 const longest_walk = 24
 
-// A single turn, with where it sends the item at each position.
-type Letter { run: Run, mapping: List<Int> }
+// A single turn, with where it sends the item at each position, and the best word that's known to
+// undo it.
+type Letter { run: Run, mapping: List<Int>, undoing: Sequence? }
 
 pub type Search {
   size: Size,
@@ -42,6 +41,9 @@ pub type Search {
   claim every letter in @letters {
     @alphabet.is_letter(letter.run) and letter.mapping == @alphabet.change(letter.run)
   }
+  claim every letter in @letters {
+    if letter.undoing is some(undoing) { undoing.is_true(@alphabet) }
+  }
 
 pub fn Search.new(puzzle: Puzzle, limit: Int, seed: Int) -> Search {
   claim identical(result.alphabet.puzzle, puzzle)
@@ -49,8 +51,7 @@ pub fn Search.new(puzzle: Puzzle, limit: Int, seed: Int) -> Search {
 
   max_entry_moves = min(limit, highest_limit)
   alphabet = Alphabet.new(puzzle, max_entry_moves)
-  letters =
-    alphabet.letters().map(run => Letter { run, mapping: puzzle.mapping_of(alphabet.step_of(run)) })
+  letters = alphabet.letters().map(run => new_letter(puzzle, alphabet, run))
   reach = min(first_reach, max_entry_moves)
   Search {
     size: puzzle.size,
@@ -62,6 +63,17 @@ pub fn Search.new(puzzle: Puzzle, limit: Int, seed: Int) -> Search {
     ceilings: [],
     tricks: Tricks.new(puzzle),
   }
+}
+
+fn new_letter(puzzle: Puzzle, alphabet: Alphabet, run: Run) -> Letter {
+  proved require identical(alphabet.puzzle, puzzle) and alphabet.is_letter(run)
+
+  mapping = puzzle.mapping_of(alphabet.step_of(run))
+  var word = Word {}
+  alphabet.push(edit word, run)
+  undoing =
+    alphabet.inverse(word).map(inverse => Sequence { word: inverse, effect: inverted(mapping) })
+  Letter { run, mapping, undoing }
 }
 
 // Whether the search already tries sequences as long as it's allowed to.
@@ -108,10 +120,33 @@ fn Search.try_walk(edit self, edit tables: Tables) {
 
   var walk = @nothing()
   for letter in @random_letters() {
+    @try_undoing(walk, letter)
     @add_letter(edit walk, letter)
     @sift(edit tables, walk)
     @try_repeating(walk)
   }
+}
+
+// A one-way move can be undone by going on around its circle, but a shuffle's is often very long.
+// So this goes around the circle of `lead` and the letter together, which may be much shorter.
+fn Search.try_undoing(edit self, lead: Sequence, letter: Int) {
+  proved require lead.is_true(@alphabet)
+
+  var lap = lead
+  @add_letter(edit lap, letter)
+  laps = period(cycles_of(lap.effect), @max_entry_moves / max(lap.word.length, 1)) else return
+  cost = (laps - 1) * lap.word.cost + lead.word.cost
+  length = (laps - 1) * lap.word.length + lead.word.length
+
+  // A small gain isn't worth it, since going around one move's circle undoes a whole run at once.
+  if @letters[letter].undoing is some(known)
+      and (known.word.cost, known.word.length) <= (2 * cost, 2 * length) {
+    return
+  }
+
+  var undoing = @repeat(lap, laps - 1)
+  @extend(edit undoing, lead)
+  @letters[letter].undoing = undoing
 }
 
 // Repeats a sequence until all but its shortest cycles have come around, which often makes a trick.
@@ -156,14 +191,12 @@ fn Search.try_setups(edit self, edit tables: Tables, trick: Sequence) {
   var sources = identity(@size).filter(position => trick.effect[position] != position)
   var destinations = sources.map(source => trick.effect[source])
   var before = Word {}, after = Word {}
-  proof nothing_is_carried_yet(trick.effect, sources, destinations)
-  for letter in @random_letters() {
-    invariant is_carried(trick.effect, @alphabet.effect_of(after.runs), sources, destinations)
+  setup = @random_letters()
+  for at, letter in setup {
+    invariant @alphabet.is_true(before) and @alphabet.is_true(after)
 
-    Letter { run, mapping } = @letters[letter]
-    if not @alphabet.can_undo(run) { return }
-    proof carrying_on(trick.effect, @alphabet.effect_of(after.runs), sources, destinations, mapping)
-    @alphabet.push(edit before, Run { ..run, turns: -run.turns })
+    Letter { run, mapping, undoing } = @letters[letter]
+    @alphabet.append(edit before, (undoing else return).word)
     @alphabet.push(edit after, run)
     if before.length + trick.word.length + after.length > @reach { return }
     follow(edit sources, mapping)
@@ -173,42 +206,23 @@ fn Search.try_setups(edit self, edit tables: Tables, trick: Sequence) {
     cost = before.cost + trick.word.cost + after.cost
     if not tables.wants(tables.level_of[destinations[first]], sources[first], cost) { continue }
 
-    @sift(edit tables, @with_setup(trick, after, sources, destinations))
+    @sift(edit tables, @with_setup(trick, setup[..=at]))
   }
 }
 
-// Undoes `after`, does the trick and makes `after`, which sends `sources` to `destinations`.
-fn Search.with_setup(
-  self,
-  trick: Sequence,
-  after: Word,
-  sources: [Int],
-  destinations: [Int],
-) -> Sequence {
-  spec setup = @alphabet.effect_of(after.runs)
-
-  proved require trick.is_true(@alphabet) and @alphabet.is_true(after)
-  proved require is_carried(trick.effect, setup, sources, destinations)
+// Undoes the letters, does the trick and makes them.
+fn Search.with_setup(self, trick: Sequence, setup: [Int]) -> Sequence {
+  proved require trick.is_true(@alphabet)
   claim result.is_true(@alphabet)
 
-  var word = @alphabet.inverse(after) else panic("each letter can be undone")
-  spec undoing = @alphabet.effect_of(word.runs)
-  spec wanted = composed(composed(undoing, trick.effect), setup)
-  proof setup_carries_the_trick(undoing, trick.effect, setup, sources, destinations, wanted)
-  @alphabet.append(edit word, trick.word)
-  @alphabet.append(edit word, after)
-  prove @alphabet.effect_of(word.runs) == wanted
-
-  var effect = identity(@size)
-  for at, source in sources {
-    invariant effect.size == wanted.size and every position, to in effect {
-      to == wanted[position] or (to == position and not sources[..at].has(position))
-    }
-
-    effect[source] = destinations[at]
+  var sequence = @nothing()
+  for letter in reverse setup {
+    @extend(edit sequence, @letters[letter].undoing else panic("each letter can be undone"))
   }
 
-  Sequence { word, effect }
+  @extend(edit sequence, trick)
+  for letter in setup { @add_letter(edit sequence, letter) }
+  sequence
 }
 
 // Now and then a letter is repeated, since a walk by single turns seldom gets far around a
