@@ -285,6 +285,17 @@ test "another seed gives another search, and so another answer" {
   expect answers[0] != answers[1] and answers[0] != answers[2] and answers[1] != answers[2]
 }
 
+test "a small carousel among 10,000 positions that never move is built quickly" {
+  game = puzzle_of([
+    two_way("turn", cycles(10_000, [[0, 1, 2, 3, 4, 5]])),
+    two_way("swap", cycles(10_000, [[0, 1]])),
+  ])
+
+  tables = Solver.new(game)
+  expect tables.arrangement_count().decimal() == "720"
+  expect tables.solve(cycles(10_000, [[0, 9999]])) == :unreachable
+}
+
 test "a puzzle with no moves reaches only its start" {
   tables = Solver.new(Puzzle.new(3, []))
   expect tables.solve(Permutation.identity(3)) == :solved(Solution { steps: [], cost: 0 })
