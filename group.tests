@@ -1,5 +1,8 @@
 import random
 import ./mapping { identity }
+import ./openings { find_openings }
+import ./order { choose_order }
+import ./word { Alphabet }
 import ./tests/samples {
   all_permutations, cheapest_costs, cycles, puzzle_of, riffles, shuffled, small_puzzle, two_way,
 }
@@ -23,4 +26,13 @@ test "perfect shuffles put 52 cards in 2^26 * 26! orders" {
 test "a position that comes right by itself has no orbit" {
   puzzle = puzzle_of([two_way("turn", cycles(5, [[1, 2, 3]]))])
   expect Group.new(puzzle, [0, 2, 1, 3, 4]).orbits() == [Orbit { base: 2, positions: [2, 3, 1] }]
+}
+
+// Each level takes memory for every position.
+test "in the chosen order, no level is spent on a position that never moves" (seed: Int) {
+  puzzle = small_puzzle(seed)
+  openings = find_openings(puzzle, Alphabet.new(puzzle, 100), each(0, 50))
+  for level in Group.new(puzzle, choose_order(puzzle.size, openings)).levels {
+    expect puzzle.moves.any(move => move.effect.destinations[level.base] != level.base)
+  }
 }
