@@ -8,7 +8,16 @@ const fading = 0.1
 // The deep tables are cheap if short sequences still leave the earlier positions alone. So the next
 // position is always the one that gets least in the way of the openings that are still of use.
 pub fn choose_order(size: Size, openings: [Sequence]) -> List<Int> {
-  var order = List<Int>(), left = identity(size)
+  var is_idle = List.filled(size, true)
+  for opening in openings {
+    for from, to in opening.effect {
+      if from != to { is_idle[from] = false }
+    }
+  }
+
+  // Positions that never move come last, since the chain ends before it gets to those.
+  idle = identity(size).filter(position => is_idle[position])
+  var order = List<Int>(), left = identity(size).filter(position => not is_idle[position])
   var weights = List.filled_by(openings.size, rank => 1.0 / F64(rank + 1))
   loop {
     var disturbance = List.filled(size, 0.0)
@@ -18,7 +27,8 @@ pub fn choose_order(size: Size, openings: [Sequence]) -> List<Int> {
       }
     }
 
-    chosen = left.remove(left.find_min_by(position => disturbance[position]) else return order)
+    best = left.find_min_by(position => disturbance[position]) else return order + idle
+    chosen = left.remove(best)
     order.push(chosen)
     for rank, opening in openings {
       if opening.effect[chosen] != chosen { weights[rank] *= fading }
