@@ -8,7 +8,7 @@ import ./order { choose_order }
 import ./permutation { Permutation }
 import ./puzzle { Puzzle, Step }
 import ./search { Search }
-import ./word { Alphabet }
+import ./word { Alphabet, Word }
 import ./tables { Sequence, Tables, orbits_give_slots, true_sequence_is_what_its_steps_do }
 
 // How many rounds `Solver.new` spends on making complete tables cheaper.
@@ -126,8 +126,8 @@ pub fn Solver.solve(self, target: Permutation) -> Answer fails WrongSize {
   // It always answers, unless a count of moves or entries overflows 64 bits, or a cost 128.
   claim terminates
   claim never panics except [
-    Alphabet.append,
     Alphabet.count_in,
+    Word.add_totals,
     cost_overflows,
     prelude.Int.abs,
     prelude.Slice.sum,

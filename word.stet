@@ -167,8 +167,7 @@ pub fn Alphabet.append(self, edit word: Word, next: Word) {
   claim @effect_of(word.runs) == composed(@effect_of((old word).runs), @effect_of(next.runs))
   claim word.cost <= (old word).cost + next.cost
 
-  word.cost += next.cost
-  word.length += next.length
+  word.add_totals(next)
   for at, run in next.runs {
     invariant word.cost == @total_price(word.runs) + @total_price(next.runs[at..])
     invariant word.length == total_moves(word.runs) + total_moves(next.runs[at..])
@@ -177,6 +176,12 @@ pub fn Alphabet.append(self, edit word: Word, next: Word) {
 
     @join(edit word, run)
   }
+}
+
+// This is apart from `append` so that claims can allow these sums to overflow, and no other panic.
+fn Word.add_totals(edit self, next: Word) {
+  @cost += next.cost
+  @length += next.length
 }
 
 // A one-way move is undone by going on around its circle, unless that circle is too long.
