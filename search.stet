@@ -30,7 +30,7 @@ pub type Search {
   pub readonly alphabet: Alphabet,
   letters: List<Letter>,
   rng: random.Rng,
-  reach: Int,
+  pub readonly reach: Int,
   pub readonly max_entry_moves: Int,
   ceilings: List<i128?>,
   tricks: Tricks,

@@ -104,7 +104,7 @@ pub fn Solver.improve(edit self, rounds: Size) {
 // Searches until the tables are complete. If it gives up, they keep what it found.
 pub fn Solver.complete(edit self) fails GaveUp {
   claim succeeds == @has_full_tables()
-  claim if fails { @search.is_at_full_reach() }
+  claim if fails { @search.reach == @move_limit() }
 
   var idle_rounds = 0
   while not @is_complete() {
