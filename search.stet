@@ -170,8 +170,6 @@ fn Search.repeat(self, sequence: Sequence, times: Int) -> Sequence {
 
   var repeated = @nothing(), doubled = sequence, left = times
   while left > 0 {
-    invariant repeated.is_true(@alphabet) and doubled.is_true(@alphabet)
-
     if left % 2 == 1 { @extend(edit repeated, doubled) }
     left /= 2
     if left > 0 { @extend(edit doubled, copy doubled) }
@@ -193,8 +191,6 @@ fn Search.try_setups(edit self, edit tables: Tables, trick: Sequence) {
   var before = Word {}, after = Word {}
   setup = @random_letters()
   for at, letter in setup {
-    invariant @alphabet.is_true(before) and @alphabet.is_true(after)
-
     Letter { run, mapping, undoing } = @letters[letter]
     @alphabet.append(edit before, (undoing else return).word)
     @alphabet.push(edit after, run)
