@@ -198,7 +198,8 @@ test "a limit that's too tight is reported, and what was found can still be used
 
 // These limits are so tight that the last entries turn up slowly, and some never do.
 test "building gives up only after 20 rounds in a row that find nothing" {
-  game = puzzle_of([two_way("turn", rotation(9)), two_way("swap", cycles(9, [[0, 1]]))])
+  carousel = puzzle_of([two_way("turn", rotation(9)), two_way("swap", cycles(9, [[0, 1]]))])
+  game = if each(true, false) { carousel } else { cube() }
   var tables = Solver.start(game, Options { max_entry_moves: each(11, 12), seed: each(0..9) })
   var by_hand = copy tables
   var history: List<Int> = [by_hand.missing_entries()]
