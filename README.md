@@ -2,7 +2,7 @@
 
 Expresses a wanted rearrangement as a sequence of your permitted moves, for twisting puzzles, carousels and shuffling machines that have far too many arrangements to search.
 
-You give each move as a permutation with a cost. The package builds tables that put one position right at a time without disturbing the earlier ones, and replaces their entries as it finds cheaper ones. Then it answers any target in milliseconds. Answers are cheap, but for a far target they're seldom the cheapest.
+You give each move as a permutation with a cost. The package builds tables that put one position right at a time without disturbing the earlier ones, and replaces their entries as it finds cheaper ones. Then it answers any target quickly, usually in milliseconds. Answers are cheap, but for a far target they're seldom the cheapest.
 
 ## Using it
 
@@ -56,14 +56,16 @@ These are from bench/main.stet, on one core, with the default options. Every mov
 | Puzzle | Positions | `Solver.new` | `solve` | Moves in an answer |
 |-|-:|-:|-:|-:|
 | Rubik's Cube, in quarter turns | 54 | 0.1 s | 0.3 ms | 55 |
-| The same, turning one way only | 54 | 0.1 s | 0.2 ms | 91 |
-| 5×5×5 cube | 150 | 0.9 s | 4 ms | 402 |
-| Top Spin | 20 | 0.04 s | 0.1 ms | 124 |
-| Carousel with one swap | 100 | 2.3 s | 6 ms | 5,077 |
-| Perfect riffles, one way only | 52 | 0.4 s | 1 ms | 2,402 |
-| Two shuffles with no pattern | 100 | 2.4 s | 14 ms | 20,366 |
+| The same, turning one way only | 54 | 0.1 s | 0.3 ms | 96 |
+| 5×5×5 cube | 150 | 1.0 s | 3 ms | 395 |
+| Top Spin | 20 | 0.04 s | 0.1 ms | 129 |
+| Carousel with one swap | 100 | 2.3 s | 5 ms | 5,101 |
+| Perfect riffles, one way only | 52 | 0.3 s | 0.7 ms | 1,317 |
+| Two shuffles with no pattern | 100 | 2.4 s | 14 ms | 20,962 |
 
-Building takes up to a minute for 200 positions that can go in any order, or for one ring of 3,000.
+Building takes up to a minute for 200 positions that can go in any order, or for one ring of 3,000. Shuffles with no pattern are much harder if they only go one way: 52 cards take a few seconds, and 100 can take a minute and a half, with answers of some 200,000 moves.
+
+The time and memory that `start` takes grow with at least the square of the number of positions that move, and of the number of moves. With all 4,950 swaps of 100 cards as moves, it takes 11 s and 1.2 GB.
 
 ## What's proved, checked and tested
 
@@ -78,7 +80,7 @@ Building takes up to a minute for 200 positions that can go in any order, or for
 - Each entry's moves put its position right and leave the earlier ones alone. They cost what's recorded, and there are no more of them than `max_entry_moves`.
 - No call removes an entry, or replaces it with one whose moves don't cost less.
 - Complete tables stay complete, and their `cost_bound()` never rises.
-- `new` and `complete` succeed only with complete tables, and `complete` doesn't give up before the search is trying sequences as long as `max_entry_moves`.
+- `new` and `complete` succeed only with complete tables, and `complete` doesn't give up before the search's own limit on length has grown to `max_entry_moves`. That it then finds such long entries is only tested.
 
 **Proved of your input.** `from_destinations` and `from_sources` accept exactly the lists that have each position once. `Puzzle.new` accepts exactly the moves of the right size with no negative cost.
 
@@ -86,7 +88,7 @@ Building takes up to a minute for 200 positions that can go in any order, or for
 
 **Only tested,** against a full search of small puzzles, and on large ones with known numbers of arrangements:
 - The search finds the missing entries, and goes on finding cheaper ones. The proofs only say that what it stores is right, so they would also hold of a search that found nothing.
-- `new`, `start`, `improve` and `complete` end, and don't panic.
+- `new`, `start`, `improve` and `complete` end, and don't panic, even with the largest limit and costs.
 - Answers are cheap, and a target that's among the openings gets its cheapest answer.
 - `arrangement_count()` and the number from `missing_entries()` are right.
 - The same puzzle, options and calls give the same answers, and `seed` varies them.
