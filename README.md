@@ -32,7 +32,7 @@ fn main() {
 This prints `turn swap turn swap turn turn swap turn swap turn' swap costs 32`. demo/main.stet is a longer example.
 
 - Positions count from 0. `from_sources` says which item each position gets, `from_destinations` says where each item goes, and `from_cycles` takes cycles. A permutation has `then`, `inverse` and `apply`.
-- A move can be reversed only if it has a `reverse_cost`. Costs are whole numbers from 0 up.
+- A move can be reversed only if it has a `reverse_cost`. Costs are whole numbers from 0 up. Only cost is minimized, so a free move can make answers very long, even a million moves. It's better to give it a real cost.
 - Each of a solution's `steps` has `move`, which is a position in your list, and `is_reversed`.
 - To undo a scramble, solve its `inverse()`. Every item counts as different, even stickers of one color.
 
