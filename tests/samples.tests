@@ -106,3 +106,11 @@ pub fn cheapest_costs(puzzle: Puzzle) -> Map<List<Int>, Int> {
 
   costs
 }
+
+// A starting row, with a label for each letter.
+pub fn row(letters: Str) -> List<Text> { letters.char_list().map(letter => "{letter}") }
+
+// A wanted row, in which a question mark is an open position.
+pub fn pattern(letters: Str) -> List<Text?> {
+  row(letters).map(letter => if letter == "?" { none } else { some(letter) })
+}
