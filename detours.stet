@@ -1,15 +1,15 @@
 // Cuts detours out of an answer. Words already cancel a move against its opposite, but three or
-// more different moves can also undo each other, and only following the arrangement shows that.
-import ./mapping { composed, follow, identity, is_identity }
+// more different moves can also undo each other, and only following the row of items shows that.
+import ./mapping { arrange, arranged, fits, identity }
 import ./puzzle { Puzzle }
 import ./word {
-  Alphabet, Run, Word, copies_of, effects_join, is_no_worse, letter_of, letters_are_their_steps,
-  letters_of, runs_are_their_letters,
+  Alphabet, Run, Word, copies_of, is_no_worse, letter_of, letters_are_their_steps, letters_of,
+  runs_are_their_letters,
 }
 
 part proofs/cutting
 
-// The fingerprints of the arrangements that were visited, in order.
+// The fingerprints of the rows that were visited, in order.
 type Trail { fingerprints: List<u64> = [], counts: Map<u64, Int> = Map() }
   claim every key: u64 { (@counts.get(key) else 0) == @fingerprints.count_of(key) }
 
@@ -21,13 +21,26 @@ pub fn without_detours(puzzle: Puzzle, alphabet: Alphabet, take start: Word) -> 
   claim puzzle.is_direct(alphabet.spelling(letters_of(result.runs)))
   claim terminates
 
+  without_repeats(puzzle, alphabet, identity(puzzle.size), start)
+}
+
+// Returns a word that leads from this row of labels to the same row as `start` does, for no higher
+// cost, and never passes through a row twice. It may put like items in another order.
+pub fn without_repeats(puzzle: Puzzle, alphabet: Alphabet, row: [Int], take start: Word) -> Word {
+  proved require identical(alphabet.puzzle, puzzle) and alphabet.is_true(start)
+  proved require fits(row, puzzle.size)
+  claim alphabet.is_true(result) and result.cost <= (old start).cost
+  claim row_after(alphabet, row, result.runs) == row_after(alphabet, row, (old start).runs)
+  claim puzzle.never_repeats(row, alphabet.spelling(letters_of(result.runs)))
+  claim terminates
+
   var word = start
   loop {
     decreases (word.cost, word.length)
 
     proof runs_are_their_letters(alphabet, word.runs)
-    letters = direct_letters(puzzle, alphabet, word)
-    proof direct_letters_are_direct_steps(alphabet, letters)
+    letters = direct_letters(puzzle, alphabet, row, word)
+    proof direct_letters_are_direct_steps(alphabet, row, letters)
     if letters.size == word.length { return word }
 
     // A cut brings moves together that may merge, and that can make a new detour.
@@ -42,28 +55,30 @@ pub fn without_detours(puzzle: Puzzle, alphabet: Alphabet, take start: Word) -> 
   }
 }
 
-// Spells the word out, and goes back to the first visit whenever an arrangement comes up again.
-fn direct_letters(puzzle: Puzzle, alphabet: Alphabet, word: Word) -> List<Run> {
+// Spells the word out, and goes back to the first visit whenever a row comes up again.
+fn direct_letters(puzzle: Puzzle, alphabet: Alphabet, row: [Int], word: Word) -> List<Run> {
   proved require identical(alphabet.puzzle, puzzle) and alphabet.is_true(word)
-  claim is_shortcut(alphabet, result, letters_of(word.runs))
+  proved require fits(row, puzzle.size)
+  claim is_shortcut(alphabet, row, result, letters_of(word.runs))
 
-  var state = identity(puzzle.size), letters = List<Run>()
+  var state = copy row, spare = copy row, letters = List<Run>()
 
-  // Whole arrangements would take too much memory, so a match is confirmed by a replay.
+  // Whole rows would take too much memory, so a match is confirmed by a replay.
   var trail = Trail {}
   trail.push(fingerprint(state))
-  proof nothing_is_a_shortcut(alphabet, trail.fingerprints)
+  proof nothing_is_a_shortcut(alphabet, row, trail.fingerprints)
   for at, run in word.runs {
-    invariant state == alphabet.effect_of(letters)
-      and is_trail_of(alphabet, letters, trail.fingerprints)
-    invariant is_shortcut(alphabet, letters, letters_of(word.runs[..at]))
+    invariant state == row_after(alphabet, row, letters)
+      and is_trail_of(alphabet, row, letters, trail.fingerprints)
+    invariant is_shortcut(alphabet, row, letters, letters_of(word.runs[..at]))
 
     letter = Run { ..run, turns: run.turns.sign() }
     for turn in 0..run.turns.abs() {
-      invariant state == alphabet.effect_of(letters)
-        and is_trail_of(alphabet, letters, trail.fingerprints)
+      invariant state == row_after(alphabet, row, letters)
+        and is_trail_of(alphabet, row, letters, trail.fingerprints)
       invariant is_shortcut(
         alphabet,
+        row,
         letters,
         letters_of(word.runs[..at]) + copies_of(letter_of(run), turn),
       )
@@ -72,15 +87,16 @@ fn direct_letters(puzzle: Puzzle, alphabet: Alphabet, word: Word) -> List<Run> {
       spec done = letters_of(word.runs[..at]) + copies_of(letter_of(run), turn)
       prove letter == letter_of(run) and alphabet.is_letter(letter)
       prove done + [letter] == letters_of(word.runs[..at]) + copies_of(letter_of(run), turn + 1)
-      follow(edit state, puzzle.mapping_of(alphabet.step_of(letter)))
+      arrange(state, puzzle.mapping_of(alphabet.step_of(letter)), edit spare)
+      swap(edit state, edit spare)
       letters.push(letter)
       now = fingerprint(state)
-      if find_detour(puzzle, alphabet, letters, trail, now) is some(first) {
-        proof cutting_back(alphabet, before, done, trail.fingerprints, letter, first)
+      if find_detour(puzzle, alphabet, letters, trail, state, now, proof_only(row)) is some(first) {
+        proof cutting_back(alphabet, row, before, done, trail.fingerprints, letter, first)
         letters.truncate(first)
         trail.truncate(first + 1)
       } else {
-        proof going_on(alphabet, before, done, trail.fingerprints, letter)
+        proof going_on(alphabet, row, before, done, trail.fingerprints, letter)
         trail.push(now)
       }
     }
@@ -89,24 +105,27 @@ fn direct_letters(puzzle: Puzzle, alphabet: Alphabet, word: Word) -> List<Run> {
   letters
 }
 
-// Where the letters begin a stretch that runs to their end, and comes to nothing. Different
-// arrangements can share a fingerprint, so each earlier visit that had the one `now` is tried.
+// After how many of the letters the row was `state` already. Different rows can share a
+// fingerprint, so each earlier visit that had the one `now` is tried.
 fn find_detour(
   puzzle: Puzzle,
   alphabet: Alphabet,
   letters: [Run],
   trail: Trail,
+  state: [Int],
   now: u64,
+  row: ProofOnly<List<Int>>,
 ) -> Size? {
   proved require identical(alphabet.puzzle, puzzle) and alphabet.are_letters(letters)
+  proved require fits(row, puzzle.size) and state == row_after(alphabet, row, letters)
   proved require trail.fingerprints.size == letters.size
   claim if result is some(first) {
-    first < letters.size and is_nothing(alphabet, letters[first..])
+    first < letters.size and row_after(alphabet, row, letters[..first]) == state
   }
 
   claim if result is none {
     every first, earlier in trail.fingerprints {
-      earlier != now or not is_nothing(alphabet, letters[first..])
+      earlier != now or row_after(alphabet, row, letters[..first]) != state
     }
   }
 
@@ -114,36 +133,39 @@ fn find_detour(
 
   // Going backward, this only passes over what is then cut.
   for first, earlier in reverse trail.fingerprints {
-    if earlier == now and does_nothing(puzzle, alphabet, letters[first..]) { return first }
+    if earlier == now and does_nothing(puzzle, alphabet, state, letters[first..]) { return first }
   }
 
   none
 }
 
-fn does_nothing(puzzle: Puzzle, alphabet: Alphabet, letters: [Run]) -> Bool {
+fn does_nothing(puzzle: Puzzle, alphabet: Alphabet, row: [Int], letters: [Run]) -> Bool {
   proved require identical(alphabet.puzzle, puzzle) and alphabet.are_letters(letters)
-  claim result == is_nothing(alphabet, letters)
+  proved require row.size == puzzle.size
+  claim result == (row_after(alphabet, row, letters) == row)
 
   proof letters_are_their_steps(alphabet, letters)
-  is_identity(puzzle.effect_of(letters.map(letter => alphabet.step_of(letter))).destinations)
+  puzzle.effect_of(letters.map(letter => alphabet.step_of(letter))).apply(row) == row
 }
 
-fn fingerprint(mapping: [Int]) -> u64 {
-  claim result == fingerprint_of(mapping)
+pub spec fn row_after(alphabet: Alphabet, row: [Int], runs: [Run]) -> [Int] {
+  arranged(row, alphabet.effect_of(runs))
+}
+
+fn fingerprint(row: [Int]) -> u64 {
+  claim result == fingerprint_of(row)
 
   var hash: u64 = 0
-  for at, position in mapping {
-    invariant hash == fingerprint_of(mapping[..at])
+  for at, label in row {
+    invariant hash == fingerprint_of(row[..at])
 
-    hash = mix(hash, u64(position))
+    hash = mix(hash, u64(label))
   }
 
   hash
 }
 
-fn mix(hash: u64, position: u64) -> u64 {
-  (hash.rotate_left(23) ^ position) *% 0x9e37_79b9_7f4a_7c15
-}
+fn mix(hash: u64, label: u64) -> u64 { (hash.rotate_left(23) ^ label) *% 0x9e37_79b9_7f4a_7c15 }
 
 fn Trail.has(self, key: u64) -> Bool {
   claim result == @fingerprints.has(key)

@@ -50,7 +50,7 @@ expect twin != other_twin and fingerprint(twin) == fingerprint(other_twin)
 fn direct_stops(stops: [List<Int>]) -> List<List<Int>> {
   var moves = List<Move>(), now = Permutation.identity(stops[0].size)
   for stop in stops {
-    next = Permutation.from_destinations(stop)
+    next = Permutation.from_sources(stop)
     moves.push(Move { name: "on", effect: now.inverse().then(next) })
     now = next
   }
@@ -60,7 +60,7 @@ fn direct_stops(stops: [List<Int>]) -> List<List<Int>> {
   var word = Word {}
   for axis in 0..moves.size { alphabet.push(edit word, Run { axis, turns: 1 }) }
   steps = alphabet.steps(without_detours(puzzle, alphabet, word))
-  List.filled_by(steps.size, at => puzzle.effect_of(steps[..at + 1]).destinations)
+  List.filled_by(steps.size, at => puzzle.effect_of(steps[..at + 1]).sources)
 }
 
 test "arrangements that only share a fingerprint aren't taken for a detour" {
@@ -100,4 +100,31 @@ test "what's left has the same effect, and visits no arrangement twice" (
   expect puzzle.cost_of(steps) <= word.cost
   visited = List.filled_by(steps.size + 1, done => puzzle.effect_of(steps[..done]).destinations)
   expect Set.of(visited).size == visited.size
+}
+
+test "what's left leads to the same row of labels, and passes through none twice" (
+  seed: Int,
+  picks: List<u8>,
+) {
+  puzzle = small_puzzle(seed)
+  alphabet = Alphabet.new(puzzle, 100)
+  letters = alphabet.letters()
+  if letters.is_empty() { return }
+
+  kinds = each(1, 2, 3)
+  row = List.filled_by(puzzle.size, at => at % kinds)
+  var word = Word {}
+  for pick in picks { alphabet.push(edit word, letters[Int(pick) % letters.size]) }
+  steps = alphabet.steps(without_repeats(puzzle, alphabet, row, word))
+  rows = List.filled_by(steps.size + 1, done => puzzle.effect_of(steps[..done]).apply(row))
+  expect rows[steps.size] == puzzle.effect_of(alphabet.steps(word)).apply(row)
+  expect puzzle.cost_of(steps) <= word.cost and Set.of(rows).size == rows.size
+}
+
+test "a row that's the same after half a circle isn't turned that far" {
+  puzzle = puzzle_of([Move { name: "turn", effect: rotation(6) }])
+  alphabet = Alphabet.new(puzzle, 100)
+  var word = Word {}
+  alphabet.push(edit word, Run { axis: 0, turns: 5 })
+  expect without_repeats(puzzle, alphabet, [0, 1, 1, 0, 1, 1], word).length == 2
 }

@@ -20,6 +20,19 @@ pub spec fn composed(first: [Int], second: [Int]) -> [Int] {
   first.map(position => second.get(position) else position)
 }
 
+// The row once the mapping has moved its items.
+pub spec fn arranged(row: [Int], mapping: [Int]) -> [Int] {
+  opaque
+
+  claim result.size == row.size
+
+  range_list(0, row.size).map(to => row.get(mapping.find(to) else to) else 0)
+}
+
+pub spec fn is_shuffle(mapping: [Int], size: Int) -> Bool {
+  fits(mapping, size) and is_one_to_one(mapping)
+}
+
 // Whether each of the two undoes the other.
 pub spec fn are_opposite(a: [Int], b: [Int]) -> Bool {
   fits(a, a.size)
@@ -91,6 +104,15 @@ pub fn compose(first: [Int], second: [Int]) -> List<Int> {
   var both = copy first
   follow(edit both, second)
   both
+}
+
+// Moves the row's items by the mapping, and writes the new row over `moved`.
+pub fn arrange(row: [Int], mapping: [Int], edit moved: [Int]) {
+  claim if is_shuffle(mapping, row.size) and moved.size == row.size {
+    moved == arranged(row, mapping)
+  }
+
+  for from, to in mapping { moved[to] = row[from] }
 }
 
 // One of the cycles of a mapping, with the lowest position on it.

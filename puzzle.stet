@@ -1,5 +1,5 @@
 // A set of permitted moves, and what a list of steps does and costs.
-import ./mapping { composed, fits, follow, identity, is_one_to_one }
+import ./mapping { arranged, composed, fits, follow, identity, is_one_to_one }
 import ./permutation { Permutation }
 
 // A move can be made in reverse only if it has a `reverse_cost`.
@@ -126,6 +126,15 @@ pub spec fn rank(step: Step) -> Int { 2 * step.move + Int(step.is_reversed) }
 pub spec fn Puzzle.is_direct(self, steps: [Step]) -> Bool {
   every end in 1..=steps.size {
     every first in 0..end { @outcome(steps[first..end]) != range_list(0, @size) }
+  }
+}
+
+// Whether no row comes up twice while the steps are made on this one.
+pub spec fn Puzzle.never_repeats(self, row: [Int], steps: [Step]) -> Bool {
+  every end in 1..=steps.size {
+    every first in 0..end {
+      arranged(row, @outcome(steps[..first])) != arranged(row, @outcome(steps[..end]))
+    }
   }
 }
 

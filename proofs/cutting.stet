@@ -1,104 +1,88 @@
-// Proves that going back whenever an arrangement comes up again leaves no detour.
+// Proves that going back whenever a row comes up again leaves no detour.
 part of detours
 
-// All that the proofs need of a fingerprint is that it depends on the arrangement alone.
-spec fn fingerprint_of(mapping: [Int]) -> u64 {
-  last = mapping.last() else return 0
-  mix(fingerprint_of(mapping[..mapping.size - 1]), u64.of(last) else 0)
+// All that the proofs need of a fingerprint is that it depends on the row alone.
+spec fn fingerprint_of(row: [Int]) -> u64 {
+  last = row.last() else return 0
+  mix(fingerprint_of(row[..row.size - 1]), u64.of(last) else 0)
 }
 
-spec fn is_nothing(alphabet: Alphabet, letters: [Run]) -> Bool {
-  alphabet.effect_of(letters) == range_list(0, alphabet.puzzle.size)
-}
-
-spec fn has_no_detour(alphabet: Alphabet, letters: [Run]) -> Bool {
+spec fn has_no_detour(alphabet: Alphabet, row: [Int], letters: [Run]) -> Bool {
   every end in 1..=letters.size {
-    every first in 0..end { not is_nothing(alphabet, letters[first..end]) }
+    every first in 0..end {
+      row_after(alphabet, row, letters[..first]) != row_after(alphabet, row, letters[..end])
+    }
   }
 }
 
-// Whether `letters` do what `whole` does, without a detour, and are either all of it or shorter.
-spec fn is_shortcut(alphabet: Alphabet, letters: [Run], whole: [Run]) -> Bool {
+// Whether `letters` lead where `whole` does, without a detour, and are either all of it or shorter.
+spec fn is_shortcut(alphabet: Alphabet, row: [Int], letters: [Run], whole: [Run]) -> Bool {
   alphabet.are_letters(letters)
-    and has_no_detour(alphabet, letters)
-    and alphabet.effect_of(letters) == alphabet.effect_of(whole)
+    and has_no_detour(alphabet, row, letters)
+    and row_after(alphabet, row, letters) == row_after(alphabet, row, whole)
     and alphabet.total_price(letters) <= alphabet.total_price(whole)
     and (letters.size < whole.size or letters == whole)
 }
 
-spec fn is_trail_of(alphabet: Alphabet, letters: [Run], fingerprints: [u64]) -> Bool {
+spec fn is_trail_of(alphabet: Alphabet, row: [Int], letters: [Run], fingerprints: [u64]) -> Bool {
   fingerprints.size == letters.size + 1 and every at, known in fingerprints {
-    known == fingerprint_of(alphabet.effect_of(letters[..at]))
+    known == fingerprint_of(row_after(alphabet, row, letters[..at]))
   }
 }
 
-proof fn nothing_is_a_shortcut(alphabet: Alphabet, fingerprints: [u64]) {
-  require fingerprints == [fingerprint_of(range_list(0, alphabet.puzzle.size))]
-  claim is_shortcut(alphabet, [], []) and is_trail_of(alphabet, [], fingerprints)
-}
-
-proof fn detour_leads_back(alphabet: Alphabet, letters: [Run], first: Int) {
-  require 0 <= first <= letters.size, is_nothing(alphabet, letters[first..])
-  claim alphabet.effect_of(letters[..first]) == alphabet.effect_of(letters)
-
-  effects_join(alphabet, letters[..first], letters[first..])
+proof fn nothing_is_a_shortcut(alphabet: Alphabet, row: [Int], fingerprints: [u64]) {
+  require row.size == alphabet.puzzle.size, fingerprints == [fingerprint_of(row)]
+  claim is_shortcut(alphabet, row, [], []) and is_trail_of(alphabet, row, [], fingerprints)
+  claim row_after(alphabet, row, []) == row
 }
 
 proof fn cutting_back(
   alphabet: Alphabet,
+  row: [Int],
   letters: [Run],
   whole: [Run],
   fingerprints: [u64],
   letter: Run,
   first: Int,
 ) {
-  require is_shortcut(alphabet, letters, whole), is_trail_of(alphabet, letters, fingerprints)
-  require 0 <= first <= letters.size, is_nothing(alphabet, (letters + [letter])[first..])
-  claim is_shortcut(alphabet, letters[..first], whole + [letter])
-  claim is_trail_of(alphabet, letters[..first], fingerprints[..first + 1])
-  claim alphabet.effect_of(letters[..first])
-    == composed(alphabet.effect_of(letters), alphabet.change(letter))
-
-  detour_leads_back(alphabet, letters + [letter], first)
+  require row.size == alphabet.puzzle.size, 0 <= first <= letters.size
+  require is_shortcut(alphabet, row, letters, whole)
+  require is_trail_of(alphabet, row, letters, fingerprints)
+  require row_after(alphabet, row, letters[..first]) == row_after(alphabet, row, letters + [letter])
+  claim is_shortcut(alphabet, row, letters[..first], whole + [letter])
+  claim is_trail_of(alphabet, row, letters[..first], fingerprints[..first + 1])
 }
 
 proof fn going_on(
   alphabet: Alphabet,
+  row: [Int],
   letters: [Run],
   whole: [Run],
   fingerprints: [u64],
   letter: Run,
 ) {
   spec longer = letters + [letter]
-  spec now = fingerprint_of(alphabet.effect_of(longer))
+  spec state = row_after(alphabet, row, longer)
 
-  require is_shortcut(alphabet, letters, whole), is_trail_of(alphabet, letters, fingerprints)
-  require alphabet.is_letter(letter)
+  require row.size == alphabet.puzzle.size, alphabet.is_letter(letter)
+  require is_shortcut(alphabet, row, letters, whole)
+  require is_trail_of(alphabet, row, letters, fingerprints)
   require every first, earlier in fingerprints {
-    earlier != now or not is_nothing(alphabet, longer[first..])
+    earlier != fingerprint_of(state) or row_after(alphabet, row, longer[..first]) != state
   }
 
-  claim is_shortcut(alphabet, longer, whole + [letter])
-  claim is_trail_of(alphabet, longer, fingerprints + [now])
-
-  prove every first in 0..longer.size { not is_nothing(alphabet, longer[first..]) } by {
-    if is_nothing(alphabet, longer[first..]) {
-      detour_leads_back(alphabet, longer, first)
-      prove longer[..first] == letters[..first]
-    }
-  }
+  claim is_shortcut(alphabet, row, longer, whole + [letter])
+  claim is_trail_of(alphabet, row, longer, fingerprints + [fingerprint_of(state)])
 }
 
-proof fn direct_letters_are_direct_steps(alphabet: Alphabet, letters: [Run]) {
-  require alphabet.are_letters(letters), has_no_detour(alphabet, letters)
-  claim alphabet.puzzle.is_direct(alphabet.spelling(letters))
+proof fn direct_letters_are_direct_steps(alphabet: Alphabet, row: [Int], letters: [Run]) {
+  require alphabet.are_letters(letters), has_no_detour(alphabet, row, letters)
+  claim alphabet.puzzle.never_repeats(row, alphabet.spelling(letters))
 
   steps = alphabet.spelling(letters)
-  prove every end in 1..=steps.size {
-    every first in 0..end {
-      alphabet.puzzle.outcome(steps[first..end]) != range_list(0, alphabet.puzzle.size)
-    }
+  prove every end in 0..=steps.size {
+    alphabet.puzzle.outcome(steps[..end]) == alphabet.effect_of(letters[..end])
   } by {
-    letters_are_their_steps(alphabet, letters[first..end])
+    letters_are_their_steps(alphabet, letters[..end])
   }
 }
