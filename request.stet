@@ -62,9 +62,15 @@ pub fn Request.new<Label: Key + Copy + Owned + Shown>(
 
 // Whether the row fits once each position has the item that started at its source.
 pub fn Request.is_met_by(self, sources: [Int]) -> Bool {
-  for position, wish in @wanted {
-    if wish is some(label) and @start[sources[position]] != label { return false }
+  for position, source in sources {
+    if not @accepts(position, source) { return false }
   }
 
   true
+}
+
+// Whether the item that starts at `source` may end at this position.
+pub fn Request.accepts(self, position: Int, source: Int) -> Bool {
+  label = @wanted[position] else return true
+  @start[source] == label
 }

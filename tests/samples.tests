@@ -114,3 +114,26 @@ pub fn row(letters: Str) -> List<Text> { letters.char_list().map(letter => "{let
 pub fn pattern(letters: Str) -> List<Text?> {
   row(letters).map(letter => if letter == "?" { none } else { some(letter) })
 }
+
+// A starting row with a few kinds of label, and some order of it with some positions left open.
+pub fn random_rows(size: Size, edit rng: random.Rng) -> (List<Int>, List<Int?>) {
+  kinds = 1 + rng.below(2 * size + 1)
+  start = List.filled_by(size, _ => rng.below(kinds))
+  openness = [0.0, 0.2, 0.6][rng.below(3)]
+  reordered = shuffled(size, edit rng).apply(start)
+  (start, reordered.map(label => if rng.chance(openness) { none } else { some(label) }))
+}
+
+// The least that it costs to make a row that fits, by a full search.
+pub fn cheapest_fit(costs: Map<List<Int>, Int>, start: [Int], wanted: [Int?]) -> Int? {
+  var fitting = List<Int>()
+  for destinations, cost in costs {
+    is_wrong = List.filled_by(start.size, from => {
+      wanted[destinations[from]] is some(label) and label != start[from]
+    })
+
+    if not is_wrong.has(true) { fitting.push(cost) }
+  }
+
+  fitting.min()
+}
