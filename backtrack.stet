@@ -29,6 +29,8 @@ pub fn backtrack(
   level = levels[depth]
   for coset in level.cosets {
     if not request.accepts(level.base, sources[coset.outward[level.base]]) { continue }
+
+    // allow(deep-input): the chain was built by a recursion that can go just as deep.
     finding =
       backtrack(levels, cells, request, depth + 1, compose(coset.outward, sources), edit work)
     if finding is not :none_fits { return finding }

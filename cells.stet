@@ -19,7 +19,10 @@ pub fn find_cells(levels: [Level], size: Size) -> List<Cells> {
 }
 
 fn cells_from(cell_of: [Int]) -> Cells {
-  Cells { cell_of, members: identity(cell_of.size).group_by(position => cell_of[position]).values() }
+  Cells {
+    cell_of,
+    members: identity(cell_of.size).group_by(position => cell_of[position]).values(),
+  }
 }
 
 // Joins cells until the mapping takes no item out of its own.

@@ -8,7 +8,7 @@ import ./puzzle { Puzzle, Step }
 
 part proofs/orbits
 
-pub type Group { pub readonly puzzle: Puzzle, levels: List<Level> }
+pub type Group { pub readonly puzzle: Puzzle, pub readonly levels: List<Level> }
   claim is_closed(@levels, @puzzle.size) and covers_moves(@levels, @puzzle)
   claim can_sift(@levels, @puzzle.size)
     and every level in @levels { is_indexed(level, @puzzle.size) }

@@ -4,6 +4,7 @@ pub module
 
 import ./permutation
 import ./puzzle
+import ./request
 import ./solver
 
 pub type MoveLimit = solver.MoveLimit
@@ -20,3 +21,8 @@ pub type Answer = solver.Answer
 pub type Solution = solver.Solution
 pub type GaveUp = solver.GaveUp
 pub type WrongSize = solver.WrongSize
+pub type LabelAnswer = solver.LabelAnswer
+pub type Fit = solver.Fit
+pub type Row = request.Row
+pub type WrongLength = request.WrongLength
+pub type TooFew = request.TooFew

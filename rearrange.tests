@@ -326,7 +326,8 @@ test "the largest limit doesn't make a count of moves overflow" {
   expect Solver.new(game, options) fails GaveUp { max_entry_moves: 2_000_000_000, .. }
 }
 
-expect Options {} == Options { max_entry_moves: 100_000, openings: 1000, seed: 0 }
+expect Options {}
+  == Options { max_entry_moves: 100_000, openings: 1000, seed: 0, max_work: 1_000_000_000 }
 
 test "each failure says what's wrong" {
   expect "{NotAPermutation.out_of_range(7)}" == "there is no position 7"

@@ -9,7 +9,12 @@ test "equal labels are interchangeable, and an open position takes any item" {
 test "labels can be any numbers" {
   request = Request.new(3, [-1, Int.max_value(), 0], [0, none, -1])
   expect request.is_met_by([2, 1, 0]) and not request.is_met_by([2, 0, 1])
-  expect Request.new(2, [7, 8], [8, 8]) fails TooFew { label: 8, wanted: 2, available: 1 }
+  expect Request.new(2, [7, 8], [8, 8]) fails TooFew {
+    label: "8",
+    position: 0,
+    wanted: 2,
+    available: 1,
+  }
 }
 
 test "a row of the wrong length is refused" {
@@ -30,6 +35,7 @@ test "a row of the wrong length is refused" {
 test "the first label in the wanted row that there are too few of is named, with its whole count" {
   expect Request.new(7, row("BACCCCC"), pattern("C?ABBAA")) fails TooFew {
     label: "A",
+    position: 2,
     wanted: 3,
     available: 1,
   }
@@ -37,7 +43,7 @@ test "the first label in the wanted row that there are too few of is named, with
 
 test "each failure says what's wrong" {
   wrong_length = WrongLength { row: :wanted, length: 5, puzzle: 6 }
-  too_few = TooFew<Text> { label: "B", wanted: 2, available: 1 }
+  too_few = TooFew { label: "B", position: 0, wanted: 2, available: 1 }
   expect "{wrong_length}" == "the wanted row has 5 positions, but the puzzle has 6"
   expect "{too_few}" == "the wanted row has 2 of B, but the starting row has 1"
 }

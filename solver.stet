@@ -1,12 +1,14 @@
 // Builds the tables for a puzzle, and answers targets from them.
 import big
-import ./detours { without_detours }
+import ./detours { without_detours, without_repeats }
+import ./fitting { choose_target }
 import ./group { Group }
 import ./lookup { cost_overflows, look_up }
 import ./openings { are_openings, find_openings }
 import ./order { choose_order }
 import ./permutation { Permutation }
 import ./puzzle { Puzzle, Step }
+import ./request { Request, TooFew, WrongLength }
 import ./search { Search }
 import ./word { Alphabet, Word }
 import ./tables { Sequence, Tables, orbits_give_slots, true_sequence_is_what_its_steps_do }
@@ -28,12 +30,20 @@ pub data Options {
   openings: Size = 1000,
   // The same puzzle, options and calls always give the same answers.
   seed: Int = 0,
+  // How many positions `solve_labels` may look at in its search, before a request is too hard.
+  max_work: Size = 1_000_000_000,
 }
 
 pub data Solution { steps: List<Step>, cost: i128 }
 
 // `undecided` means that the tables aren't complete, and can't solve this target yet.
 pub type Answer = solved(Solution) | unreachable | undecided
+
+// `rearrangement` is what the steps do, and so says which of the like items goes where.
+pub data Fit { steps: List<Step>, cost: i128, rearrangement: Permutation }
+
+// `too_hard` means that `max_work` ran out before a fit was found or ruled out.
+pub type LabelAnswer = solved(Fit) | unreachable | undecided | too_hard
 
 // The search found no sequence that's short enough for some of the entries.
 pub data GaveUp { missing_entries: Int, max_entry_moves: Int }
@@ -52,7 +62,13 @@ WrongSize is Shown {
   }
 }
 
-pub type Solver { group: Group, tables: Tables, search: Search, openings: List<Sequence> }
+pub type Solver {
+  group: Group,
+  tables: Tables,
+  search: Search,
+  openings: List<Sequence>,
+  max_work: Size,
+}
   claim identical(@search.alphabet.puzzle, @group.puzzle)
   // Each entry's recorded effect, cost and length are those of its moves.
   claim @tables.are_true(@search.alphabet) and @tables.are_within(@move_limit())
@@ -93,7 +109,7 @@ pub fn Solver.start(take puzzle: Puzzle, options: Options = Options {}) -> Solve
   orbits = group.orbits()
   tables = Tables.new(puzzle.size, orbits)
   proof orbits_give_slots(tables, group, orbits)
-  Solver { group, tables, search, openings }
+  Solver { group, tables, search, openings, max_work: options.max_work }
 }
 
 // Searches for missing and cheaper entries. A round makes a few tries for each entry.
@@ -182,6 +198,31 @@ pub fn Solver.solve(self, target: Permutation) -> Answer fails WrongSize {
     @search.alphabet,
   )
   :solved(Solution { steps: @search.alphabet.steps(direct), cost: direct.cost })
+}
+
+// Finds moves that take the starting row to one that has each wanted label in its place. Equal
+// labels are interchangeable, and a position that's wanted as `none` can have any item.
+pub fn Solver.solve_labels<Label: Key + Copy + Shown>(
+  self,
+  start: [Label],
+  wanted: [Label?],
+) -> LabelAnswer fails WrongLength | TooFew {
+  @solve_request(Request.new(@puzzle().size, start, wanted))
+}
+
+fn Solver.solve_request(self, request: Request) -> LabelAnswer {
+  target = match choose_target(@group, @openings, request, @max_work) {
+    :chosen(chosen) => chosen
+    :none_fits => return if @is_complete() { :unreachable } else { :undecided }
+    :out_of_work => return :too_hard
+  }
+
+  word =
+    look_up(@tables, @search.alphabet, @openings, target, proof_only(@group)) else return :undecided
+  direct = without_repeats(@puzzle(), @search.alphabet, request.start, word)
+  var steps = @search.alphabet.steps(direct)
+  steps.truncate(request.steps_needed(@puzzle(), steps))
+  :solved(Fit { cost: @puzzle().cost_of(steps), rearrangement: @puzzle().effect_of(steps), steps })
 }
 
 pub fn Solver.puzzle(self) -> read Puzzle { @group.puzzle }

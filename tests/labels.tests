@@ -1,0 +1,196 @@
+// Requests by labels, as a user of the package makes them.
+import random
+import rearrange { Fit, Move, Options, Permutation, Puzzle, Solver, TooFew, WrongLength }
+import ./samples {
+  cheapest_costs, cheapest_fit, cycles, pattern, puzzle_of, random_rows, riffles, rotation, row,
+  shuffled, small_puzzle,
+}
+
+fn is_fit<Label: Key + Copy>(labels: [Label], wanted: [Label?]) -> Bool {
+  for position, wish in wanted {
+    if wish is some(label) and label != labels[position] { return false }
+  }
+
+  true
+}
+
+// Solves the request, and makes the steps one at a time, apart from the package's own replay.
+fn fit_for<Label: Key + Copy + Shown + Owned>(
+  solver: Solver,
+  start: [Label],
+  wanted: [Label?],
+) -> Fit {
+  :solved(fit) = solver.solve_labels(start, wanted) else panic("it wasn't solved")
+  var items = List.filled_by(start.size, at => at), paid = 0, visited = Set<List<Label>>()
+  for step in fit.steps {
+    labels = items.map(item => start[item])
+    expect not is_fit(labels, wanted) and not visited.has(labels)
+    visited.add(labels)
+
+    move = solver.puzzle().moves[step.move]
+    before = copy items
+    for from, to in move.effect.destinations {
+      if step.is_reversed { items[from] = before[to] } else { items[to] = before[from] }
+    }
+
+    paid += if step.is_reversed {
+      move.reverse_cost else panic("a forbidden reverse")
+    } else {
+      move.cost
+    }
+  }
+
+  expect is_fit(items.map(item => start[item]), wanted)
+  expect items == fit.rearrangement.sources and paid == fit.cost
+  if solver.cost_bound() is some(bound) { expect fit.cost <= bound }
+  fit
+}
+
+fn six_cups() -> Puzzle {
+  puzzle_of([
+    Move { name: "turn", effect: rotation(6), cost: 1, reverse_cost: 2 },
+    Move { name: "swap", effect: cycles(6, [[0, 1]]), cost: 5 },
+  ])
+}
+
+test "a carousel spells words with letters that repeat" {
+  solver = Solver.new(six_cups())
+  fit = fit_for(solver, row("BANANA"), pattern("NABANA"))
+  expect six_cups().describe(fit.steps) == "turn turn" and fit.cost == 2
+  expect fit.rearrangement.destinations == [2, 3, 4, 5, 0, 1]
+  expect fit_for(solver, row("BANANA"), pattern("AAABNN")).cost == 15
+  expect fit_for(solver, row("BANANA"), pattern("NN????")).cost == 9
+}
+
+test "a start that already fits gets no moves, even from empty tables with no work allowed" {
+  var solver = Solver.start(six_cups(), each(Options {}, Options { openings: 0, max_work: 0 }))
+  if each(true, false) { solver.complete() }
+  expect solver.solve_labels(row("BANANA"), pattern(each("B?N???", "??????", "BANANA")))
+    == :solved(Fit { steps: [], cost: 0, rearrangement: Permutation.identity(6) })
+}
+
+test "too many of a label, or a row of the wrong length, is refused" {
+  solver = Solver.new(six_cups())
+  expect solver.solve_labels(row("BANANA"), pattern("BB????")) fails TooFew {
+    label: "B",
+    position: 0,
+    wanted: 2,
+    available: 1,
+  }
+
+  expect solver.solve_labels(row("BANANA"), pattern("Z?????")) fails TooFew {
+    label: "Z",
+    position: 0,
+    wanted: 1,
+    available: 0,
+  }
+
+  expect solver.solve_labels(row("BANAN"), pattern("??????")) fails WrongLength {
+    row: :starting,
+    length: 5,
+    puzzle: 6,
+  }
+
+  expect solver.solve_labels(row("BANANA"), pattern("?????")) fails WrongLength {
+    row: :wanted,
+    length: 5,
+    puzzle: 6,
+  }
+}
+
+test "like items change places to allow what would be an odd permutation" {
+  solver = Solver.new(puzzle_of([
+    Move { name: "left", effect: cycles(4, [[0, 1, 2]]) },
+    Move { name: "right", effect: cycles(4, [[1, 2, 3]]) },
+  ]))
+
+  fit = fit_for(solver, row("AABC"), pattern("AACB"))
+  expect fit.cost == 2 and fit.rearrangement.destinations == [1, 0, 3, 2]
+  expect solver.solve_labels(row("ABCD"), pattern("ABDC")) == :unreachable
+}
+
+test "a one-way ring reaches only its rotations, and empty tables don't say so" {
+  ring = puzzle_of([Move { name: "turn", effect: rotation(4) }])
+  solver = Solver.new(ring)
+  expect fit_for(solver, row("AABB"), pattern("BAAB")).cost == 1
+  expect fit_for(solver, row("AABB"), pattern("ABBA")).cost == 3
+  expect solver.solve_labels(row("AABB"), pattern("ABAB")) == :unreachable
+  expect Solver.start(ring).solve_labels(row("AABB"), pattern("ABAB")) == :undecided
+}
+
+test "riffles bring one card to the top" {
+  solver = Solver.new(riffles(52))
+  for (position, cost) in [(26, 1), (30, 5), (51, 6)] {
+    deck = List.filled_by(52, at => if at == position { "X" } else { "Y" })
+    expect fit_for(solver, row(deck.join("")), pattern("X" + "?".repeat(51))).cost == cost
+  }
+}
+
+test "every request is solved or unreachable, just as a full search finds" (seed: Int) {
+  var rng = random.new(seed)
+  game = small_puzzle(seed)
+  openings = each(0, 5, 1000)
+  solver = Solver.new(game, Options { seed, openings })
+  costs = cheapest_costs(game)
+  for _ in 0..20 {
+    (start, wanted) = random_rows(game.size, edit rng)
+    if cheapest_fit(costs, start, wanted) is some(least) {
+      cost = fit_for(solver, start, wanted).cost
+      is_an_opening = costs.count((_, other) => other <= least) <= openings + 1
+      expect cost == least or (cost > least and not is_an_opening)
+    } else {
+      expect solver.solve_labels(start, wanted) == :unreachable
+    }
+  }
+}
+
+test "whatever the limit on work, no answer is wrong while the tables fill" (seed: Int) {
+  var rng = random.new(seed)
+  game = small_puzzle(seed)
+  costs = cheapest_costs(game)
+  max_work = each(0, 10, 40, 1_000_000)
+  var solver = Solver.start(game, Options { seed, openings: 0, max_work })
+  for _ in 0..3 {
+    for _ in 0..10 {
+      (start, wanted) = random_rows(game.size, edit rng)
+      match solver.solve_labels(start, wanted) {
+        :solved(_) => _ = fit_for(solver, start, wanted)
+        :unreachable => expect solver.is_complete() and cheapest_fit(costs, start, wanted) is none
+        :undecided => expect not solver.is_complete()
+        :too_hard => expect max_work < 1_000_000
+      }
+    }
+
+    solver.improve(1)
+  }
+}
+
+test "labels that all differ, with nothing open, are answered as that exact target" (seed: Int) {
+  var rng = random.new(seed)
+  game = small_puzzle(seed)
+  var solver = Solver.start(game, Options { seed, openings: each(0, 5), max_work: 0 })
+  if each(true, false) { solver.complete() }
+  for _ in 0..10 {
+    start = shuffled(game.size, edit rng).sources.map(label => 7 * label - 9)
+    target = shuffled(game.size, edit rng)
+    answer = solver.solve_labels(start, target.apply(start).map(label => some(label)))
+    match solver.solve(target) {
+      :solved(exact) => expect answer
+        == :solved(Fit { steps: exact.steps, cost: exact.cost, rearrangement: target })
+      :unreachable => expect answer == :unreachable
+      :undecided => expect answer == :undecided
+    }
+  }
+}
+
+test "a puzzle with no positions fits the empty row" {
+  expect fit_for(Solver.new(Puzzle.new(0, [])), row(""), pattern("")).cost == 0
+}
+
+test "labels can be written as text, as characters or as numbers" {
+  solver = Solver.new(puzzle_of([Move { name: "turn", effect: rotation(3) }]))
+  answer = solver.solve_labels(["red", "red", "blue"], ["blue", none, none])
+  expect answer is :solved(fit) and fit.cost == 1
+  expect solver.solve_labels("rrb".char_list(), ['b', none, none]) == answer
+  expect solver.solve_labels([7, 7, -1], [-1, none, none]) == answer
+}
