@@ -1,8 +1,9 @@
 // Turns a request by labels into an exact target, by choosing where each item is to go.
-import ./backtrack { backtrack }
+import ./backtrack { Finding, backtrack }
 import ./cells { find_cells }
 import ./group { Group }
 import ./mapping { identity, inverted }
+import ./order { search_order }
 import ./permutation { Permutation }
 import ./request { Request }
 import ./tables { Sequence }
@@ -25,20 +26,34 @@ pub fn choose_target(
     return :chosen(member_of(group, inverted(opening.effect)))
   }
 
-  size = group.puzzle.size
-  var work: Int = max_work
-  match backtrack(
-    group.levels,
-    find_cells(group.levels, size),
-    request,
-    0,
-    identity(size),
-    edit work,
-  ) {
+  match find_fit(group, openings, request, max_work) {
     :found(sources) => :chosen(member_of(group, sources))
     :none_fits => :none_fits
     :out_of_work => :out_of_work
   }
+}
+
+// The group's own chain is in the order that makes the tables cheap, and a search in that order can
+// take forever. So it only gets as much work as it would take to build a chain for this request.
+fn find_fit(group: Group, openings: [Sequence], request: Request, max_work: Size) -> Finding {
+  size = group.puzzle.size
+  cells = find_cells(group.levels, size)
+  rebuilding = group.levels.sum(level => level.cosets.size) * group.levels.size * size
+  can_rebuild = max_work > 2 * rebuilding
+  var work: Int = if can_rebuild { rebuilding } else { max_work }
+  finding = backtrack(group.levels, cells, request, 0, identity(size), edit work)
+  if finding is not :out_of_work or not can_rebuild { return finding }
+
+  reordered = Group.new(group.puzzle, search_order(request, cells[0].cell_of, openings))
+  work = max_work - 2 * rebuilding
+  backtrack(
+    reordered.levels,
+    find_cells(reordered.levels, size),
+    request,
+    0,
+    identity(size),
+    edit work,
+  )
 }
 
 fn member_of(group: Group, sources: [Int]) -> Permutation {

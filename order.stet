@@ -1,5 +1,6 @@
 // Chooses the order in which positions are put right.
 import ./mapping { identity }
+import ./request { Request }
 import ./tables { Sequence }
 
 // How much of its say an opening keeps, each time that a position which it disturbs is chosen.
@@ -34,4 +35,30 @@ pub fn choose_order(size: Size, openings: [Sequence]) -> List<Int> {
       if opening.effect[chosen] != chosen { weights[rank] *= fading }
     }
   }
+}
+
+// An order in which a search for this request seldom has to go far back. The positions with the
+// least choice come first, and open ones last. `cell_of` says which positions can trade items.
+pub fn search_order(request: Request, cell_of: [Int], openings: [Sequence]) -> List<Int> {
+  positions = identity(cell_of.size)
+  var supply = Map<(Int, Int), Int>()
+  for position, label in request.start { supply.increment((cell_of[position], label)) }
+
+  // Positions that always move together are on one piece, like the stickers of a cube's corner.
+  // Their labels have to match all at once, so a larger piece leaves less choice.
+  movers = positions.map(position => openings.map(opening => opening.effect[position] != position))
+  var piece_sizes = Map<List<Bool>, Int>()
+  for moved_by in movers { piece_sizes.increment(moved_by) }
+
+  ranks = positions.map(position => {
+    (cell, label) = (cell_of[position], request.wanted[position])
+    choices = if label is some(wanted) { supply.get((cell, wanted)) else 0 } else { 0 }
+    piece_size = piece_sizes.get(movers[position]) else panic("it was counted")
+    is_idle = not movers[position].has(true)
+
+    // A cell's positions stay together, so that a wrong parity shows before the next cell begins.
+    (is_idle, label is none, choices > 1, -piece_size, choices, cell)
+  })
+
+  positions.sorted_by(position => ranks[position])
 }

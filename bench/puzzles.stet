@@ -34,6 +34,11 @@ pub fn cube(width: Int) -> Puzzle {
   Puzzle.new(stickers.size, moves)
 }
 
+// The face that each sticker of `cube(width)` starts on. The first three are on one corner.
+pub fn colors(width: Int) -> List<Int> {
+  List.filled_by(6 * width * width, at => 3 * (at / (3 * width * width)) + at % 3)
+}
+
 // A ring that turns, past a station that reverses `window` of its items. Top Spin is 20 and 4.
 pub fn carousel(size: Size, window: Size) -> Puzzle {
   turn = List.filled_by(size, at => (at + 1) % size)

@@ -1,6 +1,7 @@
 // Requests by labels, as a user of the package makes them.
 import random
-import rearrange { Fit, Move, Options, Permutation, Puzzle, Solver, TooFew, WrongLength }
+import rearrange { Fit, Move, Options, Permutation, Puzzle, Solver, Step, TooFew, WrongLength }
+import ../bench/puzzles { colors, cube }
 import ./samples {
   cheapest_costs, cheapest_fit, cycles, pattern, puzzle_of, random_rows, riffles, rotation, row,
   shuffled, small_puzzle,
@@ -193,4 +194,60 @@ test "labels can be written as text, as characters or as numbers" {
   expect answer is :solved(fit) and fit.cost == 1
   expect solver.solve_labels("rrb".char_list(), ['b', none, none]) == answer
   expect solver.solve_labels([7, 7, -1], [-1, none, none]) == answer
+}
+
+fn exactly(labels: [Int]) -> List<Int?> { labels.map(label => some(label)) }
+
+fn scrambled(game: Puzzle, labels: [Int], edit rng: random.Rng) -> List<Int> {
+  game.effect_of(List.filled_by(200, _ => Step { move: rng.below(game.moves.size) })).apply(labels)
+}
+
+fn with_twisted_corner(stickers: [Int]) -> List<Int> {
+  cycles(stickers.size, [[0, 1, 2]]).apply(stickers)
+}
+
+// These tests leave out the polishing, which only makes the moves cheaper.
+fn completed(game: Puzzle, options: Options = Options {}) -> Solver {
+  var solver = Solver.start(game, options)
+  solver.complete()
+  solver
+}
+
+test "a cube is solved by its colors, and one with a twisted corner is unreachable" {
+  set_time_limit(120s)
+  width = each(3, 4, 5)
+  solver = completed(cube(width))
+  var rng = random.new(width)
+  start = scrambled(cube(width), colors(width), edit rng)
+  _ = fit_for(solver, start, exactly(colors(width)))
+  expect solver.solve_labels(with_twisted_corner(start), exactly(colors(width))) == :unreachable
+}
+
+test "with no work allowed, a scrambled cube is too hard, and never unreachable" {
+  set_time_limit(120s)
+  width = each(3, 4, 5)
+  solver = completed(cube(width), Options { max_work: 0 })
+  var rng = random.new(width)
+  start = scrambled(cube(width), colors(width), edit rng)
+  expect solver.solve_labels(start, exactly(colors(width))) == :too_hard
+}
+
+test "some of a cube's stickers can be put right, wherever the open ones are" {
+  solver = completed(cube(3))
+  var rng = random.new(each(0..4))
+  for _ in 0..5 {
+    start = scrambled(cube(3), colors(3), edit rng)
+    wanted = colors(3).map(color => if rng.chance(0.5) { some(color) } else { none })
+    _ = fit_for(solver, start, wanted)
+  }
+}
+
+test "no corner of a cube has two stickers of one color, whichever corner is asked" {
+  solver = completed(cube(3))
+  var rng = random.new(1)
+  for _ in 0..10 {
+    corner = scrambled(cube(3), List.filled_by(54, at => at), edit rng)
+    wanted = corner.map(sticker => if sticker < 2 { some(0) } else { none })
+    expect solver.solve_labels(colors(3), wanted) == :unreachable
+  }
 }
