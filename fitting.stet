@@ -1,18 +1,20 @@
 // Turns a request by labels into an exact target, by choosing where each item is to go.
 import ./backtrack { Finding, backtrack }
-import ./cells { find_cells }
+import ./bargains { find_bargain }
+import ./cells { Cells, find_cells }
 import ./group { Group }
-import ./mapping { identity, inverted }
+import ./mapping { identity }
 import ./order { search_order }
 import ./permutation { Permutation }
 import ./request { Request }
-import ./tables { Sequence }
+import ./tables { Sequence, Tables }
 
 pub type Choice = chosen(Permutation) | none_fits | out_of_work
 
 // Chooses a reachable target that fits. `max_work` is how many positions the search may look at.
 pub fn choose_target(
   group: Group,
+  tables: Tables,
   openings: [Sequence],
   request: Request,
   max_work: Size,
@@ -21,12 +23,14 @@ pub fn choose_target(
     return if group.has(target) { :chosen(target) } else { :none_fits }
   }
 
-  // The openings are in order of cost.
-  if openings.first_where(opening => request.is_met_after(opening.effect)) is some(opening) {
-    return :chosen(member_of(group, inverted(opening.effect)))
+  // Half of the work is kept back for the search that can rule a request out.
+  cells = find_cells(group.levels, group.puzzle.size)
+  var work: Int = max_work / 2
+  if find_bargain(tables, group.levels, cells, openings, request, edit work) is some(sources) {
+    return :chosen(member_of(group, sources))
   }
 
-  match find_fit(group, openings, request, max_work) {
+  match find_fit(group, cells, openings, request, work + max_work - max_work / 2) {
     :found(sources) => :chosen(member_of(group, sources))
     :none_fits => :none_fits
     :out_of_work => :out_of_work
@@ -35,9 +39,14 @@ pub fn choose_target(
 
 // The group's own chain is in the order that makes the tables cheap, and a search in that order can
 // take forever. So it only gets as much work as it would take to build a chain for this request.
-fn find_fit(group: Group, openings: [Sequence], request: Request, max_work: Size) -> Finding {
+fn find_fit(
+  group: Group,
+  cells: [Cells],
+  openings: [Sequence],
+  request: Request,
+  max_work: Int,
+) -> Finding {
   size = group.puzzle.size
-  cells = find_cells(group.levels, size)
   rebuilding = group.levels.sum(level => level.cosets.size) * group.levels.size * size
   can_rebuild = max_work > 2 * rebuilding
   var work: Int = if can_rebuild { rebuilding } else { max_work }

@@ -211,7 +211,7 @@ pub fn Solver.solve_labels<Label: Key + Copy + Shown>(
 }
 
 fn Solver.solve_request(self, request: Request) -> LabelAnswer {
-  target = match choose_target(@group, @openings, request, @max_work) {
+  target = match choose_target(@group, @tables, @openings, request, @max_work) {
     :chosen(chosen) => chosen
     :none_fits => return if @is_complete() { :unreachable } else { :undecided }
     :out_of_work => return :too_hard

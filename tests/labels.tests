@@ -1,7 +1,7 @@
 // Requests by labels, as a user of the package makes them.
 import random
 import rearrange { Fit, Move, Options, Permutation, Puzzle, Solver, Step, TooFew, WrongLength }
-import ../bench/puzzles { colors, cube }
+import ../bench/puzzles { carousel, colors, cube }
 import ./samples {
   cheapest_costs, cheapest_fit, cycles, pattern, puzzle_of, random_rows, riffles, rotation, row,
   shuffled, small_puzzle,
@@ -250,4 +250,68 @@ test "no corner of a cube has two stickers of one color, whichever corner is ask
     wanted = corner.map(sticker => if sticker < 2 { some(0) } else { none })
     expect solver.solve_labels(colors(3), wanted) == :unreachable
   }
+}
+
+test "placing three of 100 cups averages under a fifth of the cost of an exact target" {
+  set_time_limit(120s)
+  solver = Solver.new(carousel(100, 2))
+  cups = List.filled_by(100, at => at)
+  var rng = random.new(1), three: i128 = 0, exact: i128 = 0
+  for _ in 0..20 {
+    var wanted = List<Int?>.filled(100, none)
+    positions = rng.sample(cups, 3)
+    for at, cup in rng.sample(cups, 3) { wanted[positions[at]] = cup }
+    three += fit_for(solver, cups, wanted).cost
+
+    :solved(solution) = solver.solve(shuffled(100, edit rng)) else panic("it wasn't solved")
+    exact += solution.cost
+  }
+
+  expect 5 * three < exact
+}
+
+test "one order of 50 A's and 50 B's becomes another, with no row twice and no earlier fit" {
+  set_time_limit(120s)
+  solver = completed(carousel(100, 2))
+  var rng = random.new(1)
+  for _ in 0..3 {
+    orders = [0, 1].map(_ => shuffled(100, edit rng).apply(row("AB".repeat(50))).join(""))
+    _ = fit_for(solver, row(orders[0]), pattern(orders[1]))
+  }
+}
+
+test "a move that's too dear to be among the cheapest sequences is still a fit to fall back on" {
+  game = puzzle_of([
+    Move { name: "turn", effect: rotation(12) },
+    Move { name: "swap", effect: cycles(12, [[0, 5]]), cost: 500 },
+  ])
+
+  solver = Solver.new(game, Options { openings: 2, max_work: each(0, 1_000_000) })
+  expect fit_for(solver, row("XYYYYYYYYYYY"), pattern("?????X??????")).cost <= 500
+}
+
+test "a dear move that fits by itself doesn't end the search for a cheaper fit" {
+  jump = Permutation.from_destinations(List.filled_by(12, at => (at + 7) % 12))
+  game = puzzle_of([
+    Move { name: "turn", effect: rotation(12) },
+    Move { name: "jump", effect: jump, cost: 500 },
+  ])
+
+  solver = Solver.new(game, Options { openings: 0 })
+  expect fit_for(solver, row("XYYYXYYYXYYY"), pattern("???X????????")).cost == 3
+}
+
+test "when the work runs out after a fit is known, that fit is the answer" {
+  game = carousel(12, 2)
+  (start, wanted) = (row("AAAAAABBBBBB"), pattern("ABABABABABAB"))
+  costs = [1000, 1_000_000].map(max_work => {
+    fit_for(Solver.new(game, Options { max_work, openings: 50 }), start, wanted).cost
+  })
+
+  expect costs[0] > costs[1]
+}
+
+test "an opening that fits gives the cheapest answer, with no work allowed" {
+  solver = Solver.new(six_cups(), Options { max_work: 0 })
+  expect fit_for(solver, row("BANANA"), pattern("AAABNN")).cost == 15
 }

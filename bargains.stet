@@ -1,0 +1,103 @@
+// Uses a request's freedom to save cost. From each opening it goes down the tables, and takes the
+// cheapest entry that still leaves enough of each label. It never goes back, so it can miss a fit.
+import ./cells { Cells }
+import ./chain { Level }
+import ./mapping { arrange, inverted }
+import ./request { Request }
+import ./tables { Sequence, Table, Tables }
+
+// A table, with the sources of its entries from the cheapest up, and the cells that are left after
+// it. The base comes first, since an item that's there already costs nothing.
+type Stage { level: Size, sources: List<Int>, cells: read Cells }
+
+// Returns the source of each position's item in the cheapest fit that it finds. `cells` are those
+// of `levels`, which the tables were made from.
+pub fn find_bargain(
+  tables: Tables,
+  levels: [Level],
+  cells: [Cells],
+  openings: [Sequence],
+  request: Request,
+  edit work: Int,
+) -> List<Int>? {
+  var best: List<Int>? = none, best_cost: i128? = none
+
+  // The openings are in order of cost. One that fits by itself is found whatever the limit on work.
+  if openings.first_where(opening => request.is_met_after(opening.effect)) is some(opening) {
+    (best, best_cost) = (inverted(opening.effect), opening.word.cost)
+  }
+
+  stages = stages_of(tables, levels, cells)
+  for opening in openings {
+    var sources = inverted(opening.effect)
+    cost = descend(tables, stages, request, edit sources, opening.word.cost, best_cost, edit work)
+      else continue
+    (best, best_cost) = (sources, cost)
+  }
+
+  best
+}
+
+fn stages_of(tables: Tables, levels: [Level], cells: [Cells]) -> List<Stage> {
+  var stages = List<Stage>()
+  for depth, chain_level in levels {
+    level = tables.level_of[chain_level.base]
+    slots = tables.list.get(level) else continue
+    priced = slots.sources.filter_map(
+      source => slots.entries[source].map(entry => (entry.word.cost, source))
+    )
+    sources = [slots.base] + priced.sorted().map(((_, source)) => source)
+    stages.push(Stage { level, sources, cells: cells[depth + 1] })
+  }
+
+  stages
+}
+
+// Moves the items on until they fit, and returns the total cost. It returns none if it gets stuck,
+// runs out of work, or reaches `to_beat`.
+fn descend(
+  tables: Tables,
+  stages: [Stage],
+  request: Request,
+  edit sources: List<Int>,
+  paid: i128,
+  to_beat: i128?,
+  edit work: Int,
+) -> i128? {
+  var cost = paid
+  for stage in stages {
+    if to_beat is some(limit) and cost >= limit { return none }
+    cost += try take_cheapest(tables.list[stage.level], stage, request, edit sources, edit work)
+  }
+
+  if to_beat is some(limit) and cost >= limit { return none }
+  if request.is_met_by(sources) { cost } else { none }
+}
+
+// Puts one table's base right, and returns what that costs.
+fn take_cheapest(
+  slots: Table,
+  stage: Stage,
+  request: Request,
+  edit sources: List<Int>,
+  edit work: Int,
+) -> i128? {
+  var moved = copy sources
+  for source in stage.sources {
+    if not request.accepts(slots.base, sources[source]) { continue }
+    if work < sources.size { return none }
+    work -= sources.size
+
+    var cost: i128 = 0
+    if slots.entries[source] is some(entry) {
+      arrange(sources, entry.effect, edit moved)
+      cost = entry.word.cost
+    }
+
+    if stage.cells.lack_a_label(request, moved) { continue }
+    sources = moved
+    return cost
+  }
+
+  none
+}
