@@ -1,10 +1,13 @@
 // Cuts detours out of an answer. Words already cancel a move against its opposite, but three or
 // more different moves can also undo each other, and only following the row of items shows that.
-import ./mapping { arrange, arranged, fits, identity }
-import ./puzzle { Puzzle }
+import ./mapping {
+  arrange, arranged, arranging_keeps_apart, arranging_twice, composed, fits, identity,
+  items_are_carried, opposite_undoes, row_shows_mapping,
+}
+import ./puzzle { Puzzle, Step }
 import ./word {
-  Alphabet, Run, Word, copies_of, is_no_worse, letter_of, letters_are_their_steps, letters_of,
-  runs_are_their_letters,
+  Alphabet, Run, Word, copies_of, effect_is_a_shuffle, effects_join, is_no_worse, letter_of,
+  letters_are_their_steps, letters_of, runs_are_their_letters,
 }
 
 part proofs/cutting
@@ -21,7 +24,14 @@ pub fn without_detours(puzzle: Puzzle, alphabet: Alphabet, take start: Word) -> 
   claim puzzle.is_direct(alphabet.spelling(letters_of(result.runs)))
   claim terminates
 
-  without_repeats(puzzle, alphabet, identity(puzzle.size), start)
+  spec row = range_list(0, puzzle.size)
+  spec runs = start.runs
+  direct = without_repeats(puzzle, alphabet, identity(puzzle.size), start)
+  proof effect_is_a_shuffle(alphabet, runs)
+  proof effect_is_a_shuffle(alphabet, direct.runs)
+  proof row_shows_mapping(alphabet.effect_of(direct.runs), alphabet.effect_of(runs), puzzle.size)
+  proof new_rows_are_direct(puzzle, row, alphabet.spelling(letters_of(direct.runs)))
+  direct
 }
 
 // Returns a word that leads from this row of labels to the same row as `start` does, for no higher
@@ -71,11 +81,13 @@ fn direct_letters(puzzle: Puzzle, alphabet: Alphabet, row: [Int], word: Word) ->
     invariant state == row_after(alphabet, row, letters)
       and is_trail_of(alphabet, row, letters, trail.fingerprints)
     invariant is_shortcut(alphabet, row, letters, letters_of(word.runs[..at]))
+    invariant spare.size == row.size
 
     letter = Run { ..run, turns: run.turns.sign() }
     for turn in 0..run.turns.abs() {
       invariant state == row_after(alphabet, row, letters)
         and is_trail_of(alphabet, row, letters, trail.fingerprints)
+      invariant spare.size == row.size
       invariant is_shortcut(
         alphabet,
         row,
@@ -87,6 +99,8 @@ fn direct_letters(puzzle: Puzzle, alphabet: Alphabet, row: [Int], word: Word) ->
       spec done = letters_of(word.runs[..at]) + copies_of(letter_of(run), turn)
       prove letter == letter_of(run) and alphabet.is_letter(letter)
       prove done + [letter] == letters_of(word.runs[..at]) + copies_of(letter_of(run), turn + 1)
+      proof rows_join(alphabet, row, before, [letter])
+      proof effect_is_a_shuffle(alphabet, [letter])
       arrange(state, puzzle.mapping_of(alphabet.step_of(letter)), edit spare)
       swap(edit state, edit spare)
       letters.push(letter)
@@ -133,6 +147,7 @@ fn find_detour(
 
   // Going backward, this only passes over what is then cut.
   for first, earlier in reverse trail.fingerprints {
+    proof detour_leads_back(alphabet, row, letters, first)
     if earlier == now and does_nothing(puzzle, alphabet, state, letters[first..]) { return first }
   }
 
@@ -145,6 +160,7 @@ fn does_nothing(puzzle: Puzzle, alphabet: Alphabet, row: [Int], letters: [Run]) 
   claim result == (row_after(alphabet, row, letters) == row)
 
   proof letters_are_their_steps(alphabet, letters)
+  proof opposite_undoes(alphabet.effect_of(letters), puzzle.size)
   puzzle.effect_of(letters.map(letter => alphabet.step_of(letter))).apply(row) == row
 }
 

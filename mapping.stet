@@ -24,9 +24,18 @@ pub spec fn composed(first: [Int], second: [Int]) -> [Int] {
 pub spec fn arranged(row: [Int], mapping: [Int]) -> [Int] {
   opaque
 
-  claim result.size == row.size
+  claim result.size == mapping.size
 
-  range_list(0, row.size).map(to => row.get(mapping.find(to) else to) else 0)
+  composed(opposite(mapping), row)
+}
+
+// The mapping that undoes this one.
+pub spec fn opposite(mapping: [Int]) -> [Int] {
+  opaque
+
+  claim fits(result, mapping.size)
+
+  range_list(0, mapping.size).map(to => mapping.find(to) else to)
 }
 
 pub spec fn is_shuffle(mapping: [Int], size: Int) -> Bool {
@@ -113,6 +122,11 @@ pub fn arrange(row: [Int], mapping: [Int], edit moved: [Int]) {
   }
 
   for from, to in mapping { moved[to] = row[from] }
+  prove if is_shuffle(mapping, row.size) and moved.size == row.size {
+    moved == arranged(row, mapping)
+  } by {
+    opposite_undoes(mapping, row.size)
+  }
 }
 
 // One of the cycles of a mapping, with the lowest position on it.

@@ -211,6 +211,8 @@ pub fn Solver.solve_labels<Label: Key + Copy + Shown>(
 }
 
 fn Solver.solve_request(self, request: Request) -> LabelAnswer {
+  proved require request.start.size == @puzzle().size
+
   target = match choose_target(@group, @tables, @openings, request, @max_work) {
     :chosen(chosen) => chosen
     :none_fits => return if @is_complete() { :unreachable } else { :undecided }

@@ -1,7 +1,7 @@
 // Words are sequences of moves in a compact form, in which moves cancel as they're joined.
 import ./mapping {
   are_opposite, commute, compose, composed, composing_is_associative, cycles_of, fits, is_identity,
-  period, period_is_a_full_circle,
+  is_shuffle, period, period_is_a_full_circle,
 }
 import ./permutation { Permutation, laps_do_nothing, products_commute, turns_add_up, turns_commute }
 import ./puzzle { Puzzle, Step, rank }

@@ -79,3 +79,47 @@ pub proof fn period_is_a_full_circle(mapping: [Int], cycles: [Cycle], steps: Int
     }
   }
 }
+
+pub proof fn opposite_undoes(mapping: [Int], size: Int) {
+  require is_shuffle(mapping, size)
+  claim are_opposite(mapping, opposite(mapping)) and is_shuffle(opposite(mapping), size)
+
+  pigeonhole_in_range(mapping, to => to, 0, size)
+}
+
+pub proof fn items_are_carried(row: [Int], mapping: [Int]) {
+  require is_shuffle(mapping, row.size)
+  claim every from, to in mapping { arranged(row, mapping)[to] == row[from] }
+
+  opposite_undoes(mapping, row.size)
+}
+
+pub proof fn arranging_twice(row: [Int], first: [Int], second: [Int]) {
+  require is_shuffle(first, row.size), is_shuffle(second, row.size)
+  claim arranged(row, composed(first, second)) == arranged(arranged(row, first), second)
+
+  opposite_undoes(first, row.size)
+  opposite_undoes(second, row.size)
+  opposite_undoes(composed(first, second), row.size)
+  prove opposite(composed(first, second)) == composed(opposite(second), opposite(first))
+}
+
+// Two rows that are the same after a shuffle were the same before it.
+pub proof fn arranging_keeps_apart(row: [Int], other: [Int], mapping: [Int]) {
+  require is_shuffle(mapping, row.size), other.size == row.size
+  claim (arranged(row, mapping) == arranged(other, mapping)) == (row == other)
+
+  items_are_carried(row, mapping)
+  items_are_carried(other, mapping)
+}
+
+// Where the items all differ, the row shows the whole mapping.
+pub proof fn row_shows_mapping(first: [Int], second: [Int], size: Int) {
+  require is_shuffle(first, size), is_shuffle(second, size)
+  require arranged(range_list(0, size), first) == arranged(range_list(0, size), second)
+  claim first == second
+
+  opposite_undoes(first, size)
+  opposite_undoes(second, size)
+  prove opposite(first) == opposite(second)
+}

@@ -18,6 +18,7 @@ spec fn has_no_detour(alphabet: Alphabet, row: [Int], letters: [Run]) -> Bool {
 // Whether `letters` lead where `whole` does, without a detour, and are either all of it or shorter.
 spec fn is_shortcut(alphabet: Alphabet, row: [Int], letters: [Run], whole: [Run]) -> Bool {
   alphabet.are_letters(letters)
+    and alphabet.can_make_all(whole)
     and has_no_detour(alphabet, row, letters)
     and row_after(alphabet, row, letters) == row_after(alphabet, row, whole)
     and alphabet.total_price(letters) <= alphabet.total_price(whole)
@@ -34,6 +35,36 @@ proof fn nothing_is_a_shortcut(alphabet: Alphabet, row: [Int], fingerprints: [u6
   require row.size == alphabet.puzzle.size, fingerprints == [fingerprint_of(row)]
   claim is_shortcut(alphabet, row, [], []) and is_trail_of(alphabet, row, [], fingerprints)
   claim row_after(alphabet, row, []) == row
+
+  items_are_carried(row, range_list(0, row.size))
+}
+
+proof fn rows_join(alphabet: Alphabet, row: [Int], first: [Run], second: [Run]) {
+  require row.size == alphabet.puzzle.size
+  require alphabet.can_make_all(first), alphabet.can_make_all(second)
+  claim row_after(alphabet, row, first + second)
+    == row_after(alphabet, row_after(alphabet, row, first), second)
+
+  effects_join(alphabet, first, second)
+  effect_is_a_shuffle(alphabet, first)
+  effect_is_a_shuffle(alphabet, second)
+  arranging_twice(row, alphabet.effect_of(first), alphabet.effect_of(second))
+}
+
+// The last letters led back to the row that they began at just if they'd leave it alone again.
+proof fn detour_leads_back(alphabet: Alphabet, row: [Int], letters: [Run], first: Int) {
+  require row.size == alphabet.puzzle.size, alphabet.are_letters(letters)
+  require 0 <= first <= letters.size
+  claim (row_after(alphabet, row, letters[..first]) == row_after(alphabet, row, letters))
+    == (row_after(alphabet, row_after(alphabet, row, letters), letters[first..])
+      == row_after(alphabet, row, letters))
+
+  before = row_after(alphabet, row, letters[..first])
+  after = row_after(alphabet, row, letters)
+  prove letters[..first] + letters[first..] == letters
+  rows_join(alphabet, row, letters[..first], letters[first..])
+  effect_is_a_shuffle(alphabet, letters[first..])
+  arranging_keeps_apart(before, after, alphabet.effect_of(letters[first..]))
 }
 
 proof fn cutting_back(
@@ -45,12 +76,15 @@ proof fn cutting_back(
   letter: Run,
   first: Int,
 ) {
-  require row.size == alphabet.puzzle.size, 0 <= first <= letters.size
+  require row.size == alphabet.puzzle.size, 0 <= first <= letters.size, alphabet.is_letter(letter)
   require is_shortcut(alphabet, row, letters, whole)
   require is_trail_of(alphabet, row, letters, fingerprints)
   require row_after(alphabet, row, letters[..first]) == row_after(alphabet, row, letters + [letter])
   claim is_shortcut(alphabet, row, letters[..first], whole + [letter])
   claim is_trail_of(alphabet, row, letters[..first], fingerprints[..first + 1])
+
+  rows_join(alphabet, row, letters, [letter])
+  rows_join(alphabet, row, whole, [letter])
 }
 
 proof fn going_on(
@@ -73,6 +107,10 @@ proof fn going_on(
 
   claim is_shortcut(alphabet, row, longer, whole + [letter])
   claim is_trail_of(alphabet, row, longer, fingerprints + [fingerprint_of(state)])
+
+  rows_join(alphabet, row, letters, [letter])
+  rows_join(alphabet, row, whole, [letter])
+  prove every first in 0..=letters.size { longer[..first] == letters[..first] }
 }
 
 proof fn direct_letters_are_direct_steps(alphabet: Alphabet, row: [Int], letters: [Run]) {
@@ -84,5 +122,27 @@ proof fn direct_letters_are_direct_steps(alphabet: Alphabet, row: [Int], letters
     alphabet.puzzle.outcome(steps[..end]) == alphabet.effect_of(letters[..end])
   } by {
     letters_are_their_steps(alphabet, letters[..end])
+  }
+}
+
+proof fn outcomes_join(puzzle: Puzzle, first: [Step], second: [Step]) {
+  claim puzzle.outcome(first + second) == composed(puzzle.outcome(first), puzzle.outcome(second))
+  decreases second.size
+
+  if second.size > 0 { outcomes_join(puzzle, first, second[..second.size - 1]) }
+}
+
+// A stretch that came to nothing would bring its row up twice.
+pub proof fn new_rows_are_direct(puzzle: Puzzle, row: [Int], steps: [Step]) {
+  require puzzle.never_repeats(row, steps)
+  claim puzzle.is_direct(steps)
+
+  prove every end in 1..=steps.size {
+    every first in 0..end {
+      puzzle.outcome(steps[first..end]) != range_list(0, puzzle.size)
+    }
+  } by {
+    outcomes_join(puzzle, steps[..first], steps[first..end])
+    prove steps[..first] + steps[first..end] == steps[..end]
   }
 }

@@ -64,3 +64,11 @@ pub proof fn runs_are_their_letters(alphabet: Alphabet, runs: [Run]) {
     effects_join(alphabet, letters_of(before), copies_of(letter_of(last), moves_in(last)))
   }
 }
+
+pub proof fn effect_is_a_shuffle(alphabet: Alphabet, runs: [Run]) {
+  require alphabet.can_make_all(runs)
+  claim is_shuffle(alphabet.effect_of(runs), alphabet.puzzle.size)
+
+  runs_are_their_letters(alphabet, runs)
+  letters_are_their_steps(alphabet, letters_of(runs))
+}
