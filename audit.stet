@@ -18,7 +18,7 @@ pub spec fn is_closed(levels: [Level], size: Int) -> Bool {
 }
 
 pub fn passes_audit(levels: [Level], size: Size) -> Bool {
-  claim if result { can_sift(levels, size) }
+  claim if result { can_sift(levels, size) and can_search(levels, size) }
   claim if result {
     is_closed(levels, size) and every level in levels { is_indexed(level, size) }
   }
@@ -31,6 +31,12 @@ pub fn passes_audit(levels: [Level], size: Size) -> Bool {
 
   proof sound_chain_is_closed(levels, size)
   true
+}
+
+// What a search of the chain needs to know of each level.
+pub spec fn can_search(levels: [Level], size: Int) -> Bool {
+  opaque
+  every level in levels { is_well_shaped(level, size) and is_indexed(level, size) }
 }
 
 spec fn is_sound(levels: [Level], size: Int) -> Bool {
@@ -46,7 +52,7 @@ spec fn is_sound_at(levels: [Level], depth: Int) -> Bool {
 }
 
 // Every index is in range, the first coset stays at home, and going home undoes going outward.
-spec fn is_well_shaped(level: Level, size: Int) -> Bool {
+pub spec fn is_well_shaped(level: Level, size: Int) -> Bool {
   level.coset_at.size == size
     and 0 <= level.base < size
     and level.coset_at[level.base] == 0

@@ -20,16 +20,21 @@ pub fn find_bargain(
   request: Request,
   edit work: Int,
 ) -> List<Int>? {
+  claim if result is some(sources) { request.is_fit(sources) }
+
+  starts = openings.map(opening => inverted(opening.effect))
   var best: List<Int>? = none, best_cost: i128? = none
 
   // The openings are in order of cost. One that fits by itself is found whatever the limit on work.
-  if openings.first_where(opening => request.is_met_after(opening.effect)) is some(opening) {
-    (best, best_cost) = (inverted(opening.effect), opening.word.cost)
+  if starts.find_where(sources => request.is_met_by(sources)) is some(at) {
+    (best, best_cost) = (starts[at], openings[at].word.cost)
   }
 
   stages = stages_of(tables, levels, cells)
-  for opening in openings {
-    var sources = inverted(opening.effect)
+  for at, opening in openings {
+    invariant if best is some(fit) { request.is_fit(fit) }
+
+    var sources = starts[at]
     cost = descend(tables, stages, request, edit sources, opening.word.cost, best_cost, edit work)
       else continue
     (best, best_cost) = (sources, cost)
@@ -64,6 +69,8 @@ fn descend(
   to_beat: i128?,
   edit work: Int,
 ) -> i128? {
+  claim if result is not none { request.is_fit(sources) }
+
   var cost = paid
   for stage in stages {
     if to_beat is some(limit) and cost >= limit { return none }

@@ -70,6 +70,7 @@ fn direct_letters(puzzle: Puzzle, alphabet: Alphabet, row: [Int], word: Word) ->
   proved require identical(alphabet.puzzle, puzzle) and alphabet.is_true(word)
   proved require fits(row, puzzle.size)
   claim is_shortcut(alphabet, row, result, letters_of(word.runs))
+  claim never panics except [prelude.Int.abs]
 
   var state = copy row, spare = copy row, letters = List<Run>()
 
@@ -101,8 +102,12 @@ fn direct_letters(puzzle: Puzzle, alphabet: Alphabet, row: [Int], word: Word) ->
       prove done + [letter] == letters_of(word.runs[..at]) + copies_of(letter_of(run), turn + 1)
       proof rows_join(alphabet, row, before, [letter])
       proof effect_is_a_shuffle(alphabet, [letter])
+      prove alphabet.step_of(letter).move < puzzle.moves.size
+      prove fits(puzzle.change(alphabet.step_of(letter)), state.size) and spare.size == state.size
       arrange(state, puzzle.mapping_of(alphabet.step_of(letter)), edit spare)
       swap(edit state, edit spare)
+      prove state == row_after(alphabet, row, before + [letter])
+      prove fits(state, puzzle.size)
       letters.push(letter)
       now = fingerprint(state)
       if find_detour(puzzle, alphabet, letters, trail, state, now, proof_only(row)) is some(first) {
@@ -169,6 +174,8 @@ pub spec fn row_after(alphabet: Alphabet, row: [Int], runs: [Run]) -> [Int] {
 }
 
 fn fingerprint(row: [Int]) -> u64 {
+  proved require fits(row, row.size)
+  claim never panics
   claim result == fingerprint_of(row)
 
   var hash: u64 = 0

@@ -1,12 +1,13 @@
 // Turns a request by labels into an exact target, by choosing where each item is to go.
-import ./backtrack { Finding, backtrack }
+import ./backtrack { Finding, backtrack, has_no_fit }
 import ./bargains { find_bargain }
-import ./cells { Cells, find_cells }
-import ./group { Group }
-import ./mapping { identity }
+import ./cells { Cells, are_cells_of, find_cells }
+import ./group { Group, covers_opposite_outcome }
+import ./mapping { composed, identity, opposite, opposite_undoes }
 import ./order { search_order }
 import ./permutation { Permutation }
-import ./request { Request }
+import ./puzzle { Puzzle, Step }
+import ./request { Request, fit_by_sources }
 import ./tables { Sequence, Tables }
 
 pub type Choice = chosen(Permutation) | none_fits | out_of_work
@@ -19,6 +20,14 @@ pub fn choose_target(
   request: Request,
   max_work: Size,
 ) -> Choice {
+  proved require request.start.size == group.puzzle.size
+  claim if result is :chosen(target) {
+    group.contains(target.destinations) and request.is_fit_after(target.destinations)
+  }
+
+  claim if result is :none_fits { is_out_of_reach(group.puzzle, request) }
+  claim if result is :out_of_work { not request.is_exact() }
+
   if request.only_target() is some(target) {
     return if group.has(target) { :chosen(target) } else { :none_fits }
   }
@@ -46,14 +55,21 @@ fn find_fit(
   request: Request,
   max_work: Int,
 ) -> Finding {
+  proved require request.start.size == group.puzzle.size
+    and are_cells_of(cells, group.levels, group.puzzle.size)
+  claim if result is :found(sources) { request.is_fit(sources) }
+  claim if result is :none_fits { is_out_of_reach(group.puzzle, request) }
+
   size = group.puzzle.size
   rebuilding = group.levels.sum(level => level.cosets.size) * group.levels.size * size
   can_rebuild = max_work > 2 * rebuilding
   var work: Int = if can_rebuild { rebuilding } else { max_work }
   finding = backtrack(group.levels, cells, request, 0, identity(size), edit work)
+  proof no_fit_is_out_of_reach(group, request)
   if finding is not :out_of_work or not can_rebuild { return finding }
 
   reordered = Group.new(group.puzzle, search_order(request, cells[0].cell_of, openings))
+  proof no_fit_is_out_of_reach(reordered, request)
   work = max_work - 2 * rebuilding
   backtrack(
     reordered.levels,
@@ -65,8 +81,32 @@ fn find_fit(
   )
 }
 
+// The searches only follow moves, which is checked here and not proved.
 fn member_of(group: Group, sources: [Int]) -> Permutation {
+  claim result.sources == sources and group.contains(result.destinations)
+
   target = Permutation.from_sources(sources) catch _ { panic("it's made of permutations") }
   if not group.has(target) { panic("it's made of moves") }
   target
+}
+
+pub spec fn is_out_of_reach(puzzle: Puzzle, request: Request) -> Bool {
+  every steps: List<Step> { not request.is_fit_after(puzzle.outcome(steps)) }
+}
+
+proof fn no_fit_is_out_of_reach(group: Group, request: Request) {
+  claim if has_no_fit(group.levels, request, 0, range_list(0, group.puzzle.size)) {
+    is_out_of_reach(group.puzzle, request)
+  }
+
+  size = group.puzzle.size
+  if has_no_fit(group.levels, request, 0, range_list(0, size)) {
+    prove every steps: List<Step> { not request.is_fit_after(group.puzzle.outcome(steps)) } by {
+      outcome = group.puzzle.outcome(steps)
+      covers_opposite_outcome(group, steps)
+      opposite_undoes(outcome, size)
+      prove composed(opposite(outcome), range_list(0, size)) == opposite(outcome)
+      fit_by_sources(request, outcome, opposite(outcome))
+    }
+  }
 }

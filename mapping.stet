@@ -25,6 +25,7 @@ pub spec fn arranged(row: [Int], mapping: [Int]) -> [Int] {
   opaque
 
   claim result.size == mapping.size
+  claim if fits(row, mapping.size) { fits(result, mapping.size) }
 
   composed(opposite(mapping), row)
 }
@@ -117,14 +118,12 @@ pub fn compose(first: [Int], second: [Int]) -> List<Int> {
 
 // Moves the row's items by the mapping, and writes the new row over `moved`.
 pub fn arrange(row: [Int], mapping: [Int], edit moved: [Int]) {
-  claim if is_shuffle(mapping, row.size) and moved.size == row.size {
-    moved == arranged(row, mapping)
-  }
+  require moved.size == row.size and has_size(mapping, row.size)
+  claim never panics
+  claim if is_shuffle(mapping, row.size) { moved == arranged(row, mapping) }
 
   for from, to in mapping { moved[to] = row[from] }
-  prove if is_shuffle(mapping, row.size) and moved.size == row.size {
-    moved == arranged(row, mapping)
-  } by {
+  prove if is_shuffle(mapping, row.size) { moved == arranged(row, mapping) } by {
     opposite_undoes(mapping, row.size)
   }
 }

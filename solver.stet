@@ -1,16 +1,19 @@
 // Builds the tables for a puzzle, and answers targets from them.
 import big
-import ./detours { without_detours, without_repeats }
-import ./fitting { choose_target }
+import ./detours { beginning_is_no_worse, new_rows_are_direct, without_detours, without_repeats }
+import ./fitting { choose_target, is_out_of_reach }
 import ./group { Group }
 import ./lookup { cost_overflows, look_up }
 import ./openings { are_openings, find_openings }
 import ./order { choose_order }
 import ./permutation { Permutation }
 import ./puzzle { Puzzle, Step }
-import ./request { Request, TooFew, WrongLength }
+import ./request {
+  Request, TooFew, WrongLength, can_be_asked, has_no_freedom, make_one_row, makes_a_fit,
+  no_freedom_is_exact, numbers_fit_as_labels, new_rows_are_new_labels, same_row_fits,
+}
 import ./search { Search }
-import ./word { Alphabet, Word }
+import ./word { Alphabet, Word, letters_are_their_steps, letters_of, runs_are_their_letters }
 import ./tables { Sequence, Tables, orbits_give_slots, true_sequence_is_what_its_steps_do }
 
 // How many rounds `Solver.new` spends on making complete tables cheaper.
@@ -207,11 +210,99 @@ pub fn Solver.solve_labels<Label: Key + Copy + Shown>(
   start: [Label],
   wanted: [Label?],
 ) -> LabelAnswer fails WrongLength | TooFew {
-  @solve_request(Request.new(@puzzle().size, start, wanted))
+  spec puzzle = @puzzle()
+
+  claim succeeds == can_be_asked(puzzle.size, start, wanted)
+
+  // The moves make a row that fits, by just the rearrangement that's given.
+  claim if succeeds and result is :solved(fit) {
+    puzzle.outcome(fit.steps) == fit.rearrangement.destinations
+      and makes_a_fit(start, wanted, fit.rearrangement.destinations)
+  }
+
+  claim if succeeds and result is :solved(fit) { @are_fair_moves(fit) }
+
+  // They stop at the first row that fits, and pass through no row twice.
+  claim if succeeds and result is :solved(fit) {
+    every done in 0..fit.steps.size {
+      not makes_a_fit(start, wanted, puzzle.outcome(fit.steps[..done]))
+    }
+  }
+
+  claim if succeeds and result is :solved(fit) {
+    every end in 1..=fit.steps.size, first in 0..end {
+      not make_one_row(start, puzzle.outcome(fit.steps[..first]), puzzle.outcome(fit.steps[..end]))
+    }
+  }
+
+  claim if succeeds and makes_a_fit(start, wanted, range_list(0, puzzle.size)) {
+    result is :solved(fit) and fit.steps.size == 0
+  }
+
+  claim if succeeds and result is :unreachable {
+    @has_full_tables()
+      and every steps: List<Step> { not makes_a_fit(start, wanted, puzzle.outcome(steps)) }
+  }
+
+  claim if succeeds and result is :undecided { not @has_full_tables() }
+  claim if succeeds and result is :too_hard { not has_no_freedom(start, wanted) }
+
+  request = Request.new(@puzzle().size, start, wanted)
+  prove every steps: List<Step> {
+    request.is_fit_after(puzzle.outcome(steps)) == makes_a_fit(start, wanted, puzzle.outcome(steps))
+  } by {
+    numbers_fit_as_labels(request, start, wanted, puzzle.outcome(steps))
+  }
+
+  proof numbers_fit_as_labels(request, start, wanted, range_list(0, puzzle.size))
+  prove if has_no_freedom(start, wanted) { request.is_exact() } by {
+    no_freedom_is_exact(request, start, wanted)
+  }
+
+  answer = @solve_request(request)
+  prove if answer is :solved(fit) {
+    every end in 1..=fit.steps.size, first in 0..end {
+      not make_one_row(start, puzzle.outcome(fit.steps[..first]), puzzle.outcome(fit.steps[..end]))
+    }
+  } by {
+    if answer is :solved(fit) {
+      new_rows_are_new_labels(request, start, wanted, puzzle, fit.steps)
+    }
+  }
+
+  answer
 }
 
 fn Solver.solve_request(self, request: Request) -> LabelAnswer {
-  proved require request.start.size == @puzzle().size
+  spec puzzle = @puzzle()
+
+  proved require request.start.size == puzzle.size
+
+  claim if result is :solved(fit) {
+    puzzle.outcome(fit.steps) == fit.rearrangement.destinations
+      and request.is_fit_after(fit.rearrangement.destinations)
+  }
+
+  claim if result is :solved(fit) {
+    @are_fair_moves(fit) and puzzle.never_repeats(request.start, fit.steps)
+  }
+
+  claim if result is :solved(fit) {
+    every done in 0..fit.steps.size { not request.is_fit_after(puzzle.outcome(fit.steps[..done])) }
+  }
+
+  claim if request.is_fit_after(range_list(0, puzzle.size)) {
+    result is :solved(fit) and fit.steps.size == 0
+  }
+
+  claim if result is :unreachable { @has_full_tables() and is_out_of_reach(puzzle, request) }
+  claim if result is :undecided { not @has_full_tables() }
+  claim if result is :too_hard { not request.is_exact() }
+
+  unmoved = Permutation.identity(@puzzle().size)
+  if request.is_met_after(unmoved.destinations) {
+    return :solved(Fit { steps: [], cost: 0, rearrangement: unmoved })
+  }
 
   target = match choose_target(@group, @tables, @openings, request, @max_work) {
     :chosen(chosen) => chosen
@@ -223,8 +314,23 @@ fn Solver.solve_request(self, request: Request) -> LabelAnswer {
     look_up(@tables, @search.alphabet, @openings, target, proof_only(@group)) else return :undecided
   direct = without_repeats(@puzzle(), @search.alphabet, request.start, word)
   var steps = @search.alphabet.steps(direct)
+  spec whole = steps
+  proof runs_are_their_letters(@search.alphabet, direct.runs)
+  proof letters_are_their_steps(@search.alphabet, letters_of(direct.runs))
+  proof same_row_fits(request, target.destinations, puzzle.outcome(whole))
   steps.truncate(request.steps_needed(@puzzle(), steps))
+  proof beginning_is_no_worse(puzzle, request.start, whole, steps.size)
+  proof new_rows_are_direct(puzzle, request.start, steps)
   :solved(Fit { cost: @puzzle().cost_of(steps), rearrangement: @puzzle().effect_of(steps), steps })
+}
+
+// What `solve` claims of its moves and their cost.
+pub spec fn Solver.are_fair_moves(self, fit: Fit) -> Bool {
+  puzzle = @puzzle()
+  (every step in fit.steps { puzzle.allows(step) and puzzle.prefers(step) })
+    and puzzle.is_direct(fit.steps)
+    and fit.cost == fit.steps.sum(step => puzzle.price(step))
+    and (if @has_full_tables() { fit.cost <= @bound() })
 }
 
 pub fn Solver.puzzle(self) -> read Puzzle { @group.puzzle }

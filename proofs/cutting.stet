@@ -146,3 +146,12 @@ pub proof fn new_rows_are_direct(puzzle: Puzzle, row: [Int], steps: [Step]) {
     prove steps[..first] + steps[first..end] == steps[..end]
   }
 }
+
+pub proof fn beginning_is_no_worse(puzzle: Puzzle, row: [Int], steps: [Step], count: Int) {
+  require puzzle.never_repeats(row, steps), 0 <= count <= steps.size
+  claim puzzle.never_repeats(row, steps[..count])
+  claim steps[..count].sum(step => puzzle.price(step)) <= steps.sum(step => puzzle.price(step))
+
+  prove every end in 0..=count { steps[..count][..end] == steps[..end] }
+  prove every step in steps { puzzle.price(step) >= 0 }
+}

@@ -21,6 +21,15 @@ pub proof fn contains_inverse(group: Group, member: Permutation) {
   claim group.contains(member.sources) and member.destinations.size == group.puzzle.size
 }
 
+pub proof fn covers_opposite_outcome(group: Group, steps: [Step]) {
+  claim covers(group.levels, 0, opposite(group.puzzle.outcome(steps)))
+
+  outcome = group.puzzle.outcome(steps)
+  outcome_is_covered(group.levels, group.puzzle, steps)
+  opposite_undoes(outcome, group.puzzle.size)
+  prove composed(opposite(outcome), outcome) == range_list(0, group.puzzle.size)
+}
+
 // `orbits` are those of the levels above `depth`. A mapping that leaves their bases alone is left
 // for the deeper levels as it is.
 spec fn is_sifted_to(levels: [Level], depth: Int, orbits: [Orbit], mapping: [Int]) -> Bool {

@@ -1,0 +1,11 @@
+// A generic function is proved for the types that its package gives it, so this gives it both kinds
+// of label.
+import ./solver { LabelAnswer, Solver }
+
+pub fn by_numbers(solver: Solver, start: [Int], wanted: [Int?]) -> LabelAnswer {
+  solver.solve_labels(start, wanted)
+}
+
+pub fn by_text(solver: Solver, start: [Text], wanted: [Text?]) -> LabelAnswer {
+  solver.solve_labels(start, wanted)
+}
