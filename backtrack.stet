@@ -40,8 +40,8 @@ pub fn backtrack(
     return :none_fits
   }
 
-  prove is_well_shaped(level, size)
   for at, coset in level.cosets {
+    // No fit goes by any of the cosets so far.
     invariant every tried in 0..at { has_no_fit_by(levels, request, depth, sources, tried) }
 
     proof one_coset(levels, request, depth, sources, at)

@@ -32,8 +32,6 @@ pub fn find_bargain(
 
   stages = stages_of(tables, levels, cells)
   for at, opening in openings {
-    invariant if best is some(fit) { request.is_fit(fit) }
-
     var sources = starts[at]
     cost = descend(tables, stages, request, edit sources, opening.word.cost, best_cost, edit work)
       else continue

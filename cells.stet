@@ -55,11 +55,6 @@ fn merge_along(edit cell_of: List<Int>, mapping: [Int]) {
   }
 
   for from, to in mapping {
-    invariant every done in 0..from { cell_of[done] == cell_of[mapping[done]] }
-    invariant every a in 0..cell_of.size, b in 0..cell_of.size {
-      (old cell_of)[a] != (old cell_of)[b] or cell_of[a] == cell_of[b]
-    }
-
     (kept, dropped) = (cell_of[from], cell_of[to])
     if kept == dropped { continue }
     for edit cell in cell_of {
@@ -74,8 +69,6 @@ pub fn Cells.lack_a_label(self, request: Request, sources: [Int]) -> Bool {
 
   var spare = List.filled(sources.size, 0)
   for positions in @members {
-    invariant every count in spare { count >= 0 }
-
     for at, position in positions {
       invariant every label, count in spare {
         count >= supply(request, sources, positions[..at], label)
@@ -93,7 +86,6 @@ pub fn Cells.lack_a_label(self, request: Request, sources: [Int]) -> Bool {
 
       label = request.wanted[position] else continue
       if spare[label] == 0 {
-        prove demand(request, positions[..at], label) < demand(request, positions, label)
         proof shortage_rules_out(@cell_of, request, sources, positions, label)
         return true
       }

@@ -28,7 +28,6 @@ pub fn without_detours(puzzle: Puzzle, alphabet: Alphabet, take start: Word) -> 
   spec runs = start.runs
   direct = without_repeats(puzzle, alphabet, identity(puzzle.size), start)
   proof effect_is_a_shuffle(alphabet, runs)
-  proof effect_is_a_shuffle(alphabet, direct.runs)
   proof row_shows_mapping(alphabet.effect_of(direct.runs), alphabet.effect_of(runs), puzzle.size)
   proof new_rows_are_direct(puzzle, row, alphabet.spelling(letters_of(direct.runs)))
   direct
@@ -82,13 +81,9 @@ fn direct_letters(puzzle: Puzzle, alphabet: Alphabet, row: [Int], word: Word) ->
     invariant state == row_after(alphabet, row, letters)
       and is_trail_of(alphabet, row, letters, trail.fingerprints)
     invariant is_shortcut(alphabet, row, letters, letters_of(word.runs[..at]))
-    invariant spare.size == row.size
 
     letter = Run { ..run, turns: run.turns.sign() }
     for turn in 0..run.turns.abs() {
-      invariant state == row_after(alphabet, row, letters)
-        and is_trail_of(alphabet, row, letters, trail.fingerprints)
-      invariant spare.size == row.size
       invariant is_shortcut(
         alphabet,
         row,
@@ -99,10 +94,8 @@ fn direct_letters(puzzle: Puzzle, alphabet: Alphabet, row: [Int], word: Word) ->
       spec before = letters
       spec done = letters_of(word.runs[..at]) + copies_of(letter_of(run), turn)
       prove letter == letter_of(run) and alphabet.is_letter(letter)
-      prove done + [letter] == letters_of(word.runs[..at]) + copies_of(letter_of(run), turn + 1)
       proof rows_join(alphabet, row, before, [letter])
       proof effect_is_a_shuffle(alphabet, [letter])
-      prove alphabet.step_of(letter).move < puzzle.moves.size
       prove fits(puzzle.change(alphabet.step_of(letter)), state.size) and spare.size == state.size
       arrange(state, puzzle.mapping_of(alphabet.step_of(letter)), edit spare)
       swap(edit state, edit spare)
@@ -179,11 +172,7 @@ fn fingerprint(row: [Int]) -> u64 {
   claim result == fingerprint_of(row)
 
   var hash: u64 = 0
-  for at, label in row {
-    invariant hash == fingerprint_of(row[..at])
-
-    hash = mix(hash, u64(label))
-  }
+  for label in row { hash = mix(hash, u64(label)) }
 
   hash
 }

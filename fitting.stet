@@ -3,11 +3,11 @@ import ./backtrack { Finding, backtrack, has_no_fit }
 import ./bargains { find_bargain }
 import ./cells { Cells, are_cells_of, find_cells }
 import ./group { Group, covers_opposite_outcome }
-import ./mapping { composed, identity, opposite, opposite_undoes }
+import ./mapping { identity, opposite_undoes }
 import ./order { search_order }
 import ./permutation { Permutation }
 import ./puzzle { Puzzle, Step }
-import ./request { Request, fit_by_sources }
+import ./request { Request }
 import ./tables { Sequence, Tables }
 
 pub type Choice = chosen(Permutation) | none_fits | out_of_work
@@ -65,6 +65,8 @@ fn find_fit(
   can_rebuild = max_work > 2 * rebuilding
   var work: Int = if can_rebuild { rebuilding } else { max_work }
   finding = backtrack(group.levels, cells, request, 0, identity(size), edit work)
+
+  // Any chain of the group covers all that the moves can do, so either one can rule a request out.
   proof no_fit_is_out_of_reach(group, request)
   if finding is not :out_of_work or not can_rebuild { return finding }
 
@@ -105,8 +107,6 @@ proof fn no_fit_is_out_of_reach(group: Group, request: Request) {
       outcome = group.puzzle.outcome(steps)
       covers_opposite_outcome(group, steps)
       opposite_undoes(outcome, size)
-      prove composed(opposite(outcome), range_list(0, size)) == opposite(outcome)
-      fit_by_sources(request, outcome, opposite(outcome))
     }
   }
 }

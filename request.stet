@@ -1,7 +1,6 @@
 // A request by labels: a starting row, and a wanted row in which positions may be left open.
 import ./mapping {
-  are_opposite, arranged, fits, follow, identity, is_identity, is_shuffle, items_are_carried,
-  opposite, opposite_undoes,
+  arranged, fits, follow, identity, is_identity, is_shuffle, items_are_carried, opposite_undoes,
 }
 import ./permutation { Permutation }
 import ./puzzle { Puzzle, Step }

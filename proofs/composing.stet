@@ -90,15 +90,12 @@ pub proof fn opposite_undoes(mapping: [Int], size: Int) {
 pub proof fn items_are_carried(row: [Int], mapping: [Int]) {
   require is_shuffle(mapping, row.size)
   claim every from, to in mapping { arranged(row, mapping)[to] == row[from] }
-
-  opposite_undoes(mapping, row.size)
 }
 
 pub proof fn arranging_twice(row: [Int], first: [Int], second: [Int]) {
   require is_shuffle(first, row.size), is_shuffle(second, row.size)
   claim arranged(row, composed(first, second)) == arranged(arranged(row, first), second)
 
-  opposite_undoes(first, row.size)
   opposite_undoes(second, row.size)
   opposite_undoes(composed(first, second), row.size)
   prove opposite(composed(first, second)) == composed(opposite(second), opposite(first))
@@ -110,7 +107,6 @@ pub proof fn arranging_keeps_apart(row: [Int], other: [Int], mapping: [Int]) {
   claim (arranged(row, mapping) == arranged(other, mapping)) == (row == other)
 
   items_are_carried(row, mapping)
-  items_are_carried(other, mapping)
 }
 
 // Where the items all differ, the row shows the whole mapping.
@@ -120,6 +116,4 @@ pub proof fn row_shows_mapping(first: [Int], second: [Int], size: Int) {
   claim first == second
 
   opposite_undoes(first, size)
-  opposite_undoes(second, size)
-  prove opposite(first) == opposite(second)
 }

@@ -41,11 +41,7 @@ proof fn fit_has_enough(
 
   wanting = positions.filter(position => wants_label(request, position, label))
   having = positions.filter(position => has_label(request, sources, position, label))
-  prove every position in wanting {
-    positions.has(rest[position]) and has_label(request, sources, rest[position], label)
-  }
 
-  prove wanting.all_distinct(position => position)
   pigeonhole(wanting, position => rest.get(position) else 0, having)
 }
 

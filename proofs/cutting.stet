@@ -47,7 +47,6 @@ proof fn rows_join(alphabet: Alphabet, row: [Int], first: [Run], second: [Run]) 
 
   effects_join(alphabet, first, second)
   effect_is_a_shuffle(alphabet, first)
-  effect_is_a_shuffle(alphabet, second)
   arranging_twice(row, alphabet.effect_of(first), alphabet.effect_of(second))
 }
 
@@ -61,7 +60,6 @@ proof fn detour_leads_back(alphabet: Alphabet, row: [Int], letters: [Run], first
 
   before = row_after(alphabet, row, letters[..first])
   after = row_after(alphabet, row, letters)
-  prove letters[..first] + letters[first..] == letters
   rows_join(alphabet, row, letters[..first], letters[first..])
   effect_is_a_shuffle(alphabet, letters[first..])
   arranging_keeps_apart(before, after, alphabet.effect_of(letters[first..]))
@@ -143,7 +141,6 @@ pub proof fn new_rows_are_direct(puzzle: Puzzle, row: [Int], steps: [Step]) {
     }
   } by {
     outcomes_join(puzzle, steps[..first], steps[first..end])
-    prove steps[..first] + steps[first..end] == steps[..end]
   }
 }
 
@@ -151,7 +148,4 @@ pub proof fn beginning_is_no_worse(puzzle: Puzzle, row: [Int], steps: [Step], co
   require puzzle.never_repeats(row, steps), 0 <= count <= steps.size
   claim puzzle.never_repeats(row, steps[..count])
   claim steps[..count].sum(step => puzzle.price(step)) <= steps.sum(step => puzzle.price(step))
-
-  prove every end in 0..=count { steps[..count][..end] == steps[..end] }
-  prove every step in steps { puzzle.price(step) >= 0 }
 }

@@ -64,7 +64,6 @@ proof fn split_at_coset(levels: [Level], depth: Int, sources: [Int], rest: [Int]
 
   coset = levels[depth].cosets[at]
   prove every from, to in coset.homeward { coset.outward[to] == from }
-  prove if at == 0 { composed(rest, coset.homeward) == rest }
 }
 
 proof fn one_coset(levels: [Level], request: Request, depth: Int, sources: [Int], at: Int) {
@@ -91,7 +90,6 @@ proof fn one_coset(levels: [Level], request: Request, depth: Int, sources: [Int]
       }
     } by {
       split_at_coset(levels, depth, sources, rest, at)
-      prove composed(rest, sources)[base] == sources[outward[base]]
     }
   }
 }

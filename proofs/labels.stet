@@ -25,10 +25,6 @@ proof fn same_labels_are_same_numbers<Label: Exact + Equal>(
   claim arranged(request.start, first) == arranged(request.start, second)
 
   opposite_undoes(first, start.size)
-  opposite_undoes(second, start.size)
-  prove every to in 0..start.size {
-    request.start[opposite(first)[to]] == request.start[opposite(second)[to]]
-  }
 }
 
 pub proof fn new_rows_are_new_labels<Label: Exact + Equal>(
@@ -67,12 +63,5 @@ pub proof fn same_row_fits(request: Request, first: [Int], second: [Int]) {
   claim request.is_fit_after(second)
 
   opposite_undoes(first, request.start.size)
-  items_are_carried(request.start, first)
   items_are_carried(request.start, second)
-  prove every from, to in second { request.start[opposite(first)[to]] == request.start[from] }
-}
-
-pub proof fn fit_by_sources(request: Request, destinations: [Int], sources: [Int]) {
-  require are_opposite(destinations, sources)
-  claim request.is_fit(sources) == request.is_fit_after(destinations)
 }
