@@ -1,6 +1,9 @@
+import random
+import ./cells { find_cells }
+import ./group { Group }
 import ./openings { find_openings }
 import ./puzzle { Puzzle }
-import ./tests/samples { cycles, puzzle_of, small_puzzle, two_way }
+import ./tests/samples { cycles, puzzle_of, random_rows, small_puzzle, two_way }
 import ./word { Alphabet }
 
 fn order_for(puzzle: Puzzle) -> List<Int> {
@@ -21,4 +24,15 @@ test "a row with swaps between neighbors is put right from its ends" {
     expect left.first() == position or left.last() == position
     left.retain(other => other != position)
   }
+}
+
+test "a search's order has each position once, and those that never move last" (seed: Int) {
+  var rng = random.new(seed)
+  puzzle = small_puzzle(seed)
+  openings = find_openings(puzzle, Alphabet.new(puzzle, 100), each(0, 50))
+  cells = find_cells(Group.new(puzzle, order_for(puzzle)).levels, puzzle.size)
+  (start, wanted) = random_rows(puzzle.size, edit rng)
+  order = search_order(Request.new(puzzle.size, start, wanted), cells[0].cell_of, openings)
+  expect order.sorted() == identity(puzzle.size)
+  expect order.map(at => puzzle.moves.all(move => move.effect.destinations[at] == at)).is_sorted()
 }

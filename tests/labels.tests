@@ -1,6 +1,8 @@
 // Requests by labels, as a user of the package makes them.
 import random
-import rearrange { Fit, Move, Options, Permutation, Puzzle, Solver, Step, TooFew, WrongLength }
+import rearrange {
+  Fit, LabelAnswer, Move, Options, Permutation, Puzzle, Solver, Step, TooFew, WrongLength,
+}
 import ../bench/puzzles { carousel, colors, cube }
 import ./samples {
   cheapest_costs, cheapest_fit, cycles, pattern, puzzle_of, random_rows, riffles, rotation, row,
@@ -314,4 +316,21 @@ test "when the work runs out after a fit is known, that fit is the answer" {
 test "an opening that fits gives the cheapest answer, with no work allowed" {
   solver = Solver.new(six_cups(), Options { max_work: 0 })
   expect fit_for(solver, row("BANANA"), pattern("AAABNN")).cost == 15
+}
+
+// Riffles keep each card opposite its partner. Every pair in the wanted row has both colors, and
+// two at the start don't, which counting the colors doesn't show.
+test "a deck of two colors is too hard when it's large, and unreachable when it's small" {
+  (cards, answer) = each((12, LabelAnswer.unreachable), (52, LabelAnswer.too_hard))
+  solver = completed(riffles(cards), Options { max_work: 2_000_000 })
+  wanted = "R".repeat(cards / 2) + "B".repeat(cards / 2)
+  start = cycles(cards, [[0, cards - 2]]).apply(row(wanted))
+  expect solver.solve_labels(start, pattern(wanted)) == answer
+}
+
+test "the same request gets the same answer" {
+  var rng = random.new(1)
+  start = scrambled(cube(3), colors(3), edit rng)
+  answers = [0, 1].map(_ => fit_for(completed(cube(3)), start, exactly(colors(3))))
+  expect answers[0] == answers[1]
 }
