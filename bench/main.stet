@@ -1,7 +1,7 @@
 // Times the package on each puzzle, or on those whose names have the argument in them.
 import random
-import rearrange { Puzzle, Solver, Step }
-import ./puzzles { carousel, cube, hungarian_rings, one_way, riffles, shuffler }
+import rearrange { Permutation, Puzzle, Solver, Step }
+import ./puzzles { carousel, colors, cube, hungarian_rings, one_way, riffles, shuffler }
 
 const targets = 20
 
@@ -36,6 +36,26 @@ fn answers(solver: Solver) -> Text {
   "{total / targets} moves on average, in {((Clock.monotonic() - started) / targets).micros()} us"
 }
 
+// Times a cube that's given by its colors, first as it should be and then with a twisted corner.
+fn report_colors(name: Str, width: Int) {
+  puzzle = cube(width)
+  solver = Solver.new(puzzle)
+  var rng = random.new(1)
+  steps = List.filled_by(200, _ => Step { move: rng.below(puzzle.moves.size) })
+  scrambled = puzzle.effect_of(steps).apply(colors(width))
+  twisted = Permutation.from_cycles(puzzle.size, [[0, 1, 2]]).apply(scrambled)
+  for start in [scrambled[..], twisted[..]] {
+    started = Clock.monotonic()
+    outcome = match solver.solve_labels(start, colors(width).map(color => some(color))) {
+      :solved(fit) => "{fit.cost} moves"
+      :unreachable => "unreachable"
+      :undecided | :too_hard => panic("a cube can be decided")
+    }
+
+    Console.print("{name.pad_end(22)} {outcome}, in {(Clock.monotonic() - started).ms()} ms")
+  }
+}
+
 fn main() {
   wanted = Env.args().first()?.utf8_lossy() else ""
   all = [
@@ -55,5 +75,10 @@ fn main() {
 
   for (name, puzzle) in all {
     if name.contains(wanted) { report(name, puzzle) }
+  }
+
+  for width in 3..=5 {
+    name = "colors {width}"
+    if name.contains(wanted) { report_colors(name, width) }
   }
 }

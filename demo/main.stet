@@ -22,13 +22,14 @@ fn shuffler() -> Puzzle {
   ])
 }
 
-// Prints how to get from one row of letters to another. The letters all have to be different.
+// Prints how to get from one row of letters to another. A question mark can be any letter.
 fn show(solver: Solver, start: Str, wanted: Str) {
-  sources = wanted.bytes.map(letter => start.find(letter) else panic("it's one of the letters"))
-  outcome = match solver.solve(Permutation.from_sources(sources)) {
-    :solved(solution) => "{solver.puzzle().describe(solution.steps)} (cost {solution.cost})"
+  letters = wanted.char_list().map(letter => if letter == '?' { none } else { some(letter) })
+  outcome = match solver.solve_labels(start.char_list(), letters) {
+    :solved(fit) => "{solver.puzzle().describe(fit.steps)} (cost {fit.cost})"
     :unreachable => "no moves do that"
     :undecided => "the tables aren't complete yet"
+    :too_hard => "that takes too long to work out"
   }
 
   Console.print("  {start} to {wanted}: {outcome}")
@@ -38,6 +39,7 @@ fn main() {
   cups = Solver.new(carousel())
   Console.print("The carousel has {cups.arrangement_count()} arrangements.")
   show(cups, "LISTEN", "SILENT")
+  show(cups, "BANANA", "NN????")
 
   cards = Solver.new(shuffler())
   Console.print("The shuffler has {cards.arrangement_count()} arrangements.")
