@@ -34,7 +34,7 @@ This prints `turn swap turn swap turn turn swap turn swap turn' swap costs 32`. 
 - Positions count from 0. `from_sources` says which item each position gets, `from_destinations` says where each item goes, and `from_cycles` takes cycles. A permutation has `then`, `inverse` and `apply`.
 - A move can be reversed only if it has a `reverse_cost`. Costs are whole numbers from 0 up. Only cost is minimized, so a free move can make answers very long, even a million moves. It's better to give it a real cost.
 - Each of a solution's `steps` has `move`, which is a position in your list, and `is_reversed`.
-- To undo a scramble, solve its `inverse()`. Every item counts as different, even stickers of one color.
+- To undo a scramble, solve its `inverse()`. In an exact target every item counts as different, even stickers of one color.
 
 | Call | What it does |
 |-|-|
@@ -43,11 +43,39 @@ This prints `turn swap turn swap turn turn swap turn swap turn' swap costs 32`. 
 | `complete()` | Searches until the tables are complete. Like `new`, it fails with `GaveUp` if it finds nothing short enough for some entry. |
 | `improve(rounds)` | Searches for missing and cheaper entries. Call it as often as you like. |
 | `solve(target)` | Returns `:solved`, `:unreachable` or, only while the tables are incomplete, `:undecided`. |
+| `solve_labels(start, wanted)` | The same for rows of labels, as below. It can also return `:too_hard`. |
 | `is_complete()`, `missing_entries()` | Say how far the tables have got. |
 | `cost_bound()` | What no answer will cost more than, once the tables are complete. |
 | `arrangement_count()` | How many arrangements the moves can reach. |
 
-The options can be left out. `max_entry_moves` (100,000) limits the length of one table entry, and counts as 2,000,000,000 if it's more. `openings` (1,000) is how many of the cheapest sequences `solve` tries as a beginning, and `seed` (0) varies the search.
+The options can be left out. `max_entry_moves` (100,000) limits the length of one table entry, and counts as 2,000,000,000 if it's more. `openings` (1,000) is how many of the cheapest sequences `solve` tries as a beginning, and `seed` (0) varies the search. `max_work` (1,000,000,000) limits the search for one request by labels.
+
+## Asking by labels
+
+If some items are alike, or some positions don't matter, give the row that you start with and the row that you want. Labels are text, characters or whole numbers, and equal ones are interchangeable. `none` leaves a position open. With the solver from above:
+
+```stet
+start = ["B", "A", "N", "A", "N", "A"]
+match solver.solve_labels(start, ["N", "N", none, none, none, none]) {
+  :solved(fit) => {
+    Console.print("{puzzle.describe(fit.steps)} costs {fit.cost}")
+    Console.print(fit.rearrangement.apply(start).join(""))
+  }
+  :unreachable => Console.print("no moves make a row that fits")
+  :undecided => Console.print("the tables aren't complete yet")
+  :too_hard => Console.print("that needs a larger max_work")
+}
+```
+
+This prints `turn turn turn swap turn costs 9` and `NNAABA`.
+
+- `fit.rearrangement` says which item went where. The steps stop at the first row that fits, so a start that fits gets none.
+- If one of the `openings` cheapest sequences makes a fit, you get the cheapest answer there is. Otherwise the solver uses the freedom to save cost. Three cups on the carousel of 100 take about 300 moves, where an exact target takes 5,000.
+- A row of the wrong length fails with `WrongLength`. Wanting more of a label than you start with fails with `TooFew`, which has the first such `label` in the wanted row as text, its `position` there, and the counts `wanted` and `available`.
+
+**What can be too hard.** The hard requests have many like items or open positions, on a puzzle whose moves tie its items together in ways that counting the labels doesn't show. The search may then have to try a vast number of ways to assign them, above all when none works. For example, perfect riffles keep each card opposite its partner, so an unreachable order of 52 red and black cards is usually too hard. A cube that's given by all of its colors isn't, up to 5×5×5 at least. Nor is a request ever too hard if its labels all differ and nothing is open, or if an opening makes a fit.
+
+`max_work` counts the positions in the rows that the search looks at, so the same calls give the same answers, and the default runs out in 5 to 10 seconds. A long search repeats the work of `start` in an order that suits the request, and is charged an estimate for that. If the work runs out once a fit is known, you get that fit. Even with a limit of 0, a request reads the tables and openings, and spells out its answer.
 
 ## Speed
 
@@ -63,18 +91,27 @@ These are from bench/main.stet, on one core, with the default options. Every mov
 | Perfect riffles, one way only | 52 | 0.3 s | 0.7 ms | 1,317 |
 | Two shuffles with no pattern | 100 | 2.4 s | 14 ms | 20,962 |
 
+By its colors, a 3×3×3 cube is solved in 15 ms, a 4×4×4 in 60 ms and a 5×5×5 in 0.15 s. With a twisted corner, they're called unreachable in 15 ms, 0.15 s and 0.6 s.
+
 Building takes up to a minute for 200 positions that can go in any order, or for one ring of 3,000. Shuffles with no pattern are much harder if they only go one way: 52 cards take a few seconds, and 100 can take a minute and a half, with answers of some 200,000 moves.
 
 The time and memory that `start` takes grow with at least the square of the number of positions that move, and of the number of moves. With all 4,950 swaps of 100 cards as moves, it takes 11 s and 1.2 GB.
 
 ## What's proved, checked and tested
 
-**Proved of every answer**
+**Proved of every answer to an exact target**
 - Its moves give exactly the target, it only reverses moves that have a `reverse_cost`, and its cost is the sum of theirs.
 - No stretch of it comes to nothing. Of several moves with the same effect it uses only the cheapest, or the first if they tie.
 - Once the tables are complete, every target that your moves can reach is solved, for no more than `cost_bound()`.
 - A target is called unreachable only when the tables are complete, and then no sequence of your moves gives it, however long. It's undecided only while they're incomplete.
 - `solve` always ends, and refuses just the targets of the wrong size. It can't panic, unless memory runs out, a count of moves or entries overflows 64 bits, or a cost overflows 128.
+
+**Proved of every answer by labels,** where those are `Text` or `Int`
+- Its moves make a row that fits, by just the rearrangement that it gives. No earlier row fits, no row comes up twice, and a start that fits is solved with no moves.
+- As above, its moves are permitted, and the cheapest for their effects. No stretch of them comes to nothing, and its cost is the sum of theirs, which is within `cost_bound()` once the tables are complete.
+- A request is called unreachable only when the tables are complete, and then no sequence of your moves makes a row that fits, whatever `max_work` is. It's undecided only while they're incomplete.
+- It's never too hard if the labels all differ and nothing is open.
+- It's refused just when a row has the wrong length, or there's too little of some label.
 
 **Proved of the tables**
 - Each entry's moves put its position right and leave the earlier ones alone. They cost what's recorded, and there are no more of them than `max_entry_moves`.
@@ -84,12 +121,14 @@ The time and memory that `start` takes grow with at least the square of the numb
 
 **Proved of your input.** `from_destinations` and `from_sources` accept exactly the lists that have each position once. `Puzzle.new` accepts exactly the moves of the right size with no negative cost.
 
-**Checked at run time.** `start` works out what your moves can reach, checks that account, and panics if the check fails. It's proved that an account which passes is enough for all of the above. That it always passes is only tested.
+**Checked at run time.** `start` works out what your moves can reach, checks that account, and panics if the check fails. It's proved that an account which passes is enough for all of the above. That it always passes is only tested. A long search by labels makes and checks such an account too, and `solve_labels` checks that the rearrangement which a search chose can be reached.
 
 **Only tested,** against a full search of small puzzles, and on large ones with known numbers of arrangements:
 - The search finds the missing entries, and goes on finding cheaper ones. The proofs only say that what it stores is right, so they would also hold of a search that found nothing.
 - `new`, `start`, `improve` and `complete` end, and don't panic, even with the largest limit and costs.
 - Answers are cheap, and a target that's among the openings gets its cheapest answer.
+- `solve_labels` ends, doesn't panic, and stops at `max_work`. It decides cubes and the other requests above within the default. The proofs would also hold if it called most requests too hard.
+- A request that an opening fits gets its cheapest answer, whatever `max_work` is. One whose labels all differ, with nothing open, gets the answer of that exact target. Other answers by labels are cheap.
 - `arrangement_count()` and the number from `missing_entries()` are right.
 - The same puzzle, options and calls give the same answers, and `seed` varies them.
 - `from_cycles` and `describe` are right, and each failure names what's at fault.
