@@ -1,7 +1,8 @@
 # Notes
 
 ## Open questions about the spec
-- "If one of the openings alone makes a fit, I get the cheapest answer there is." The openings are taken to be the cheapest sequences, as many as the option says. The solver also tries each single move that's too dear to be among those. If only such a move fits, the answer costs no more than it does, but may not be the cheapest, since that could take a search of the whole puzzle.
+- What is the way back from a one-way move? "A forward step becomes its reverse" would break rule 2, so the rule is kept. If some permitted single step has the opposite effect, as a swap does of itself, that step is used. Otherwise the list is refused, with the position of the first such step, even if it's in a stretch that comes to nothing. Going on around the move's circle would also get back, but one step could then take millions.
+- What is the way back from steps that undo each other, such as `turn turn'`, or six turns of a carousel of six? Retracing them all would break rule 6, so the rule is kept. Whenever the way back returns to an arrangement that it has been in, the steps in between are left out. Nothing else is shortened.
 
 ## Rules that must always hold
 1. If I make the moves that I'm given, I get exactly my target.
@@ -14,15 +15,19 @@
 8. I'm never told that a request by labels is unreachable if any way of assigning like items and open positions can be reached, whatever the limit on work, or while the tables are incomplete.
 9. Moves for a request by labels stop at the first row that fits, and never pass through the same row of labels twice.
 10. An exact target is never too hard, and nor is a request whose labels all differ, with nothing open.
+11. If I make my steps and then the way back, every item is at the very position where it began, even among like items. Rules 2 and 6 hold of the way back too, so its cost is the sum of its steps' costs.
 
 ## Other rules
 - A move of the wrong size or with a negative cost is refused, and so is a target of the wrong size.
 - Of several moves with the same effect, answers use only the cheapest, or the first if they tie. A move that does nothing is never used.
 - Building gives up after 20 rounds in a row that try sequences as long as `max_entry_moves`, and find no missing entry.
-- A move that's repeated always goes around its circle the cheaper way, if that circle is within `max_entry_moves`. So a tight limit can make building give up where a dear reverse move would have fitted.
+- Except on the way back, a move that's repeated always goes around its circle the cheaper way, if that circle is within `max_entry_moves`. So a tight limit can make building give up where a dear reverse move would have fitted.
 - A sequence that's shorter than an entry, and costs the same, doesn't replace it.
 - Improving the tables may make one answer dearer, though `cost_bound()` never rises.
 - Giving up doesn't show that no entry exists, since the search is random.
 - While the tables are incomplete, what they can't solve yet is undecided, even if it will turn out to be unreachable. A request by labels that runs out of work before any fit is known is too hard, whether or not they're complete.
 - A request by labels is checked in this order: the starting row's length, the wanted row's length, and the counts of the labels.
+- The openings are the cheapest sequences, as many as the option says. A dear single move beyond those is tried too. If only such a move fits, the answer costs no more than it does, but may not be the cheapest.
+- The way back is my steps from last to first, each made the other way at that direction's cost. It looks for no cheaper route, isn't held to `cost_bound()`, and is the same whatever the tables hold.
+- A step that names no move is refused before one that can't be undone, wherever they are in the list. A step of mine that reverses a one-way move is accepted, since the move itself undoes it.
 - The same puzzle, options and calls always give the same answers.
