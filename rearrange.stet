@@ -5,6 +5,7 @@ pub module
 import ./permutation
 import ./puzzle
 import ./request
+import ./retrace
 import ./solver
 
 pub type MoveLimit = solver.MoveLimit
@@ -26,3 +27,4 @@ pub type Fit = solver.Fit
 pub type Row = request.Row
 pub type WrongLength = request.WrongLength
 pub type TooFew = request.TooFew
+pub type BadStep = retrace.BadStep

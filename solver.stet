@@ -12,6 +12,7 @@ import ./request {
   Request, TooFew, WrongLength, can_be_asked, has_no_freedom, make_one_row, makes_a_fit,
   no_freedom_is_exact, numbers_fit_as_labels, new_rows_are_new_labels, same_row_fits,
 }
+import ./retrace { BadStep, retrace }
 import ./search { Search }
 import ./word { Alphabet, Word, letters_are_their_steps, letters_of, runs_are_their_letters }
 import ./tables { Sequence, Tables, orbits_give_slots, true_sequence_is_what_its_steps_do }
@@ -331,6 +332,13 @@ pub spec fn Solver.are_fair_moves(self, fit: Fit) -> Bool {
     and puzzle.is_direct(fit.steps)
     and fit.cost == fit.steps.sum(step => puzzle.price(step))
     and (if @has_full_tables() { fit.cost <= @bound() })
+}
+
+// Retraces the steps, which puts every item back where it was before them. It looks for no cheaper
+// route, and doesn't use the tables.
+pub fn Solver.way_back(self, steps: [Step]) -> Solution fails BadStep {
+  back = retrace(@puzzle(), @search.alphabet, steps)
+  Solution { cost: @puzzle().cost_of(back), steps: back }
 }
 
 pub fn Solver.puzzle(self) -> read Puzzle { @group.puzzle }

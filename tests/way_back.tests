@@ -1,0 +1,147 @@
+// The way back, as a user of the package asks for it.
+import random
+import rearrange { BadStep, Move, Options, Permutation, Puzzle, Solver, Step }
+import ../bench/puzzles { colors, cube }
+import ./samples { cycles, puzzle_of, rotation }
+
+// Reads steps as `describe` writes them.
+fn steps_in(game: Puzzle, names: Str) -> List<Step> {
+  names.words().map(name => Step {
+    move: game.moves.find_where(move => move.name == name.trim_suffix("'")) else panic("no {name}"),
+    is_reversed: name.ends_with("'"),
+  })
+}
+
+// The way back and its cost, from complete tables and from empty ones.
+fn back_from(game: Puzzle, names: Str) -> (Text, i128) {
+  solver = if each(true, false) { Solver.new(game) } else { Solver.start(game) }
+  back = solver.way_back(steps_in(game, names))
+  (game.describe(back.steps), back.cost)
+}
+
+// Makes the steps one at a time, apart from the package's own replay.
+fn after(game: Puzzle, start: [Int], steps: [Step]) -> List<Int> {
+  var items = copy start
+  for step in steps {
+    before = copy items
+    for from, to in game.moves[step.move].effect.destinations {
+      if step.is_reversed { items[from] = before[to] } else { items[to] = before[from] }
+    }
+  }
+
+  items
+}
+
+fn numbered(game: Puzzle) -> List<Int> { List.filled_by(game.size, at => at) }
+
+fn six_cups(reverse_swap_cost: Int? = 7) -> Puzzle {
+  puzzle_of([
+    Move { name: "turn", effect: rotation(6), cost: 1, reverse_cost: 2 },
+    Move { name: "swap", effect: cycles(6, [[0, 1]]), cost: 5, reverse_cost: reverse_swap_cost },
+  ])
+}
+
+test "the steps come from last to first, each made the other way at that direction's cost" {
+  game = puzzle_of([
+    Move { name: "a", effect: cycles(4, [[0, 1, 2]]), cost: 1, reverse_cost: 2 },
+    Move { name: "b", effect: cycles(4, [[1, 2, 3]]), cost: 3, reverse_cost: 4 },
+  ])
+
+  expect back_from(game, "a b") == ("b' a'", 6)
+  expect back_from(game, "a b'") == ("b a'", 5)
+}
+
+test "of steps with the same effect, the way back uses the cheapest, or the first" {
+  expect back_from(six_cups(), "turn turn swap turn'") == ("turn swap turn' turn'", 10)
+  expect back_from(six_cups(5), each("swap", "swap'")) == ("swap", 5)
+  expect back_from(six_cups(4), each("swap", "swap'")) == ("swap'", 4)
+}
+
+test "the way back doesn't go the cheaper way around, even past the bound on cost" {
+  expect back_from(six_cups(), "turn turn turn turn") == ("turn' turn' turn' turn'", 8)
+
+  ring = puzzle_of([Move { name: "turn", effect: rotation(3), reverse_cost: 100 }])
+  expect Solver.new(ring).cost_bound() == 2 and back_from(ring, "turn") == ("turn'", 100)
+}
+
+test "no steps give no steps" {
+  expect back_from(each(six_cups(), Puzzle.new(0, [])), "") == ("", 0)
+}
+
+test "the first step that names no move is refused" {
+  solver = if each(true, false) { Solver.new(six_cups()) } else { Solver.start(six_cups()) }
+  expect solver.way_back([0, 2, 1, 5].map(move => Step { move })) fails :no_such_move(1)
+}
+
+test "eight turns of a cube are retraced in eight" {
+  game = cube(3)
+  solver = Solver.start(game)
+  var rng = random.new(1)
+  for _ in 0..20 {
+    var steps = List<Step>(), axis = rng.below(3)
+    for _ in 0..8 {
+      axis = (axis + 1 + rng.below(2)) % 3
+      steps.push(Step { move: 2 * axis + rng.below(2), is_reversed: rng.chance(0.5) })
+    }
+
+    back = solver.way_back(steps)
+    expect back.steps.size == 8 and back.cost == 8
+    expect after(game, numbered(game), steps + back.steps) == numbered(game)
+  }
+}
+
+test "the way back from a cube's colors returns each sticker to its very position" {
+  set_time_limit(120s)
+  game = cube(4)
+  var solver = Solver.start(game), rng = random.new(1)
+  solver.complete()
+  turns = List.filled_by(200, _ => Step { move: rng.below(game.moves.size) })
+  stickers = after(game, numbered(game), turns)
+  home = colors(4)
+  answer =
+    solver.solve_labels(stickers.map(sticker => home[sticker]), home.map(color => some(color)))
+  :solved(fit) = answer else panic("it wasn't solved")
+
+  back = solver.way_back(fit.steps)
+  expect back.steps.size == fit.steps.size and back.cost == fit.cost
+  expect after(game, stickers, fit.steps + back.steps) == stickers
+}
+
+test "a one-way move is undone by a permitted step with the opposite effect" {
+  expect back_from(six_cups(none), "turn swap") == ("swap turn'", 7)
+
+  game = puzzle_of([
+    Move { name: "left", effect: rotation(5), cost: 3 },
+    Move { name: "right", effect: rotation(5).inverse(), cost: 4 },
+  ])
+
+  expect back_from(game, "left left") == ("right right", 8)
+  expect back_from(game, "right") == ("left", 3)
+}
+
+test "the first step that nothing undoes is refused, unless another names no move" {
+  game = puzzle_of([
+    Move { name: "turn", effect: rotation(6) },
+    Move { name: "swap", effect: cycles(6, [[0, 1]]) },
+  ])
+
+  solver = Solver.new(game)
+  expect solver.way_back(steps_in(game, "swap turn swap turn")) fails :one_way(1)
+  expect solver.way_back([Step { move: 0 }, Step { move: 2 }]) fails :no_such_move(1)
+  expect back_from(game, "turn' swap") == ("swap turn", 2)
+}
+
+test "a move that does nothing needs no undoing" {
+  wait = Move { name: "wait", effect: Permutation.identity(6), reverse_cost: each(none, some(1)) }
+  expect back_from(puzzle_of(six_cups().moves + [wait]), "wait turn wait") == ("turn'", 2)
+}
+
+test "a cost past 64 bits is exact" {
+  ring = puzzle_of([Move { name: "turn", effect: rotation(4), reverse_cost: Int.max_value() }])
+  expect back_from(ring, "turn turn turn").1 == 3 * i128(Int.max_value())
+}
+
+test "each refusal says which step is at fault" {
+  expect "{BadStep.no_such_move(1)}" == "step 1 names no move"
+  expect "{BadStep.one_way(3)}" == "no permitted step undoes step 3"
+}
