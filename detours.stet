@@ -48,7 +48,7 @@ pub fn without_repeats(puzzle: Puzzle, alphabet: Alphabet, row: [Int], take star
     decreases (word.cost, word.length)
 
     proof runs_are_their_letters(alphabet, word.runs)
-    letters = direct_letters(puzzle, alphabet, row, word)
+    letters = direct_letters(puzzle, alphabet, row, word.runs)
     proof direct_letters_are_direct_steps(alphabet, row, letters)
     if letters.size == word.length { return word }
 
@@ -64,11 +64,17 @@ pub fn without_repeats(puzzle: Puzzle, alphabet: Alphabet, row: [Int], take star
   }
 }
 
-// Spells the word out, and goes back to the first visit whenever a row comes up again.
-fn direct_letters(puzzle: Puzzle, alphabet: Alphabet, row: [Int], word: Word) -> List<Run> {
-  proved require identical(alphabet.puzzle, puzzle) and alphabet.is_true(word)
+// Spells the letters as steps, without the stretches that come to nothing. It merges no moves.
+pub fn direct_steps(puzzle: Puzzle, alphabet: Alphabet, letters: [Run]) -> List<Step> {
+  kept = direct_letters(puzzle, alphabet, identity(puzzle.size), letters)
+  kept.map(letter => alphabet.step_of(letter))
+}
+
+// Spells the runs out, and goes back to the first visit whenever a row comes up again.
+fn direct_letters(puzzle: Puzzle, alphabet: Alphabet, row: [Int], runs: [Run]) -> List<Run> {
+  proved require identical(alphabet.puzzle, puzzle) and alphabet.can_make_all(runs)
   proved require fits(row, puzzle.size)
-  claim is_shortcut(alphabet, row, result, letters_of(word.runs))
+  claim is_shortcut(alphabet, row, result, letters_of(runs))
   claim never panics except [prelude.Int.abs]
 
   var state = copy row, spare = copy row, letters = List<Run>()
@@ -77,10 +83,10 @@ fn direct_letters(puzzle: Puzzle, alphabet: Alphabet, row: [Int], word: Word) ->
   var trail = Trail {}
   trail.push(fingerprint(state))
   proof nothing_is_a_shortcut(alphabet, row, trail.fingerprints)
-  for at, run in word.runs {
+  for at, run in runs {
     invariant state == row_after(alphabet, row, letters)
       and is_trail_of(alphabet, row, letters, trail.fingerprints)
-    invariant is_shortcut(alphabet, row, letters, letters_of(word.runs[..at]))
+    invariant is_shortcut(alphabet, row, letters, letters_of(runs[..at]))
 
     letter = Run { ..run, turns: run.turns.sign() }
     for turn in 0..run.turns.abs() {
@@ -88,11 +94,11 @@ fn direct_letters(puzzle: Puzzle, alphabet: Alphabet, row: [Int], word: Word) ->
         alphabet,
         row,
         letters,
-        letters_of(word.runs[..at]) + copies_of(letter_of(run), turn),
+        letters_of(runs[..at]) + copies_of(letter_of(run), turn),
       )
 
       spec before = letters
-      spec done = letters_of(word.runs[..at]) + copies_of(letter_of(run), turn)
+      spec done = letters_of(runs[..at]) + copies_of(letter_of(run), turn)
       prove letter == letter_of(run) and alphabet.is_letter(letter)
       proof rows_join(alphabet, row, before, [letter])
       proof effect_is_a_shuffle(alphabet, [letter])

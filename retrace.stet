@@ -1,4 +1,5 @@
 // Finds the way back from a list of steps, by retracing them.
+import ./detours { direct_steps }
 import ./mapping { is_identity }
 import ./puzzle { Puzzle, Step }
 import ./word { Alphabet, Run }
@@ -16,11 +17,12 @@ BadStep is Shown {
   }
 }
 
-// The steps from last to first, each undone by the cheapest step that has the opposite effect.
+// The steps from last to first, each undone by the cheapest step that has the opposite effect. As
+// in any answer, a stretch that comes to nothing is left out.
 pub fn retrace(puzzle: Puzzle, alphabet: Alphabet, steps: [Step]) -> List<Step> fails BadStep {
   if steps.find_where(step => step.move >= puzzle.moves.size) is some(at) { fail :no_such_move(at) }
 
-  undoing_letters(puzzle, alphabet, steps).map(letter => alphabet.step_of(letter))
+  direct_steps(puzzle, alphabet, undoing_letters(puzzle, alphabet, steps))
 }
 
 // The letters aren't joined into a word, which would merge them and go around circles.

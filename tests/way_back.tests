@@ -136,6 +136,22 @@ test "a move that does nothing needs no undoing" {
   expect back_from(puzzle_of(six_cups().moves + [wait]), "wait turn wait") == ("turn'", 2)
 }
 
+test "a stretch that comes to nothing is left out" {
+  expect back_from(six_cups(), each("turn turn'", "swap swap", "turn ".repeat(6))) == ("", 0)
+  expect back_from(six_cups(), "swap turn swap swap' turn' turn'") == ("turn swap", 6)
+  expect back_from(six_cups(), "turn ".repeat(10)) == ("turn' turn' turn' turn'", 8)
+  expect back_from(six_cups(), "turn' " + "swap turn ".repeat(5)) == ("turn", 1)
+}
+
+test "moves that only cancel across another are all retraced" {
+  expect back_from(cube(3), "0:-2 0:2 0:-2'") == ("0:-2 0:2' 0:-2'", 3)
+}
+
+test "a step that nothing undoes is refused even in a stretch that comes to nothing" {
+  ring = puzzle_of([Move { name: "turn", effect: rotation(3) }])
+  expect Solver.new(ring).way_back(steps_in(ring, "turn turn turn")) fails :one_way(0)
+}
+
 test "a cost past 64 bits is exact" {
   ring = puzzle_of([Move { name: "turn", effect: rotation(4), reverse_cost: Int.max_value() }])
   expect back_from(ring, "turn turn turn").1 == 3 * i128(Int.max_value())
