@@ -1,8 +1,8 @@
 // The way back, as a user of the package asks for it.
 import random
-import rearrange { BadStep, Move, Options, Permutation, Puzzle, Solver, Step }
+import rearrange { BadStep, Move, Options, Permutation, Puzzle, Solution, Solver, Step }
 import ../bench/puzzles { colors, cube }
-import ./samples { cycles, puzzle_of, rotation }
+import ./samples { cycles, puzzle_of, rotation, shuffled, small_puzzle }
 
 // Reads steps as `describe` writes them.
 fn steps_in(game: Puzzle, names: Str) -> List<Step> {
@@ -160,4 +160,74 @@ test "a cost past 64 bits is exact" {
 test "each refusal says which step is at fault" {
   expect "{BadStep.no_such_move(1)}" == "step 1 names no move"
   expect "{BadStep.one_way(3)}" == "no permitted step undoes step 3"
+}
+
+// Each permitted step with its cost, in the order that breaks ties.
+fn price_list(game: Puzzle) -> List<(Step, Int)> {
+  var prices = List<(Step, Int)>()
+  for number, move in game.moves {
+    prices.push((Step { move: number }, move.cost))
+    if move.reverse_cost is some(cost) {
+      prices.push((Step { move: number, is_reversed: true }, cost))
+    }
+  }
+
+  prices
+}
+
+// A slow model of the way back, which tries every step and every stretch.
+fn slow_way_back(game: Puzzle, steps: [Step]) -> Solution fails BadStep {
+  home = numbered(game)
+  var undoing = List<(Step, Int)>()
+  for at, step in steps {
+    if after(game, home, [step]) == home { continue }
+    choices = price_list(game).filter(((other, _)) => after(game, home, [step, other]) == home)
+    undoing.insert(0, choices.min_by(((_, cost)) => cost) else fail :one_way(at))
+  }
+
+  var back = List<Step>(), costs = List<Int>()
+  for (step, cost) in undoing {
+    back.push(step)
+    costs.push(cost)
+    for first in 0..back.size {
+      if after(game, home, back[first..]) != home { continue }
+      back.truncate(first)
+      costs.truncate(first)
+      break
+    }
+  }
+
+  Solution { steps: back, cost: costs.sum() }
+}
+
+test "any steps get the way back that a slow model gives" (seed: Int) {
+  game = small_puzzle(seed)
+  if game.moves.is_empty() { return }
+
+  var rng = random.new(seed)
+  solver = Solver.start(game, Options { openings: 0, max_entry_moves: each(1, 100) })
+  for length in 0..20 {
+    steps = List.filled_by(length, _ => Step {
+      move: rng.below(game.moves.size),
+      is_reversed: rng.chance(0.5),
+    })
+
+    expected = slow_way_back(game, steps) catch refusal {
+      expect solver.way_back(steps) fails refusal
+      continue
+    }
+
+    expect solver.way_back(steps) == expected
+    expect after(game, numbered(game), steps + expected.steps) == numbered(game)
+  }
+}
+
+test "an answer is retraced in as many steps" (seed: Int) {
+  var rng = random.new(seed)
+  game = six_cups(none)
+  solver = Solver.new(game, Options { seed, openings: 5 })
+  :solved(there) = solver.solve(shuffled(6, edit rng)) else panic("it wasn't solved")
+  back = solver.way_back(there.steps)
+  expect back.steps.size == there.steps.size
+  expect after(game, numbered(game), there.steps + back.steps) == numbered(game)
 }
