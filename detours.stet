@@ -66,7 +66,16 @@ pub fn without_repeats(puzzle: Puzzle, alphabet: Alphabet, row: [Int], take star
 
 // Spells the letters as steps, without the stretches that come to nothing. It merges no moves.
 pub fn direct_steps(puzzle: Puzzle, alphabet: Alphabet, letters: [Run]) -> List<Step> {
+  spec whole = alphabet.spelling(letters)
+
+  proved require identical(alphabet.puzzle, puzzle) and alphabet.are_letters(letters)
+  claim puzzle.outcome(result) == puzzle.outcome(whole) and puzzle.is_direct(result)
+  claim every step in result { puzzle.allows(step) and puzzle.prefers(step) }
+  claim if puzzle.is_direct(whole) { result == whole }
+
   kept = direct_letters(puzzle, alphabet, identity(puzzle.size), letters)
+  proof letters_are_spelled_out(alphabet, letters)
+  proof shortcut_as_steps(alphabet, kept, letters)
   kept.map(letter => alphabet.step_of(letter))
 }
 

@@ -1,5 +1,5 @@
 // A set of permitted moves, and what a list of steps does and costs.
-import ./mapping { arranged, composed, fits, follow, identity, is_one_to_one }
+import ./mapping { are_opposite, arranged, composed, fits, follow, identity, is_one_to_one }
 import ./permutation { Permutation }
 
 // A move can be made in reverse only if it has a `reverse_cost`.
@@ -127,6 +127,22 @@ pub spec fn Puzzle.is_direct(self, steps: [Step]) -> Bool {
   every end in 1..=steps.size {
     every first in 0..end { @outcome(steps[first..end]) != range_list(0, @size) }
   }
+}
+
+// Whether making `other` after the step puts every item back.
+pub spec fn Puzzle.undoes(self, other: Step, step: Step) -> Bool {
+  are_opposite(@change(step), @change(other))
+}
+
+// Whether the step does something that no permitted step undoes.
+pub spec fn Puzzle.is_one_way(self, step: Step) -> Bool {
+  @change(step) != range_list(0, @size)
+    and every other: Step { not (@allows(other) and @undoes(other, step)) }
+}
+
+// Whether `back` undoes the steps one for one, from last to first.
+pub spec fn Puzzle.retraces(self, back: [Step], steps: [Step]) -> Bool {
+  back.size == steps.size and every at, step in steps { @undoes(back[steps.size - 1 - at], step) }
 }
 
 // Whether no row comes up twice while the steps are made on this one.

@@ -337,6 +337,33 @@ pub spec fn Solver.are_fair_moves(self, fit: Fit) -> Bool {
 // Retraces the steps, which puts every item back where it was before them. It looks for no cheaper
 // route, and doesn't use the tables.
 pub fn Solver.way_back(self, steps: [Step]) -> Solution fails BadStep {
+  spec puzzle = @puzzle()
+  spec are_moves = every step in steps { step.move < puzzle.moves.size }
+
+  // It refuses the first step that names no move, or else the first that nothing undoes.
+  claim succeeds == (are_moves and every step in steps { not puzzle.is_one_way(step) })
+  claim if fails :no_such_move(at) {
+    at == steps.find_where(step => step.move >= puzzle.moves.size)
+  }
+
+  claim if fails :one_way(at) {
+    are_moves and at == steps.find_where(step => puzzle.is_one_way(step))
+  }
+
+  // Every item ends at the very position where it began.
+  claim if succeeds {
+    puzzle.outcome(steps + result.steps) == range_list(0, puzzle.size)
+  }
+
+  claim if succeeds { result.cost == result.steps.sum(step => puzzle.price(step)) }
+  claim if succeeds {
+    puzzle.is_direct(result.steps)
+      and every step in result.steps { puzzle.allows(step) and puzzle.prefers(step) }
+  }
+
+  // It takes no other route, unless some stretch of the steps comes to nothing.
+  claim if succeeds and puzzle.is_direct(steps) { puzzle.retraces(result.steps, steps) }
+
   back = retrace(@puzzle(), @search.alphabet, steps)
   Solution { cost: @puzzle().cost_of(back), steps: back }
 }

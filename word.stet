@@ -27,6 +27,7 @@ pub type Alphabet {
   pub readonly puzzle: ProofOnly<Puzzle>,
 }
   claim every axis in @axes { is_axis_of(@puzzle, axis) }
+  claim leaves_no_move_out(@puzzle, @axes, @puzzle.moves.size)
   claim @commutes.size == @axes.size and every a, row in @commutes {
     row.size == @axes.size and every b, does in row {
       does == commute(@axes[a].effect.destinations, @axes[b].effect.destinations)
@@ -40,14 +41,17 @@ pub fn Alphabet.new(puzzle: Puzzle, longest_run: Int) -> Alphabet {
 
   cheapest = cheapest_ways(puzzle)
   var axes = List<Axis>(), mappings = List<List<Int>>()
-  for move in puzzle.moves {
+  for number, move in puzzle.moves {
+    invariant leaves_no_move_out(puzzle, axes, number)
     invariant every axis in axes { is_axis_of(puzzle, axis) }
     invariant mappings.size == axes.size
       and every at, axis in axes { mappings[at] == axis.effect.destinations }
 
     (mapping, opposite) = (move.effect.destinations, move.effect.sources)
+    proof known_move_needs_no_axis(puzzle, axes, mappings, number)
     if is_identity(mapping) or mappings.has(mapping) or mappings.has(opposite) { continue }
     forward = cheapest.get(mapping) else panic("every move was added")
+    spec before = axes
     axes.push(Axis {
       forward,
       backward: cheapest.get(opposite),
@@ -55,6 +59,7 @@ pub fn Alphabet.new(puzzle: Puzzle, longest_run: Int) -> Alphabet {
       effect: proof_only(move.effect),
     })
 
+    proof new_axis_has_its_move(puzzle, cheapest, before, axes[before.size], number)
     mappings.push(mapping)
   }
 
@@ -105,13 +110,17 @@ fn keep_cheaper(edit cheapest: Map<List<Int>, Way>, mapping: [Int], way: Way) {
 // The single turns that can be made, with one for each different effect.
 pub fn Alphabet.letters(self) -> List<Run> {
   claim every letter in result { @is_letter(letter) }
+  claim @cover_every_step(result)
 
   var letters = List<Run>()
   for axis, ways in @axes {
+    invariant every earlier in 0..axis { @has_letters_of(letters, earlier) }
+
     letters.push(Run { axis, turns: 1 })
     if ways.backward is not none and ways.period != 2 { letters.push(Run { axis, turns: -1 }) }
   }
 
+  proof letters_cover_every_step(self, letters)
   letters
 }
 
@@ -317,6 +326,22 @@ pub spec fn Alphabet.are_letters(self, runs: [Run]) -> Bool {
   every run in runs { @is_letter(run) }
 }
 
+// Whether each permitted step that does something has a letter with its effect.
+pub spec fn Alphabet.cover_every_step(self, letters: [Run]) -> Bool {
+  opaque
+  every step: Step {
+    if @puzzle.allows(step) and @puzzle.change(step) != range_list(0, @puzzle.size) {
+      any letter in letters { @change(letter) == @puzzle.change(step) }
+    }
+  }
+}
+
+spec fn Alphabet.has_letters_of(self, letters: [Run], axis: Size) -> Bool {
+  ways = @axes.get(axis) else return false
+  letters.has(Run { axis, turns: 1 })
+    and (ways.backward is none or ways.period == 2 or letters.has(Run { axis, turns: -1 }))
+}
+
 // Where the item from each position is after one run.
 pub spec fn Alphabet.change(self, run: Run) -> [Int] { @turned(run.axis, run.turns) }
 
@@ -400,6 +425,28 @@ spec fn has_best_ways(puzzle: Puzzle, ways: Map<List<Int>, Way>, count: Int) -> 
     }
 }
 
+// Whether each permitted step of the first `count` moves does nothing, or is a way of some axis.
+spec fn leaves_no_move_out(puzzle: Puzzle, axes: [Axis], count: Int) -> Bool {
+  opaque
+  every step: Step {
+    if puzzle.allows(step)
+        and step.move < count
+        and puzzle.change(step) != range_list(0, puzzle.size) {
+      any axis in axes { has_way_to(axis, puzzle.change(step)) }
+    }
+  }
+}
+
+spec fn is_never_made(puzzle: Puzzle, mapping: [Int]) -> Bool {
+  opaque
+  every step: Step { not puzzle.allows(step) or puzzle.change(step) != mapping }
+}
+
+spec fn has_way_to(axis: Axis, mapping: [Int]) -> Bool {
+  axis.effect.destinations == mapping
+    or (axis.effect.sources == mapping and axis.backward is not none)
+}
+
 spec fn is_full_circle(effect: Permutation, turns: Int) -> Bool {
   turns > 0 and effect.turned(turns) == range_list(0, effect.destinations.size)
 }
@@ -411,5 +458,6 @@ spec fn is_axis_of(puzzle: Puzzle, axis: Axis) -> Bool {
     and (if axis.backward is some(way) {
       is_way_to(puzzle, way, axis.effect.sources) and puzzle.prefers(way.step)
     })
+    and (if axis.backward is none { is_never_made(puzzle, axis.effect.sources) })
     and (if axis.period is some(turns) { is_full_circle(axis.effect, turns) })
 }

@@ -15,14 +15,16 @@ spec fn has_no_detour(alphabet: Alphabet, row: [Int], letters: [Run]) -> Bool {
   }
 }
 
-// Whether `letters` lead where `whole` does, without a detour, and are either all of it or shorter.
+// Whether `letters` lead where `whole` does, without a detour, and are all of it unless it has one,
+// and then shorter.
 spec fn is_shortcut(alphabet: Alphabet, row: [Int], letters: [Run], whole: [Run]) -> Bool {
   alphabet.are_letters(letters)
     and alphabet.can_make_all(whole)
     and has_no_detour(alphabet, row, letters)
     and row_after(alphabet, row, letters) == row_after(alphabet, row, whole)
     and alphabet.total_price(letters) <= alphabet.total_price(whole)
-    and (letters.size < whole.size or letters == whole)
+    and (letters == whole
+      or (letters.size < whole.size and not has_no_detour(alphabet, row, whole)))
 }
 
 spec fn is_trail_of(alphabet: Alphabet, row: [Int], letters: [Run], fingerprints: [u64]) -> Bool {
@@ -83,6 +85,19 @@ proof fn cutting_back(
 
   rows_join(alphabet, row, letters, [letter])
   rows_join(alphabet, row, whole, [letter])
+  detour_stays(alphabet, row, whole, letter)
+  prove if letters == whole { not has_no_detour(alphabet, row, whole + [letter]) } by {
+    prove (whole + [letter])[..first] == letters[..first]
+    prove (whole + [letter])[..whole.size + 1] == letters + [letter]
+  }
+}
+
+proof fn detour_stays(alphabet: Alphabet, row: [Int], letters: [Run], letter: Run) {
+  claim if has_no_detour(alphabet, row, letters + [letter]) {
+    has_no_detour(alphabet, row, letters)
+  }
+
+  prove every end in 0..=letters.size { (letters + [letter])[..end] == letters[..end] }
 }
 
 proof fn going_on(
@@ -108,6 +123,7 @@ proof fn going_on(
 
   rows_join(alphabet, row, letters, [letter])
   rows_join(alphabet, row, whole, [letter])
+  detour_stays(alphabet, row, whole, letter)
   prove every first in 0..=letters.size { longer[..first] == letters[..first] }
 }
 
@@ -123,7 +139,75 @@ proof fn direct_letters_are_direct_steps(alphabet: Alphabet, row: [Int], letters
   }
 }
 
-proof fn outcomes_join(puzzle: Puzzle, first: [Step], second: [Step]) {
+proof fn letters_are_spelled_out(alphabet: Alphabet, letters: [Run]) {
+  require alphabet.are_letters(letters)
+  claim letters_of(letters) == letters
+  decreases letters.size
+
+  if letters.size > 0 {
+    letters_are_spelled_out(alphabet, letters[..letters.size - 1])
+  }
+}
+
+// Where the items all differ, a row only comes up twice around a stretch that comes to nothing.
+proof fn direct_steps_have_no_detour(alphabet: Alphabet, letters: [Run]) {
+  spec row = range_list(0, alphabet.puzzle.size)
+
+  require alphabet.are_letters(letters), alphabet.puzzle.is_direct(alphabet.spelling(letters))
+
+  claim has_no_detour(alphabet, row, letters)
+
+  prove every end in 1..=letters.size {
+    every first in 0..end {
+      row_after(alphabet, row, letters[..first]) != row_after(alphabet, row, letters[..end])
+    }
+  } by {
+    prove alphabet.spelling(letters)[first..end] == alphabet.spelling(letters[first..end])
+    letters_are_their_steps(alphabet, letters[first..end])
+    prove letters[..first] + letters[first..end] == letters[..end]
+    stretch_changes_row(alphabet, letters[..first], letters[first..end])
+  }
+}
+
+proof fn stretch_changes_row(alphabet: Alphabet, before: [Run], stretch: [Run]) {
+  spec row = range_list(0, alphabet.puzzle.size)
+
+  require alphabet.are_letters(before),
+    alphabet.are_letters(stretch),
+    alphabet.effect_of(stretch) != row
+
+  claim row_after(alphabet, row, before) != row_after(alphabet, row, before + stretch)
+
+  effects_join(alphabet, before, stretch)
+  effect_is_a_shuffle(alphabet, before)
+  effect_is_a_shuffle(alphabet, before + stretch)
+  opposite_undoes(alphabet.effect_of(before), row.size)
+  if row_after(alphabet, row, before) == row_after(alphabet, row, before + stretch) {
+    row_shows_mapping(alphabet.effect_of(before), alphabet.effect_of(before + stretch), row.size)
+  }
+}
+
+proof fn shortcut_as_steps(alphabet: Alphabet, letters: [Run], whole: [Run]) {
+  spec puzzle = alphabet.puzzle
+  spec steps = alphabet.spelling(letters)
+  spec row = range_list(0, puzzle.size)
+
+  require alphabet.are_letters(whole), is_shortcut(alphabet, row, letters, whole)
+
+  claim puzzle.outcome(steps) == puzzle.outcome(alphabet.spelling(whole))
+    and puzzle.is_direct(steps)
+  claim every step in steps { puzzle.allows(step) and puzzle.prefers(step) }
+  claim if puzzle.is_direct(alphabet.spelling(whole)) { letters == whole }
+
+  letters_are_their_steps(alphabet, letters)
+  letters_are_their_steps(alphabet, whole)
+  row_shows_mapping(alphabet.effect_of(letters), alphabet.effect_of(whole), puzzle.size)
+  direct_letters_are_direct_steps(alphabet, row, letters)
+  new_rows_are_direct(puzzle, row, steps)
+  if puzzle.is_direct(alphabet.spelling(whole)) { direct_steps_have_no_detour(alphabet, whole) }
+}
+
+pub proof fn outcomes_join(puzzle: Puzzle, first: [Step], second: [Step]) {
   claim puzzle.outcome(first + second) == composed(puzzle.outcome(first), puzzle.outcome(second))
   decreases second.size
 

@@ -72,3 +72,105 @@ pub proof fn effect_is_a_shuffle(alphabet: Alphabet, runs: [Run]) {
   runs_are_their_letters(alphabet, runs)
   letters_are_their_steps(alphabet, letters_of(runs))
 }
+
+proof fn axis_has_letter(alphabet: Alphabet, letters: [Run], axis: Size, mapping: [Int]) {
+  require alphabet.has_letters_of(letters, axis), has_way_to(alphabet.axes[axis], mapping)
+  claim any letter in letters { alphabet.change(letter) == mapping }
+
+  effect = alphabet.axes[axis].effect
+  prove alphabet.change(Run { axis, turns: 1 }) == effect.destinations
+  prove alphabet.change(Run { axis, turns: -1 }) == effect.sources
+  if alphabet.axes[axis].period == 2 { laps_do_nothing(effect, 2, -1, 1) }
+}
+
+proof fn letters_cover_every_step(alphabet: Alphabet, letters: [Run]) {
+  spec puzzle = alphabet.puzzle
+
+  require every axis in 0..alphabet.axes.size { alphabet.has_letters_of(letters, axis) }
+
+  claim alphabet.cover_every_step(letters)
+
+  unfold leaves_no_move_out(puzzle, alphabet.axes, puzzle.moves.size)
+  prove every step: Step {
+    if puzzle.allows(step) and puzzle.change(step) != range_list(0, puzzle.size) {
+      any letter in letters { alphabet.change(letter) == puzzle.change(step) }
+    }
+  } by {
+    if alphabet.axes.find_where(axis => has_way_to(axis, puzzle.change(step))) is some(axis) {
+      axis_has_letter(alphabet, letters, axis, puzzle.change(step))
+    }
+  }
+}
+
+proof fn known_move_needs_no_axis(
+  puzzle: Puzzle,
+  axes: [Axis],
+  mappings: [List<Int>],
+  number: Size,
+) {
+  spec effect = puzzle.moves[number].effect
+
+  require number < puzzle.moves.size, leaves_no_move_out(puzzle, axes, number)
+  require every axis in axes { is_axis_of(puzzle, axis) }
+  require mappings.size == axes.size
+    and every at, axis in axes { mappings[at] == axis.effect.destinations }
+
+  claim if effect.destinations == range_list(0, puzzle.size)
+      or mappings.has(effect.destinations)
+      or mappings.has(effect.sources) {
+    leaves_no_move_out(puzzle, axes, number + 1)
+  }
+
+  if mappings.find(effect.destinations) is some(at) {
+    axis_has_its_move(puzzle, axes, axes[at], number)
+  } else if mappings.find(effect.sources) is some(at) {
+    axis_has_its_move(puzzle, axes, axes[at], number)
+  } else {
+    unfold leaves_no_move_out(puzzle, axes, number)
+    unfold leaves_no_move_out(puzzle, axes, number + 1)
+  }
+}
+
+proof fn axis_has_its_move(puzzle: Puzzle, axes: [Axis], axis: Axis, number: Size) {
+  spec effect = puzzle.moves[number].effect
+
+  require number < puzzle.moves.size, leaves_no_move_out(puzzle, axes, number)
+  require any known in axes { identical(known, axis) }
+  require axis.effect.destinations == effect.destinations
+    or axis.effect.destinations == effect.sources
+  require axis.backward is not none or is_never_made(puzzle, axis.effect.sources)
+
+  claim leaves_no_move_out(puzzle, axes, number + 1)
+
+  unfold is_never_made(puzzle, axis.effect.sources)
+  prove axis.effect.sources == effect.sources or axis.effect.sources == effect.destinations
+  prove every step: Step {
+    if puzzle.allows(step) and step.move == number { has_way_to(axis, puzzle.change(step)) }
+  }
+
+  unfold leaves_no_move_out(puzzle, axes, number)
+  unfold leaves_no_move_out(puzzle, axes, number + 1)
+}
+
+proof fn new_axis_has_its_move(
+  puzzle: Puzzle,
+  ways: Map<List<Int>, Way>,
+  axes: [Axis],
+  axis: Axis,
+  number: Size,
+) {
+  require number < puzzle.moves.size, leaves_no_move_out(puzzle, axes, number)
+  require has_best_ways(puzzle, ways, 2 * puzzle.moves.size)
+  require axis.effect.destinations == puzzle.moves[number].effect.destinations
+  require (axis.backward is none) == (ways.get(axis.effect.sources) is none)
+  claim axis.backward is not none or is_never_made(puzzle, axis.effect.sources)
+  claim leaves_no_move_out(puzzle, axes + [axis], number + 1)
+
+  unfold is_never_made(puzzle, axis.effect.sources)
+  prove leaves_no_move_out(puzzle, axes + [axis], number) by {
+    unfold leaves_no_move_out(puzzle, axes, number)
+    unfold leaves_no_move_out(puzzle, axes + [axis], number)
+  }
+
+  axis_has_its_move(puzzle, axes + [axis], axis, number)
+}
