@@ -96,8 +96,6 @@ proof fn detour_stays(alphabet: Alphabet, row: [Int], letters: [Run], letter: Ru
   claim if has_no_detour(alphabet, row, letters + [letter]) {
     has_no_detour(alphabet, row, letters)
   }
-
-  prove every end in 0..=letters.size { (letters + [letter])[..end] == letters[..end] }
 }
 
 proof fn going_on(
@@ -164,7 +162,6 @@ proof fn direct_steps_have_no_detour(alphabet: Alphabet, letters: [Run]) {
   } by {
     prove alphabet.spelling(letters)[first..end] == alphabet.spelling(letters[first..end])
     letters_are_their_steps(alphabet, letters[first..end])
-    prove letters[..first] + letters[first..end] == letters[..end]
     stretch_changes_row(alphabet, letters[..first], letters[first..end])
   }
 }
@@ -179,7 +176,6 @@ proof fn stretch_changes_row(alphabet: Alphabet, before: [Run], stretch: [Run]) 
   claim row_after(alphabet, row, before) != row_after(alphabet, row, before + stretch)
 
   effects_join(alphabet, before, stretch)
-  effect_is_a_shuffle(alphabet, before)
   effect_is_a_shuffle(alphabet, before + stretch)
   opposite_undoes(alphabet.effect_of(before), row.size)
   if row_after(alphabet, row, before) == row_after(alphabet, row, before + stretch) {

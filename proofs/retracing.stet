@@ -45,11 +45,11 @@ proof fn retracing_undoes(puzzle: Puzzle, steps: [Step], back: [Step]) {
     outcomes_join(puzzle, [back[0]], back[1..])
     one_step(puzzle, last)
     one_step(puzzle, back[0])
-    prove [back[0]] + back[1..] == back
     prove puzzle.undoes(back[0], last)
   }
 }
 
+// Each stretch of the way back retraces a stretch of the steps.
 proof fn retracing_is_direct(puzzle: Puzzle, steps: [Step], back: [Step]) {
   require puzzle.retraces(back, steps), puzzle.is_direct(steps)
   claim puzzle.is_direct(back)
@@ -70,12 +70,5 @@ proof fn whole_way_back(puzzle: Puzzle, steps: [Step], back: [Step]) {
 
   waits_do_nothing(puzzle, steps)
   retracing_undoes(puzzle, without_waits(puzzle, steps), back)
-  if puzzle.is_direct(steps) {
-    prove every at in 0..steps.size { puzzle.change(steps[at]) != range_list(0, puzzle.size) } by {
-      prove steps[at..at + 1] == [steps[at]]
-      one_step(puzzle, steps[at])
-    }
-
-    retracing_is_direct(puzzle, steps, back)
-  }
+  if puzzle.is_direct(steps) { retracing_is_direct(puzzle, steps, back) }
 }

@@ -1,4 +1,4 @@
-// Proves that a word's steps do and cost what its runs do.
+// Proves that a word's steps do and cost what its runs do, and that no step lacks a letter.
 part of word
 
 proof fn letter_is_its_step(alphabet: Alphabet, letter: Run) {
@@ -73,6 +73,7 @@ pub proof fn effect_is_a_shuffle(alphabet: Alphabet, runs: [Run]) {
   letters_are_their_steps(alphabet, letters_of(runs))
 }
 
+// A move that's its own opposite has just one letter, which serves for both ways.
 proof fn axis_has_letter(alphabet: Alphabet, letters: [Run], axis: Size, mapping: [Int]) {
   require alphabet.has_letters_of(letters, axis), has_way_to(alphabet.axes[axis], mapping)
   claim any letter in letters { alphabet.change(letter) == mapping }
@@ -90,7 +91,6 @@ proof fn letters_cover_every_step(alphabet: Alphabet, letters: [Run]) {
 
   claim alphabet.cover_every_step(letters)
 
-  unfold leaves_no_move_out(puzzle, alphabet.axes, puzzle.moves.size)
   prove every step: Step {
     if puzzle.allows(step) and puzzle.change(step) != range_list(0, puzzle.size) {
       any letter in letters { alphabet.change(letter) == puzzle.change(step) }
@@ -120,36 +120,6 @@ proof fn known_move_needs_no_axis(
       or mappings.has(effect.sources) {
     leaves_no_move_out(puzzle, axes, number + 1)
   }
-
-  if mappings.find(effect.destinations) is some(at) {
-    axis_has_its_move(puzzle, axes, axes[at], number)
-  } else if mappings.find(effect.sources) is some(at) {
-    axis_has_its_move(puzzle, axes, axes[at], number)
-  } else {
-    unfold leaves_no_move_out(puzzle, axes, number)
-    unfold leaves_no_move_out(puzzle, axes, number + 1)
-  }
-}
-
-proof fn axis_has_its_move(puzzle: Puzzle, axes: [Axis], axis: Axis, number: Size) {
-  spec effect = puzzle.moves[number].effect
-
-  require number < puzzle.moves.size, leaves_no_move_out(puzzle, axes, number)
-  require any known in axes { identical(known, axis) }
-  require axis.effect.destinations == effect.destinations
-    or axis.effect.destinations == effect.sources
-  require axis.backward is not none or is_never_made(puzzle, axis.effect.sources)
-
-  claim leaves_no_move_out(puzzle, axes, number + 1)
-
-  unfold is_never_made(puzzle, axis.effect.sources)
-  prove axis.effect.sources == effect.sources or axis.effect.sources == effect.destinations
-  prove every step: Step {
-    if puzzle.allows(step) and step.move == number { has_way_to(axis, puzzle.change(step)) }
-  }
-
-  unfold leaves_no_move_out(puzzle, axes, number)
-  unfold leaves_no_move_out(puzzle, axes, number + 1)
 }
 
 proof fn new_axis_has_its_move(
@@ -165,12 +135,4 @@ proof fn new_axis_has_its_move(
   require (axis.backward is none) == (ways.get(axis.effect.sources) is none)
   claim axis.backward is not none or is_never_made(puzzle, axis.effect.sources)
   claim leaves_no_move_out(puzzle, axes + [axis], number + 1)
-
-  unfold is_never_made(puzzle, axis.effect.sources)
-  prove leaves_no_move_out(puzzle, axes + [axis], number) by {
-    unfold leaves_no_move_out(puzzle, axes, number)
-    unfold leaves_no_move_out(puzzle, axes + [axis], number)
-  }
-
-  axis_has_its_move(puzzle, axes + [axis], axis, number)
 }
