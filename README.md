@@ -9,7 +9,7 @@ You give each move as a permutation with a cost. The package builds tables that 
 Add it with `stet add PATH_TO_THIS_FOLDER local/rearrange`.
 
 ```stet
-import local/rearrange { Move, Permutation, Puzzle, Solver }
+import local/rearrange { Move, Permutation, Puzzle, Solver, Step }
 
 fn main() {
   // Six cups on a carousel that turns either way, and an arm that swaps the first two.
@@ -34,7 +34,7 @@ This prints `turn swap turn swap turn turn swap turn swap turn' swap costs 32`. 
 - Positions count from 0. `from_sources` says which item each position gets, `from_destinations` says where each item goes, and `from_cycles` takes cycles. A permutation has `then`, `inverse` and `apply`.
 - A move can be reversed only if it has a `reverse_cost`. Costs are whole numbers from 0 up. Only cost is minimized, so a free move can make answers very long, even a million moves. It's better to give it a real cost.
 - Each of a solution's `steps` has `move`, which is a position in your list, and `is_reversed`.
-- To undo a scramble, solve its `inverse()`. In an exact target every item counts as different, even stickers of one color.
+- To undo a scramble, solve its `inverse()`, or ask for the way back if you know its steps. In an exact target every item counts as different, even stickers of one color.
 
 | Call | What it does |
 |-|-|
@@ -44,8 +44,9 @@ This prints `turn swap turn swap turn turn swap turn swap turn' swap costs 32`. 
 | `improve(rounds)` | Searches for missing and cheaper entries. Call it as often as you like. |
 | `solve(target)` | Returns `:solved`, `:unreachable` or, only while the tables are incomplete, `:undecided`. |
 | `solve_labels(start, wanted)` | The same for rows of labels, as below. It can also return `:too_hard`. |
+| `way_back(steps)` | Retraces your steps, as below, and returns the `steps` and their `cost`. |
 | `is_complete()`, `missing_entries()` | Say how far the tables have got. |
-| `cost_bound()` | What no answer will cost more than, once the tables are complete. |
+| `cost_bound()` | What no answer to a target or to labels will cost more than, once the tables are complete. |
 | `arrangement_count()` | How many arrangements the moves can reach. |
 
 The options can be left out. `max_entry_moves` (100,000) limits the length of one table entry, and counts as 2,000,000,000 if it's more. `openings` (1,000) is how many of the cheapest sequences `solve` tries as a beginning, and `seed` (0) varies the search. `max_work` (1,000,000,000) limits the search for one request by labels.
@@ -77,6 +78,23 @@ This prints `turn turn turn swap turn costs 9` and `NNAABA`.
 
 `max_work` counts the positions in the rows that the search looks at, so the same calls give the same answers, and the default runs out in 5 to 10 seconds. A long search repeats the work of `start` in an order that suits the request, and is charged an estimate for that. If the work runs out once a fit is known, you get that fit. Even with a limit of 0, a request reads the tables and openings, and spells out its answer.
 
+## The way back
+
+To put everything back, hand the solver the steps that you made. They can be your own, or the `steps` of any answer. With the solver from above:
+
+```stet
+made = [Step { move: 0 }, Step { move: 0 }, Step { move: 1 }]  // turn turn swap
+back = solver.way_back(made)
+Console.print("{puzzle.describe(back.steps)} costs {back.cost}")
+```
+
+This prints `swap turn' turn' costs 9`.
+
+- You get your steps from last to first, each undone by the cheapest permitted step that has the opposite effect. Here the swap undoes itself. Every item returns to its very position, even among like items.
+- It looks for no cheaper route, so it can cost more than `cost_bound()`. It doesn't use the tables, so a solver from `Solver.start` will do.
+- As in any answer, a stretch that comes to nothing is left out, so the way back from `turn swap swap` is `turn'`.
+- It fails with `BadStep`, which has the position in your list of the first step that names no move (`:no_such_move`), or else of the first that no permitted step undoes (`:one_way`). To get back from such a one-way move, solve `puzzle.effect_of(made).inverse()`.
+
 ## Speed
 
 These are from bench/main.stet, on one core, with the default options. Every move costs 1, and targets are random.
@@ -92,6 +110,8 @@ These are from bench/main.stet, on one core, with the default options. Every mov
 | Two shuffles with no pattern | 100 | 2.4 s | 14 ms | 20,962 |
 
 By its colors, a 3×3×3 cube is solved in 15 ms, a 4×4×4 in 60 ms and a 5×5×5 in 0.15 s. With a twisted corner, they're called unreachable in 15 ms, 0.15 s and 0.6 s.
+
+The way back from a million steps takes about a second on a 5×5×5 cube.
 
 Building takes up to a minute for 200 positions that can go in any order, or for one ring of 3,000. Shuffles with no pattern are much harder if they only go one way: 52 cards take a few seconds, and 100 can take a minute and a half, with answers of some 200,000 moves.
 
@@ -113,6 +133,12 @@ The time and memory that `start` takes grow with at least the square of the numb
 - It's never too hard if the labels all differ and nothing is open.
 - It's refused just when a row has the wrong length, or there's too little of some label.
 
+**Proved of every way back**
+- Your steps and then the way back leave every item at the very position where it began.
+- Its moves are permitted, and the cheapest for their effects, or the first if they tie. No stretch of them comes to nothing, and its cost is the sum of theirs.
+- If no stretch of your steps comes to nothing, it undoes them one for one, from last to first.
+- It's refused just when a step names no move, or does something that no permitted step undoes, and the failure has the position given above.
+
 **Proved of the tables**
 - Each entry's moves put its position right and leave the earlier ones alone. They cost what's recorded, and there are no more of them than `max_entry_moves`.
 - No call removes an entry, or replaces it with one whose moves don't cost less.
@@ -129,6 +155,7 @@ The time and memory that `start` takes grow with at least the square of the numb
 - Answers are cheap, and a target that's among the openings gets its cheapest answer.
 - `solve_labels` ends, doesn't panic, and stops at `max_work`. It decides cubes and the other requests above within the default. The proofs would also hold if it called most requests too hard.
 - A request that an opening fits gets its cheapest answer, whatever `max_work` is. One whose labels all differ, with nothing open, gets the answer of that exact target. Other answers by labels are cheap.
+- `way_back` ends, doesn't panic, and gives the same from empty tables. Where some of your steps come to nothing, it leaves out only such stretches.
 - `arrangement_count()` and the number from `missing_entries()` are right.
 - The same puzzle, options and calls give the same answers, and `seed` varies them.
 - `from_cycles` and `describe` are right, and each failure names what's at fault.

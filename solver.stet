@@ -387,7 +387,8 @@ pub spec fn Solver.move_limit(self) -> Int { @search.max_entry_moves }
 
 pub fn Solver.missing_entries(self) -> Int { @tables.missing() }
 
-// No answer costs more than this. It's none until the tables are complete, and never rises.
+// No answer costs more than this, apart from a way back. It's none until the tables are complete,
+// and never rises.
 pub fn Solver.cost_bound(self) -> i128? {
   claim (result is not none) == @has_full_tables()
   claim if result is some(bound) { bound == @bound() }

@@ -1,5 +1,5 @@
 // Two machines: a carousel that has to spell a word, and a shuffler that can't do everything.
-import rearrange { Move, Permutation, Puzzle, Solver }
+import rearrange { Move, Permutation, Puzzle, Solver, Step }
 
 // The carousel turns either way, but backward is slower. An arm can swap the first two cups.
 fn carousel() -> Puzzle {
@@ -40,6 +40,10 @@ fn main() {
   Console.print("The carousel has {cups.arrangement_count()} arrangements.")
   show(cups, "LISTEN", "SILENT")
   show(cups, "BANANA", "NN????")
+  made = [Step { move: 0 }, Step { move: 0 }, Step { move: 1 }]
+  back = cups.way_back(made)
+  (there, home) = (cups.puzzle().describe(made), cups.puzzle().describe(back.steps))
+  Console.print("  back from {there}: {home} (cost {back.cost})")
 
   cards = Solver.new(shuffler())
   Console.print("The shuffler has {cards.arrangement_count()} arrangements.")
