@@ -119,23 +119,28 @@ The time and memory that `start` takes grow with at least the square of the numb
 
 ## What's proved, checked and tested
 
-**Proved of every answer to an exact target**
-- Its moves give exactly the target, it only reverses moves that have a `reverse_cost`, and its cost is the sum of theirs.
-- No stretch of it comes to nothing. Of several moves with the same effect it uses only the cheapest, or the first if they tie.
+The proofs say that an answer is right. They don't say that it's cheap. Of the calls that build tables or give answers, only `solve` is proved to end without a panic.
+
+**Proved of every answer,** whether to an exact target, by labels, or as a way back
+- It only reverses moves that have a `reverse_cost`, and its cost is the sum of its moves' costs.
+- No stretch of its moves comes to nothing, by putting every item back where it was.
+- Of several single moves with the same effect, it uses only the cheapest, or the first if they tie.
+
+**Proved of an exact target**
+- The answer's moves give exactly the target.
 - Once the tables are complete, every target that your moves can reach is solved, for no more than `cost_bound()`.
 - A target is called unreachable only when the tables are complete, and then no sequence of your moves gives it, however long. It's undecided only while they're incomplete.
 - `solve` always ends, and refuses just the targets of the wrong size. It can't panic, unless memory runs out, a count of moves or entries overflows 64 bits, or a cost overflows 128.
 
-**Proved of every answer by labels,** where those are `Text` or `Int`
-- Its moves make a row that fits, by just the rearrangement that it gives. No earlier row fits, no row comes up twice, and a start that fits is solved with no moves.
-- As above, its moves are permitted, and the cheapest for their effects. No stretch of them comes to nothing, and its cost is the sum of theirs, which is within `cost_bound()` once the tables are complete.
+**Proved of a request by labels,** where those are `Text`, `Char` or `Int`
+- The answer's moves make a row that fits, by just the rearrangement that it gives. No earlier row fits, no row comes up twice, and a start that fits is solved with no moves.
+- Once the tables are complete, an answer costs no more than `cost_bound()`.
 - A request is called unreachable only when the tables are complete, and then no sequence of your moves makes a row that fits, whatever `max_work` is. It's undecided only while they're incomplete.
-- It's never too hard if the labels all differ and nothing is open.
+- It's never too hard if the labels all differ and nothing is open. For other requests, finding a fit is only tested, even with complete tables.
 - It's refused just when a row has the wrong length, or there's too little of some label.
 
-**Proved of every way back**
+**Proved of the way back**
 - Your steps and then the way back leave every item at the very position where it began.
-- Its moves are permitted, and the cheapest for their effects, or the first if they tie. No stretch of them comes to nothing, and its cost is the sum of theirs.
 - If no stretch of your steps comes to nothing, it undoes them one for one, from last to first.
 - It's refused just when a step names no move, or does something that no permitted step undoes, and the failure has the position given above.
 
@@ -143,17 +148,17 @@ The time and memory that `start` takes grow with at least the square of the numb
 - Each entry's moves put its position right and leave the earlier ones alone. They cost what's recorded, and there are no more of them than `max_entry_moves`.
 - No call removes an entry, or replaces it with one whose moves don't cost less.
 - Complete tables stay complete, and their `cost_bound()` never rises.
-- `new` and `complete` succeed only with complete tables, and `complete` doesn't give up before the search's own limit on length has grown to `max_entry_moves`. That it then finds such long entries is only tested.
+- `new` and `complete` succeed only with complete tables. `complete` doesn't give up until its search allows entries as long as `max_entry_moves`, but it may give up where such entries exist.
 
 **Proved of your input.** `from_destinations` and `from_sources` accept exactly the lists that have each position once. `Puzzle.new` accepts exactly the moves of the right size with no negative cost.
 
-**Checked at run time.** `start` works out what your moves can reach, checks that account, and panics if the check fails. It's proved that an account which passes is enough for all of the above. That it always passes is only tested. A long search by labels makes and checks such an account too, and `solve_labels` checks that the rearrangement which a search chose can be reached.
+**Checked at run time.** `new` and `start` work out which arrangements your moves can reach, and then check that result. So does a long search by labels, and `solve_labels` also checks that the fit which it chose can be reached. A check that fails is a panic, and never a wrong answer. That the checks always pass is only tested.
 
 **Only tested,** against a full search of small puzzles, and on large ones with known numbers of arrangements:
 - The search finds the missing entries, and goes on finding cheaper ones. The proofs only say that what it stores is right, so they would also hold of a search that found nothing.
 - `new`, `start`, `improve` and `complete` end, and don't panic, even with the largest limit and costs.
-- Answers are cheap, and a target that's among the openings gets its cheapest answer.
-- `solve_labels` ends, doesn't panic, and stops at `max_work`. It decides cubes and the other requests above within the default. The proofs would also hold if it called most requests too hard.
+- Answers are cheap, and a target that's among the openings gets its cheapest answer. `cost_bound()` is added up from the tables' entries, so being within it doesn't show that an answer is cheap.
+- `solve_labels` ends, doesn't panic, and stops at `max_work`. Within the default, it places cups on the carousel, and solves or rules out cubes up to 5×5×5 by their colors. The cubes in those tests have a quarter turn for every layer but a middle one. Other sets of turns aren't tested.
 - A request that an opening fits gets its cheapest answer, whatever `max_work` is. One whose labels all differ, with nothing open, gets the answer of that exact target. Other answers by labels are cheap.
 - `way_back` ends, doesn't panic, and gives the same from empty tables. Where some of your steps come to nothing, it leaves out only such stretches.
 - `arrangement_count()` and the number from `missing_entries()` are right.
