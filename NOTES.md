@@ -1,8 +1,7 @@
 # Notes
 
 ## Open questions about the spec
-- What is the way back from a one-way move? "A forward step becomes its reverse" would break rule 2, so the rule is kept. If some permitted single step has the opposite effect, as a swap does of itself, that step is used. Otherwise the list is refused, with the position of the first such step, even if it's in a stretch that comes to nothing. Going on around the move's circle would also get back, but one step could then take millions.
-- What is the way back from steps that undo each other, such as `turn turn'`, or six turns of a carousel of six? Retracing them all would break rule 6, so the rule is kept. Whenever the way back returns to an arrangement that it has been in, the steps in between are left out. Nothing else is shortened.
+None.
 
 ## Rules that must always hold
 1. If I make the moves that I'm given, I get exactly my target.
@@ -29,5 +28,7 @@
 - A request by labels is checked in this order: the starting row's length, the wanted row's length, and the counts of the labels.
 - The openings are the cheapest sequences, as many as the option says. A dear single move beyond those is tried too. If only such a move fits, the answer costs no more than it does, but may not be the cheapest.
 - The way back is my steps from last to first, each made the other way at that direction's cost. It looks for no cheaper route, isn't held to `cost_bound()`, and is the same whatever the tables hold.
+- The way back refuses a step that no permitted single step undoes, even if it's in a stretch that comes to nothing. It doesn't go on around that move's circle.
+- Whenever the way back returns to an arrangement that it has been in, the steps in between are left out. Nothing else is shortened.
 - A step that names no move is refused before one that can't be undone, wherever they are in the list. A step of mine that reverses a one-way move is accepted, since the move itself undoes it.
 - The same puzzle, options and calls always give the same answers.
