@@ -1,6 +1,7 @@
 // One-way carousels with geared wheels, and other shuffles with a swap.
+import random
 import rearrange { Move, Options, Permutation, Puzzle, Solver }
-import ./samples { cycles, gears, puzzle_of }
+import ./samples { cycles, gears, puzzle_of, renumbered, shuffled }
 
 // The cups come first in `rings`. The arm swaps position 0 with position `gap`.
 fn geared(rings: [Int], gap: Int = 1) -> Puzzle {
@@ -16,6 +17,65 @@ fn cost_of(solver: Solver, target: Permutation) -> i128 {
   expect solver.puzzle().effect_of(solution.steps) == target
   expect solver.puzzle().cost_of(solution.steps) == solution.cost
   solution.cost
+}
+
+// How many moves a person takes to send each cup to its place in `order`, and then make `turns`
+// turns. They line the cups up in steps of `gap`, swap those that are out of order as they pass the
+// arm, and turn on until the wheels are right.
+fn by_hand(rings: [Int], gap: Int, order: [Int], turns: Int) -> Int {
+  cups = rings[0]
+  var circle = 1
+  for ring in rings { circle = circle * ring / circle.gcd(ring) }
+
+  line = List.filled_by(cups, at => at * gap % cups)
+  var ranks = line.map(cup => line.find(order[cup]) else panic("every cup is in the line"))
+  var made = 0, swaps = 0
+  while not ranks.is_sorted() {
+    at = line.find((-made).floor_mod(cups)) else panic("every cup is in the line")
+    if at + 1 < cups and ranks[at] > ranks[at + 1] {
+      ranks.swap(at, at + 1)
+      swaps += 1
+    } else {
+      made += 1
+    }
+  }
+
+  swaps + made + (turns - made).floor_mod(circle)
+}
+
+fn backward(cups: Size) -> List<Int> { List.filled_by(cups, at => cups - 1 - at) }
+
+test "the model takes as many moves as a person does" {
+  (rings, gap, moves): (List<Int>, Int, Int) = each(
+    ([52, 7, 9, 11], 1, 37_362),
+    ([52, 5, 7, 9], 1, 17_706),
+    ([20, 7, 9, 11], 1, 14_050),
+    ([30, 5, 7, 9], 1, 1695),
+    ([73, 15, 9, 2, 1], 44, 8922),
+  )
+
+  expect by_hand(rings, gap, backward(rings[0]), 0) == moves
+}
+
+// Some cups, and up to three wheels.
+fn random_rings(edit rng: random.Rng) -> List<Int> {
+  [2 + rng.below(15)] + List.filled_by(rng.below(4), _ => 2 + rng.below(10))
+}
+
+test "a carousel is built if sorting by hand takes under half the limit" (seed: Int) {
+  var rng = random.new(seed)
+  rings = random_rings(edit rng)
+
+  // Going back by one turn takes the most turning on.
+  longest = max(
+    by_hand(rings, 1, backward(rings[0]), 0),
+    by_hand(rings, 1, backward(rings[0]).reversed(), -1),
+  )
+
+  game = renumbered(geared(rings), shuffled(rings.sum(), edit rng))
+  var solver = Solver.start(game, Options { seed, max_entry_moves: 2 * longest + 1, openings: 20 })
+  solver.complete()
+  expect solver.is_complete()
 }
 
 test "a carousel of 52 cups with wheels of 7, 9 and 11 is built" {

@@ -32,6 +32,13 @@ pub fn shuffled(size: Size, edit rng: random.Rng) -> Permutation {
   Permutation.from_destinations(destinations) catch e { panic("{e}") }
 }
 
+// The same puzzle, with each position p now called `numbering.destinations[p]`.
+pub fn renumbered(puzzle: Puzzle, numbering: Permutation) -> Puzzle {
+  puzzle_of(puzzle.moves.map(move => {
+    Move { ..move, effect: numbering.inverse().then(move.effect).then(numbering) }
+  }))
+}
+
 // The 48 stickers that move on a Rubik's Cube, numbered as in the manual of GAP, but from 0.
 pub fn cube() -> Puzzle {
   face = [
