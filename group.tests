@@ -31,8 +31,9 @@ test "a position that comes right by itself has no orbit" {
 // Each level takes memory for every position.
 test "in the chosen order, no level is spent on a position that never moves" (seed: Int) {
   puzzle = small_puzzle(seed)
-  openings = find_openings(puzzle, Alphabet.new(puzzle, 100), each(0, 50))
-  for level in Group.new(puzzle, choose_order(puzzle.size, openings)).levels {
+  alphabet = Alphabet.new(puzzle, 100)
+  openings = find_openings(puzzle, alphabet, each(0, 50))
+  for level in Group.new(puzzle, choose_order(puzzle, alphabet, openings)).levels {
     expect puzzle.moves.any(move => move.effect.destinations[level.base] != level.base)
   }
 }

@@ -1,14 +1,24 @@
 // Chooses the order in which positions are put right.
 import ./mapping { identity }
+import ./puzzle { Puzzle }
 import ./request { Request }
 import ./tables { Sequence }
+import ./tricks { tracks }
+import ./word { Alphabet }
 
 // How much of its say an opening keeps, each time that a position which it disturbs is chosen.
 const fading = 0.1
 
 // The deep tables are cheap if short sequences still leave the earlier positions alone. So the next
 // position is always the one that gets least in the way of the openings that are still of use.
-pub fn choose_order(size: Size, openings: [Sequence]) -> List<Int> {
+//
+// Wheels wait until the rest is right. Once one is right, every later entry has to bring it full
+// circle, since it can't be turned back.
+pub fn choose_order(puzzle: Puzzle, alphabet: Alphabet, openings: [Sequence]) -> List<Int> {
+  proved require identical(alphabet.puzzle, puzzle)
+
+  size = puzzle.size
+  is_on_wheel = find_wheels(puzzle, alphabet)
   var is_idle = List.filled(size, true)
   for opening in openings {
     for from, to in opening.effect {
@@ -28,13 +38,31 @@ pub fn choose_order(size: Size, openings: [Sequence]) -> List<Int> {
       }
     }
 
-    best = left.find_min_by(position => disturbance[position]) else return order + idle
+    best = left.find_min_by(position => (is_on_wheel[position], disturbance[position]))
+      else return order + idle
     chosen = left.remove(best)
     order.push(chosen)
     for rank, opening in openings {
       if opening.effect[chosen] != chosen { weights[rank] *= fading }
     }
   }
+}
+
+// Whether each position is on a wheel, which is a track that only one move turns, and only one way.
+fn find_wheels(puzzle: Puzzle, alphabet: Alphabet) -> List<Bool> {
+  proved require identical(alphabet.puzzle, puzzle)
+
+  track_of = tracks(puzzle)
+  var axes_on = List.filled(puzzle.size, Set<Int>()), is_driven = List.filled(puzzle.size, false)
+  for letter in alphabet.letters() {
+    for from, to in puzzle.mapping_of(alphabet.step_of(letter)) {
+      if from == to { continue }
+      axes_on[track_of[from]].add(letter.axis)
+      if alphabet.is_one_way(letter, puzzle.size) { is_driven[track_of[from]] = true }
+    }
+  }
+
+  track_of.map(track => is_driven[track] and axes_on[track].size == 1)
 }
 
 // An order in which a search for this request seldom has to go far back. The positions with the

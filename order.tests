@@ -2,12 +2,12 @@ import random
 import ./cells { find_cells }
 import ./group { Group }
 import ./openings { find_openings }
-import ./puzzle { Puzzle }
-import ./tests/samples { cycles, puzzle_of, random_rows, small_puzzle, two_way }
-import ./word { Alphabet }
+import ./puzzle { Move }
+import ./tests/samples { cycles, gears, puzzle_of, random_rows, small_puzzle, two_way }
 
 fn order_for(puzzle: Puzzle) -> List<Int> {
-  choose_order(puzzle.size, find_openings(puzzle, Alphabet.new(puzzle, 100), 50))
+  alphabet = Alphabet.new(puzzle, 100)
+  choose_order(puzzle, alphabet, find_openings(puzzle, alphabet, 50))
 }
 
 test "the order has each position once" (seed: Int) {
@@ -24,6 +24,16 @@ test "a row with swaps between neighbors is put right from its ends" {
     expect left.first() == position or left.last() == position
     left.retain(other => other != position)
   }
+}
+
+test "wheels are put right last, unless it pays to turn them back" {
+  (reverse_cost, are_last) = each<(Int?, Bool)>((none, true), (some(1000), true), (some(2), false))
+  order = order_for(puzzle_of([
+    Move { name: "turn", effect: gears([3, 4, 10]), reverse_cost },
+    Move { name: "swap", effect: cycles(17, [[7, 8]]) },
+  ]))
+
+  expect order[10..].all(position => position < 7) == are_last
 }
 
 test "a search's order has each position once, and those that never move last" (seed: Int) {

@@ -109,7 +109,7 @@ pub fn Solver.start(take puzzle: Puzzle, options: Options = Options {}) -> Solve
 
   search = Search.new(puzzle, options.max_entry_moves, options.seed)
   openings = find_openings(puzzle, search.alphabet, options.openings)
-  group = Group.new(puzzle, choose_order(puzzle.size, openings))
+  group = Group.new(puzzle, choose_order(puzzle, search.alphabet, openings))
   orbits = group.orbits()
   tables = Tables.new(puzzle.size, orbits)
   proof orbits_give_slots(tables, group, orbits)

@@ -51,7 +51,7 @@ pub spec fn Tricks.are_true(self, alphabet: Alphabet) -> Bool {
 }
 
 // Names each position's track by the lowest position on it.
-fn tracks(puzzle: Puzzle) -> List<Int> {
+pub fn tracks(puzzle: Puzzle) -> List<Int> {
   var track_of = identity(puzzle.size)
   for start in 0..puzzle.size {
     if track_of[start] != start { continue }
