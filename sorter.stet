@@ -1,0 +1,290 @@
+// Plans how to sort a one-way carousel as a person would: swap the items as they pass the arm, and
+// then turn on until the wheels are right. Many items are on their way at once, where the tables
+// have to move one at a time.
+//
+// The machine goes by beats. A beat is a turn, and a swap too if the arm reaches across two of the
+// turn's cycles, since that joins them into one. The belt is the beat's cycle that passes the arm.
+// Its slots go around with it, and are numbered from the arm at the start.
+import ./mapping { follow, has_size, identity, inverted }
+import ./puzzle { Puzzle }
+import ./tables { Sequence }
+import ./word { Alphabet, Run, Word }
+
+// The most moves that a plan may have.
+pub type Length = Int where 0 <= it <= 1 << 32
+
+// A position is `phase` beats on from the first of its cycle. After `circle` beats, an item is back
+// where it was, or where the arm can take it back.
+type Place { cycle: Int, phase: Size, circle: Size } where circle > 0
+
+// The arm swaps slots that are `gap` apart, so going on by that many makes a ring of slots that can
+// trade items. `slots` lists them ring by ring, and `rank_of` has each one's place in that list.
+type Belt { gap: Size, ring_size: Size, slots: List<Int>, rank_of: List<Int> }
+  where gap < slots.size
+    and ring_size > 0
+    and has_size(slots, slots.size)
+    and has_size(rank_of, slots.size)
+
+pub type Sorter {
+  pub readonly beat: Sequence,
+  pub readonly swap: Sequence,
+  turn_cost: Int,
+  swap_cost: Int,
+  is_joined: Bool,
+  belt: Belt,
+  places: List<Place>,
+}
+
+// Make each of `pauses` beats and a swap, and then `last_pause` beats.
+pub data Plan { pauses: List<Int>, last_pause: Int }
+
+// The belt's number among the cycles. The others go by one of their positions.
+const on_belt = -1
+
+// Of all the one-way moves and single swaps, this takes the two that can sort the most items.
+pub fn find_sorter(puzzle: Puzzle, alphabet: Alphabet) -> Sorter? {
+  proved require identical(alphabet.puzzle, puzzle)
+  claim if result is some(sorter) { sorter.is_true(alphabet) }
+
+  letters = alphabet.letters()
+  var best: Sorter? = none
+  for swap in letters {
+    invariant if best is some(sorter) { sorter.is_true(alphabet) }
+
+    mapping = puzzle.mapping_of(alphabet.step_of(swap))
+    [near, far] = identity(puzzle.size).filter(at => mapping[at] != at) else continue
+    for turn in letters {
+      invariant if best is some(sorter) { sorter.is_true(alphabet) }
+
+      if not alphabet.is_one_way(turn, puzzle.size) { continue }
+      sorter = new_sorter(puzzle, alphabet, turn, swap, near, far)
+      if sorter.belt.ring_size > (best?.belt.ring_size else 0) { best = sorter }
+    }
+  }
+
+  best
+}
+
+// The swap exchanges the positions `near` and `far`.
+fn new_sorter(
+  puzzle: Puzzle,
+  alphabet: Alphabet,
+  turn: Run,
+  swap: Run,
+  near: Int,
+  far: Int,
+) -> Sorter {
+  proved require identical(alphabet.puzzle, puzzle)
+  proved require alphabet.is_letter(turn) and alphabet.is_letter(swap)
+  claim result.is_true(alphabet)
+
+  is_joined = not cycle_from(puzzle.mapping_of(alphabet.step_of(turn)), near).has(far)
+  beat = sequence_of(puzzle, alphabet, if is_joined { [turn, swap][..] } else { [turn][..] })
+  positions = cycle_from(beat.effect, near)
+  belt = new_belt(positions.size, positions.find(far) else panic("the arm is on one cycle"))
+
+  var places = List<Place?>.filled(puzzle.size, none)
+  for phase, position in positions {
+    places[position] = Place { cycle: on_belt, phase, circle: positions.size / belt.ring_size }
+  }
+
+  for start in 0..puzzle.size {
+    if places[start] is not none { continue }
+    wheel = cycle_from(beat.effect, start)
+    for phase, position in wheel {
+      places[position] = Place { cycle: start, phase, circle: wheel.size }
+    }
+  }
+
+  Sorter {
+    beat,
+    swap: sequence_of(puzzle, alphabet, [swap]),
+    turn_cost: Int(alphabet.cost_of(turn)),
+    swap_cost: Int(alphabet.cost_of(swap)),
+    is_joined,
+    belt,
+    places: places.map(place => place else panic("every position is on a cycle")),
+  }
+}
+
+fn sequence_of(puzzle: Puzzle, alphabet: Alphabet, letters: [Run]) -> Sequence {
+  proved require identical(alphabet.puzzle, puzzle) and alphabet.are_letters(letters)
+  claim result.is_true(alphabet)
+
+  var sequence = Sequence { word: Word {}, effect: identity(puzzle.size) }
+  for letter in letters {
+    alphabet.push(edit sequence.word, letter)
+    follow(edit sequence.effect, puzzle.mapping_of(alphabet.step_of(letter)))
+  }
+
+  sequence
+}
+
+// The positions that the item at `start` goes through.
+fn cycle_from(mapping: [Int], start: Int) -> List<Int> {
+  var cycle: List<Int> = [start], position = mapping[start]
+  while position != start {
+    cycle.push(position)
+    position = mapping[position]
+  }
+
+  cycle
+}
+
+fn new_belt(size: Size, gap: Size) -> Belt {
+  ring_size = size / size.gcd(gap)
+  slots = List.filled_by(size, rank => (rank / ring_size + rank % ring_size * gap) % size)
+  Belt { gap, ring_size, slots, rank_of: inverted(slots) }
+}
+
+// A plan of at most `limit` moves that sends each item where `wishes` says, or anywhere if that's
+// none. The belt can stop at any offset that suits the wheels, and each is a different job of
+// sorting. This takes the cheapest of the first `offsets` of them that are within the limit.
+pub fn Sorter.plan(self, wishes: [Int?], limit: Length, offsets: Size) -> Plan? {
+  proved require are_wishes(wishes, @places.size)
+  claim never panics
+  claim terminates
+
+  (first, stride) = try @timing(wishes, limit)
+  lap = common_circle(stride, @belt.slots.size, limit)
+  var best: Plan? = none, best_cost: i128? = none, left = offsets
+  for least in first..min(first + lap, limit + 1) by stride {
+    if left == 0 or (best_cost is some(known) and i128(least) * @turn_cost >= known) { break }
+
+    distances = try @belt.distances(@goals(wishes, least))
+    (pauses, busy) = @belt.sort(distances, limit) else continue
+    turns = if busy <= least { least } else { busy + (least - busy).floor_mod(lap) }
+
+    // If there's a swap in every beat, then making one more leaves that one out.
+    swaps = if @is_joined { turns - pauses.size } else { pauses.size }
+    if turns + swaps > limit { continue }
+    left -= 1
+    cost = i128(turns) * @turn_cost + i128(swaps) * @swap_cost
+    if best_cost is some(known) and known <= cost { continue }
+    (best, best_cost) = (Plan { pauses, last_pause: turns - busy }, cost)
+  }
+
+  best
+}
+
+// The fewest beats after which only swaps are left to do, and how many more it takes until that's
+// so again.
+fn Sorter.timing(self, wishes: [Int?], limit: Length) -> (Length, Stride)? {
+  proved require are_wishes(wishes, @places.size)
+
+  var first: Length = 0, stride: Stride = 1
+  for from, wish in wishes {
+    (start, end) = (@places[from], @places[wish else continue])
+    if start.cycle != end.cycle { return none }
+
+    // Whole strides keep the earlier wishes.
+    next_stride = common_circle(stride, start.circle, limit)
+    last = min(first + next_stride - 1, limit)
+    while (start.phase + first - end.phase) % start.circle != 0 {
+      if first + stride > last { return none }
+      first += stride
+    }
+
+    stride = next_stride
+  }
+
+  (first, stride)
+}
+
+type Stride = Int where 0 < it <= (1 << 32) + 1
+
+// How many beats it takes both circles to come around. All that are over the limit are alike, and
+// count as one more than it.
+fn common_circle(first: Stride, second: Size, limit: Length) -> Stride {
+  proved require second > 0
+
+  Int(min(i128(first / first.gcd(second)) * second, limit + 1))
+}
+
+// For each slot by its rank, the rank of the slot that its item has to be in after these beats.
+fn Sorter.goals(self, wishes: [Int?], beats: Length) -> List<Int?> {
+  proved require are_wishes(wishes, @places.size)
+  claim are_wishes(result, @belt.slots.size)
+
+  var goals = List<Int?>.filled(@belt.slots.size, none)
+  for from, wish in wishes {
+    (start, end) = (@places[from], @places[wish else continue])
+    if start.cycle != on_belt { continue }
+    goals[@belt.rank_at(start.phase, 0)] = @belt.rank_at(end.phase, beats)
+  }
+
+  goals
+}
+
+// The rank of the slot that's at this phase after these beats.
+fn Belt.rank_at(self, phase: Size, beats: Length) -> Int {
+  @rank_of[(phase - beats).floor_mod(@slots.size)]
+}
+
+// How far the item in each slot has to go along its ring, or back if that's negative. Items with no
+// goal fill the other slots in order, and it returns none if those run out.
+fn Belt.distances(self, goals: [Int?]) -> List<Int>? {
+  proved require are_wishes(goals, @slots.size)
+  claim if result is some(distances) { @can_sort(distances) }
+
+  var is_taken = List.filled(@slots.size, false)
+  for goal in goals { is_taken[goal else continue] = true }
+  var free = identity(@slots.size).filter(rank => not is_taken[rank]).reversed()
+
+  // At first every item goes forward, so those whose goals are behind them cross the ring's end.
+  var ahead = List.filled(@slots.size, 0), crossings = List.filled(@slots.size, 0)
+  for rank, wish in goals {
+    goal = wish else try free.pop()
+    ahead[@slots[rank]] = (goal - rank).floor_mod(@ring_size)
+    if goal < rank { crossings[rank / @ring_size] += 1 }
+  }
+
+  // Swaps take as many items back across it as forward, so that many of the farthest go back.
+  var distances = copy ahead
+  for slot in reverse identity(@slots.size).sorted_by(slot => ahead[slot]) {
+    ring = @rank_of[slot] / @ring_size
+    if crossings[ring] == 0 { continue }
+    crossings[ring] -= 1
+    distances[slot] = ahead[slot] - @ring_size
+  }
+
+  distances
+}
+
+// Swaps the two items at the arm whenever one has to pass the other, until a whole lap needs no
+// swap. Returns the beats before each swap and their sum, unless that's over the limit.
+fn Belt.sort(self, take start: List<Int>, limit: Length) -> (List<Int>, Length)? {
+  proved require @can_sort(start)
+
+  var distances = start, pauses = List<Int>(), busy: Length = 0, beats = 0, near = 0, far = @gap
+  while beats <= busy + @slots.size {
+    decreases limit + @slots.size - beats
+
+    if distances[near] > distances[far] + 1 {
+      if beats > limit { return none }
+      (distances[near], distances[far]) = (distances[far] + 1, distances[near] - 1)
+      pauses.push(beats - busy)
+      busy = beats
+    }
+
+    beats += 1
+    near = (if near == 0 { @slots.size } else { near }) - 1
+    far = (if far == 0 { @slots.size } else { far }) - 1
+  }
+
+  (pauses, busy)
+}
+
+spec fn Belt.can_sort(self, distances: [Int]) -> Bool {
+  distances.size == @slots.size and every distance in distances { distance < @ring_size }
+}
+
+// Whether there's a wish for each position, and each names one if anything.
+pub spec fn are_wishes(wishes: [Int?], size: Int) -> Bool {
+  wishes.size == size and every wish in wishes { 0 <= (wish else 0) < size }
+}
+
+// Whether the beat and the swap are what they say, and it knows every position.
+pub spec fn Sorter.is_true(self, alphabet: Alphabet) -> Bool {
+  @beat.is_true(alphabet) and @swap.is_true(alphabet) and @places.size == alphabet.puzzle.size
+}
