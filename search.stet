@@ -4,6 +4,7 @@
 import random
 import ./mapping { cycles_of, follow, identity, inverted, period }
 import ./puzzle { Puzzle }
+import ./sorter { Sorter, find_sorter }
 import ./tables { Sequence, Table, Tables }
 import ./tricks { Tricks }
 import ./word { Alphabet, Run, Word }
@@ -21,6 +22,10 @@ const highest_limit = 2_000_000_000
 const products_per_entry = 8
 const longest_walk = 24
 
+// How many of the sorter's plans are compared for one entry. Comparing them all would take longer
+// than the rounds that go on to improve it.
+const plans_per_entry = 8
+
 // A single turn, with where it sends the item at each position, and the best word that's known to
 // undo it.
 type Letter { run: Run, mapping: List<Int>, undoing: Sequence? }
@@ -34,10 +39,13 @@ pub type Search {
   pub readonly max_entry_moves: Int,
   ceilings: List<i128?>,
   tricks: Tricks,
+  sorter: Sorter?,
+  has_tried_sorting: Bool,
 }
   claim @size == @alphabet.puzzle.size
     and @reach <= @max_entry_moves
     and @tricks.are_true(@alphabet)
+  claim if @sorter is some(sorter) { sorter.is_true(@alphabet) }
   claim every letter in @letters {
     @alphabet.is_letter(letter.run) and letter.mapping == @alphabet.change(letter.run)
   }
@@ -62,6 +70,8 @@ pub fn Search.new(puzzle: Puzzle, limit: Int, seed: Int) -> Search {
     max_entry_moves,
     ceilings: [],
     tricks: Tricks.new(puzzle),
+    sorter: find_sorter(puzzle, alphabet),
+    has_tried_sorting: false,
   }
 }
 
@@ -98,7 +108,53 @@ pub fn Search.run_round(edit self, edit tables: Tables) {
     }
   }
 
+  if not @has_tried_sorting { @try_sorting(edit tables) }
+  @has_tried_sorting = true
   @reach += min(@reach / 4 + 1, @max_entry_moves - @reach)
+}
+
+// Fills each missing entry that can be sorted by hand, since the random tries can miss those of a
+// geared carousel for good. This leaves nothing to chance, so once is enough.
+fn Search.try_sorting(self, edit tables: Tables) {
+  proved require @can_build_on(tables)
+  claim tables.improves_on(old tables) and @can_build_on(tables)
+
+  var wishes = List<Int?>.filled(@size, none)
+  for level in 0..tables.list.size {
+    invariant tables.improves_on(old tables) and @can_build_on(tables)
+
+    base = tables.list[level].base
+    for source in copy tables.list[level].sources {
+      if tables.list[level].entries[source] is not none { continue }
+      wishes[source] = base
+      if @by_hand(wishes, @max_entry_moves, plans_per_entry) is some(sorting) {
+        _ = tables.offer(sorting)
+      }
+
+      wishes[source] = none
+    }
+
+    wishes[base] = base
+  }
+}
+
+// Spells out the sorter's plan, if it has one.
+fn Search.by_hand(self, wishes: [Int?], limit: Int, plans: Size) -> Sequence? {
+  require wishes.size == @size and wishes.all(wish => 0 <= (wish else 0) < @size)
+  claim if result is some(sorting) { sorting.is_true(@alphabet) and sorting.word.length <= limit }
+
+  sorter = try @sorter
+  plan = try sorter.plan(wishes, limit, plans)
+  var sorting = @nothing()
+  for pause in plan.pauses {
+    @extend(edit sorting, @repeat(sorter.beat, pause))
+    @extend(edit sorting, sorter.swap)
+  }
+
+  @extend(edit sorting, @repeat(sorter.beat, plan.last_pause))
+
+  // That the plan keeps to the limit is checked here, and not proved.
+  if sorting.word.length <= limit { sorting } else { none }
 }
 
 // Tries each move by itself, since among many moves the random words can miss one that's needed.

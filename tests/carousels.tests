@@ -78,6 +78,13 @@ test "a carousel is built if sorting by hand takes under half the limit" (seed: 
   expect solver.is_complete()
 }
 
+// Reversing these cups takes 9,537 moves by hand, and the random search alone gives up.
+test "a large carousel is built under a tight limit" {
+  var solver = Solver.start(geared([66, 7, 11, 16]), Options { max_entry_moves: 20_000 })
+  solver.complete()
+  expect solver.is_complete()
+}
+
 test "a carousel of 52 cups with wheels of 7, 9 and 11 is built" {
   set_time_limit(60s)
   solver = Solver.new(geared([52, 7, 9, 11]))
