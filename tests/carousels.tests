@@ -45,6 +45,16 @@ fn by_hand(rings: [Int], gap: Int, order: [Int], turns: Int) -> Int {
 
 fn backward(cups: Size) -> List<Int> { List.filled_by(cups, at => cups - 1 - at) }
 
+// Sends each cup to its place in `order`, and leaves the wheels as they were.
+fn sorting(order: [Int], size: Size) -> Permutation {
+  destinations = List.filled_by(size, at => order.get(at) else at)
+  Permutation.from_destinations(destinations) catch e { panic("{e}") }
+}
+
+fn cost_of_reversing(solver: Solver, cups: Size) -> i128 {
+  cost_of(solver, sorting(backward(cups), solver.puzzle().size))
+}
+
 test "the model takes as many moves as a person does" {
   (rings, gap, moves): (List<Int>, Int, Int) = each(
     ([52, 7, 9, 11], 1, 37_362),
@@ -85,24 +95,31 @@ test "a large carousel is built under a tight limit" {
   expect solver.is_complete()
 }
 
-test "a carousel of 52 cups with wheels of 7, 9 and 11 is built" {
+test "a carousel of 52 cups with wheels of 7, 9 and 11 is built, and reversed cheaply" {
   set_time_limit(60s)
   solver = Solver.new(geared([52, 7, 9, 11]))
 
   // This is 52! times 693.
   expect solver.arrangement_count().decimal()
     == "55896115393464107850160821341487810513875627270532111532032000000000000"
+  expect cost_of_reversing(solver, 52) <= 75_000
   _ = cost_of(solver, cycles(79, [[52, 53, 54, 55, 56, 57, 58]]))
   expect solver.solve(cycles(79, [[52, 53]])) == :unreachable
 }
 
-test "a carousel of 52 cups with wheels of 5, 7 and 9 is built, whatever the seed" {
+test "a carousel of 52 cups with wheels of 5, 7 and 9 is reversed cheaply, whatever the seed" {
   set_time_limit(60s)
-  expect Solver.new(geared([52, 5, 7, 9]), Options { seed: each(0..4) }).is_complete()
+  solver = Solver.new(geared([52, 5, 7, 9]), Options { seed: each(0..4) })
+  expect cost_of_reversing(solver, 52) <= 36_000
+}
+
+test "smaller carousels are reversed cheaply" {
+  expect cost_of_reversing(Solver.new(geared([20, 7, 9, 11])), 20) <= 29_000
+  expect cost_of_reversing(Solver.new(geared([30, 5, 7, 9])), 30) <= 3400
 }
 
 // The last card never moves.
-test "a one-way shuffle of 100 cards with a swap is built" {
+test "a one-way shuffle of 100 cards with a swap is built, and reversed cheaply" {
   set_time_limit(60s)
-  expect Solver.new(geared([73, 15, 9, 2, 1], 44)).is_complete()
+  expect cost_of_reversing(Solver.new(geared([73, 15, 9, 2, 1], 44)), 73) <= 18_000
 }
