@@ -1,6 +1,6 @@
 // One-way carousels with geared wheels, and other shuffles with a swap.
 import random
-import rearrange { Move, Options, Permutation, Puzzle, Solver }
+import rearrange { Move, Options, Permutation, Puzzle, Solver, Step }
 import ./samples { cycles, gears, puzzle_of, renumbered, shuffled }
 
 // The cups come first in `rings`. The arm swaps position 0 with position `gap`.
@@ -86,6 +86,21 @@ test "a carousel is built if sorting by hand takes under half the limit" (seed: 
   var solver = Solver.start(game, Options { seed, max_entry_moves: 2 * longest + 1, openings: 20 })
   solver.complete()
   expect solver.is_complete()
+}
+
+test "a far target costs no more than twice what it does by hand" (seed: Int) {
+  var rng = random.new(seed)
+  rings = random_rings(edit rng)
+  gaps = List.filled_by(rings[0], at => at).filter(gap => gap.gcd(rings[0]) == 1)
+  gap = gaps[rng.below(gaps.size)]
+  (game, numbering) = (geared(rings, gap), shuffled(rings.sum(), edit rng))
+  var solver = Solver.start(renumbered(game, numbering), Options { seed, openings: 20 })
+  solver.complete()
+
+  (order, turns) = (shuffled(rings[0], edit rng).destinations, rng.below(1000))
+  target = sorting(order, game.size).then(game.effect_of(List.filled(turns, Step { move: 0 })))
+  cost = cost_of(solver, numbering.inverse().then(target).then(numbering))
+  expect cost <= 2 * by_hand(rings, gap, order, turns)
 }
 
 // Reversing these cups takes 9,537 moves by hand, and the random search alone gives up.
