@@ -23,6 +23,7 @@ None.
 - Building gives up after 20 rounds in a row that try sequences as long as `max_entry_moves`, and find no missing entry.
 - Except on the way back, a move that's repeated always goes around its circle the cheaper way, if that circle is within `max_entry_moves`. So a tight limit can make building give up where a dear reverse move would have fitted.
 - A sequence that's shorter than an entry, and costs the same, doesn't replace it.
+- If the moves include a one-way turn and a single swap, a target that the tables solve is also sorted by hand with those two, and the cheaper answer is given. A turn counts as one-way too if undoing it costs more than a turn for each position.
 - Improving the tables may make one answer dearer, though `cost_bound()` never rises.
 - Giving up doesn't show that no entry exists, since the search is random.
 - While the tables are incomplete, what they can't solve yet is undecided, even if it will turn out to be unreachable. A request by labels that runs out of work before any fit is known is too hard, whether or not they're complete.

@@ -3,8 +3,9 @@
 // decide which to keep.
 import random
 import ./mapping { cycles_of, follow, identity, inverted, period }
+import ./permutation { Permutation }
 import ./puzzle { Puzzle }
-import ./sorter { Sorter, find_sorter }
+import ./sorter { Length, Sorter, find_sorter }
 import ./tables { Sequence, Table, Tables }
 import ./tricks { Tricks }
 import ./word { Alphabet, Run, Word }
@@ -138,8 +139,20 @@ fn Search.try_sorting(self, edit tables: Tables) {
   }
 }
 
+// Returns the word, or else the moves that sort the items by hand, if those cost less.
+pub fn Search.cheaper_of(self, take word: Word, target: Permutation) -> Word {
+  proved require @alphabet.is_true(word) and @alphabet.effect_of(word.runs) == target.destinations
+  claim @alphabet.is_true(result) and @alphabet.effect_of(result.runs) == target.destinations
+  claim result.cost <= (old word).cost
+
+  limit = min(max(word.length, @max_entry_moves), highest_limit)
+  sorting = @by_hand(target.destinations.map(to => some(to)), limit, @size) else return word
+  is_better = sorting.effect == target.destinations and sorting.word.cost < word.cost
+  if is_better { sorting.word } else { word }
+}
+
 // Spells out the sorter's plan, if it has one.
-fn Search.by_hand(self, wishes: [Int?], limit: Int, plans: Size) -> Sequence? {
+fn Search.by_hand(self, wishes: [Int?], limit: Length, plans: Size) -> Sequence? {
   require wishes.size == @size and wishes.all(wish => 0 <= (wish else 0) < @size)
   claim if result is some(sorting) { sorting.is_true(@alphabet) and sorting.word.length <= limit }
 

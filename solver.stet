@@ -196,7 +196,7 @@ pub fn Solver.solve(self, target: Permutation) -> Answer fails WrongSize {
 
   word =
     look_up(@tables, @search.alphabet, @openings, target, proof_only(@group)) else return :undecided
-  direct = without_detours(@puzzle(), @search.alphabet, word)
+  direct = without_detours(@puzzle(), @search.alphabet, @search.cheaper_of(word, target))
   proof true_sequence_is_what_its_steps_do(
     Sequence { word: direct, effect: target.destinations },
     @search.alphabet,
@@ -313,7 +313,8 @@ fn Solver.solve_request(self, request: Request) -> LabelAnswer {
 
   word =
     look_up(@tables, @search.alphabet, @openings, target, proof_only(@group)) else return :undecided
-  direct = without_repeats(@puzzle(), @search.alphabet, request.start, word)
+  cheaper = @search.cheaper_of(word, target)
+  direct = without_repeats(@puzzle(), @search.alphabet, request.start, cheaper)
   var steps = @search.alphabet.steps(direct)
   spec whole = steps
   proof runs_are_their_letters(@search.alphabet, direct.runs)
