@@ -158,7 +158,7 @@ fn Search.by_hand(self, wishes: [Int?], limit: Length, plans: Size) -> Sequence?
 
   sorter = try @sorter
   plan = try sorter.plan(wishes, limit, plans)
-  var sorting = @nothing()
+  var sorting = @repeat(sorter.turn, plan.turns)
   for pause in plan.pauses {
     @extend(edit sorting, @repeat(sorter.beat, pause))
     @extend(edit sorting, sorter.swap)

@@ -13,6 +13,8 @@ import ./word { Alphabet, Run, Word }
 // The most moves that a plan may have.
 pub type Length = Int where 0 <= it <= 1 << 32
 
+type Cost = Int where it >= 0
+
 // A position is `phase` beats on from the first of its cycle. After `circle` beats, an item is back
 // where it was, or where the arm can take it back.
 type Place { cycle: Int, phase: Size, circle: Size } where circle > 0
@@ -25,18 +27,23 @@ type Belt { gap: Size, ring_size: Size, slots: List<Int>, rank_of: List<Int> }
     and has_size(slots, slots.size)
     and has_size(rank_of, slots.size)
 
+// `lap` turns without a swap leave the belt's items where they were, and any sort takes under
+// `longest_sort` beats.
 pub type Sorter {
+  pub readonly turn: Sequence,
   pub readonly beat: Sequence,
   pub readonly swap: Sequence,
-  turn_cost: Int,
-  swap_cost: Int,
+  turn_cost: Cost,
+  swap_cost: Cost,
   is_joined: Bool,
   belt: Belt,
   places: List<Place>,
-}
+  lap: Size,
+  longest_sort: Size,
+} where lap > 0
 
-// Make each of `pauses` beats and a swap, and then `last_pause` beats.
-pub data Plan { pauses: List<Int>, last_pause: Int }
+// Make `turns` turns, then each of `pauses` beats and a swap, and then `last_pause` beats.
+pub data Plan { turns: Int, pauses: List<Int>, last_pause: Int }
 
 // The belt's number among the cycles. The others go by one of their positions.
 const on_belt = -1
@@ -78,7 +85,9 @@ fn new_sorter(
   proved require alphabet.is_letter(turn) and alphabet.is_letter(swap)
   claim result.is_true(alphabet)
 
-  is_joined = not cycle_from(puzzle.mapping_of(alphabet.step_of(turn)), near).has(far)
+  turning = sequence_of(puzzle, alphabet, [turn])
+  (near_cycle, far_cycle) = (cycle_from(turning.effect, near), cycle_from(turning.effect, far))
+  is_joined = not near_cycle.has(far)
   beat = sequence_of(puzzle, alphabet, if is_joined { [turn, swap][..] } else { [turn][..] })
   positions = cycle_from(beat.effect, near)
   belt = new_belt(positions.size, positions.find(far) else panic("the arm is on one cycle"))
@@ -97,6 +106,7 @@ fn new_sorter(
   }
 
   Sorter {
+    turn: turning,
     beat,
     swap: sequence_of(puzzle, alphabet, [swap]),
     turn_cost: Int(alphabet.cost_of(turn)),
@@ -104,6 +114,8 @@ fn new_sorter(
     is_joined,
     belt,
     places: places.map(place => place else panic("every position is on a cycle")),
+    lap: near_cycle.size / near_cycle.size.gcd(far_cycle.size) * far_cycle.size,
+    longest_sort: positions.size * positions.size,
   }
 }
 
@@ -146,25 +158,34 @@ pub fn Sorter.plan(self, wishes: [Int?], limit: Length, offsets: Size) -> Plan? 
   claim terminates
 
   (first, stride) = try @timing(wishes, limit)
-  lap = common_circle(stride, @belt.slots.size, limit)
-  var best: Plan? = none, best_cost: i128? = none, left = offsets
-  for least in first..min(first + lap, limit + 1) by stride {
-    if left == 0 or (best_cost is some(known) and i128(least) * @turn_cost >= known) { break }
+  circle = common_circle(stride, @belt.slots.size, limit)
+  var best: Plan? = none, best_price: (i128, Int)? = none, left = offsets
+  for least in first..=min(first + circle, limit) by stride {
+    if left == 0 or (best_price is some((cost, _)) and i128(least) * @turn_cost > cost) { break }
 
-    distances = try @belt.distances(@goals(wishes, least))
+    // A long wait for the wheels is made of plain turns, since a beat may have a swap in it.
+    spare = max(least - @longest_sort, 0)
+    turns = spare - spare % @lap
+    offset = least - turns
+    distances = try @belt.distances(@goals(wishes, offset))
     (pauses, busy) = @belt.sort(distances, limit) else continue
-    turns = if busy <= least { least } else { busy + (least - busy).floor_mod(lap) }
+    beats = if busy <= offset { offset } else { busy + (offset - busy).floor_mod(circle) }
 
     // If there's a swap in every beat, then making one more leaves that one out.
-    swaps = if @is_joined { turns - pauses.size } else { pauses.size }
-    if turns + swaps > limit { continue }
+    swaps = if @is_joined { beats - pauses.size } else { pauses.size }
+    if turns + beats + swaps > limit { continue }
     left -= 1
-    cost = i128(turns) * @turn_cost + i128(swaps) * @swap_cost
-    if best_cost is some(known) and known <= cost { continue }
-    (best, best_cost) = (Plan { pauses, last_pause: turns - busy }, cost)
+    price = @price(turns + beats, swaps)
+    if best_price is some(known) and known <= price { continue }
+    (best, best_price) = (Plan { turns, pauses, last_pause: beats - busy }, price)
   }
 
   best
+}
+
+// What these cost, and how many moves they are.
+fn Sorter.price(self, turns: Int, swaps: Int) -> (i128, Int) {
+  (i128(turns) * @turn_cost + i128(swaps) * @swap_cost, turns + swaps)
 }
 
 // The fewest beats after which only swaps are left to do, and how many more it takes until that's
@@ -284,7 +305,10 @@ pub spec fn are_wishes(wishes: [Int?], size: Int) -> Bool {
   wishes.size == size and every wish in wishes { 0 <= (wish else 0) < size }
 }
 
-// Whether the beat and the swap are what they say, and it knows every position.
+// Whether its sequences are what they say, and it knows every position.
 pub spec fn Sorter.is_true(self, alphabet: Alphabet) -> Bool {
-  @beat.is_true(alphabet) and @swap.is_true(alphabet) and @places.size == alphabet.puzzle.size
+  @turn.is_true(alphabet)
+    and @beat.is_true(alphabet)
+    and @swap.is_true(alphabet)
+    and @places.size == alphabet.puzzle.size
 }

@@ -16,6 +16,7 @@ fn with_arm(turn: Permutation, near: Int, far: Int) -> Puzzle {
 // Where the plan sends each item.
 fn Sorter.outcome(self, plan: Plan) -> List<Int> {
   var mapping = identity(@places.size)
+  for _ in 0..plan.turns { follow(edit mapping, @turn.effect) }
   for at, pause in plan.pauses + [plan.last_pause] {
     if at > 0 { follow(edit mapping, @swap.effect) }
     for _ in 0..pause { follow(edit mapping, @beat.effect) }
@@ -54,8 +55,17 @@ test "there's a plan for just the targets that any shuffle and swap can reach" (
 test "a plan is held to the limit" {
   sorter = sorter_for(with_arm(gears([3, 7]), 0, 1)) else panic("it's a carousel")
   wishes = gears([3, 7]).sources.map(to => if to < 3 { none } else { some(to) })
-  expect sorter.plan(wishes, 6, 3) == Plan { pauses: [], last_pause: 6 }
+  expect sorter.plan(wishes, 6, 3) == Plan { turns: 0, pauses: [], last_pause: 6 }
   expect sorter.plan(wishes, 5, 3) is none
+}
+
+test "an arm between two rings rests while the wheels come around" {
+  turn = gears([2, 3, 5, 7, 11, 13])
+  sorter = sorter_for(with_arm(turn, 0, 2)) else panic("it's a carousel")
+  target = each(turn.inverse(), cycles(41, [[0, 1]]))
+  plan = sorter.plan(target.destinations.map(to => some(to)), 100_000, 8) else panic("it fits")
+  expect sorter.outcome(plan) == target.destinations
+  expect plan.pauses.sum() + plan.last_pause <= 5 * 5 + 2 * 3
 }
 
 test "it takes a one-way move and a single swap, and the two that can sort the most" {
