@@ -9,6 +9,9 @@ import ./word { Alphabet }
 // How much of its say an opening keeps, each time that a position which it disturbs is chosen.
 const fading = 0.1
 
+// An arm is small if its tracks have at least this many positions for each one that it touches.
+const cups_per_arm = 4
+
 // The deep tables are cheap if short sequences still leave the earlier positions alone. So the next
 // position is always the one that gets least in the way of the openings that are still of use.
 //
@@ -48,21 +51,27 @@ pub fn choose_order(puzzle: Puzzle, alphabet: Alphabet, openings: [Sequence]) ->
   }
 }
 
-// Whether each position is on a wheel, which is a track that only one move turns, and only one way.
+// Whether each position is on a carousel's wheel, which is a track that only a one-way move turns.
+// If the other moves are more than a small arm, it's too hard to turn a wheel and restore the rest,
+// so nothing counts as one.
 fn find_wheels(puzzle: Puzzle, alphabet: Alphabet) -> List<Bool> {
   proved require identical(alphabet.puzzle, puzzle)
 
-  track_of = tracks(puzzle)
-  var axes_on = List.filled(puzzle.size, Set<Int>()), is_driven = List.filled(puzzle.size, false)
+  var axes_at = List.filled(puzzle.size, Set<Int>()), is_driven = List.filled(puzzle.size, false)
   for letter in alphabet.letters() {
     for from, to in puzzle.mapping_of(alphabet.step_of(letter)) {
       if from == to { continue }
-      axes_on[track_of[from]].add(letter.axis)
-      if alphabet.is_one_way(letter, puzzle.size) { is_driven[track_of[from]] = true }
+      axes_at[from].add(letter.axis)
+      if alphabet.is_one_way(letter, puzzle.size) { is_driven[from] = true }
     }
   }
 
-  track_of.map(track => is_driven[track] and axes_on[track].size == 1)
+  track_of = tracks(puzzle)
+  moving = identity(puzzle.size).filter(at => axes_at[at].size > 0)
+  arm = moving.filter(at => axes_at[at].size > 1 or not is_driven[at])
+  arm_tracks = Set.of(arm.map(at => track_of[at]))
+  is_small = cups_per_arm * arm.size <= moving.count(at => arm_tracks.has(track_of[at]))
+  List.filled_by(puzzle.size, at => is_small and is_driven[at] and not arm_tracks.has(track_of[at]))
 }
 
 // An order in which a search for this request seldom has to go far back. The positions with the

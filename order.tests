@@ -26,14 +26,18 @@ test "a row with swaps between neighbors is put right from its ends" {
   }
 }
 
-test "wheels are put right last, unless it pays to turn them back" {
-  (reverse_cost, are_last) = each<(Int?, Bool)>((none, true), (some(1000), true), (some(2), false))
+fn are_wheels_last(reverse_cost: Int?, arm: List<Int>) -> Bool {
   order = order_for(puzzle_of([
-    Move { name: "turn", effect: gears([3, 4, 10]), reverse_cost },
-    Move { name: "swap", effect: cycles(17, [[7, 8]]) },
+    Move { name: "turn", effect: gears([3, 4, 12]), reverse_cost },
+    Move { name: "arm", effect: cycles(19, [arm]) },
   ]))
 
-  expect order[10..].all(position => position < 7) == are_last
+  order[12..].all(position => position < 7)
+}
+
+test "wheels are put right last, unless it pays to turn them back or the arm is large" {
+  expect are_wheels_last(none, [7, 8]) and are_wheels_last(1000, [7, 8, 9])
+  expect not are_wheels_last(2, [7, 8]) and not are_wheels_last(none, [7, 8, 9, 10])
 }
 
 test "a search's order has each position once, and those that never move last" (seed: Int) {

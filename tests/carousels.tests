@@ -133,6 +133,13 @@ test "smaller carousels are reversed cheaply" {
   expect cost_of_reversing(Solver.new(geared([30, 5, 7, 9])), 30) <= 3400
 }
 
+test "a geared carousel is built, and solved cheaply, with an arm that's no single swap" {
+  set_time_limit(60s)
+  turn = Move { name: "turn", effect: gears([31, 5, 7, 9]) }
+  solver = Solver.new(puzzle_of([turn, Move { name: "arm", effect: cycles(52, [[0, 1, 2, 3]]) }]))
+  expect cost_of_reversing(solver, 31) <= 5000
+}
+
 // The last card never moves.
 test "a one-way shuffle of 100 cards with a swap is built, and reversed cheaply" {
   set_time_limit(60s)
