@@ -1,0 +1,48 @@
+// Cubes that are given by all of their colors, with any of their turns.
+import random
+import rearrange { LabelAnswer, Move, Permutation, Puzzle, Solver, Step }
+import ../bench/puzzles { colors, cube }
+import ./samples { cycles, puzzle_of, two_way }
+
+// Each turn is some of the benchmark's moves, made together.
+fn cube_with(width: Int, turns: [List<Int>]) -> Puzzle {
+  moves = cube(width).moves
+  puzzle_of(turns.map(numbers => {
+    var effect = Permutation.identity(6 * width * width)
+    for number in numbers { effect = effect.then(moves[number].effect) }
+    two_way("{numbers}", effect)
+  }))
+}
+
+fn scramble(game: Puzzle, edit rng: random.Rng) -> Permutation {
+  game.effect_of(List.filled_by(200 + rng.below(2), _ => Step { move: rng.below(game.moves.size) }))
+}
+
+// Asks for the wanted colors, and checks the moves if there are any.
+fn answer_for(solver: Solver, start: [Int], wanted: [Int]) -> LabelAnswer {
+  answer = solver.solve_labels(start, wanted.map(color => some(color)))
+  if answer is :solved(fit) {
+    expect solver.puzzle().effect_of(fit.steps).apply(start) == wanted
+  }
+
+  answer
+}
+
+test "a twisted corner is unreachable, with other turns than one for each layer" {
+  set_time_limit(120s)
+  (width, turns): (Int, List<List<Int>>) = each(
+    (5, [[0], [1], [2], [3], [4], [5], [6], [7], [8], [9]]),
+    (5, [[0], [3], [4], [7], [8], [11], [2, 3], [6, 7], [10, 11]]),
+    (5, [[0], [2], [4], [5], [6], [7], [9]]),
+    (4, [[0, 1], [2, 3], [7], [10, 11]]),
+  )
+
+  game = cube_with(width, turns)
+  var solver = Solver.start(game), rng = random.new(1)
+  solver.complete()
+  (solved, twist) = (colors(width), cycles(game.size, [[0, 1, 2]]))
+  scrambled = scramble(game, edit rng).apply(solved)
+  expect answer_for(solver, twist.apply(solved), solved) == :unreachable
+  expect answer_for(solver, twist.apply(scrambled), solved) == :unreachable
+  expect answer_for(solver, scrambled, solved) is :solved(_)
+}
