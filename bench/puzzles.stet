@@ -2,8 +2,9 @@
 import random
 import rearrange { Move, Permutation, Puzzle }
 
-// A cube with `width` layers each way, any of which turns by a quarter. Every sticker is different.
-pub fn cube(width: Int) -> Puzzle {
+// A cube with `width` layers each way, any of which turns by a quarter, apart from a middle one
+// unless that's asked for. Every sticker is different.
+pub fn cube(width: Int, turns_middle: Bool = false) -> Puzzle {
   // A piece's coordinates go in steps of 2 from the center, and its stickers are 1 further out.
   layers = List.filled_by(width, at => 2 * at - (width - 1))
   var stickers = List<[Int; 3]>()
@@ -15,7 +16,7 @@ pub fn cube(width: Int) -> Puzzle {
 
   var moves = List<Move>()
   for axis in 0..3 {
-    for layer in layers.filter(layer => layer != 0) {
+    for layer in layers.filter(layer => layer != 0 or turns_middle) {
       destinations = stickers.map(sticker => {
         var turned = sticker
         (u, v) = ((axis + 1) % 3, (axis + 2) % 3)

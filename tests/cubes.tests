@@ -1,8 +1,8 @@
 // Cubes that are given by all of their colors, with any of their turns.
 import random
-import rearrange { LabelAnswer, Move, Permutation, Puzzle, Solver, Step }
+import rearrange { LabelAnswer, Move, Options, Permutation, Puzzle, Solver, Step }
 import ../bench/puzzles { colors, cube }
-import ./samples { cycles, puzzle_of, two_way }
+import ./samples { cycles, puzzle_of, renumbered, shuffled, two_way }
 
 // Each turn is some of the benchmark's moves, made together.
 fn cube_with(width: Int, turns: [List<Int>]) -> Puzzle {
@@ -45,4 +45,47 @@ test "a twisted corner is unreachable, with other turns than one for each layer"
   expect answer_for(solver, twist.apply(solved), solved) == :unreachable
   expect answer_for(solver, twist.apply(scrambled), solved) == :unreachable
   expect answer_for(solver, scrambled, solved) is :solved(_)
+}
+
+// A few turns, each of any layers on one axis, by a quarter or a half.
+fn random_turns(width: Int, edit rng: random.Rng) -> Puzzle {
+  layers = cube(width, turns_middle: true).moves.map(move => move.effect)
+  halves = [0.0, 0.0, 0.5][rng.below(3)]
+  puzzle_of(List.filled_by(2 + rng.below(5), number => {
+    var effect = Permutation.identity(6 * width * width)
+    for layer in rng.sample(layers[width * rng.below(3)..][..width], 1 + rng.below(width)) {
+      effect = effect.then(layer)
+    }
+
+    if rng.chance(halves) { effect = effect.then(effect) }
+    Move { name: "m{number}", effect, reverse_cost: if rng.chance(0.8) { some(1) } else { none } }
+  }))
+}
+
+test "a cube is solved or unreachable, whatever its turns and its numbering" {
+  set_time_limit(120s)
+  var rng = random.new(each(0..24))
+  width = [3, 4, 5, 5][rng.below(4)]
+  numbering = shuffled(6 * width * width, edit rng)
+  game = renumbered(random_turns(width, edit rng), numbering)
+  var solver = Solver.start(game, Options { openings: 20 })
+  solver.complete()
+
+  solved = numbering.apply(colors(width))
+  twisted = numbering.apply(cycles(game.size, [[0, 1, 2]]).apply(colors(width)))
+  expect answer_for(solver, scramble(game, edit rng).apply(solved), solved) is :solved(_)
+  expect answer_for(solver, scramble(game, edit rng).apply(twisted), solved) == :unreachable
+
+  // These may go either way: two stickers that could trade places have, or other turns were made.
+  var starts = List.filled_by(8, _ => {
+    var start = copy solved
+    sticker = rng.below(game.size)
+    start.swap(sticker, scramble(game, edit rng).destinations[sticker])
+    scramble(game, edit rng).apply(start)
+  })
+
+  starts.push(numbering.apply(scramble(cube(width), edit rng).apply(colors(width))))
+  for start in starts {
+    expect answer_for(solver, start, solved) is :solved(_) | :unreachable
+  }
 }
