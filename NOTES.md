@@ -16,6 +16,7 @@ None.
 10. An exact target is never too hard, and nor is a request whose labels all differ, with nothing open.
 11. If I make my steps and then the way back, every item is at the very position where it began, even among like items. Rules 2 and 6 hold of the way back too, so its cost is the sum of its steps' costs.
 12. A one-way carousel of up to 100 positions, with geared wheels and an arm that swaps neighbors, gets complete tables if sorting by hand takes under half the limit on an entry.
+13. A cube up to 5×5×5 that's given by all of its colors is solved or called unreachable, whichever of its turns I permit, and however I number the stickers.
 
 ## Other rules
 - A move of the wrong size or with a negative cost is refused, and so is a target of the wrong size.

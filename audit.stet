@@ -33,10 +33,11 @@ pub fn passes_audit(levels: [Level], size: Size) -> Bool {
   true
 }
 
-// What a search of the chain needs to know of each level.
+// What a search of the chain needs to know of it.
 pub spec fn can_search(levels: [Level], size: Int) -> Bool {
   opaque
-  every level in levels { is_well_shaped(level, size) and is_indexed(level, size) }
+  is_sound(levels, size)
+    and every level in levels { is_well_shaped(level, size) and is_indexed(level, size) }
 }
 
 spec fn is_sound(levels: [Level], size: Int) -> Bool {

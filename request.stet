@@ -84,6 +84,14 @@ pub fn Request.new<Label: Key + Copy + Shown>(
   }
 }
 
+// A request from the same start, for just the labels that these sources bring.
+pub fn Request.for_labels_of(self, sources: [Int]) -> Request {
+  proved require fits(sources, @start.size)
+  claim result.start == @start and result.wanted == sources.map(source => @start.get(source))
+
+  Request { start: @start, wanted: sources.map(source => some(@start[source])) }
+}
+
 // Whether the row fits once each position has the item that started at its source.
 pub fn Request.is_met_by(self, sources: [Int]) -> Bool {
   claim result == @is_fit(sources)

@@ -211,3 +211,47 @@ proof fn sound_chain_is_closed(levels: [Level], size: Int) {
 
   each_level_absorbs(levels, size, 0)
 }
+
+// The rest is what a search needs, which is that the levels from any depth on are closed too.
+
+pub proof fn covers_identity(levels: [Level], size: Int, depth: Int) {
+  require can_search(levels, size), 0 <= depth <= levels.size, size >= 0
+  claim covers(levels, depth, range_list(0, size))
+
+  each_level_absorbs(levels, size, depth)
+}
+
+pub proof fn covers_product(levels: [Level], size: Int, depth: Int, first: [Int], second: [Int]) {
+  require can_search(levels, size), 0 <= depth <= levels.size
+  require fits(first, size), covers(levels, depth, first)
+  require fits(second, size), covers(levels, depth, second)
+  claim covers(levels, depth, composed(first, second))
+
+  each_level_absorbs(levels, size, depth)
+  prove absorbs(levels, size, depth, second)
+}
+
+pub proof fn covers_through_coset(levels: [Level], size: Int, depth: Int, rest: [Int], at: Int) {
+  require can_search(levels, size), 0 <= depth < levels.size, 0 <= at < levels[depth].cosets.size
+  require fits(rest, size), covers(levels, depth + 1, rest)
+  claim covers(levels, depth, composed(rest, levels[depth].cosets[at].outward))
+
+  level = levels[depth]
+  each_level_absorbs(levels, size, depth)
+  each_level_absorbs(levels, size, depth + 1)
+  absorbs_own_generators(levels, size, depth)
+  prove every each_at in 0..level.cosets.size {
+    absorbs(levels, size, depth, level.cosets[each_at].outward)
+      and absorbs(levels, size, depth, level.cosets[each_at].homeward)
+  } by {
+    absorbs_coset(levels, size, depth, level, each_at)
+  }
+
+  if depth + 1 < levels.size {
+    absorbs_next_generators(levels, size, depth, level, levels[depth + 1])
+  }
+
+  absorbs_deeper(levels, size, depth, depth + 1, rest)
+  prove composed(range_list(0, size), rest) == rest
+  prove covers(levels, depth, rest)
+}

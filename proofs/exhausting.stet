@@ -110,3 +110,78 @@ proof fn all_cosets(levels: [Level], request: Request, depth: Int, sources: [Int
     prove has_no_fit_by(levels, request, depth, sources, coset_of(levels, depth, rest))
   }
 }
+
+proof fn leads_to_itself(levels: [Level], depth: Int, sources: [Int]) {
+  require can_search(levels, sources.size), 0 <= depth <= levels.size
+  claim leads_to(levels, depth, sources, sources)
+
+  covers_identity(levels, sources.size, depth)
+  prove is_shuffle(range_list(0, sources.size), sources.size)
+  prove composed(range_list(0, sources.size), sources) == sources
+}
+
+proof fn leads_through_coset(levels: [Level], depth: Int, sources: [Int], at: Int, later: [Int]) {
+  require 0 <= depth < levels.size, 0 <= at < levels[depth].cosets.size
+  require can_search(levels, sources.size), fits(sources, sources.size)
+  require leads_to(levels, depth + 1, composed(levels[depth].cosets[at].outward, sources), later)
+  claim leads_to(levels, depth, sources, later)
+
+  size = sources.size
+  coset = levels[depth].cosets[at]
+  prove is_well_shaped(levels[depth], size)
+  prove every from, to in coset.homeward { coset.outward[to] == from }
+  opposite_undoes(coset.homeward, size)
+  prove is_shuffle(coset.outward, size)
+  prove every rest: List<Int> {
+    if is_shuffle(rest, size)
+        and covers(levels, depth + 1, rest)
+        and composed(rest, composed(coset.outward, sources)) == later {
+      leads_to(levels, depth, sources, later)
+    }
+  } by {
+    covers_through_coset(levels, size, depth, rest, at)
+    composing_is_associative(rest, coset.outward, sources, size)
+    prove is_shuffle(composed(rest, coset.outward), size)
+  }
+}
+
+// Whatever made a fit of `sources` would make one of its twin, and so of the dead end.
+proof fn twin_has_no_fit(
+  levels: [Level],
+  request: Request,
+  same_labels: Request,
+  depth: Int,
+  dead_end: [Int],
+  twin: [Int],
+  sources: [Int],
+) {
+  spec size = request.start.size
+
+  require can_search(levels, size), 0 <= depth <= levels.size
+  require fits(dead_end, size), fits(sources, size), twin.size == size
+  require has_no_fit(levels, request, depth, dead_end), leads_to(levels, depth, dead_end, twin)
+  require same_labels.start == request.start, same_labels.is_fit(twin)
+  require same_labels.wanted == sources.map(source => request.start.get(source))
+
+  claim has_no_fit(levels, request, depth, sources)
+
+  prove every at in 0..size {
+    request.start.get(twin[at]) == request.start.get(sources[at])
+  }
+
+  prove every rest: List<Int>, link: List<Int> {
+    if is_shuffle(rest, size)
+        and covers(levels, depth, rest)
+        and is_shuffle(link, size)
+        and covers(levels, depth, link)
+        and composed(link, dead_end) == twin {
+      not request.is_fit(composed(rest, sources))
+    }
+  } by {
+    covers_product(levels, size, depth, rest, link)
+    composing_is_associative(rest, link, dead_end, size)
+    prove is_shuffle(composed(rest, link), size)
+    prove not request.is_fit(composed(composed(rest, link), dead_end))
+    prove not request.is_fit(composed(rest, twin))
+  }
+}

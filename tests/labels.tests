@@ -320,9 +320,14 @@ test "an opening that fits gives the cheapest answer, with no work allowed" {
 
 // Riffles keep each card opposite its partner. Every pair in the wanted row has both colors, and
 // two at the start don't, which counting the colors doesn't show.
-test "a deck of two colors is too hard when it's large, and unreachable when it's small" {
-  (cards, answer) = each((12, LabelAnswer.unreachable), (52, LabelAnswer.too_hard))
-  solver = completed(riffles(cards), Options { max_work: 2_000_000 })
+test "a deck of two colors is unreachable, or too hard with little work allowed" {
+  (cards, max_work, answer) = each(
+    (12, 2_000_000, LabelAnswer.unreachable),
+    (52, 2_000_000, LabelAnswer.unreachable),
+    (52, 20_000, LabelAnswer.too_hard),
+  )
+
+  solver = completed(riffles(cards), Options { max_work })
   wanted = "R".repeat(cards / 2) + "B".repeat(cards / 2)
   start = cycles(cards, [[0, cards - 2]]).apply(row(wanted))
   expect solver.solve_labels(start, pattern(wanted)) == answer
