@@ -6,7 +6,7 @@ import rearrange {
 import ../bench/puzzles { carousel, colors, cube }
 import ./samples {
   cheapest_costs, cheapest_fit, cycles, pattern, puzzle_of, random_rows, riffles, rotation, row,
-  shuffled, small_puzzle,
+  shuffled, small_puzzle, two_way,
 }
 
 fn is_fit<Label: Key + Copy>(labels: [Label], wanted: [Label?]) -> Bool {
@@ -338,4 +338,37 @@ test "the same request gets the same answer" {
   start = scrambled(cube(3), colors(3), edit rng)
   answers = [0, 1].map(_ => fit_for(completed(cube(3)), start, exactly(colors(3))))
   expect answers[0] == answers[1]
+}
+
+// Eight moves flip one bit of a position's number, one flips bit 0 where bit 1 is set, and one
+// rotates the bits.
+fn bit_puzzle() -> Puzzle {
+  var effects = List.filled_by(8, bit => List.filled_by(256, at => at ^ (1 << bit)))
+  effects.push(List.filled_by(256, at => at ^ ((at >> 1) & 1)))
+  effects.push(List.filled_by(256, at => 2 * at % 256 + at / 128))
+  puzzle_of(effects.map(destinations => {
+    two_way("move", Permutation.from_destinations(destinations) catch e { panic("{e}") })
+  }))
+}
+
+// The default limit takes too long for a test, and only makes the same thing rarer.
+test "a scramble that's too hard by its labels can still be undone as an exact target" {
+  set_time_limit(120s)
+  game = bit_puzzle()
+  solver = completed(game, Options { max_work: 20_000_000 })
+  labels = List.filled_by(256, at => 6 * at / 256)
+  var rng = random.new(1), too_hard = 0
+  for _ in 0..10 {
+    scramble = game.effect_of(List.filled_by(1000, _ => Step { move: rng.below(10) }))
+    if solver.solve_labels(scramble.apply(labels), exactly(labels)) is :too_hard {
+      too_hard += 1
+    } else {
+      _ = fit_for(solver, scramble.apply(labels), exactly(labels))
+    }
+
+    expect solver.solve(scramble.inverse()) is :solved(solution)
+      and game.effect_of(solution.steps) == scramble.inverse()
+  }
+
+  expect 0 < too_hard < 10
 }
