@@ -53,7 +53,7 @@ pub fn backtrack(
 
   var dead_ends = List<DeadEnd>()
   for at, coset in level.cosets {
-    // No fit goes by any of the cosets so far.
+    // No fit goes by any of the cosets so far, and so each that was searched is a dead end.
     invariant every tried in 0..at { has_no_fit_by(levels, request, depth, sources, tried) }
     invariant are_dead_ends(dead_ends, levels, request, depth + 1)
 

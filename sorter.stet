@@ -61,8 +61,6 @@ pub fn find_sorter(puzzle: Puzzle, alphabet: Alphabet) -> Sorter? {
     mapping = puzzle.mapping_of(alphabet.step_of(swap))
     [near, far] = identity(puzzle.size).filter(at => mapping[at] != at) else continue
     for turn in letters {
-      invariant if best is some(sorter) { sorter.is_true(alphabet) }
-
       if not alphabet.is_one_way(turn, puzzle.size) { continue }
       sorter = new_sorter(puzzle, alphabet, turn, swap, near, far)
       if sorter.belt.ring_size > (best?.belt.ring_size else 0) { best = sorter }

@@ -218,6 +218,7 @@ pub proof fn covers_identity(levels: [Level], size: Int, depth: Int) {
   require can_search(levels, size), 0 <= depth <= levels.size, size >= 0
   claim covers(levels, depth, range_list(0, size))
 
+  // That induction shows this too.
   each_level_absorbs(levels, size, depth)
 }
 
@@ -228,7 +229,6 @@ pub proof fn covers_product(levels: [Level], size: Int, depth: Int, first: [Int]
   claim covers(levels, depth, composed(first, second))
 
   each_level_absorbs(levels, size, depth)
-  prove absorbs(levels, size, depth, second)
 }
 
 pub proof fn covers_through_coset(levels: [Level], size: Int, depth: Int, rest: [Int], at: Int) {
@@ -238,7 +238,6 @@ pub proof fn covers_through_coset(levels: [Level], size: Int, depth: Int, rest: 
 
   level = levels[depth]
   each_level_absorbs(levels, size, depth)
-  each_level_absorbs(levels, size, depth + 1)
   absorbs_own_generators(levels, size, depth)
   prove every each_at in 0..level.cosets.size {
     absorbs(levels, size, depth, level.cosets[each_at].outward)
@@ -253,5 +252,4 @@ pub proof fn covers_through_coset(levels: [Level], size: Int, depth: Int, rest: 
 
   absorbs_deeper(levels, size, depth, depth + 1, rest)
   prove composed(range_list(0, size), rest) == rest
-  prove covers(levels, depth, rest)
 }

@@ -128,7 +128,6 @@ proof fn leads_through_coset(levels: [Level], depth: Int, sources: [Int], at: In
 
   size = sources.size
   coset = levels[depth].cosets[at]
-  prove is_well_shaped(levels[depth], size)
   prove every from, to in coset.homeward { coset.outward[to] == from }
   opposite_undoes(coset.homeward, size)
   prove is_shuffle(coset.outward, size)
@@ -182,6 +181,5 @@ proof fn twin_has_no_fit(
     composing_is_associative(rest, link, dead_end, size)
     prove is_shuffle(composed(rest, link), size)
     prove not request.is_fit(composed(composed(rest, link), dead_end))
-    prove not request.is_fit(composed(rest, twin))
   }
 }
