@@ -1,7 +1,9 @@
 // Times the package on each puzzle, or on those whose names have the argument in them.
 import random
 import rearrange { Permutation, Puzzle, Solver, Step }
-import ./puzzles { carousel, colors, cube, hungarian_rings, one_way, riffles, shuffler }
+import ./puzzles {
+  carousel, colors, cube, geared_carousel, hungarian_rings, one_way, riffles, shuffler,
+}
 
 const targets = 20
 
@@ -67,6 +69,7 @@ fn main() {
     ("hungarian rings", hungarian_rings()),
     ("carousel 100", carousel(100, 2)),
     ("one-way carousel 100", one_way(carousel(100, 2))),
+    ("geared carousel", geared_carousel(52, [7, 9, 11])),
     ("one-way riffles 52", one_way(riffles(52))),
     ("shuffler 52", shuffler(52)),
     ("one-way shuffler 52", one_way(shuffler(52))),

@@ -47,6 +47,18 @@ pub fn carousel(size: Size, window: Size) -> Puzzle {
   two_way([turn, flip])
 }
 
+// A carousel that only turns one way, and whose turn also moves each wheel on by one. Its arm swaps
+// the first two cups.
+pub fn geared_carousel(cups: Size, wheels: [Int]) -> Puzzle {
+  var turn = List<Int>()
+  for places in [cups] + wheels {
+    first = turn.size
+    turn.extend(List.filled_by(places, at => first + (at + 1) % places))
+  }
+
+  one_way(two_way([turn, Permutation.from_cycles(turn.size, [[0, 1]]).destinations]))
+}
+
 // Two rings of 20 balls, which cross in two places.
 pub fn hungarian_rings() -> Puzzle {
   left = List.filled_by(20, at => at)
