@@ -33,6 +33,7 @@ This prints `turn swap turn swap turn turn swap turn swap turn' swap costs 32`. 
 
 - Positions count from 0. `from_sources` says which item each position gets, `from_destinations` says where each item goes, and `from_cycles` takes cycles. A permutation has `then`, `inverse` and `apply`.
 - A move can be reversed only if it has a `reverse_cost`. Costs are whole numbers from 0 up. Only cost is minimized, so a free move can make answers very long, even a million moves. It's better to give it a real cost.
+- If a turn only goes one way and another move swaps two items, the solver also sorts the items as they pass that swap, as you would by hand. That keeps answers short on geared carousels and on shuffles with a swap.
 - Each of a solution's `steps` has `move`, which is a position in your list, and `is_reversed`.
 - To undo a scramble, solve its `inverse()`, or ask for the way back if you know its steps. In an exact target every item counts as different, even stickers of one color.
 
@@ -74,7 +75,9 @@ This prints `turn turn turn swap turn costs 9` and `NNAABA`.
 - If one of the `openings` cheapest sequences makes a fit, you get the cheapest answer there is. Otherwise the solver uses the freedom to save cost. Three cups on the carousel of 100 take about 300 moves, where an exact target takes 5,000.
 - A row of the wrong length fails with `WrongLength`. Wanting more of a label than you start with fails with `TooFew`, which has the first such `label` in the wanted row as text, its `position` there, and the counts `wanted` and `available`.
 
-**What can be too hard.** The hard requests have many like items or open positions, on a puzzle whose moves tie its items together in ways that counting the labels doesn't show. The search may then have to try a vast number of ways to assign them, above all when none works. For example, perfect riffles keep each card opposite its partner, so an unreachable order of 52 red and black cards is usually too hard. A cube that's given by all of its colors isn't, up to 5×5×5 at least. Nor is a request ever too hard if its labels all differ and nothing is open, or if an opening makes a fit.
+**What can be too hard.** The hard requests have many like items or open positions, on a puzzle whose moves tie its items together in ways that counting the labels doesn't show. The search may then have to try a vast number of ways to assign them, above all when none works. A cube that's given by all of its colors isn't too hard, up to 5×5×5 at least, whichever turns you permit and however you number the stickers. Nor is a request ever too hard if its labels all differ and nothing is open, or if an opening makes a fit.
+
+**Too hard doesn't mean unreachable.** A request that can be solved may be too hard. Take a puzzle of 256 positions, where eight moves flip one bit of a position's number, one flips bit 0 where bit 1 is set, and one rotates the eight bits. Give position p the label `6 * p / 256`, and scramble it. Every scramble can be undone, yet asking for those labels back was too hard for 5 of 200, and for 24 of 40 with a tenth of the default `max_work`. If you know which item is which, you can still ask `solve` for the exact target, such as the scramble's `inverse()`. That's never too hard.
 
 `max_work` counts the positions in the rows that the search looks at, so the same calls give the same answers, and the default runs out in 5 to 10 seconds. A long search repeats the work of `start` in an order that suits the request, and is charged an estimate for that. If the work runs out once a fit is known, you get that fit. Even with a limit of 0, a request reads the tables and openings, and spells out its answer.
 
@@ -106,14 +109,19 @@ These are from bench/main.stet, on one core, with the default options. Every mov
 | 5×5×5 cube | 150 | 1.0 s | 3 ms | 395 |
 | Top Spin | 20 | 0.04 s | 0.1 ms | 129 |
 | Carousel with one swap | 100 | 2.3 s | 5 ms | 5,101 |
+| One-way carousel of 52, with geared wheels of 7, 9 and 11 | 79 | 2.5 s | 2 ms | 2,016 |
 | Perfect riffles, one way only | 52 | 0.3 s | 0.7 ms | 1,317 |
 | Two shuffles with no pattern | 100 | 2.4 s | 14 ms | 20,962 |
 
-By its colors, a 3×3×3 cube is solved in 15 ms, a 4×4×4 in 60 ms and a 5×5×5 in 0.15 s. With a twisted corner, they're called unreachable in 15 ms, 0.15 s and 0.6 s.
+By its colors, a 3×3×3 cube is solved in 15 ms, a 4×4×4 in 60 ms and a 5×5×5 in 0.15 s. With a twisted corner, they're called unreachable in about the same time, and with other sets of turns within a second or so.
 
 The way back from a million steps takes about a second on a 5×5×5 cube.
 
-Building takes up to a minute for 200 positions that can go in any order, or for one ring of 3,000. Shuffles with no pattern are much harder if they only go one way: 52 cards take a few seconds, and 100 can take a minute and a half, with answers of some 200,000 moves.
+**How long building takes.** Allow 5 minutes for 200 positions that can go in any order. The two rows of swaps in slow/rows.stet take 2 to 3. One ring of 3,000 takes up to a minute. A one-way carousel or shuffle of up to 100 positions with a swap takes seconds, with or without wheels.
+
+Other one-way machines can be much harder. With two shuffles that follow no pattern, 52 cards take a few seconds. 100 can take a minute and a half, with answers of some 200,000 moves, and 200 take 10 minutes and 3 GB.
+
+**How long you may wait before it gives up.** There's no limit on time, since building goes on for as long as it finds entries, and then for 20 more rounds. With the default options, allow a quarter of an hour for 100 positions, and hours for 200. On one-way geared carousels whose arms move six scattered cups, it gave up after 8 minutes for 91 positions, and was still searching after 45 for 200. A larger `max_entry_moves` can take much longer. To keep a deadline of your own, use `Solver.start`, and call `improve(1)` until `is_complete()` or your time is up. One round of those took up to 8 s and 45 s.
 
 The time and memory that `start` takes grow with at least the square of the number of positions that move, and of the number of moves. With all 4,950 swaps of 100 cards as moves, it takes 11 s and 1.2 GB.
 
@@ -152,13 +160,14 @@ The proofs say that an answer is right. They don't say that it's cheap. Of the c
 
 **Proved of your input.** `from_destinations` and `from_sources` accept exactly the lists that have each position once. `Puzzle.new` accepts exactly the moves of the right size with no negative cost.
 
-**Checked at run time.** `new` and `start` work out which arrangements your moves can reach, and then check that result. So does a long search by labels, and `solve_labels` also checks that the fit which it chose can be reached. A check that fails is a panic, and never a wrong answer. That the checks always pass is only tested.
+**Checked at run time.** `new` and `start` work out which arrangements your moves can reach, and then check that result. So does a long search by labels, and `solve_labels` also checks that the fit which it chose can be reached. A check that fails is a panic, and never a wrong answer. That the checks always pass is only tested. Moves that were sorted by hand are checked too, and the tables' answer is given unless they make exactly the target.
 
 **Only tested,** against a full search of small puzzles, and on large ones with known numbers of arrangements:
 - The search finds the missing entries, and goes on finding cheaper ones. The proofs only say that what it stores is right, so they would also hold of a search that found nothing.
+- A one-way carousel with geared wheels and a swap gets complete tables if sorting by hand takes under half of `max_entry_moves`, and a far target costs at most twice what it does by hand. That's tested against a model of sorting by hand, on drawn carousels of up to 16 cups and on a few of up to 100 positions.
 - `new`, `start`, `improve` and `complete` end, and don't panic, even with the largest limit and costs.
 - Answers are cheap, and a target that's among the openings gets its cheapest answer. `cost_bound()` is added up from the tables' entries, so being within it doesn't show that an answer is cheap.
-- `solve_labels` ends, doesn't panic, and stops at `max_work`. Within the default, it places cups on the carousel, and solves or rules out cubes up to 5×5×5 by their colors. The cubes in those tests have a quarter turn for every layer but a middle one. Other sets of turns aren't tested.
+- `solve_labels` ends, doesn't panic, and stops at `max_work`. Within the default, it places cups on the carousel, and solves or rules out cubes up to 5×5×5 by their colors. Those tests include 24 cubes with random numbering and random sets of slice, wide, half, one-way and whole-cube turns.
 - A request that an opening fits gets its cheapest answer, whatever `max_work` is. One whose labels all differ, with nothing open, gets the answer of that exact target. Other answers by labels are cheap.
 - `way_back` ends, doesn't panic, and gives the same from empty tables. Where some of your steps come to nothing, it leaves out only such stretches.
 - `arrangement_count()` and the number from `missing_entries()` are right.
