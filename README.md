@@ -117,11 +117,11 @@ By its colors, a 3×3×3 cube is solved in 15 ms, a 4×4×4 in 60 ms and a 5×5�
 
 The way back from a million steps takes about a second on a 5×5×5 cube.
 
-**How long building takes.** Allow 5 minutes for 200 positions that can go in any order. The two rows of swaps in slow/rows.stet take 2 to 3. One ring of 3,000 takes up to a minute. A one-way carousel or shuffle of up to 100 positions with a swap takes seconds, with or without wheels.
+**How long building takes.** Allow 5 minutes for 200 positions that can go in any order, by moves that can be undone. The two rows of swaps in slow/rows.stet took about 2 and 3 minutes. One ring of 3,000 takes up to a minute. A one-way carousel or shuffle of up to 100 positions with a swap takes seconds, with or without wheels.
 
 Other one-way machines can be much harder. With two shuffles that follow no pattern, 52 cards take a few seconds. 100 can take a minute and a half, with answers of some 200,000 moves, and 200 take 10 minutes and 3 GB.
 
-**How long you may wait before it gives up.** There's no limit on time, since building goes on for as long as it finds entries, and then for 20 more rounds. With the default options, allow a quarter of an hour for 100 positions, and hours for 200. On one-way geared carousels whose arms move six scattered cups, it gave up after 8 minutes for 91 positions, and was still searching after 45 for 200. A larger `max_entry_moves` can take much longer. To keep a deadline of your own, use `Solver.start`, and call `improve(1)` until `is_complete()` or your time is up. One round of those took up to 8 s and 45 s.
+**How long you may wait before it gives up.** There's no limit on time, since building goes on for as long as it finds entries, and then for 20 more rounds. With the default options, allow a quarter of an hour for 100 positions, and hours for 200. On one-way geared carousels whose arms move six scattered cups, it gave up after 8 minutes for 91 positions, and searched for 44 minutes before it completed the tables for 200. A larger `max_entry_moves` can take much longer. To keep a deadline of your own, use `Solver.start`, and call `improve(1)` until `is_complete()` or your time is up. One round of those took up to 8 s and 45 s.
 
 The time and memory that `start` takes grow with at least the square of the number of positions that move, and of the number of moves. With all 4,950 swaps of 100 cards as moves, it takes 11 s and 1.2 GB.
 
