@@ -27,11 +27,11 @@ fn played(game: Puzzle, steps: [Step]) -> (List<Int>, Int) {
   (List.filled_by(game.size, item => items.find(item) else panic("an item was lost")), paid)
 }
 
-fn solution_for(tables: Solver, target: Permutation) -> Solution {
-  :solved(solution) = tables.solve(target) else panic("it wasn't solved")
-  (destinations, paid) = played(tables.puzzle(), solution.steps)
+fn solution_for(solver: Solver, target: Permutation) -> Solution {
+  :solved(solution) = solver.solve(target) else panic("it wasn't solved")
+  (destinations, paid) = played(solver.puzzle(), solution.steps)
   expect destinations == target.destinations and paid == solution.cost
-  if tables.cost_bound() is some(bound) { expect solution.cost <= bound }
+  if solver.cost_bound() is some(bound) { expect solution.cost <= bound }
   solution
 }
 
@@ -43,10 +43,10 @@ fn scramble(game: Puzzle, edit rng: random.Rng) -> Permutation {
 
 // Builds a solver, and returns the most that any of ten scrambles costs.
 fn dearest_of_ten(game: Puzzle) -> i128 {
-  tables = Solver.new(game)
+  solver = Solver.new(game)
   var rng = random.new(1), dearest: i128 = 0
   for _ in 0..10 {
-    dearest = max(dearest, solution_for(tables, scramble(game, edit rng)).cost)
+    dearest = max(dearest, solution_for(solver, scramble(game, edit rng)).cost)
   }
 
   dearest
@@ -55,17 +55,17 @@ fn dearest_of_ten(game: Puzzle) -> i128 {
 test "every target is solved or unreachable, just as a full search finds" (seed: Int) {
   game = small_puzzle(seed)
   openings = each(0, 5, 1000)
-  tables = Solver.new(game, Options { seed, openings })
+  solver = Solver.new(game, Options { seed, openings })
   reached = cheapest_costs(game)
-  expect tables.is_complete() and tables.arrangement_count().decimal() == "{reached.size}"
+  expect solver.is_complete() and solver.arrangement_count().decimal() == "{reached.size}"
   for destinations in all_permutations(game.size) {
     target = Permutation.from_destinations(destinations)
     if reached.get(destinations) is some(least) {
-      cost = solution_for(tables, target).cost
+      cost = solution_for(solver, target).cost
       is_an_opening = reached.count((_, other) => other <= least) <= openings + 1
       expect cost == least or (cost > least and not is_an_opening)
     } else {
-      expect tables.solve(target) == :unreachable
+      expect solver.solve(target) == :unreachable
     }
   }
 }
@@ -81,9 +81,9 @@ test "a puzzle too large to search, with uneven costs and one-way moves, is solv
     Move { name: "m{number}", effect, cost: prices[rng.below(prices.size)], reverse_cost }
   }))
 
-  var tables = Solver.start(game, Options { seed, openings: 20 })
-  tables.complete()
-  for _ in 0..3 { _ = solution_for(tables, scramble(game, edit rng)) }
+  var solver = Solver.start(game, Options { seed, openings: 20 })
+  solver.complete()
+  for _ in 0..3 { _ = solution_for(solver, scramble(game, edit rng)) }
 }
 
 test "a Rubik's Cube is solved" { expect dearest_of_ten(cube()) <= 80 }
@@ -93,15 +93,15 @@ test "a single move is never answered with something dearer" {
     Move { name: "turn", effect: rotation(12) },
     Move { name: "swap", effect: cycles(12, [[0, 5]]), cost: 500 },
   ])
-  tables = Solver.new(game, Options { openings: each(0, 3) })
-  for move in game.moves { expect solution_for(tables, move.effect).cost == move.cost }
+  solver = Solver.new(game, Options { openings: each(0, 3) })
+  for move in game.moves { expect solution_for(solver, move.effect).cost == move.cost }
 }
 
 test "a cube that's three turns from home is solved in three" {
   game = cube()
   target = game.effect_of([Step { move: 3 }, Step { move: 0, is_reversed: true }, Step { move: 2 }])
-  tables = Solver.new(game, Options { openings: 1200 })
-  expect game.describe(solution_for(tables, target.inverse()).steps) == "F' U R'"
+  solver = Solver.new(game, Options { openings: 1200 })
+  expect game.describe(solution_for(solver, target.inverse()).steps) == "F' U R'"
 }
 
 test "a deck is put in order by shuffles that only go forward" {
@@ -125,9 +125,9 @@ fn shuffles_with(lengths: [Int], reverse_cost: Int?, edit rng: random.Rng) -> Pu
 
 test "a deck is solved by one-way shuffles that take 180,180 turns to come around" {
   var rng = random.new(2)
-  var tables = Solver.start(shuffles_with([3, 4, 5, 7, 9, 11, 13], none, edit rng))
-  tables.complete()
-  _ = solution_for(tables, scramble(tables.puzzle(), edit rng))
+  var solver = Solver.start(shuffles_with([3, 4, 5, 7, 9, 11, 13], none, edit rng))
+  solver.complete()
+  _ = solution_for(solver, scramble(solver.puzzle(), edit rng))
 }
 
 // The circles take 4,620 turns. A reverse at that price is dearer than going around.
@@ -137,38 +137,38 @@ test "shuffles are solved when going around them is too long, or nearly" {
   reverse_cost = if rng.chance(0.5) { some(1_000_000) } else { none }
   game = shuffles_with([3, 4, 5, 7, 11], reverse_cost, edit rng)
   max_entry_moves = 4500 + rng.below(300)
-  var tables = Solver.start(game, Options { seed, max_entry_moves, openings: 20 })
-  tables.complete()
-  _ = solution_for(tables, scramble(game, edit rng))
+  var solver = Solver.start(game, Options { seed, max_entry_moves, openings: 20 })
+  solver.complete()
+  _ = solution_for(solver, scramble(game, edit rng))
 }
 
 test "nothing is called unreachable until the tables are complete" {
-  var tables = Solver.start(cube())
+  var solver = Solver.start(cube())
   flipped_edge = cycles(48, [[6, 17]])
-  expect tables.solve(flipped_edge) == :undecided and tables.cost_bound() is none
-  expect tables.solve(cycles(48, [[6, 17], [4, 25]])) == :undecided
-  expect solution_for(tables, Permutation.identity(48)).steps.is_empty()
+  expect solver.solve(flipped_edge) == :undecided and solver.cost_bound() is none
+  expect solver.solve(cycles(48, [[6, 17], [4, 25]])) == :undecided
+  expect solution_for(solver, Permutation.identity(48)).steps.is_empty()
 
-  tables.complete()
-  expect tables.solve(flipped_edge) == :unreachable and tables.missing_entries() == 0
+  solver.complete()
+  expect solver.solve(flipped_edge) == :unreachable and solver.missing_entries() == 0
 }
 
 test "whatever the limit, no answer is wrong while the tables fill" (seed: Int) {
   game = small_puzzle(seed)
   reached = cheapest_costs(game)
-  var tables =
+  var solver =
     Solver.start(game, Options { seed, openings: 0, max_entry_moves: each(1, 3, Int.max_value()) })
   for _ in 0..3 {
     for destinations in all_permutations(game.size) {
       target = Permutation.from_destinations(destinations)
-      match tables.solve(target) {
-        :solved(_) => _ = solution_for(tables, target)
-        :unreachable => expect tables.is_complete() and not reached.has(destinations)
-        :undecided => expect not tables.is_complete()
+      match solver.solve(target) {
+        :solved(_) => _ = solution_for(solver, target)
+        :unreachable => expect solver.is_complete() and not reached.has(destinations)
+        :undecided => expect not solver.is_complete()
       }
     }
 
-    tables.improve(1)
+    solver.improve(1)
   }
 }
 
@@ -179,10 +179,10 @@ test "empty tables solve just the openings, and miss an entry for each choice" {
   ])
 
   openings = each(2, 3)
-  tables = Solver.start(game, Options { openings })
-  expect tables.missing_entries() == 4 + 3 + 2 + 1
+  solver = Solver.start(game, Options { openings })
+  expect solver.missing_entries() == 4 + 3 + 2 + 1
   three_turns = game.effect_of(List.filled(3, Step { move: 0 }))
-  expect (tables.solve(three_turns) == :undecided) == (openings == 2)
+  expect (solver.solve(three_turns) == :undecided) == (openings == 2)
 }
 
 test "a limit that's too tight is reported, and what was found can still be used" {
@@ -190,32 +190,32 @@ test "a limit that's too tight is reported, and what was found can still be used
   options = Options { max_entry_moves: 6 }
   expect Solver.new(carousel, options) fails GaveUp { missing_entries: 3, max_entry_moves: 6 }
 
-  var tables = Solver.start(carousel, options)
-  expect tables.complete() fails GaveUp { .. }
-  expect solution_for(tables, rotation(10)).cost == 1
-  expect tables.solve(cycles(10, [[0, 1]])) == :undecided
+  var solver = Solver.start(carousel, options)
+  expect solver.complete() fails GaveUp { .. }
+  expect solution_for(solver, rotation(10)).cost == 1
+  expect solver.solve(cycles(10, [[0, 1]])) == :undecided
 }
 
 // These limits are so tight that the last entries turn up slowly, and some never do.
 test "building gives up only after 20 rounds in a row that find nothing" {
   carousel = puzzle_of([two_way("turn", rotation(9)), two_way("swap", cycles(9, [[0, 1]]))])
   game = if each(true, false) { carousel } else { cube() }
-  var tables = Solver.start(game, Options { max_entry_moves: each(11, 12), seed: each(0..9) })
-  var by_hand = copy tables
+  var solver = Solver.start(game, Options { max_entry_moves: each(11, 12), seed: each(0..9) })
+  var by_hand = copy solver
   var history: List<Int> = [by_hand.missing_entries()]
   while not by_hand.is_complete() and history.count(missing => missing == history.last()) <= 20 {
     by_hand.improve(1)
     history.push(by_hand.missing_entries())
   }
 
-  tables.complete() catch e { expect e.missing_entries == by_hand.missing_entries() }
-  expect tables.missing_entries() == by_hand.missing_entries()
+  solver.complete() catch e { expect e.missing_entries == by_hand.missing_entries() }
+  expect solver.missing_entries() == by_hand.missing_entries()
 }
 
 test "two large gears on one crank are solved" {
   game = puzzle_of([two_way("crank", gears([100, 101]))])
-  tables = Solver.new(game, Options { max_entry_moves: 5050, seed: 20 })
-  expect solution_for(tables, game.effect_of(List.filled(5000, Step { move: 0 }))).cost == 5000
+  solver = Solver.new(game, Options { max_entry_moves: 5050, seed: 20 })
+  expect solution_for(solver, game.effect_of(List.filled(5000, Step { move: 0 }))).cost == 5000
 }
 
 test "a dial that can jump to any place is solved with one move for each entry" {
@@ -229,16 +229,16 @@ test "a dial that can jump to any place is solved with one move for each entry" 
 
 test "gears that take millions of turns to come around are built quickly" {
   game = puzzle_of([Move { name: "crank", effect: gears([2, 3, 5, 7, 11, 13, 17, 19, 23]) }])
-  tables = Solver.new(game, Options { max_entry_moves: 1_000_000_000 })
-  expect tables.is_complete() and solution_for(tables, game.moves[0].effect).cost == 1
+  solver = Solver.new(game, Options { max_entry_moves: 1_000_000_000 })
+  expect solver.is_complete() and solution_for(solver, game.moves[0].effect).cost == 1
 }
 
 test "improving the tables lowers their bound, and never raises it" {
-  var tables = Solver.start(riffles(24)), bounds = List<i128>()
-  tables.complete()
+  var solver = Solver.start(riffles(24)), bounds = List<i128>()
+  solver.complete()
   for _ in 0..20 {
-    bounds.push(tables.cost_bound() else panic("they're complete"))
-    tables.improve(1)
+    bounds.push(solver.cost_bound() else panic("they're complete"))
+    solver.improve(1)
   }
 
   expect bounds.reversed().is_sorted() and bounds[19] < bounds[0]
@@ -251,19 +251,19 @@ test "a short, dear entry gives way to a much longer one that's cheaper" {
   })
 
   game = puzzle_of(jumps + [Move { name: "turn", effect: rotation(80) }])
-  tables = Solver.new(game, Options { openings: 0 })
-  expect solution_for(tables, rotation(80).inverse()).cost == 79 and tables.cost_bound() == 79
+  solver = Solver.new(game, Options { openings: 0 })
+  expect solution_for(solver, rotation(80).inverse()).cost == 79 and solver.cost_bound() == 79
 }
 
 test "a target of another size is refused" {
-  tables = Solver.new(riffles(4))
-  expect tables.solve(rotation(5)) fails WrongSize { target: 5, puzzle: 4 }
+  solver = Solver.new(riffles(4))
+  expect solver.solve(rotation(5)) fails WrongSize { target: 5, puzzle: 4 }
 }
 
 test "costs that add up past 64 bits are exact" {
-  tables =
+  solver =
     Solver.new(puzzle_of([Move { name: "turn", effect: rotation(4), cost: Int.max_value() }]))
-  expect tables.solve(rotation(4).inverse()) is :solved(solution)
+  expect solver.solve(rotation(4).inverse()) is :solved(solution)
     and solution.cost == 3 * i128(Int.max_value())
 }
 
@@ -278,9 +278,9 @@ test "another seed gives another search, and so another answer" {
   var rng = random.new(1)
   target = scramble(cube(), edit rng)
   answers = [0, 1, -1].map(seed => {
-    var tables = Solver.start(cube(), Options { seed })
-    tables.complete()
-    solution_for(tables, target)
+    var solver = Solver.start(cube(), Options { seed })
+    solver.complete()
+    solution_for(solver, target)
   })
 
   expect answers[0] != answers[1] and answers[0] != answers[2] and answers[1] != answers[2]
@@ -292,15 +292,15 @@ test "a small carousel among 10,000 positions that never move is built quickly" 
     two_way("swap", cycles(10_000, [[0, 1]])),
   ])
 
-  tables = Solver.new(game)
-  expect tables.arrangement_count().decimal() == "720"
-  expect tables.solve(cycles(10_000, [[0, 9999]])) == :unreachable
+  solver = Solver.new(game)
+  expect solver.arrangement_count().decimal() == "720"
+  expect solver.solve(cycles(10_000, [[0, 9999]])) == :unreachable
 }
 
 test "a puzzle with no moves reaches only its start" {
-  tables = Solver.new(Puzzle.new(3, []))
-  expect tables.solve(Permutation.identity(3)) == :solved(Solution { steps: [], cost: 0 })
-  expect tables.solve(rotation(3)) == :unreachable
+  solver = Solver.new(Puzzle.new(3, []))
+  expect solver.solve(Permutation.identity(3)) == :solved(Solution { steps: [], cost: 0 })
+  expect solver.solve(rotation(3)) == :unreachable
 }
 
 test "a move whose circle is too long for 64 bits is reported as too long" {
@@ -313,10 +313,10 @@ test "a move whose circle is too long for 64 bits is reported as too long" {
   gears = puzzle_of([
     Move { name: "turn", effect: cycles(size, lists), reverse_cost: each(none, some(1)) },
   ])
-  var tables = Solver.start(gears, Options { max_entry_moves: 20, openings: 5 })
-  expect tables.arrangement_count().decimal() == "32589158477190044730"
-  expect tables.complete() fails GaveUp { .. }
-  expect solution_for(tables, gears.moves[0].effect).cost == 1
+  var solver = Solver.start(gears, Options { max_entry_moves: 20, openings: 5 })
+  expect solver.arrangement_count().decimal() == "32589158477190044730"
+  expect solver.complete() fails GaveUp { .. }
+  expect solution_for(solver, gears.moves[0].effect).cost == 1
 }
 
 test "the largest limit doesn't make a count of moves overflow" {
