@@ -1,11 +1,5 @@
-import ./chain { build_chain }
 import ./mapping { identity }
-import ./puzzle { Puzzle }
-import ./tests/samples { cube, cycles, puzzle_of, small_puzzle, two_way }
-
-fn chain_of(puzzle: Puzzle) -> List<Level> {
-  build_chain(identity(puzzle.size), puzzle.moves.map(move => move.effect.destinations))
-}
+import ./tests/samples { chain_of, cycles, puzzle_of, rubiks_cube, small_puzzle, two_way }
 
 test "a chain that was built in full passes" (seed: Int) {
   puzzle = small_puzzle(seed)
@@ -23,7 +17,7 @@ test "a chain that lists a coset for positions that it doesn't lead to doesn't p
 type Damage = drop_level | drop_coset | wrong_way_home | wrong_origin | wrong_generator
 
 test "a damaged chain doesn't pass" {
-  var levels = chain_of(cube())
+  var levels = chain_of(rubiks_cube())
   expect passes_audit(levels, 48)
   match each(Damage.all) {
     :drop_level => _ = levels.pop()

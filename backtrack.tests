@@ -1,15 +1,11 @@
 import random
+import ./bench/puzzles { gears }
 import ./cells { find_cells }
-import ./chain { build_chain, sifts }
+import ./chain { sifts }
 import ./mapping { identity }
-import ./puzzle { Puzzle }
 import ./tests/samples {
-  cheapest_costs, cheapest_fit, gears, pattern, puzzle_of, random_rows, rotation, row, shuffled,
+  chain_of, cheapest_costs, cheapest_fit, pattern, puzzle_of, random_rows, rotation, row, shuffled,
   small_puzzle, two_way,
-}
-
-fn chain_of(puzzle: Puzzle, order: [Int]) -> List<Level> {
-  build_chain(order, puzzle.moves.map(move => move.effect.destinations))
 }
 
 fn search(levels: [Level], request: Request, limit: Int) -> Finding {
@@ -36,12 +32,12 @@ test "a fit is found just when a full search finds one, in any order of position
 }
 
 test "each row that's looked at takes as much work as it has positions" {
-  levels = chain_of(puzzle_of([two_way("turn", rotation(4))]), identity(4))
+  levels = chain_of(puzzle_of([two_way("turn", rotation(4))]))
   request = Request.new(4, row("AABB"), pattern("ABAB"))
   expect search(levels, request, 11) == :out_of_work and search(levels, request, 12) == :none_fits
 }
 
 test "a label that's wanted on the wrong gear is ruled out at the first look" {
-  levels = chain_of(puzzle_of([two_way("crank", gears([3, 4]))]), identity(7))
+  levels = chain_of(puzzle_of([two_way("crank", gears([3, 4]))]))
   expect search(levels, Request.new(7, row("AABABBB"), pattern("???A?A?")), 7) == :none_fits
 }

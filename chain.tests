@@ -1,8 +1,6 @@
-import ./puzzle { Puzzle }
-import ./tests/samples { all_permutations, cheapest_costs, cube, cycles, riffles, small_puzzle }
-
-fn chain_of(puzzle: Puzzle) -> List<Level> {
-  build_chain(identity(puzzle.size), puzzle.moves.map(move => move.effect.destinations))
+import ./bench/puzzles { riffles }
+import ./tests/samples {
+  all_permutations, chain_of, cheapest_costs, cycles, rubiks_cube, small_puzzle,
 }
 
 fn count(levels: [Level]) -> i128 {
@@ -22,7 +20,7 @@ test "a chain covers just what a full search reaches" (seed: Int) {
 }
 
 test "a Rubik's Cube has its known number of arrangements, and no edge flips alone" {
-  levels = chain_of(cube())
+  levels = chain_of(rubiks_cube())
   expect count(levels) == 43_252_003_274_489_856_000
   expect not sifts(levels, 0, cycles(48, [[6, 17]]).destinations)
   expect sifts(levels, 0, cycles(48, [[6, 17], [4, 25]]).destinations)

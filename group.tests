@@ -1,10 +1,11 @@
 import random
+import ./bench/puzzles { riffles }
 import ./mapping { identity }
 import ./openings { find_openings }
 import ./order { choose_order }
 import ./word { Alphabet }
 import ./tests/samples {
-  all_permutations, cheapest_costs, cycles, puzzle_of, riffles, shuffled, small_puzzle, two_way,
+  all_permutations, cheapest_costs, cycles, puzzle_of, shuffled, small_puzzle, two_way,
 }
 
 test "a group has just what a full search reaches, in any order of positions" (seed: Int) {

@@ -1,9 +1,10 @@
 import random
+import ./bench/puzzles { gears }
 import ./cells { find_cells }
 import ./group { Group }
 import ./openings { find_openings }
 import ./puzzle { Move }
-import ./tests/samples { cycles, gears, puzzle_of, random_rows, small_puzzle, two_way }
+import ./tests/samples { cycles, puzzle_of, random_rows, small_puzzle, two_way }
 
 fn order_for(puzzle: Puzzle) -> List<Int> {
   alphabet = Alphabet.new(puzzle, 100)

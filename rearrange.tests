@@ -1,6 +1,7 @@
 import random
+import ./bench/puzzles { gears, riffles }
 import ./tests/samples {
-  all_permutations, cheapest_costs, cube, cycles, gears, puzzle_of, riffles, rotation, shuffled,
+  all_permutations, cheapest_costs, cycles, puzzle_of, rotation, rubiks_cube, shuffled,
   small_puzzle, two_way,
 }
 
@@ -86,7 +87,7 @@ test "a puzzle too large to search, with uneven costs and one-way moves, is solv
   for _ in 0..3 { _ = solution_for(solver, scramble(game, edit rng)) }
 }
 
-test "a Rubik's Cube is solved" { expect dearest_of_ten(cube()) <= 80 }
+test "a Rubik's Cube is solved" { expect dearest_of_ten(rubiks_cube()) <= 80 }
 
 test "a single move is never answered with something dearer" {
   game = puzzle_of([
@@ -98,7 +99,7 @@ test "a single move is never answered with something dearer" {
 }
 
 test "a cube that's three turns from home is solved in three" {
-  game = cube()
+  game = rubiks_cube()
   target = game.effect_of([Step { move: 3 }, Step { move: 0, is_reversed: true }, Step { move: 2 }])
   solver = Solver.new(game, Options { openings: 1200 })
   expect game.describe(solution_for(solver, target.inverse()).steps) == "F' U R'"
@@ -143,7 +144,7 @@ test "shuffles are solved when going around them is too long, or nearly" {
 }
 
 test "nothing is called unreachable until the tables are complete" {
-  var solver = Solver.start(cube())
+  var solver = Solver.start(rubiks_cube())
   flipped_edge = cycles(48, [[6, 17]])
   expect solver.solve(flipped_edge) == :undecided and solver.cost_bound() is none
   expect solver.solve(cycles(48, [[6, 17], [4, 25]])) == :undecided
@@ -199,7 +200,7 @@ test "a limit that's too tight is reported, and what was found can still be used
 // These limits are so tight that the last entries turn up slowly, and some never do.
 test "building gives up only after 20 rounds in a row that find nothing" {
   carousel = puzzle_of([two_way("turn", rotation(9)), two_way("swap", cycles(9, [[0, 1]]))])
-  game = if each(true, false) { carousel } else { cube() }
+  game = if each(true, false) { carousel } else { rubiks_cube() }
   var solver = Solver.start(game, Options { max_entry_moves: each(11, 12), seed: each(0..9) })
   var by_hand = copy solver
   var history: List<Int> = [by_hand.missing_entries()]
@@ -276,9 +277,9 @@ test "the same puzzle and seed give the same answer" {
 // On a smaller puzzle, different tables often share the best route to a target.
 test "another seed gives another search, and so another answer" {
   var rng = random.new(1)
-  target = scramble(cube(), edit rng)
+  target = scramble(rubiks_cube(), edit rng)
   answers = [0, 1, -1].map(seed => {
-    var solver = Solver.start(cube(), Options { seed })
+    var solver = Solver.start(rubiks_cube(), Options { seed })
     solver.complete()
     solution_for(solver, target)
   })

@@ -1,7 +1,8 @@
 import random
+import ./bench/puzzles { gears, with_arm }
 import ./group { Group }
 import ./puzzle { Move }
-import ./tests/samples { cycles, gears, puzzle_of, rotation, shuffled, small_puzzle }
+import ./tests/samples { cycles, puzzle_of, rotation, shuffled, small_puzzle }
 
 test "the search fills the tables with entries that do and cost what they say" (seed: Int) {
   puzzle = small_puzzle(seed)
@@ -30,11 +31,7 @@ test "no entry is longer than the limit" (seed: Int) {
 }
 
 test "an entry's inverse is held to the limit too, where undoing a move takes several" (seed: Int) {
-  puzzle = puzzle_of([
-    Move { name: "turn", effect: rotation(6) },
-    Move { name: "swap", effect: cycles(6, [[0, 1]]) },
-  ])
-
+  puzzle = with_arm(rotation(6), 0, 1)
   var tables = Tables.new(puzzle.size, Group.new(puzzle, identity(puzzle.size)).orbits())
   var search = Search.new(puzzle, 6, seed)
   for _ in 0..4 {

@@ -1,17 +1,11 @@
 import random
+import ./bench/puzzles { gears, with_arm }
 import ./group { Group }
 import ./permutation { Permutation }
 import ./puzzle { Move }
-import ./tests/samples { cycles, gears, puzzle_of, rotation, shuffled, two_way }
+import ./tests/samples { cycles, puzzle_of, rotation, shuffled, two_way }
 
 fn sorter_for(puzzle: Puzzle) -> Sorter? { find_sorter(puzzle, Alphabet.new(puzzle, 1000)) }
-
-fn with_arm(turn: Permutation, near: Int, far: Int) -> Puzzle {
-  puzzle_of([
-    Move { name: "turn", effect: turn },
-    Move { name: "swap", effect: cycles(turn.size(), [[near, far]]) },
-  ])
-}
 
 // Where the plan sends each item.
 fn Sorter.outcome(self, plan: Plan) -> List<Int> {

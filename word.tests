@@ -1,6 +1,6 @@
 import ./permutation { Permutation }
 import ./puzzle { Move }
-import ./tests/samples { cube, cycles, puzzle_of, rotation, small_puzzle }
+import ./tests/samples { rubiks_cube, cycles, puzzle_of, rotation, small_puzzle }
 
 fn word_of(alphabet: Alphabet, runs: [(Int, Int)]) -> Word {
   var word = Word {}
@@ -14,13 +14,13 @@ fn spelled(puzzle: Puzzle, runs: [(Int, Int)]) -> Text {
 }
 
 test "moves that undo each other cancel, from the inside out" {
-  expect spelled(cube(), [(0, 1), (1, 1), (1, -1), (0, -1), (2, 1)]) == "F"
-  expect spelled(cube(), [(0, 2), (0, 2)]) == ""
+  expect spelled(rubiks_cube(), [(0, 1), (1, 1), (1, -1), (0, -1), (2, 1)]) == "F"
+  expect spelled(rubiks_cube(), [(0, 2), (0, 2)]) == ""
 }
 
 test "they cancel across a move that they commute with, but no other" {
-  expect spelled(cube(), [(0, 1), (5, 1), (0, -1)]) == "D"
-  expect spelled(cube(), [(0, 1), (1, 1), (0, -1)]) == "U L U'"
+  expect spelled(rubiks_cube(), [(0, 1), (5, 1), (0, -1)]) == "D"
+  expect spelled(rubiks_cube(), [(0, 1), (1, 1), (0, -1)]) == "U L U'"
 }
 
 test "a run goes around whichever way is cheaper and permitted" {

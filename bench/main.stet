@@ -69,8 +69,8 @@ fn main() {
     ("hungarian rings", hungarian_rings()),
     ("carousel 100", carousel(100, 2)),
     ("one-way carousel 100", one_way(carousel(100, 2))),
-    ("geared carousel", geared_carousel(52, [7, 9, 11])),
-    ("one-way riffles 52", one_way(riffles(52))),
+    ("geared carousel", geared_carousel([52, 7, 9, 11])),
+    ("one-way riffles 52", riffles(52)),
     ("shuffler 52", shuffler(52)),
     ("one-way shuffler 52", one_way(shuffler(52))),
     ("shuffler 100", shuffler(100)),

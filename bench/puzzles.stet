@@ -1,4 +1,4 @@
-// Puzzles of realistic sizes.
+// Puzzles of realistic sizes, for the benchmark and the tests.
 import random
 import rearrange { Move, Permutation, Puzzle }
 
@@ -44,47 +44,60 @@ pub fn colors(width: Int) -> List<Int> {
 pub fn carousel(size: Size, window: Size) -> Puzzle {
   turn = List.filled_by(size, at => (at + 1) % size)
   flip = List.filled_by(size, at => if at < window { window - 1 - at } else { at })
-  two_way([turn, flip])
+  reversible([turn, flip])
 }
 
-// A carousel that only turns one way, and whose turn also moves each wheel on by one. Its arm swaps
-// the first two cups.
-pub fn geared_carousel(cups: Size, wheels: [Int]) -> Puzzle {
-  var turn = List<Int>()
-  for places in [cups] + wheels {
-    first = turn.size
-    turn.extend(List.filled_by(places, at => first + (at + 1) % places))
+// Rings of these sizes, side by side, which all turn by one place.
+pub fn gears(sizes: [Int]) -> Permutation {
+  var rings = List<List<Int>>(), size = 0
+  for teeth in sizes {
+    rings.push(List.filled_by(teeth, at => size + at))
+    size += teeth
   }
 
-  one_way(two_way([turn, Permutation.from_cycles(turn.size, [[0, 1]]).destinations]))
+  Permutation.from_cycles(size, rings)
 }
+
+// A turn that only goes one way, and an arm that swaps the items at two positions.
+pub fn with_arm(turn: Permutation, near: Int, far: Int) -> Puzzle {
+  Puzzle.new(turn.size(), [
+    Move { name: "turn", effect: turn },
+    Move { name: "swap", effect: Permutation.from_cycles(turn.size(), [[near, far]]) },
+  ])
+}
+
+// A one-way carousel whose turn also moves each wheel on by one. The cups are the first of `rings`,
+// and the arm swaps position 0 with position `gap`.
+pub fn geared_carousel(rings: [Int], gap: Int = 1) -> Puzzle { with_arm(gears(rings), 0, gap) }
 
 // Two rings of 20 balls, which cross in two places.
 pub fn hungarian_rings() -> Puzzle {
   left = List.filled_by(20, at => at)
   right = [0] + List.filled_by(14, at => 20 + at) + [5] + List.filled_by(4, at => 34 + at)
-  two_way([left, right].map(ring => Permutation.from_cycles(38, [ring]).destinations))
+  reversible([left, right].map(ring => Permutation.from_cycles(38, [ring]).destinations))
 }
 
-// The two perfect riffle shuffles.
+// The two perfect riffle shuffles of a deck, which can't be done backward.
 pub fn riffles(cards: Size) -> Puzzle {
   half = cards / 2
-  two_way(
-    [0, 1].map(offset => List.filled_by(cards, at => 2 * (at % half) + (at / half + offset) % 2))
-  )
+  Puzzle.new(cards, [("out", 0), ("in", 1)].map(((name, offset)) => {
+    destinations = List.filled_by(cards, at => 2 * (at % half) + (at / half + offset) % 2)
+    Move { name, effect: Permutation.from_destinations(destinations) }
+  }))
 }
 
 // A machine with two fixed shuffles that follow no pattern.
 pub fn shuffler(cards: Size) -> Puzzle {
   var rng = random.new(1)
-  two_way(List.filled_by(2, _ => rng.sample(List.filled_by(cards, at => at), cards)))
+  reversible(List.filled_by(2, _ => rng.sample(List.filled_by(cards, at => at), cards)))
 }
 
 pub fn one_way(puzzle: Puzzle) -> Puzzle {
   Puzzle.new(puzzle.size, puzzle.moves.map(move => Move { ..move, reverse_cost: none }))
 }
 
-fn two_way(effects: [List<Int>]) -> Puzzle {
+// A puzzle whose moves have these destinations, and cost 1 in either direction.
+fn reversible(effects: [List<Int>]) -> Puzzle {
   var moves = List<Move>()
   for number, destinations in effects {
     moves.push(Move {

@@ -1,15 +1,8 @@
 // One-way carousels with geared wheels, and other shuffles with a swap.
 import random
 import rearrange { Move, Options, Permutation, Puzzle, Solver, Step }
-import ./samples { cycles, gears, puzzle_of, renumbered, shuffled }
-
-// The cups come first in `rings`. The arm swaps position 0 with position `gap`.
-fn geared(rings: [Int], gap: Int = 1) -> Puzzle {
-  puzzle_of([
-    Move { name: "turn", effect: gears(rings) },
-    Move { name: "swap", effect: cycles(rings.sum(), [[0, gap]]) },
-  ])
-}
+import ../bench/puzzles { geared_carousel, gears }
+import ./samples { cycles, puzzle_of, renumbered, shuffled }
 
 // Solves the target, and checks the moves.
 fn cost_of(solver: Solver, target: Permutation) -> i128 {
@@ -82,7 +75,7 @@ test "a carousel is built if sorting by hand takes under half the limit" (seed: 
     by_hand(rings, 1, backward(rings[0]).reversed(), -1),
   )
 
-  game = renumbered(geared(rings), shuffled(rings.sum(), edit rng))
+  game = renumbered(geared_carousel(rings), shuffled(rings.sum(), edit rng))
   var solver = Solver.start(game, Options { seed, max_entry_moves: 2 * longest + 1, openings: 20 })
   solver.complete()
   expect solver.is_complete()
@@ -93,7 +86,7 @@ test "a far target costs no more than twice what it does by hand" (seed: Int) {
   rings = random_rings(edit rng)
   gaps = List.filled_by(rings[0], at => at).filter(gap => gap.gcd(rings[0]) == 1)
   gap = gaps[rng.below(gaps.size)]
-  (game, numbering) = (geared(rings, gap), shuffled(rings.sum(), edit rng))
+  (game, numbering) = (geared_carousel(rings, gap), shuffled(rings.sum(), edit rng))
   var solver = Solver.start(renumbered(game, numbering), Options { seed, openings: 20 })
   solver.complete()
 
@@ -105,14 +98,14 @@ test "a far target costs no more than twice what it does by hand" (seed: Int) {
 
 // Reversing these cups takes 9,537 moves by hand, and the random search alone gives up.
 test "a large carousel is built under a tight limit" {
-  var solver = Solver.start(geared([66, 7, 11, 16]), Options { max_entry_moves: 20_000 })
+  var solver = Solver.start(geared_carousel([66, 7, 11, 16]), Options { max_entry_moves: 20_000 })
   solver.complete()
   expect solver.is_complete()
 }
 
 test "a carousel of 52 cups with wheels of 7, 9 and 11 is built, and reversed cheaply" {
   set_time_limit(60s)
-  solver = Solver.new(geared([52, 7, 9, 11]))
+  solver = Solver.new(geared_carousel([52, 7, 9, 11]))
 
   // This is 52! times 693.
   expect solver.arrangement_count().decimal()
@@ -124,13 +117,13 @@ test "a carousel of 52 cups with wheels of 7, 9 and 11 is built, and reversed ch
 
 test "a carousel of 52 cups with wheels of 5, 7 and 9 is reversed cheaply, whatever the seed" {
   set_time_limit(60s)
-  solver = Solver.new(geared([52, 5, 7, 9]), Options { seed: each(0..4) })
+  solver = Solver.new(geared_carousel([52, 5, 7, 9]), Options { seed: each(0..4) })
   expect cost_of_reversing(solver, 52) <= 36_000
 }
 
 test "smaller carousels are reversed cheaply" {
-  expect cost_of_reversing(Solver.new(geared([20, 7, 9, 11])), 20) <= 29_000
-  expect cost_of_reversing(Solver.new(geared([30, 5, 7, 9])), 30) <= 3400
+  expect cost_of_reversing(Solver.new(geared_carousel([20, 7, 9, 11])), 20) <= 29_000
+  expect cost_of_reversing(Solver.new(geared_carousel([30, 5, 7, 9])), 30) <= 3400
 }
 
 test "a geared carousel is built, and solved cheaply, with an arm that's no single swap" {
@@ -143,5 +136,5 @@ test "a geared carousel is built, and solved cheaply, with an arm that's no sing
 // The last card never moves.
 test "a one-way shuffle of 100 cards with a swap is built, and reversed cheaply" {
   set_time_limit(60s)
-  expect cost_of_reversing(Solver.new(geared([73, 15, 9, 2, 1], 44)), 73) <= 18_000
+  expect cost_of_reversing(Solver.new(geared_carousel([73, 15, 9, 2, 1], 44)), 73) <= 18_000
 }

@@ -3,10 +3,10 @@ import random
 import rearrange {
   Fit, LabelAnswer, Move, Options, Permutation, Puzzle, Solver, Step, TooFew, WrongLength,
 }
-import ../bench/puzzles { carousel, colors, cube }
+import ../bench/puzzles { carousel, colors, cube, riffles }
 import ./samples {
-  cheapest_costs, cheapest_fit, cycles, pattern, puzzle_of, random_rows, riffles, rotation, row,
-  shuffled, small_puzzle, two_way,
+  cheapest_costs, cheapest_fit, cycles, pattern, puzzle_of, random_rows, rotation, row, shuffled,
+  six_cups, small_puzzle, two_way,
 }
 
 fn is_fit<Label: Key + Copy>(labels: [Label], wanted: [Label?]) -> Bool {
@@ -47,13 +47,6 @@ fn fit_for<Label: Key + Copy + Shown + Owned>(
   expect items == fit.rearrangement.sources and paid == fit.cost
   if solver.cost_bound() is some(bound) { expect fit.cost <= bound }
   fit
-}
-
-fn six_cups() -> Puzzle {
-  puzzle_of([
-    Move { name: "turn", effect: rotation(6), cost: 1, reverse_cost: 2 },
-    Move { name: "swap", effect: cycles(6, [[0, 1]]), cost: 5 },
-  ])
 }
 
 test "a carousel spells words with letters that repeat" {

@@ -1,5 +1,6 @@
 // Puzzles for the tests to share, and a slow model of what they can reach.
 import random
+import ../chain { Level, build_chain }
 import ../permutation { Permutation }
 import ../puzzle { Move, Puzzle }
 
@@ -15,17 +16,6 @@ pub fn puzzle_of(moves: [Move]) -> Puzzle {
 
 pub fn rotation(size: Size) -> Permutation { cycles(size, [List.filled_by(size, at => at)]) }
 
-// Rings of these sizes, side by side, which all turn by one place.
-pub fn gears(sizes: [Int]) -> Permutation {
-  var rings = List<List<Int>>(), size = 0
-  for teeth in sizes {
-    rings.push(List.filled_by(teeth, at => size + at))
-    size += teeth
-  }
-
-  cycles(size, rings)
-}
-
 pub fn shuffled(size: Size, edit rng: random.Rng) -> Permutation {
   var destinations = List.filled_by(size, at => at)
   rng.shuffle(edit destinations)
@@ -39,8 +29,16 @@ pub fn renumbered(puzzle: Puzzle, numbering: Permutation) -> Puzzle {
   }))
 }
 
+// The carousel of README.md, whose swap may be given a price in reverse too.
+pub fn six_cups(reverse_swap_cost: Int? = none) -> Puzzle {
+  puzzle_of([
+    Move { name: "turn", effect: rotation(6), cost: 1, reverse_cost: 2 },
+    Move { name: "swap", effect: cycles(6, [[0, 1]]), cost: 5, reverse_cost: reverse_swap_cost },
+  ])
+}
+
 // The 48 stickers that move on a Rubik's Cube, numbered as in the manual of GAP, but from 0.
-pub fn cube() -> Puzzle {
+pub fn rubiks_cube() -> Puzzle {
   face = [
     ("U", [[0, 2, 7, 5], [1, 4, 6, 3], [8, 32, 24, 16], [9, 33, 25, 17], [10, 34, 26, 18]]),
     ("L", [[8, 10, 15, 13], [9, 12, 14, 11], [0, 16, 40, 39], [3, 19, 43, 36], [5, 21, 45, 34]]),
@@ -56,15 +54,6 @@ pub fn cube() -> Puzzle {
   puzzle_of(
     face.map(((name, lists)) => two_way(name, cycles(48, lists.map(list => copy list[..]))))
   )
-}
-
-// The two perfect riffle shuffles of a deck, which can't be done backward.
-pub fn riffles(cards: Size) -> Puzzle {
-  half = cards / 2
-  puzzle_of([("out", 0), ("in", 1)].map(((name, offset)) => {
-    destinations = List.filled_by(cards, at => 2 * (at % half) + (at / half + offset) % 2)
-    Move { name, effect: Permutation.from_destinations(destinations) catch e { panic("{e}") } }
-  }))
 }
 
 // A puzzle that's small enough to search in full. Its moves may be free, one-way, the same as each
@@ -143,4 +132,10 @@ pub fn cheapest_fit(costs: Map<List<Int>, Int>, start: [Int], wanted: [Int?]) ->
   }
 
   fitting.min()
+}
+
+// The puzzle's chain, which takes its bases in this order, or else from the lowest position up.
+pub fn chain_of(puzzle: Puzzle, order: List<Int>? = none) -> List<Level> {
+  bases = order else List.filled_by(puzzle.size, at => at)
+  build_chain(bases, puzzle.moves.map(move => move.effect.destinations))
 }

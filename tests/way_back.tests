@@ -1,8 +1,8 @@
 // The way back, as a user of the package asks for it.
 import random
 import rearrange { BadStep, Move, Options, Permutation, Puzzle, Solution, Solver, Step }
-import ../bench/puzzles { colors, cube }
-import ./samples { cycles, puzzle_of, rotation, shuffled, small_puzzle }
+import ../bench/puzzles { colors, cube, with_arm }
+import ./samples { cycles, puzzle_of, rotation, shuffled, six_cups, small_puzzle }
 
 // Reads steps as `describe` writes them.
 fn steps_in(game: Puzzle, names: Str) -> List<Step> {
@@ -34,13 +34,6 @@ fn after(game: Puzzle, start: [Int], steps: [Step]) -> List<Int> {
 
 fn numbered(game: Puzzle) -> List<Int> { List.filled_by(game.size, at => at) }
 
-fn six_cups(reverse_swap_cost: Int? = 7) -> Puzzle {
-  puzzle_of([
-    Move { name: "turn", effect: rotation(6), cost: 1, reverse_cost: 2 },
-    Move { name: "swap", effect: cycles(6, [[0, 1]]), cost: 5, reverse_cost: reverse_swap_cost },
-  ])
-}
-
 test "the steps come from last to first, each made the other way at that direction's cost" {
   game = puzzle_of([
     Move { name: "a", effect: cycles(4, [[0, 1, 2]]), cost: 1, reverse_cost: 2 },
@@ -52,24 +45,24 @@ test "the steps come from last to first, each made the other way at that directi
 }
 
 test "of steps with the same effect, the way back uses the cheapest, or the first" {
-  expect back_from(six_cups(), "turn turn swap turn'") == ("turn swap turn' turn'", 10)
+  expect back_from(six_cups(7), "turn turn swap turn'") == ("turn swap turn' turn'", 10)
   expect back_from(six_cups(5), each("swap", "swap'")) == ("swap", 5)
   expect back_from(six_cups(4), each("swap", "swap'")) == ("swap'", 4)
 }
 
 test "the way back doesn't go the cheaper way around, even past the bound on cost" {
-  expect back_from(six_cups(), "turn turn turn turn") == ("turn' turn' turn' turn'", 8)
+  expect back_from(six_cups(7), "turn turn turn turn") == ("turn' turn' turn' turn'", 8)
 
   ring = puzzle_of([Move { name: "turn", effect: rotation(3), reverse_cost: 100 }])
   expect Solver.new(ring).cost_bound() == 2 and back_from(ring, "turn") == ("turn'", 100)
 }
 
 test "no steps give no steps" {
-  expect back_from(each(six_cups(), Puzzle.new(0, [])), "") == ("", 0)
+  expect back_from(each(six_cups(7), Puzzle.new(0, [])), "") == ("", 0)
 }
 
 test "the first step that names no move is refused" {
-  solver = if each(true, false) { Solver.new(six_cups()) } else { Solver.start(six_cups()) }
+  solver = if each(true, false) { Solver.new(six_cups(7)) } else { Solver.start(six_cups(7)) }
   expect solver.way_back([0, 2, 1, 5].map(move => Step { move })) fails :no_such_move(1)
 }
 
@@ -108,7 +101,7 @@ test "the way back from a cube's colors returns each sticker to its very positio
 }
 
 test "a one-way move is undone by a permitted step with the opposite effect" {
-  expect back_from(six_cups(none), "turn swap") == ("swap turn'", 7)
+  expect back_from(six_cups(), "turn swap") == ("swap turn'", 7)
 
   game = puzzle_of([
     Move { name: "left", effect: rotation(5), cost: 3 },
@@ -120,11 +113,7 @@ test "a one-way move is undone by a permitted step with the opposite effect" {
 }
 
 test "the first step that nothing undoes is refused, unless another names no move" {
-  game = puzzle_of([
-    Move { name: "turn", effect: rotation(6) },
-    Move { name: "swap", effect: cycles(6, [[0, 1]]) },
-  ])
-
+  game = with_arm(rotation(6), 0, 1)
   solver = Solver.new(game)
   expect solver.way_back(steps_in(game, "swap turn swap turn")) fails :one_way(1)
   expect solver.way_back([Step { move: 0 }, Step { move: 2 }]) fails :no_such_move(1)
@@ -133,14 +122,14 @@ test "the first step that nothing undoes is refused, unless another names no mov
 
 test "a move that does nothing needs no undoing" {
   wait = Move { name: "wait", effect: Permutation.identity(6), reverse_cost: each(none, some(1)) }
-  expect back_from(puzzle_of(six_cups().moves + [wait]), "wait turn wait") == ("turn'", 2)
+  expect back_from(puzzle_of(six_cups(7).moves + [wait]), "wait turn wait") == ("turn'", 2)
 }
 
 test "a stretch that comes to nothing is left out" {
-  expect back_from(six_cups(), each("turn turn'", "swap swap", "turn ".repeat(6))) == ("", 0)
-  expect back_from(six_cups(), "swap turn swap swap' turn' turn'") == ("turn swap", 6)
-  expect back_from(six_cups(), "turn ".repeat(10)) == ("turn' turn' turn' turn'", 8)
-  expect back_from(six_cups(), "turn' " + "swap turn ".repeat(5)) == ("turn", 1)
+  expect back_from(six_cups(7), each("turn turn'", "swap swap", "turn ".repeat(6))) == ("", 0)
+  expect back_from(six_cups(7), "swap turn swap swap' turn' turn'") == ("turn swap", 6)
+  expect back_from(six_cups(7), "turn ".repeat(10)) == ("turn' turn' turn' turn'", 8)
+  expect back_from(six_cups(7), "turn' " + "swap turn ".repeat(5)) == ("turn", 1)
 }
 
 test "moves that only cancel across another are all retraced" {
@@ -224,7 +213,7 @@ test "any steps get the way back that a slow model gives" (seed: Int) {
 
 test "an answer is retraced in as many steps" (seed: Int) {
   var rng = random.new(seed)
-  game = six_cups(none)
+  game = six_cups()
   solver = Solver.new(game, Options { seed, openings: 5 })
   :solved(there) = solver.solve(shuffled(6, edit rng)) else panic("it wasn't solved")
   back = solver.way_back(there.steps)
