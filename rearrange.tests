@@ -1,39 +1,9 @@
 import random
 import ./bench/puzzles { gears, riffles }
+import ./tests/replay { solution_for }
 import ./tests/samples {
   all_permutations, cheapest_costs, cycles, puzzle_of, rotation, rubiks_cube, shuffled,
   small_puzzle, two_way,
-}
-
-// Makes the steps one at a time on a row of items, apart from the package's own replay, and returns
-// where each item ends up and what was paid. No order of the items may come up twice.
-fn played(game: Puzzle, steps: [Step]) -> (List<Int>, Int) {
-  var items = List.filled_by(game.size, at => at), paid = 0, visited = Set<List<Int>>()
-  for step in steps {
-    move = game.moves[step.move]
-    before = copy items
-    visited.add(before)
-    for from, to in move.effect.destinations {
-      if step.is_reversed { items[from] = before[to] } else { items[to] = before[from] }
-    }
-
-    expect not visited.has(items)
-    paid += if step.is_reversed {
-      move.reverse_cost else panic("a forbidden reverse")
-    } else {
-      move.cost
-    }
-  }
-
-  (List.filled_by(game.size, item => items.find(item) else panic("an item was lost")), paid)
-}
-
-fn solution_for(solver: Solver, target: Permutation) -> Solution {
-  :solved(solution) = solver.solve(target) else panic("it wasn't solved")
-  (destinations, paid) = played(solver.puzzle(), solution.steps)
-  expect destinations == target.destinations and paid == solution.cost
-  if solver.cost_bound() is some(bound) { expect solution.cost <= bound }
-  solution
 }
 
 fn scramble(game: Puzzle, edit rng: random.Rng) -> Permutation {

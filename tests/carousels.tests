@@ -2,15 +2,8 @@
 import random
 import rearrange { Move, Options, Permutation, Puzzle, Solver, Step }
 import ../bench/puzzles { geared_carousel, gears }
+import ./replay { solution_for }
 import ./samples { cycles, puzzle_of, renumbered, shuffled }
-
-// Solves the target, and checks the moves.
-fn cost_of(solver: Solver, target: Permutation) -> i128 {
-  :solved(solution) = solver.solve(target) else panic("it wasn't solved")
-  expect solver.puzzle().effect_of(solution.steps) == target
-  expect solver.puzzle().cost_of(solution.steps) == solution.cost
-  solution.cost
-}
 
 // How many moves a person takes to send each cup to its place in `order`, and then make `turns`
 // turns. They line the cups up in steps of `gap`, swap those that are out of order as they pass the
@@ -45,7 +38,7 @@ fn sorting(order: [Int], size: Size) -> Permutation {
 }
 
 fn cost_of_reversing(solver: Solver, cups: Size) -> i128 {
-  cost_of(solver, sorting(backward(cups), solver.puzzle().size))
+  solution_for(solver, sorting(backward(cups), solver.puzzle().size)).cost
 }
 
 test "the model takes as many moves as a person does" {
@@ -92,7 +85,7 @@ test "a far target costs no more than twice what it does by hand" (seed: Int) {
 
   (order, turns) = (shuffled(rings[0], edit rng).destinations, rng.below(1000))
   target = sorting(order, game.size).then(game.effect_of(List.filled(turns, Step { move: 0 })))
-  cost = cost_of(solver, numbering.inverse().then(target).then(numbering))
+  cost = solution_for(solver, numbering.inverse().then(target).then(numbering)).cost
   expect cost <= 2 * by_hand(rings, gap, order, turns)
 }
 
@@ -111,7 +104,7 @@ test "a carousel of 52 cups with wheels of 7, 9 and 11 is built, and reversed ch
   expect solver.arrangement_count().decimal()
     == "55896115393464107850160821341487810513875627270532111532032000000000000"
   expect cost_of_reversing(solver, 52) <= 75_000
-  _ = cost_of(solver, cycles(79, [[52, 53, 54, 55, 56, 57, 58]]))
+  _ = solution_for(solver, cycles(79, [[52, 53, 54, 55, 56, 57, 58]]))
   expect solver.solve(cycles(79, [[52, 53]])) == :unreachable
 }
 

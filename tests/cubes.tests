@@ -1,7 +1,8 @@
 // Cubes that are given by all of their colors, with any of their turns.
 import random
-import rearrange { LabelAnswer, Move, Options, Permutation, Puzzle, Solver, Step }
+import rearrange { Move, Options, Permutation, Puzzle, Solver, Step }
 import ../bench/puzzles { colors, cube }
+import ./replay { answer_for, exactly }
 import ./samples { cycles, puzzle_of, renumbered, shuffled, two_way }
 
 // Each turn is some of the benchmark's moves, made together.
@@ -18,16 +19,6 @@ fn scramble(game: Puzzle, edit rng: random.Rng) -> Permutation {
   game.effect_of(List.filled_by(200 + rng.below(2), _ => Step { move: rng.below(game.moves.size) }))
 }
 
-// Asks for the wanted colors, and checks the moves if there are any.
-fn answer_for(solver: Solver, start: [Int], wanted: [Int]) -> LabelAnswer {
-  answer = solver.solve_labels(start, wanted.map(color => some(color)))
-  if answer is :solved(fit) {
-    expect solver.puzzle().effect_of(fit.steps).apply(start) == wanted
-  }
-
-  answer
-}
-
 test "a twisted corner is unreachable, with other turns than one for each layer" {
   set_time_limit(120s)
   (width, turns): (Int, List<List<Int>>) = each(
@@ -42,9 +33,9 @@ test "a twisted corner is unreachable, with other turns than one for each layer"
   solver.complete()
   (solved, twist) = (colors(width), cycles(game.size, [[0, 1, 2]]))
   scrambled = scramble(game, edit rng).apply(solved)
-  expect answer_for(solver, twist.apply(solved), solved) == :unreachable
-  expect answer_for(solver, twist.apply(scrambled), solved) == :unreachable
-  expect answer_for(solver, scrambled, solved) is :solved(_)
+  expect answer_for(solver, twist.apply(solved), exactly(solved)) == :unreachable
+  expect answer_for(solver, twist.apply(scrambled), exactly(solved)) == :unreachable
+  expect answer_for(solver, scrambled, exactly(solved)) is :solved(_)
 }
 
 // A few turns, each of any layers on one axis, by a quarter or a half.
@@ -73,8 +64,9 @@ test "a cube is solved or unreachable, whatever its turns and its numbering" {
 
   solved = numbering.apply(colors(width))
   twisted = numbering.apply(cycles(game.size, [[0, 1, 2]]).apply(colors(width)))
-  expect answer_for(solver, scramble(game, edit rng).apply(solved), solved) is :solved(_)
-  expect answer_for(solver, scramble(game, edit rng).apply(twisted), solved) == :unreachable
+  expect answer_for(solver, scramble(game, edit rng).apply(solved), exactly(solved)) is :solved(_)
+  expect answer_for(solver, scramble(game, edit rng).apply(twisted), exactly(solved))
+    == :unreachable
 
   // These may go either way: two stickers that could trade places have, or other turns were made.
   var starts = List.filled_by(8, _ => {
@@ -86,6 +78,6 @@ test "a cube is solved or unreachable, whatever its turns and its numbering" {
 
   starts.push(numbering.apply(scramble(cube(width), edit rng).apply(colors(width))))
   for start in starts {
-    expect answer_for(solver, start, solved) is :solved(_) | :unreachable
+    expect answer_for(solver, start, exactly(solved)) is :solved(_) | :unreachable
   }
 }

@@ -4,49 +4,10 @@ import rearrange {
   Fit, LabelAnswer, Move, Options, Permutation, Puzzle, Solver, Step, TooFew, WrongLength,
 }
 import ../bench/puzzles { carousel, colors, cube, riffles }
+import ./replay { answer_for, exactly, fit_for, solution_for }
 import ./samples {
   cheapest_costs, cheapest_fit, cycles, pattern, puzzle_of, random_rows, rotation, row, shuffled,
   six_cups, small_puzzle, two_way,
-}
-
-fn is_fit<Label: Key + Copy>(labels: [Label], wanted: [Label?]) -> Bool {
-  for position, wish in wanted {
-    if wish is some(label) and label != labels[position] { return false }
-  }
-
-  true
-}
-
-// Solves the request, and makes the steps one at a time, apart from the package's own replay.
-fn fit_for<Label: Key + Copy + Shown + Owned>(
-  solver: Solver,
-  start: [Label],
-  wanted: [Label?],
-) -> Fit {
-  :solved(fit) = solver.solve_labels(start, wanted) else panic("it wasn't solved")
-  var items = List.filled_by(start.size, at => at), paid = 0, visited = Set<List<Label>>()
-  for step in fit.steps {
-    labels = items.map(item => start[item])
-    expect not is_fit(labels, wanted) and not visited.has(labels)
-    visited.add(labels)
-
-    move = solver.puzzle().moves[step.move]
-    before = copy items
-    for from, to in move.effect.destinations {
-      if step.is_reversed { items[from] = before[to] } else { items[to] = before[from] }
-    }
-
-    paid += if step.is_reversed {
-      move.reverse_cost else panic("a forbidden reverse")
-    } else {
-      move.cost
-    }
-  }
-
-  expect is_fit(items.map(item => start[item]), wanted)
-  expect items == fit.rearrangement.sources and paid == fit.cost
-  if solver.cost_bound() is some(bound) { expect fit.cost <= bound }
-  fit
 }
 
 test "a carousel spells words with letters that repeat" {
@@ -149,8 +110,8 @@ test "whatever the limit on work, no answer is wrong while the tables fill" (see
   for _ in 0..3 {
     for _ in 0..10 {
       (start, wanted) = random_rows(game.size, edit rng)
-      match solver.solve_labels(start, wanted) {
-        :solved(_) => _ = fit_for(solver, start, wanted)
+      match answer_for(solver, start, wanted) {
+        :solved(_) => {}
         :unreachable => expect solver.is_complete() and cheapest_fit(costs, start, wanted) is none
         :undecided => expect not solver.is_complete()
         :too_hard => expect max_work < 1_000_000
@@ -190,8 +151,6 @@ test "labels can be written as text, as characters or as numbers" {
   expect solver.solve_labels("rrb".char_list(), ['b', none, none]) == answer
   expect solver.solve_labels([7, 7, -1], [-1, none, none]) == answer
 }
-
-fn exactly(labels: [Int]) -> List<Int?> { labels.map(label => some(label)) }
 
 fn scrambled(game: Puzzle, labels: [Int], edit rng: random.Rng) -> List<Int> {
   game.effect_of(List.filled_by(200, _ => Step { move: rng.below(game.moves.size) })).apply(labels)
@@ -257,9 +216,7 @@ test "placing three of 100 cups averages under a fifth of the cost of an exact t
     positions = rng.sample(cups, 3)
     for at, cup in rng.sample(cups, 3) { wanted[positions[at]] = cup }
     three += fit_for(solver, cups, wanted).cost
-
-    :solved(solution) = solver.solve(shuffled(100, edit rng)) else panic("it wasn't solved")
-    exact += solution.cost
+    exact += solution_for(solver, shuffled(100, edit rng)).cost
   }
 
   expect 5 * three < exact
@@ -353,14 +310,10 @@ test "a scramble that's too hard by its labels can still be undone as an exact t
   var rng = random.new(1), too_hard = 0
   for _ in 0..10 {
     scramble = game.effect_of(List.filled_by(1000, _ => Step { move: rng.below(10) }))
-    if solver.solve_labels(scramble.apply(labels), exactly(labels)) is :too_hard {
-      too_hard += 1
-    } else {
-      _ = fit_for(solver, scramble.apply(labels), exactly(labels))
-    }
-
-    expect solver.solve(scramble.inverse()) is :solved(solution)
-      and game.effect_of(solution.steps) == scramble.inverse()
+    answer = answer_for(solver, scramble.apply(labels), exactly(labels))
+    expect answer is :solved(_) | :too_hard
+    if answer is :too_hard { too_hard += 1 }
+    _ = solution_for(solver, scramble.inverse())
   }
 
   expect 0 < too_hard < 10

@@ -2,6 +2,7 @@
 import random
 import rearrange { BadStep, Move, Options, Permutation, Puzzle, Solution, Solver, Step }
 import ../bench/puzzles { colors, cube, with_arm }
+import ./replay { after, exactly, fit_for, numbered, solution_for }
 import ./samples { cycles, puzzle_of, rotation, shuffled, six_cups, small_puzzle }
 
 // Reads steps as `describe` writes them.
@@ -18,21 +19,6 @@ fn back_from(game: Puzzle, names: Str) -> (Text, i128) {
   back = solver.way_back(steps_in(game, names))
   (game.describe(back.steps), back.cost)
 }
-
-// Makes the steps one at a time, apart from the package's own replay.
-fn after(game: Puzzle, start: [Int], steps: [Step]) -> List<Int> {
-  var items = copy start
-  for step in steps {
-    before = copy items
-    for from, to in game.moves[step.move].effect.destinations {
-      if step.is_reversed { items[from] = before[to] } else { items[to] = before[from] }
-    }
-  }
-
-  items
-}
-
-fn numbered(game: Puzzle) -> List<Int> { List.filled_by(game.size, at => at) }
 
 test "the steps come from last to first, each made the other way at that direction's cost" {
   game = puzzle_of([
@@ -91,9 +77,7 @@ test "the way back from a cube's colors returns each sticker to its very positio
   turns = List.filled_by(200, _ => Step { move: rng.below(game.moves.size) })
   stickers = after(game, numbered(game), turns)
   home = colors(4)
-  answer =
-    solver.solve_labels(stickers.map(sticker => home[sticker]), home.map(color => some(color)))
-  :solved(fit) = answer else panic("it wasn't solved")
+  fit = fit_for(solver, stickers.map(sticker => home[sticker]), exactly(home))
 
   back = solver.way_back(fit.steps)
   expect back.steps.size == fit.steps.size and back.cost == fit.cost
@@ -215,7 +199,7 @@ test "an answer is retraced in as many steps" (seed: Int) {
   var rng = random.new(seed)
   game = six_cups()
   solver = Solver.new(game, Options { seed, openings: 5 })
-  :solved(there) = solver.solve(shuffled(6, edit rng)) else panic("it wasn't solved")
+  there = solution_for(solver, shuffled(6, edit rng))
   back = solver.way_back(there.steps)
   expect back.steps.size == there.steps.size
   expect after(game, numbered(game), there.steps + back.steps) == numbered(game)
