@@ -2,14 +2,8 @@ import random
 import ./bench/puzzles { gears, riffles }
 import ./tests/replay { solution_for }
 import ./tests/samples {
-  all_permutations, cheapest_costs, cycles, puzzle_of, rotation, rubiks_cube, shuffled,
-  small_puzzle, two_way,
-}
-
-fn scramble(game: Puzzle, edit rng: random.Rng) -> Permutation {
-  game.effect_of(List.filled_by(1000 + rng.below(2), _ => Step {
-    move: rng.below(game.moves.size),
-  }))
+  all_permutations, cheapest_costs, completed, cycles, puzzle_of, rotation, rubiks_cube, scramble,
+  shuffled, small_puzzle, two_way,
 }
 
 // Builds a solver, and returns the most that any of ten scrambles costs.
@@ -52,8 +46,7 @@ test "a puzzle too large to search, with uneven costs and one-way moves, is solv
     Move { name: "m{number}", effect, cost: prices[rng.below(prices.size)], reverse_cost }
   }))
 
-  var solver = Solver.start(game, Options { seed, openings: 20 })
-  solver.complete()
+  solver = completed(game, Options { seed, openings: 20 })
   for _ in 0..3 { _ = solution_for(solver, scramble(game, edit rng)) }
 }
 
@@ -96,8 +89,7 @@ fn shuffles_with(lengths: [Int], reverse_cost: Int?, edit rng: random.Rng) -> Pu
 
 test "a deck is solved by one-way shuffles that take 180,180 turns to come around" {
   var rng = random.new(2)
-  var solver = Solver.start(shuffles_with([3, 4, 5, 7, 9, 11, 13], none, edit rng))
-  solver.complete()
+  solver = completed(shuffles_with([3, 4, 5, 7, 9, 11, 13], none, edit rng))
   _ = solution_for(solver, scramble(solver.puzzle(), edit rng))
 }
 
@@ -108,8 +100,7 @@ test "shuffles are solved when going around them is too long, or nearly" {
   reverse_cost = if rng.chance(0.5) { some(1_000_000) } else { none }
   game = shuffles_with([3, 4, 5, 7, 11], reverse_cost, edit rng)
   max_entry_moves = 4500 + rng.below(300)
-  var solver = Solver.start(game, Options { seed, max_entry_moves, openings: 20 })
-  solver.complete()
+  solver = completed(game, Options { seed, max_entry_moves, openings: 20 })
   _ = solution_for(solver, scramble(game, edit rng))
 }
 
@@ -205,8 +196,7 @@ test "gears that take millions of turns to come around are built quickly" {
 }
 
 test "improving the tables lowers their bound, and never raises it" {
-  var solver = Solver.start(riffles(24)), bounds = List<i128>()
-  solver.complete()
+  var solver = completed(riffles(24)), bounds = List<i128>()
   for _ in 0..20 {
     bounds.push(solver.cost_bound() else panic("they're complete"))
     solver.improve(1)
@@ -249,8 +239,7 @@ test "another seed gives another search, and so another answer" {
   var rng = random.new(1)
   target = scramble(rubiks_cube(), edit rng)
   answers = [0, 1, -1].map(seed => {
-    var solver = Solver.start(rubiks_cube(), Options { seed })
-    solver.complete()
+    solver = completed(rubiks_cube(), Options { seed })
     solution_for(solver, target)
   })
 

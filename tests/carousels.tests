@@ -3,7 +3,7 @@ import random
 import rearrange { Move, Options, Permutation, Puzzle, Solver, Step }
 import ../bench/puzzles { geared_carousel, gears }
 import ./replay { solution_for }
-import ./samples { cycles, puzzle_of, renumbered, shuffled }
+import ./samples { completed, cycles, puzzle_of, renumbered, shuffled }
 
 // How many moves a person takes to send each cup to its place in `order`, and then make `turns`
 // turns. They line the cups up in steps of `gap`, swap those that are out of order as they pass the
@@ -69,8 +69,7 @@ test "a carousel is built if sorting by hand takes under half the limit" (seed: 
   )
 
   game = renumbered(geared_carousel(rings), shuffled(rings.sum(), edit rng))
-  var solver = Solver.start(game, Options { seed, max_entry_moves: 2 * longest + 1, openings: 20 })
-  solver.complete()
+  solver = completed(game, Options { seed, max_entry_moves: 2 * longest + 1, openings: 20 })
   expect solver.is_complete()
 }
 
@@ -80,8 +79,7 @@ test "a far target costs no more than twice what it does by hand" (seed: Int) {
   gaps = List.filled_by(rings[0], at => at).filter(gap => gap.gcd(rings[0]) == 1)
   gap = gaps[rng.below(gaps.size)]
   (game, numbering) = (geared_carousel(rings, gap), shuffled(rings.sum(), edit rng))
-  var solver = Solver.start(renumbered(game, numbering), Options { seed, openings: 20 })
-  solver.complete()
+  solver = completed(renumbered(game, numbering), Options { seed, openings: 20 })
 
   (order, turns) = (shuffled(rings[0], edit rng).destinations, rng.below(1000))
   target = sorting(order, game.size).then(game.effect_of(List.filled(turns, Step { move: 0 })))
@@ -91,8 +89,7 @@ test "a far target costs no more than twice what it does by hand" (seed: Int) {
 
 // Reversing these cups takes 9,537 moves by hand, and the random search alone gives up.
 test "a large carousel is built under a tight limit" {
-  var solver = Solver.start(geared_carousel([66, 7, 11, 16]), Options { max_entry_moves: 20_000 })
-  solver.complete()
+  solver = completed(geared_carousel([66, 7, 11, 16]), Options { max_entry_moves: 20_000 })
   expect solver.is_complete()
 }
 

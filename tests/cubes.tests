@@ -1,9 +1,59 @@
-// Cubes that are given by all of their colors, with any of their turns.
+// Cubes that are given by their colors, with any of their turns.
 import random
-import rearrange { Move, Options, Permutation, Puzzle, Solver, Step }
+import rearrange { Move, Options, Permutation, Puzzle }
 import ../bench/puzzles { colors, cube }
-import ./replay { answer_for, exactly }
-import ./samples { cycles, puzzle_of, renumbered, shuffled, two_way }
+import ./replay { answer_for, exactly, fit_for }
+import ./samples { completed, cycles, puzzle_of, renumbered, scramble, shuffled, two_way }
+
+fn with_twisted_corner(stickers: [Int]) -> List<Int> {
+  cycles(stickers.size, [[0, 1, 2]]).apply(stickers)
+}
+
+test "a cube is solved by its colors, and one with a twisted corner is unreachable" {
+  set_time_limit(120s)
+  width = each(3, 4, 5)
+  solver = completed(cube(width))
+  var rng = random.new(width)
+  start = scramble(cube(width), edit rng, 200).apply(colors(width))
+  _ = fit_for(solver, start, exactly(colors(width)))
+  expect solver.solve_labels(with_twisted_corner(start), exactly(colors(width))) == :unreachable
+}
+
+test "with no work allowed, a scrambled cube is too hard, and never unreachable" {
+  set_time_limit(120s)
+  width = each(3, 4, 5)
+  solver = completed(cube(width), Options { max_work: 0 })
+  var rng = random.new(width)
+  start = scramble(cube(width), edit rng, 200).apply(colors(width))
+  expect solver.solve_labels(start, exactly(colors(width))) == :too_hard
+}
+
+test "some of a cube's stickers can be put right, wherever the open ones are" {
+  solver = completed(cube(3))
+  var rng = random.new(each(0..4))
+  for _ in 0..5 {
+    start = scramble(cube(3), edit rng, 200).apply(colors(3))
+    wanted = colors(3).map(color => if rng.chance(0.5) { some(color) } else { none })
+    _ = fit_for(solver, start, wanted)
+  }
+}
+
+test "no corner of a cube has two stickers of one color, whichever corner is asked" {
+  solver = completed(cube(3))
+  var rng = random.new(1)
+  for _ in 0..10 {
+    corner = scramble(cube(3), edit rng, 200).sources
+    wanted = corner.map(sticker => if sticker < 2 { some(0) } else { none })
+    expect solver.solve_labels(colors(3), wanted) == :unreachable
+  }
+}
+
+test "the same request gets the same answer" {
+  var rng = random.new(1)
+  start = scramble(cube(3), edit rng, 200).apply(colors(3))
+  answers = [0, 1].map(_ => fit_for(completed(cube(3)), start, exactly(colors(3))))
+  expect answers[0] == answers[1]
+}
 
 // Each turn is some of the benchmark's moves, made together.
 fn cube_with(width: Int, turns: [List<Int>]) -> Puzzle {
@@ -13,10 +63,6 @@ fn cube_with(width: Int, turns: [List<Int>]) -> Puzzle {
     for number in numbers { effect = effect.then(moves[number].effect) }
     two_way("{numbers}", effect)
   }))
-}
-
-fn scramble(game: Puzzle, edit rng: random.Rng) -> Permutation {
-  game.effect_of(List.filled_by(200 + rng.below(2), _ => Step { move: rng.below(game.moves.size) }))
 }
 
 test "a twisted corner is unreachable, with other turns than one for each layer" {
@@ -29,12 +75,12 @@ test "a twisted corner is unreachable, with other turns than one for each layer"
   )
 
   game = cube_with(width, turns)
-  var solver = Solver.start(game), rng = random.new(1)
-  solver.complete()
-  (solved, twist) = (colors(width), cycles(game.size, [[0, 1, 2]]))
-  scrambled = scramble(game, edit rng).apply(solved)
-  expect answer_for(solver, twist.apply(solved), exactly(solved)) == :unreachable
-  expect answer_for(solver, twist.apply(scrambled), exactly(solved)) == :unreachable
+  solver = completed(game)
+  var rng = random.new(1)
+  solved = colors(width)
+  scrambled = scramble(game, edit rng, 200).apply(solved)
+  expect answer_for(solver, with_twisted_corner(solved), exactly(solved)) == :unreachable
+  expect answer_for(solver, with_twisted_corner(scrambled), exactly(solved)) == :unreachable
   expect answer_for(solver, scrambled, exactly(solved)) is :solved(_)
 }
 
@@ -59,24 +105,24 @@ test "a cube is solved or unreachable, whatever its turns and its numbering" {
   width = [3, 4, 5, 5][rng.below(4)]
   numbering = shuffled(6 * width * width, edit rng)
   game = renumbered(random_turns(width, edit rng), numbering)
-  var solver = Solver.start(game, Options { openings: 20 })
-  solver.complete()
+  solver = completed(game, Options { openings: 20 })
 
   solved = numbering.apply(colors(width))
-  twisted = numbering.apply(cycles(game.size, [[0, 1, 2]]).apply(colors(width)))
-  expect answer_for(solver, scramble(game, edit rng).apply(solved), exactly(solved)) is :solved(_)
-  expect answer_for(solver, scramble(game, edit rng).apply(twisted), exactly(solved))
+  twisted = numbering.apply(with_twisted_corner(colors(width)))
+  expect answer_for(solver, scramble(game, edit rng, 200).apply(solved), exactly(solved))
+    is :solved(_)
+  expect answer_for(solver, scramble(game, edit rng, 200).apply(twisted), exactly(solved))
     == :unreachable
 
   // These may go either way: two stickers that could trade places have, or other turns were made.
   var starts = List.filled_by(8, _ => {
     var start = copy solved
     sticker = rng.below(game.size)
-    start.swap(sticker, scramble(game, edit rng).destinations[sticker])
-    scramble(game, edit rng).apply(start)
+    start.swap(sticker, scramble(game, edit rng, 200).destinations[sticker])
+    scramble(game, edit rng, 200).apply(start)
   })
 
-  starts.push(numbering.apply(scramble(cube(width), edit rng).apply(colors(width))))
+  starts.push(numbering.apply(scramble(cube(width), edit rng, 200).apply(colors(width))))
   for start in starts {
     expect answer_for(solver, start, exactly(solved)) is :solved(_) | :unreachable
   }

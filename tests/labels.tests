@@ -1,13 +1,13 @@
 // Requests by labels, as a user of the package makes them.
 import random
 import rearrange {
-  Fit, LabelAnswer, Move, Options, Permutation, Puzzle, Solver, Step, TooFew, WrongLength,
+  Fit, LabelAnswer, Move, Options, Permutation, Puzzle, Solver, TooFew, WrongLength,
 }
-import ../bench/puzzles { carousel, colors, cube, riffles }
+import ../bench/puzzles { carousel, riffles }
 import ./replay { answer_for, exactly, fit_for, solution_for }
 import ./samples {
-  cheapest_costs, cheapest_fit, cycles, pattern, puzzle_of, random_rows, rotation, row, shuffled,
-  six_cups, small_puzzle, two_way,
+  cheapest_costs, cheapest_fit, completed, cycles, pattern, puzzle_of, random_rows, rotation, row,
+  scramble, shuffled, six_cups, small_puzzle, two_way,
 }
 
 test "a carousel spells words with letters that repeat" {
@@ -152,60 +152,6 @@ test "labels can be written as text, as characters or as numbers" {
   expect solver.solve_labels([7, 7, -1], [-1, none, none]) == answer
 }
 
-fn scrambled(game: Puzzle, labels: [Int], edit rng: random.Rng) -> List<Int> {
-  game.effect_of(List.filled_by(200, _ => Step { move: rng.below(game.moves.size) })).apply(labels)
-}
-
-fn with_twisted_corner(stickers: [Int]) -> List<Int> {
-  cycles(stickers.size, [[0, 1, 2]]).apply(stickers)
-}
-
-// These tests leave out the polishing, which only makes the moves cheaper.
-fn completed(game: Puzzle, options: Options = Options {}) -> Solver {
-  var solver = Solver.start(game, options)
-  solver.complete()
-  solver
-}
-
-test "a cube is solved by its colors, and one with a twisted corner is unreachable" {
-  set_time_limit(120s)
-  width = each(3, 4, 5)
-  solver = completed(cube(width))
-  var rng = random.new(width)
-  start = scrambled(cube(width), colors(width), edit rng)
-  _ = fit_for(solver, start, exactly(colors(width)))
-  expect solver.solve_labels(with_twisted_corner(start), exactly(colors(width))) == :unreachable
-}
-
-test "with no work allowed, a scrambled cube is too hard, and never unreachable" {
-  set_time_limit(120s)
-  width = each(3, 4, 5)
-  solver = completed(cube(width), Options { max_work: 0 })
-  var rng = random.new(width)
-  start = scrambled(cube(width), colors(width), edit rng)
-  expect solver.solve_labels(start, exactly(colors(width))) == :too_hard
-}
-
-test "some of a cube's stickers can be put right, wherever the open ones are" {
-  solver = completed(cube(3))
-  var rng = random.new(each(0..4))
-  for _ in 0..5 {
-    start = scrambled(cube(3), colors(3), edit rng)
-    wanted = colors(3).map(color => if rng.chance(0.5) { some(color) } else { none })
-    _ = fit_for(solver, start, wanted)
-  }
-}
-
-test "no corner of a cube has two stickers of one color, whichever corner is asked" {
-  solver = completed(cube(3))
-  var rng = random.new(1)
-  for _ in 0..10 {
-    corner = scrambled(cube(3), List.filled_by(54, at => at), edit rng)
-    wanted = corner.map(sticker => if sticker < 2 { some(0) } else { none })
-    expect solver.solve_labels(colors(3), wanted) == :unreachable
-  }
-}
-
 test "placing three of 100 cups averages under a fifth of the cost of an exact target" {
   set_time_limit(120s)
   solver = Solver.new(carousel(100, 2))
@@ -283,13 +229,6 @@ test "a deck of two colors is unreachable, or too hard with little work allowed"
   expect solver.solve_labels(start, pattern(wanted)) == answer
 }
 
-test "the same request gets the same answer" {
-  var rng = random.new(1)
-  start = scrambled(cube(3), colors(3), edit rng)
-  answers = [0, 1].map(_ => fit_for(completed(cube(3)), start, exactly(colors(3))))
-  expect answers[0] == answers[1]
-}
-
 // Eight moves flip one bit of a position's number, one flips bit 0 where bit 1 is set, and one
 // rotates the bits.
 fn bit_puzzle() -> Puzzle {
@@ -309,11 +248,11 @@ test "a scramble that's too hard by its labels can still be undone as an exact t
   labels = List.filled_by(256, at => 6 * at / 256)
   var rng = random.new(1), too_hard = 0
   for _ in 0..10 {
-    scramble = game.effect_of(List.filled_by(1000, _ => Step { move: rng.below(10) }))
-    answer = answer_for(solver, scramble.apply(labels), exactly(labels))
+    mixing = scramble(game, edit rng)
+    answer = answer_for(solver, mixing.apply(labels), exactly(labels))
     expect answer is :solved(_) | :too_hard
     if answer is :too_hard { too_hard += 1 }
-    _ = solution_for(solver, scramble.inverse())
+    _ = solution_for(solver, mixing.inverse())
   }
 
   expect 0 < too_hard < 10

@@ -2,7 +2,8 @@
 import random
 import ../chain { Level, build_chain }
 import ../permutation { Permutation }
-import ../puzzle { Move, Puzzle }
+import ../puzzle { Move, Puzzle, Step }
+import ../solver { Options, Solver }
 
 pub fn cycles(size: Size, lists: [List<Int>]) -> Permutation {
   Permutation.from_cycles(size, lists) catch e { panic("{e}") }
@@ -20,6 +21,13 @@ pub fn shuffled(size: Size, edit rng: random.Rng) -> Permutation {
   var destinations = List.filled_by(size, at => at)
   rng.shuffle(edit destinations)
   Permutation.from_destinations(destinations) catch e { panic("{e}") }
+}
+
+// What `length` random moves come to, or one more, so that either parity can turn up.
+pub fn scramble(puzzle: Puzzle, edit rng: random.Rng, length: Size = 1000) -> Permutation {
+  puzzle.effect_of(List.filled_by(length + rng.below(2), _ => Step {
+    move: rng.below(puzzle.moves.size),
+  }))
 }
 
 // The same puzzle, with each position p now called `numbering.destinations[p]`.
@@ -138,4 +146,11 @@ pub fn cheapest_fit(costs: Map<List<Int>, Int>, start: [Int], wanted: [Int?]) ->
 pub fn chain_of(puzzle: Puzzle, order: List<Int>? = none) -> List<Level> {
   bases = order else List.filled_by(puzzle.size, at => at)
   build_chain(bases, puzzle.moves.map(move => move.effect.destinations))
+}
+
+// A solver with complete tables. It leaves out the polishing, which only makes the moves cheaper.
+pub fn completed(puzzle: Puzzle, options: Options = Options {}) -> Solver {
+  var solver = Solver.start(puzzle, options)
+  solver.complete()
+  solver
 }

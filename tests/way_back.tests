@@ -3,7 +3,9 @@ import random
 import rearrange { BadStep, Move, Options, Permutation, Puzzle, Solution, Solver, Step }
 import ../bench/puzzles { colors, cube, with_arm }
 import ./replay { after, exactly, fit_for, numbered, solution_for }
-import ./samples { cycles, puzzle_of, rotation, shuffled, six_cups, small_puzzle }
+import ./samples {
+  completed, cycles, puzzle_of, rotation, scramble, shuffled, six_cups, small_puzzle,
+}
 
 // Reads steps as `describe` writes them.
 fn steps_in(game: Puzzle, names: Str) -> List<Step> {
@@ -72,10 +74,9 @@ test "eight turns of a cube are retraced in eight" {
 test "the way back from a cube's colors returns each sticker to its very position" {
   set_time_limit(120s)
   game = cube(4)
-  var solver = Solver.start(game), rng = random.new(1)
-  solver.complete()
-  turns = List.filled_by(200, _ => Step { move: rng.below(game.moves.size) })
-  stickers = after(game, numbered(game), turns)
+  solver = completed(game)
+  var rng = random.new(1)
+  stickers = scramble(game, edit rng, 200).sources
   home = colors(4)
   fit = fit_for(solver, stickers.map(sticker => home[sticker]), exactly(home))
 
