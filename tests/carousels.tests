@@ -1,9 +1,11 @@
 // One-way carousels with geared wheels, and other shuffles with a swap.
 import random
-import rearrange { Move, Options, Permutation, Puzzle, Solver, Step }
+import rearrange { Move, Options, Permutation, Puzzle, Solution, Solver, Step }
 import ../bench/puzzles { geared_carousel, gears }
-import ./replay { solution_for }
-import ./samples { completed, cycles, puzzle_of, renumbered, shuffled }
+import ./replay { fit_for, solution_for }
+import ./samples {
+  cheapest_costs, completed, cycles, pattern, puzzle_of, renumbered, row, shuffled,
+}
 
 // How many moves a person takes to send each cup to its place in `order`, and then make `turns`
 // turns. They line the cups up in steps of `gap`, swap those that are out of order as they pass the
@@ -37,8 +39,8 @@ fn sorting(order: [Int], size: Size) -> Permutation {
   Permutation.from_destinations(destinations) catch e { panic("{e}") }
 }
 
-fn cost_of_reversing(solver: Solver, cups: Size) -> i128 {
-  solution_for(solver, sorting(backward(cups), solver.puzzle().size)).cost
+fn reversing(solver: Solver, cups: Size) -> Solution {
+  solution_for(solver, sorting(backward(cups), solver.puzzle().size))
 }
 
 test "the model takes as many moves as a person does" {
@@ -100,7 +102,7 @@ test "a carousel of 52 cups with wheels of 7, 9 and 11 is built, and reversed ch
   // This is 52! times 693.
   expect solver.arrangement_count().decimal()
     == "55896115393464107850160821341487810513875627270532111532032000000000000"
-  expect cost_of_reversing(solver, 52) <= 75_000
+  expect reversing(solver, 52).cost <= 75_000
   _ = solution_for(solver, cycles(79, [[52, 53, 54, 55, 56, 57, 58]]))
   expect solver.solve(cycles(79, [[52, 53]])) == :unreachable
 }
@@ -108,23 +110,82 @@ test "a carousel of 52 cups with wheels of 7, 9 and 11 is built, and reversed ch
 test "a carousel of 52 cups with wheels of 5, 7 and 9 is reversed cheaply, whatever the seed" {
   set_time_limit(60s)
   solver = Solver.new(geared_carousel([52, 5, 7, 9]), Options { seed: each(0..4) })
-  expect cost_of_reversing(solver, 52) <= 36_000
+  expect reversing(solver, 52).cost <= 36_000
 }
 
 test "smaller carousels are reversed cheaply" {
-  expect cost_of_reversing(Solver.new(geared_carousel([20, 7, 9, 11])), 20) <= 29_000
-  expect cost_of_reversing(Solver.new(geared_carousel([30, 5, 7, 9])), 30) <= 3400
+  expect reversing(Solver.new(geared_carousel([20, 7, 9, 11])), 20).cost <= 29_000
+  expect reversing(Solver.new(geared_carousel([30, 5, 7, 9])), 30).cost <= 3400
 }
 
 test "a geared carousel is built, and solved cheaply, with an arm that's no single swap" {
   set_time_limit(60s)
   turn = Move { name: "turn", effect: gears([31, 5, 7, 9]) }
   solver = Solver.new(puzzle_of([turn, Move { name: "arm", effect: cycles(52, [[0, 1, 2, 3]]) }]))
-  expect cost_of_reversing(solver, 31) <= 5000
+  expect reversing(solver, 31).cost <= 5000
 }
 
 // The last card never moves.
 test "a one-way shuffle of 100 cards with a swap is built, and reversed cheaply" {
   set_time_limit(60s)
-  expect cost_of_reversing(Solver.new(geared_carousel([73, 15, 9, 2, 1], 44)), 73) <= 18_000
+  expect reversing(Solver.new(geared_carousel([73, 15, 9, 2, 1], 44)), 73).cost <= 18_000
+}
+
+test "labels are placed on a geared carousel, whose wheel may be left open" {
+  solver = Solver.new(geared_carousel([4, 3]))
+  expect fit_for(solver, row("AABBXYY"), pattern("ABABXYY")).cost == 4
+  expect fit_for(solver, row("AABBXYY"), pattern("ABAB???")).cost == 2
+  expect solver.solve_labels(row("AABBXYY"), pattern("XABBAYY")) == :unreachable
+}
+
+test "an arm between two rings reaches every order, and an opening gives the cheapest way" {
+  game = geared_carousel([3, 4], gap: 3)
+  solver = Solver.new(game, Options { openings: 5039 })
+  expect solver.arrangement_count().decimal() == "5040"
+  expect reversing(solver, 7).cost == 15 and cheapest_costs(game).get(backward(7)) == 15
+}
+
+fn thirty_cups() -> Puzzle { geared_carousel([30, 5, 7, 9]) }
+
+test "nothing is sorted by hand before the first round" {
+  var solver = Solver.start(thirty_cups())
+  expect solver.missing_entries() == 453
+  solver.improve(0)
+  expect solver.missing_entries() == 453
+
+  wheel_swap = cycles(51, [[30, 31]])
+  expect solver.solve(sorting(backward(30), 51)) == :undecided
+  expect solver.solve(wheel_swap) == :undecided
+
+  solver.complete()
+  expect reversing(solver, 30).cost == 841 and solver.solve(wheel_swap) == :unreachable
+}
+
+test "completing complete tables, and improving them for no rounds, changes nothing" {
+  var solver = Solver.new(thirty_cups())
+  (bound, steps) = (solver.cost_bound(), reversing(solver, 30).steps)
+  solver.complete()
+  solver.improve(0)
+  expect solver.cost_bound() == bound and reversing(solver, 30).steps == steps
+}
+
+test "a carousel that's dear to turn forward is sorted in reverse" {
+  [turn, swap] = thirty_cups().moves else panic("it has two moves")
+  solver = Solver.new(puzzle_of([Move { ..turn, cost: 1000, reverse_cost: 1 }, swap]))
+  solution = reversing(solver, 30)
+  expect solution.cost == 841
+  expect solution.steps.all(step => step.move != 0 or step.is_reversed)
+}
+
+test "a carousel is sorted by hand at the highest costs" {
+  game = puzzle_of(thirty_cups().moves.map(move => Move { ..move, cost: Int.max_value() }))
+  solution = reversing(Solver.new(game), 30)
+  expect solution.steps.size == 841 and solution.cost == 7_756_855_882_994_866_453_687
+}
+
+test "a turn is as good as one-way if undoing it costs more than a turn for each position" {
+  [turn, swap] = geared_carousel([30]).moves else panic("it has two moves")
+  solver = Solver.new(puzzle_of([Move { ..turn, reverse_cost: each(none, some(31)) }, swap]))
+  solution = reversing(solver, 30)
+  expect solution.cost == 615 and solution.steps.all(step => not step.is_reversed)
 }

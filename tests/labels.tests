@@ -257,3 +257,15 @@ test "a scramble that's too hard by its labels can still be undone as an exact t
 
   expect 0 < too_hard < 10
 }
+
+test "text labels are alike only if they're exactly equal, with their accents and case" {
+  solver = Solver.new(six_cups())
+  fit = fit_for(solver, row("éeéeée"), pattern("eé????"))
+  expect six_cups().describe(fit.steps) == "turn" and fit.cost == 1
+  expect solver.solve_labels(row("éeéeée"), pattern("E?????")) fails TooFew {
+    label: "E",
+    position: 0,
+    wanted: 1,
+    available: 0,
+  }
+}
