@@ -4,7 +4,8 @@ import ./cells { Cells }
 import ./chain { Level }
 import ./mapping { arrange, inverted }
 import ./request { Request }
-import ./tables { Sequence, Table, Tables }
+import ./sequence { Sequence }
+import ./tables { Table, Tables }
 
 // A table, with the sources of its entries from the cheapest up, and the cells that are left after
 // it. The base comes first, since an item that's there already costs nothing.

@@ -8,7 +8,8 @@ import ./order { search_order }
 import ./permutation { Permutation }
 import ./puzzle { Puzzle, Step }
 import ./request { Request }
-import ./tables { Sequence, Tables }
+import ./sequence { Sequence }
+import ./tables { Tables }
 
 pub type Choice = chosen(Permutation) | none_fits | out_of_work
 

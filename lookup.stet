@@ -3,7 +3,8 @@ import ./group { Group, contains_inverse, contains_outcome }
 import ./mapping { composed, fits, follow }
 import ./openings { are_openings }
 import ./permutation { Permutation }
-import ./tables { Sequence, Tables, true_sequence_is_what_its_steps_do }
+import ./sequence { Sequence, true_sequence_is_what_its_steps_do }
+import ./tables { Tables }
 import ./word { Alphabet, Word, letters_of }
 
 part proofs/routes

@@ -1,9 +1,9 @@
 // Openings are the cheapest sequences of all, found by a direct search. An answer may begin with
 // any of them, so a near target gets its cheapest answer, and a far one gets a choice of answers.
-import ./mapping { compose, identity }
+import ./mapping { compose }
 import ./puzzle { Puzzle }
-import ./tables { Sequence }
-import ./word { Alphabet, Run, Word }
+import ./sequence { Sequence }
+import ./word { Alphabet, Run }
 
 // An opening that was found, followed by one more letter.
 type Lead { cost: i128, length: Int, opening: Size, letter: Run }
@@ -15,7 +15,7 @@ pub fn find_openings(puzzle: Puzzle, alphabet: Alphabet, count: Size) -> List<Se
   claim are_openings(result, alphabet)
 
   letters = alphabet.letters()
-  var openings: List<Sequence> = [Sequence { word: Word {}, effect: identity(puzzle.size) }]
+  var openings: List<Sequence> = [Sequence.empty(puzzle.size)]
   var seen = Set.of([openings[0].effect]), leads = Heap<Lead>()
   add_leads(edit leads, alphabet, letters, openings)
 

@@ -2,7 +2,7 @@
 import ./mapping { identity }
 import ./puzzle { Puzzle }
 import ./request { Request }
-import ./tables { Sequence }
+import ./sequence { Sequence }
 import ./tricks { tracks }
 import ./word { Alphabet }
 

@@ -2,11 +2,12 @@
 // the factorization problem in permutation groups" (1998). It only proposes entries, and the tables
 // decide which to keep.
 import random
-import ./mapping { cycles_of, follow, identity, inverted, period }
+import ./mapping { cycles_of, follow, identity, period }
 import ./permutation { Permutation }
 import ./puzzle { Puzzle }
+import ./sequence { Sequence }
 import ./sorter { Length, Sorter, find_sorter }
-import ./tables { Sequence, Table, Tables }
+import ./tables { Table, Tables }
 import ./tricks { Tricks }
 import ./word { Alphabet, Run, Word }
 
@@ -79,12 +80,9 @@ pub fn Search.new(puzzle: Puzzle, limit: Int, seed: Int) -> Search {
 fn new_letter(puzzle: Puzzle, alphabet: Alphabet, run: Run) -> Letter {
   proved require identical(alphabet.puzzle, puzzle) and alphabet.is_letter(run)
 
-  mapping = puzzle.mapping_of(alphabet.step_of(run))
-  var word = Word {}
-  alphabet.push(edit word, run)
-  undoing =
-    alphabet.inverse(word).map(inverse => Sequence { word: inverse, effect: inverted(mapping) })
-  Letter { run, mapping, undoing }
+  // This needs no limit, since the alphabet only goes around circles that are within one.
+  undoing = Sequence.of_letters(puzzle, alphabet, [run]).inverse(alphabet, Int.max_value())
+  Letter { run, mapping: puzzle.mapping_of(alphabet.step_of(run)), undoing }
 }
 
 // Whether the search already tries sequences as long as it's allowed to.
@@ -158,13 +156,13 @@ fn Search.by_hand(self, wishes: [Int?], limit: Length, plans: Size) -> Sequence?
 
   sorter = try @sorter
   plan = try sorter.plan(wishes, limit, plans)
-  var sorting = @repeat(sorter.turn, plan.turns)
+  var sorting = sorter.turn.repeated(@alphabet, plan.turns)
   for pause in plan.pauses {
-    @extend(edit sorting, @repeat(sorter.beat, pause))
-    @extend(edit sorting, sorter.swap)
+    sorting.extend(@alphabet, sorter.beat.repeated(@alphabet, pause))
+    sorting.extend(@alphabet, sorter.swap)
   }
 
-  @extend(edit sorting, @repeat(sorter.beat, plan.last_pause))
+  sorting.extend(@alphabet, sorter.beat.repeated(@alphabet, plan.last_pause))
 
   // That the plan keeps to the limit is checked here, and not proved.
   if sorting.word.length <= limit { sorting } else { none }
@@ -176,7 +174,7 @@ fn Search.try_letters(edit self, edit tables: Tables) {
   claim tables.improves_on(old tables) and @can_build_on(tables)
 
   for letter in 0..@letters.size {
-    var single = @nothing()
+    var single = Sequence.empty(@size)
     @add_letter(edit single, letter)
     @sift(edit tables, single)
   }
@@ -187,7 +185,7 @@ fn Search.try_walk(edit self, edit tables: Tables) {
   proved require @can_build_on(tables)
   claim tables.improves_on(old tables) and @can_build_on(tables)
 
-  var walk = @nothing()
+  var walk = Sequence.empty(@size)
   for letter in @random_letters() {
     @try_undoing(walk, letter)
     @add_letter(edit walk, letter)
@@ -213,8 +211,8 @@ fn Search.try_undoing(edit self, lead: Sequence, letter: Int) {
     return
   }
 
-  var undoing = @repeat(lap, laps - 1)
-  @extend(edit undoing, lead)
+  var undoing = lap.repeated(@alphabet, laps - 1)
+  undoing.extend(@alphabet, lead)
   @letters[letter].undoing = undoing
 }
 
@@ -229,22 +227,7 @@ fn Search.try_repeating(edit self, sequence: Sequence) {
   if times % shortest == 0 { return }
   if @ceilings[0] is some(ceiling) and times * sequence.word.cost >= ceiling { return }
 
-  @tricks.offer(@repeat(sequence, times))
-}
-
-// This works by doubling, since a single move may be repeated millions of times.
-fn Search.repeat(self, sequence: Sequence, times: Int) -> Sequence {
-  proved require sequence.is_true(@alphabet)
-  claim result.is_true(@alphabet)
-
-  var repeated = @nothing(), doubled = sequence, left = times
-  while left > 0 {
-    if left % 2 == 1 { @extend(edit repeated, doubled) }
-    left /= 2
-    if left > 0 { @extend(edit doubled, copy doubled) }
-  }
-
-  repeated
+  @tricks.offer(sequence.repeated(@alphabet, times))
 }
 
 // Tries the trick on other positions, as a person would: make a few setup moves, do the trick, and
@@ -280,12 +263,12 @@ fn Search.with_setup(self, trick: Sequence, setup: [Int]) -> Sequence {
   proved require trick.is_true(@alphabet)
   claim result.is_true(@alphabet)
 
-  var sequence = @nothing()
+  var sequence = Sequence.empty(@size)
   for letter in reverse setup {
-    @extend(edit sequence, @letters[letter].undoing else panic("each letter can be undone"))
+    sequence.extend(@alphabet, @letters[letter].undoing else panic("each letter can be undone"))
   }
 
-  @extend(edit sequence, trick)
+  sequence.extend(@alphabet, trick)
   for letter in setup { @add_letter(edit sequence, letter) }
   sequence
 }
@@ -317,7 +300,7 @@ fn Search.try_product(edit self, edit tables: Tables, level: Size) {
   first = any_entry(tables, first_level, edit @rng) else return
   second = any_entry(tables, second_level, edit @rng) else return
   var product = copy first
-  @extend(edit product, second)
+  product.extend(@alphabet, second)
   @sift(edit tables, product)
 }
 
@@ -350,47 +333,21 @@ fn Search.sift(edit self, edit tables: Tables, take start: Sequence) {
 
     source = candidate.effect.find(base) else panic("an effect is a permutation")
     if tables.wants(level, source, cost) and tables.offer(candidate) { @tricks.offer(candidate) }
-    if tables.wants(level, strayed_to, cost) and @inverse(candidate) is some(inverse) {
+    if tables.wants(level, strayed_to, cost)
+        and candidate.inverse(@alphabet, @reach) is some(inverse) {
       _ = tables.offer(inverse)
     }
 
     entry = tables.list[level].entries[strayed_to] else return
-    @extend(edit candidate, entry)
+    candidate.extend(@alphabet, entry)
   }
-}
-
-fn Search.nothing(self) -> Sequence {
-  claim result.is_true(@alphabet)
-
-  Sequence { word: Word {}, effect: identity(@size) }
 }
 
 fn Search.add_letter(self, edit sequence: Sequence, letter: Int) {
   proved require sequence.is_true(@alphabet)
   claim sequence.is_true(@alphabet)
 
-  @alphabet.push(edit sequence.word, @letters[letter].run)
-  follow(edit sequence.effect, @letters[letter].mapping)
-}
-
-fn Search.extend(self, edit sequence: Sequence, next: Sequence) {
-  proved require sequence.is_true(@alphabet) and next.is_true(@alphabet)
-  claim sequence.is_true(@alphabet)
-
-  @alphabet.append(edit sequence.word, next.word)
-  follow(edit sequence.effect, next.effect)
-}
-
-// Returns none if the inverse would be too long.
-fn Search.inverse(self, sequence: Sequence) -> Sequence? {
-  proved require sequence.is_true(@alphabet)
-  claim if result is some(inverse) {
-    inverse.is_true(@alphabet) and inverse.word.length <= @max_entry_moves
-  }
-
-  word = try @alphabet.inverse(sequence.word)
-  if word.length > @reach { return none }
-  Sequence { word, effect: inverted(sequence.effect) }
+  sequence.push(@alphabet, @letters[letter].run, @letters[letter].mapping)
 }
 
 // Whether the entries are true sequences of this puzzle's moves, and none is too long.

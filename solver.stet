@@ -14,8 +14,9 @@ import ./request {
 }
 import ./retrace { BadStep, retrace }
 import ./search { Search }
+import ./sequence { Sequence, true_sequence_is_what_its_steps_do }
 import ./word { Alphabet, Word, letters_are_their_steps, letters_of, runs_are_their_letters }
-import ./tables { Sequence, Tables, orbits_give_slots, true_sequence_is_what_its_steps_do }
+import ./tables { Tables, orbits_give_slots }
 
 // How many rounds `Solver.new` spends on making complete tables cheaper.
 const polishing_rounds = 20

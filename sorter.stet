@@ -5,10 +5,10 @@
 // The machine goes by beats. A beat is a turn, and a swap too if the arm reaches across two of the
 // turn's cycles, since that joins them into one. The belt is the beat's cycle that passes the arm.
 // Its slots go around with it, and are numbered from the arm at the start.
-import ./mapping { follow, has_size, identity, inverted }
+import ./mapping { has_size, identity, inverted }
 import ./puzzle { Puzzle }
-import ./tables { Sequence }
-import ./word { Alphabet, Run, Word }
+import ./sequence { Sequence }
+import ./word { Alphabet, Run }
 
 // The most moves that a plan may have.
 pub type Length = Int where 0 <= it <= 1 << 32
@@ -83,10 +83,11 @@ fn new_sorter(
   proved require alphabet.is_letter(turn) and alphabet.is_letter(swap)
   claim result.is_true(alphabet)
 
-  turning = sequence_of(puzzle, alphabet, [turn])
+  turning = Sequence.of_letters(puzzle, alphabet, [turn])
   (near_cycle, far_cycle) = (cycle_from(turning.effect, near), cycle_from(turning.effect, far))
   is_joined = not near_cycle.has(far)
-  beat = sequence_of(puzzle, alphabet, if is_joined { [turn, swap][..] } else { [turn][..] })
+  beat =
+    Sequence.of_letters(puzzle, alphabet, if is_joined { [turn, swap][..] } else { [turn][..] })
   positions = cycle_from(beat.effect, near)
   belt = new_belt(positions.size, positions.find(far) else panic("the arm is on one cycle"))
 
@@ -106,7 +107,7 @@ fn new_sorter(
   Sorter {
     turn: turning,
     beat,
-    swap: sequence_of(puzzle, alphabet, [swap]),
+    swap: Sequence.of_letters(puzzle, alphabet, [swap]),
     turn_cost: Int(alphabet.cost_of(turn)),
     swap_cost: Int(alphabet.cost_of(swap)),
     is_joined,
@@ -115,19 +116,6 @@ fn new_sorter(
     lap: near_cycle.size / near_cycle.size.gcd(far_cycle.size) * far_cycle.size,
     longest_sort: positions.size * positions.size,
   }
-}
-
-fn sequence_of(puzzle: Puzzle, alphabet: Alphabet, letters: [Run]) -> Sequence {
-  proved require identical(alphabet.puzzle, puzzle) and alphabet.are_letters(letters)
-  claim result.is_true(alphabet)
-
-  var sequence = Sequence { word: Word {}, effect: identity(puzzle.size) }
-  for letter in letters {
-    alphabet.push(edit sequence.word, letter)
-    follow(edit sequence.effect, puzzle.mapping_of(alphabet.step_of(letter)))
-  }
-
-  sequence
 }
 
 // The positions that the item at `start` goes through.

@@ -1,11 +1,9 @@
 // The tables, which put one position right at a time without disturbing the earlier ones.
 import ./group { Group, Orbit, fixes, is_inside, is_placed_by }
-import ./word { Alphabet, Word, letters_are_their_steps, letters_of, runs_are_their_letters }
+import ./sequence { Sequence }
+import ./word { Alphabet }
 
 part proofs/slots
-
-// A word, with where it sends the item at each position.
-pub data Sequence { word: Word, effect: List<Int> }
 
 // `entries[p]` brings the item at p to `base`. The table is full when it has an entry for each of
 // `sources`, which are the other positions that such an item can be at.
@@ -127,27 +125,6 @@ pub spec fn Table.top_price(self, count: Int) -> Int {
 pub spec fn Table.price(self, source: Int) -> Int {
   slot = @entries.get(source) else return 0
   slot?.word.cost else 0
-}
-
-// Whether the recorded effect, cost and length are those of the sequence's moves.
-pub spec fn Sequence.is_true(self, alphabet: Alphabet) -> Bool {
-  alphabet.is_true(@word) and @effect == alphabet.effect_of(@word.runs)
-}
-
-// What being true means in the user's terms.
-pub proof fn true_sequence_is_what_its_steps_do(sequence: Sequence, alphabet: Alphabet) {
-  spec puzzle = alphabet.puzzle
-  spec steps = alphabet.spelling(letters_of(sequence.word.runs))
-
-  require sequence.is_true(alphabet)
-
-  claim every step in steps { puzzle.allows(step) and puzzle.prefers(step) }
-  claim sequence.effect == puzzle.outcome(steps)
-  claim sequence.word.cost == steps.sum(step => puzzle.price(step))
-  claim sequence.word.length == steps.size
-
-  runs_are_their_letters(alphabet, sequence.word.runs)
-  letters_are_their_steps(alphabet, letters_of(sequence.word.runs))
 }
 
 pub spec fn Tables.are_true(self, alphabet: Alphabet) -> Bool {

@@ -1,3 +1,5 @@
+import ./word { Word }
+
 // Tables for all orders of three positions.
 fn empty_tables() -> Tables {
   Tables.new(3, [Orbit { base: 0, positions: [0, 1, 2] }, Orbit { base: 1, positions: [1, 2] }])

@@ -3,7 +3,7 @@
 import random
 import ./mapping { cycles_of, identity }
 import ./puzzle { Puzzle }
-import ./tables { Sequence }
+import ./sequence { Sequence }
 import ./word { Alphabet }
 
 const capacity = 64
