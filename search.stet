@@ -5,7 +5,7 @@ import random
 import ./mapping { cycles_of, follow, identity, period }
 import ./permutation { Permutation }
 import ./puzzle { Puzzle }
-import ./sequence { Sequence }
+import ./sequence { Sequence, capped }
 import ./sorter { Length, Sorter, find_sorter }
 import ./tables { Table, Tables }
 import ./tricks { Tricks }
@@ -15,11 +15,6 @@ import ./word { Alphabet, Run, Word }
 // round. Short entries come first that way, and the longer ones build on them. It goes on growing
 // when the tables are full, since a longer sequence may be a cheaper one.
 const first_reach = 16
-
-// No entry is longer than this, whatever limit is asked for. Undoing a word can make each of its
-// moves a run as long as the limit, so the limit's square has to fit in 64 bits. An answer with
-// such an entry would already take tens of gigabytes.
-const highest_limit = 2_000_000_000
 
 const products_per_entry = 8
 const longest_walk = 24
@@ -34,11 +29,11 @@ type Letter { run: Run, mapping: List<Int>, undoing: Sequence? }
 
 pub type Search {
   size: Size,
-  pub readonly alphabet: Alphabet,
+  alphabet: Frozen<Alphabet>,
   letters: List<Letter>,
   rng: random.Rng,
   pub readonly reach: Int,
-  pub readonly max_entry_moves: Int,
+  max_entry_moves: Int,
   ceilings: List<i128?>,
   tricks: Tricks,
   sorter: Sorter?,
@@ -55,12 +50,15 @@ pub type Search {
     if letter.undoing is some(undoing) { undoing.is_true(@alphabet) }
   }
 
-pub fn Search.new(puzzle: Puzzle, limit: Int, seed: Int) -> Search {
-  claim identical(result.alphabet.puzzle, puzzle)
-  claim result.max_entry_moves == min(limit, highest_limit)
+pub fn Search.new(
+  puzzle: Puzzle,
+  alphabet: Frozen<Alphabet>,
+  max_entry_moves: Int,
+  seed: Int,
+) -> Search {
+  proved require identical(alphabet.puzzle, puzzle)
+  claim result.is_for(alphabet, max_entry_moves)
 
-  max_entry_moves = min(limit, highest_limit)
-  alphabet = Alphabet.new(puzzle, max_entry_moves)
   letters = alphabet.letters().map(run => new_letter(puzzle, alphabet, run))
   reach = min(first_reach, max_entry_moves)
   Search {
@@ -143,7 +141,7 @@ pub fn Search.cheaper_of(self, take word: Word, target: Permutation) -> Word {
   claim @alphabet.is_true(result) and @alphabet.effect_of(result.runs) == target.destinations
   claim result.cost <= (old word).cost
 
-  limit = min(max(word.length, @max_entry_moves), highest_limit)
+  limit = capped(max(word.length, @max_entry_moves))
   sorting = @by_hand(target.destinations.map(to => some(to)), limit, @size) else return word
   is_better = sorting.effect == target.destinations and sorting.word.cost < word.cost
   if is_better { sorting.word } else { word }
@@ -348,6 +346,11 @@ fn Search.add_letter(self, edit sequence: Sequence, letter: Int) {
   claim sequence.is_true(@alphabet)
 
   sequence.push(@alphabet, @letters[letter].run, @letters[letter].mapping)
+}
+
+// Whether it spells its entries with this alphabet, and holds them to this limit.
+pub spec fn Search.is_for(self, alphabet: Alphabet, max_entry_moves: Int) -> Bool {
+  identical(@alphabet, alphabet) and @max_entry_moves == max_entry_moves
 }
 
 // Whether the entries are true sequences of this puzzle's moves, and none is too long.

@@ -4,10 +4,17 @@ import ./group { Group }
 import ./puzzle { Move }
 import ./tests/samples { cycles, puzzle_of, rotation, shuffled, small_puzzle }
 
+fn empty_tables(puzzle: Puzzle) -> Tables {
+  Tables.new(puzzle.size, Group.new(puzzle, identity(puzzle.size)).orbits())
+}
+
+fn search_for(puzzle: Puzzle, limit: Int, seed: Int) -> Search {
+  Search.new(puzzle, Frozen.of(Alphabet.new(puzzle, capped(limit))), capped(limit), seed)
+}
+
 test "the search fills the tables with entries that do and cost what they say" (seed: Int) {
   puzzle = small_puzzle(seed)
-  var tables = Tables.new(puzzle.size, Group.new(puzzle, identity(puzzle.size)).orbits())
-  var search = Search.new(puzzle, 1000, seed)
+  var tables = empty_tables(puzzle), search = search_for(puzzle, 1000, seed)
   for _ in 0..12 { search.run_round(edit tables) }
 
   expect tables.missing() == 0
@@ -22,8 +29,7 @@ test "the search fills the tables with entries that do and cost what they say" (
 
 test "no entry is longer than the limit" (seed: Int) {
   puzzle = small_puzzle(seed)
-  var tables = Tables.new(puzzle.size, Group.new(puzzle, identity(puzzle.size)).orbits())
-  var search = Search.new(puzzle, 2, seed)
+  var tables = empty_tables(puzzle), search = search_for(puzzle, 2, seed)
   for _ in 0..4 { search.run_round(edit tables) }
   expect tables.list.all(
     each_table => each_table.entries.all(entry => (entry?.word.length else 0) <= 2)
@@ -32,8 +38,7 @@ test "no entry is longer than the limit" (seed: Int) {
 
 test "an entry's inverse is held to the limit too, where undoing a move takes several" (seed: Int) {
   puzzle = with_arm(rotation(6), 0, 1)
-  var tables = Tables.new(puzzle.size, Group.new(puzzle, identity(puzzle.size)).orbits())
-  var search = Search.new(puzzle, 6, seed)
+  var tables = empty_tables(puzzle), search = search_for(puzzle, 6, seed)
   for _ in 0..4 {
     search.run_round(edit tables)
     for each_table in tables.list {
@@ -51,8 +56,7 @@ test "tables that start with few entries are soon full" (seed: Int) {
   sizes = List.filled_by(2, _ => 2 + rng.below(150))
   reverse_cost = if rng.chance(0.7) { some(1) } else { none }
   puzzle = puzzle_of([Move { name: "crank", effect: gears(sizes), reverse_cost }])
-  var tables = Tables.new(puzzle.size, Group.new(puzzle, identity(puzzle.size)).orbits())
-  var search = Search.new(puzzle, 100_000, seed)
+  var tables = empty_tables(puzzle), search = search_for(puzzle, 100_000, seed)
   search.reach = search.max_entry_moves
   for _ in 0..3 { search.run_round(edit tables) }
   expect tables.missing() == 0
@@ -65,8 +69,7 @@ test "however many moves there are, none would fill or beat an entry after a rou
     Move { name: "m{number}", effect: shuffled(size, edit rng), cost: rng.below(20) }
   }))
 
-  var tables = Tables.new(puzzle.size, Group.new(puzzle, identity(puzzle.size)).orbits())
-  var search = Search.new(puzzle, each(1, 1000), seed)
+  var tables = empty_tables(puzzle), search = search_for(puzzle, each(1, 1000), seed)
   search.run_round(edit tables)
   for move in puzzle.moves {
     word = Word { cost: move.cost }
@@ -83,8 +86,7 @@ test "a round's work doesn't grow with the turns in a run" (seed: Int) {
   reverse_cost = if rng.chance(0.5) { some(1) } else { none }
   puzzle =
     puzzle_of([Move { name: "crank", effect: gears(sizes), cost: rng.below(2), reverse_cost }])
-  var tables = Tables.new(puzzle.size, Group.new(puzzle, identity(puzzle.size)).orbits())
-  var search = Search.new(puzzle, 1_000_000_000, seed)
+  var tables = empty_tables(puzzle), search = search_for(puzzle, 1_000_000_000, seed)
   search.reach = search.max_entry_moves
   for _ in 0..5 { search.run_round(edit tables) }
   expect tables.missing() == 0
@@ -96,8 +98,8 @@ test "whatever the limit and the costs, the totals fit" (seed: Int, limit: Int) 
   effect = gears(rng.sample(primes, 14 + rng.below(4)))
   reverse_cost = if rng.chance(0.5) { rng.choice(costs) } else { none }
   puzzle = puzzle_of([Move { name: "crank", effect, cost: costs[rng.below(3)], reverse_cost }])
-  var tables = Tables.new(puzzle.size, Group.new(puzzle, identity(puzzle.size)).orbits())
-  var search = Search.new(puzzle, if limit >= 1 { limit } else { Int.max_value() }, seed)
+  var tables = empty_tables(puzzle)
+  var search = search_for(puzzle, if limit >= 1 { limit } else { Int.max_value() }, seed)
   search.reach = search.max_entry_moves
   search.run_round(edit tables)
   expect tables.cost_bound() >= 0

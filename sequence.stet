@@ -3,6 +3,14 @@ import ./mapping { follow, identity, inverted }
 import ./puzzle { Puzzle }
 import ./word { Alphabet, Run, Word, letters_are_their_steps, letters_of, runs_are_their_letters }
 
+// No limit on a sequence's moves is higher than this. Undoing a word can make each of its moves a
+// run as long as the limit, so the limit's square has to fit in 64 bits. An answer with such a
+// sequence would already take tens of gigabytes.
+const highest_limit = 2_000_000_000
+
+// The limit on a sequence's moves that holds when this one is asked for.
+pub fn capped(limit: Int) -> Int { min(limit, highest_limit) }
+
 // `effect` is where the word sends the item at each position.
 pub data Sequence { word: Word, effect: List<Int> }
 

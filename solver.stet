@@ -14,7 +14,7 @@ import ./request {
 }
 import ./retrace { BadStep, retrace }
 import ./search { Search }
-import ./sequence { Sequence, true_sequence_is_what_its_steps_do }
+import ./sequence { Sequence, capped, true_sequence_is_what_its_steps_do }
 import ./word { Alphabet, Word, letters_are_their_steps, letters_of, runs_are_their_letters }
 import ./tables { Tables, orbits_give_slots }
 
@@ -69,16 +69,18 @@ WrongSize is Shown {
 
 pub type Solver {
   group: Group,
+  alphabet: Frozen<Alphabet>,
   tables: Tables,
   search: Search,
   openings: List<Sequence>,
+  max_entry_moves: Int,
   max_work: Size,
 }
-  claim identical(@search.alphabet.puzzle, @group.puzzle)
+  claim identical(@alphabet.puzzle, @group.puzzle) and @search.is_for(@alphabet, @max_entry_moves)
   // Each entry's recorded effect, cost and length are those of its moves.
-  claim @tables.are_true(@search.alphabet) and @tables.are_within(@move_limit())
+  claim @tables.are_true(@alphabet) and @tables.are_within(@move_limit())
   claim @tables.have_size(@group.puzzle.size) and @tables.have_slots_for(@group)
-  claim are_openings(@openings, @search.alphabet)
+  claim are_openings(@openings, @alphabet)
   // No entry is lost, or replaced by one that isn't cheaper.
   claim every pub method {
     @tables.improves_on(old @tables)
@@ -108,13 +110,15 @@ pub fn Solver.start(take puzzle: Puzzle, options: Options = Options {}) -> Solve
   claim result.puzzle() == old puzzle
   claim result.move_limit() == min(options.max_entry_moves, 2_000_000_000)
 
-  search = Search.new(puzzle, options.max_entry_moves, options.seed)
-  openings = find_openings(puzzle, search.alphabet, options.openings)
-  group = Group.new(puzzle, choose_order(puzzle, search.alphabet, openings))
+  max_entry_moves = capped(options.max_entry_moves)
+  alphabet = Frozen.of(Alphabet.new(puzzle, max_entry_moves))
+  search = Search.new(puzzle, alphabet, max_entry_moves, options.seed)
+  openings = find_openings(puzzle, alphabet, options.openings)
+  group = Group.new(puzzle, choose_order(puzzle, alphabet, openings))
   orbits = group.orbits()
   tables = Tables.new(puzzle.size, orbits)
   proof orbits_give_slots(tables, group, orbits)
-  Solver { group, tables, search, openings, max_work: options.max_work }
+  Solver { group, alphabet, tables, search, openings, max_entry_moves, max_work: options.max_work }
 }
 
 // Searches for missing and cheaper entries. A round makes a few tries for each entry.
@@ -131,7 +135,7 @@ pub fn Solver.complete(edit self) fails GaveUp {
   while not @is_complete() {
     missing_entries = @missing_entries()
     if idle_rounds == patience {
-      fail GaveUp { missing_entries, max_entry_moves: @search.max_entry_moves }
+      fail GaveUp { missing_entries, max_entry_moves: @max_entry_moves }
     }
 
     @improve(1)
@@ -195,14 +199,13 @@ pub fn Solver.solve(self, target: Permutation) -> Answer fails WrongSize {
     return if @is_complete() { :unreachable } else { :undecided }
   }
 
-  word =
-    look_up(@tables, @search.alphabet, @openings, target, proof_only(@group)) else return :undecided
-  direct = without_detours(@puzzle(), @search.alphabet, @search.cheaper_of(word, target))
+  word = look_up(@tables, @alphabet, @openings, target, proof_only(@group)) else return :undecided
+  direct = without_detours(@puzzle(), @alphabet, @search.cheaper_of(word, target))
   proof true_sequence_is_what_its_steps_do(
     Sequence { word: direct, effect: target.destinations },
-    @search.alphabet,
+    @alphabet,
   )
-  :solved(Solution { steps: @search.alphabet.steps(direct), cost: direct.cost })
+  :solved(Solution { steps: @alphabet.steps(direct), cost: direct.cost })
 }
 
 // Finds moves that take the starting row to one that has each wanted label in its place. Equal
@@ -312,14 +315,13 @@ fn Solver.solve_request(self, request: Request) -> LabelAnswer {
     :out_of_work => return :too_hard
   }
 
-  word =
-    look_up(@tables, @search.alphabet, @openings, target, proof_only(@group)) else return :undecided
+  word = look_up(@tables, @alphabet, @openings, target, proof_only(@group)) else return :undecided
   cheaper = @search.cheaper_of(word, target)
-  direct = without_repeats(@puzzle(), @search.alphabet, request.start, cheaper)
-  var steps = @search.alphabet.steps(direct)
+  direct = without_repeats(@puzzle(), @alphabet, request.start, cheaper)
+  var steps = @alphabet.steps(direct)
   spec whole = steps
-  proof runs_are_their_letters(@search.alphabet, direct.runs)
-  proof letters_are_their_steps(@search.alphabet, letters_of(direct.runs))
+  proof runs_are_their_letters(@alphabet, direct.runs)
+  proof letters_are_their_steps(@alphabet, letters_of(direct.runs))
   proof same_row_fits(request, target.destinations, puzzle.outcome(whole))
   steps.truncate(request.steps_needed(@puzzle(), steps))
   proof beginning_is_no_worse(puzzle, request.start, whole, steps.size)
@@ -366,7 +368,7 @@ pub fn Solver.way_back(self, steps: [Step]) -> Solution fails BadStep {
   // It takes no other route, unless some stretch of the steps comes to nothing.
   claim if succeeds and puzzle.is_direct(steps) { puzzle.retraces(result.steps, steps) }
 
-  back = retrace(@puzzle(), @search.alphabet, steps)
+  back = retrace(@puzzle(), @alphabet, steps)
   Solution { cost: @puzzle().cost_of(back), steps: back }
 }
 
@@ -385,7 +387,7 @@ pub spec fn Solver.has_full_tables(self) -> Bool {
   @tables.have_slots_for(@group) and @tables.are_full()
 }
 
-pub spec fn Solver.move_limit(self) -> Int { @search.max_entry_moves }
+pub spec fn Solver.move_limit(self) -> Int { @max_entry_moves }
 
 pub fn Solver.missing_entries(self) -> Int { @tables.missing() }
 
