@@ -3,10 +3,8 @@
 // decide which to keep.
 import random
 import ./mapping { cycles_of, follow, identity, period }
-import ./permutation { Permutation }
 import ./puzzle { Puzzle }
-import ./sequence { Sequence, capped }
-import ./sorter { Length, Sorter, find_sorter }
+import ./sequence { Sequence }
 import ./tables { Table, Tables }
 import ./tricks { Tricks }
 import ./word { Alphabet, Run, Word }
@@ -18,10 +16,6 @@ const first_reach = 16
 
 const products_per_entry = 8
 const longest_walk = 24
-
-// How many of the sorter's plans are compared for one entry. Comparing them all would take longer
-// than the rounds that go on to improve it.
-const plans_per_entry = 8
 
 // A single turn, with where it sends the item at each position, and the best word that's known to
 // undo it.
@@ -36,13 +30,10 @@ pub type Search {
   max_entry_moves: Int,
   ceilings: List<i128?>,
   tricks: Tricks,
-  sorter: Sorter?,
-  has_tried_sorting: Bool,
 }
   claim @size == @alphabet.puzzle.size
     and @reach <= @max_entry_moves
     and @tricks.are_true(@alphabet)
-  claim if @sorter is some(sorter) { sorter.is_true(@alphabet) }
   claim every letter in @letters {
     @alphabet.is_letter(letter.run) and letter.mapping == @alphabet.change(letter.run)
   }
@@ -70,8 +61,6 @@ pub fn Search.new(
     max_entry_moves,
     ceilings: [],
     tricks: Tricks.new(puzzle),
-    sorter: find_sorter(puzzle, alphabet),
-    has_tried_sorting: false,
   }
 }
 
@@ -105,65 +94,7 @@ pub fn Search.run_round(edit self, edit tables: Tables) {
     }
   }
 
-  if not @has_tried_sorting { @try_sorting(edit tables) }
-  @has_tried_sorting = true
   @reach += min(@reach / 4 + 1, @max_entry_moves - @reach)
-}
-
-// Fills each missing entry that can be sorted by hand, since the random tries can miss those of a
-// geared carousel for good. This leaves nothing to chance, so once is enough.
-fn Search.try_sorting(self, edit tables: Tables) {
-  proved require @can_build_on(tables)
-  claim tables.improves_on(old tables) and @can_build_on(tables)
-
-  var wishes = List<Int?>.filled(@size, none)
-  for level in 0..tables.list.size {
-    invariant tables.improves_on(old tables) and @can_build_on(tables)
-
-    base = tables.list[level].base
-    for source in copy tables.list[level].sources {
-      if tables.list[level].entries[source] is not none { continue }
-      wishes[source] = base
-      if @by_hand(wishes, @max_entry_moves, plans_per_entry) is some(sorting) {
-        _ = tables.offer(sorting)
-      }
-
-      wishes[source] = none
-    }
-
-    wishes[base] = base
-  }
-}
-
-// Returns the word, or else the moves that sort the items by hand, if those cost less.
-pub fn Search.cheaper_of(self, take word: Word, target: Permutation) -> Word {
-  proved require @alphabet.is_true(word) and @alphabet.effect_of(word.runs) == target.destinations
-  claim @alphabet.is_true(result) and @alphabet.effect_of(result.runs) == target.destinations
-  claim result.cost <= (old word).cost
-
-  limit = capped(max(word.length, @max_entry_moves))
-  sorting = @by_hand(target.destinations.map(to => some(to)), limit, @size) else return word
-  is_better = sorting.effect == target.destinations and sorting.word.cost < word.cost
-  if is_better { sorting.word } else { word }
-}
-
-// Spells out the sorter's plan, if it has one.
-fn Search.by_hand(self, wishes: [Int?], limit: Length, plans: Size) -> Sequence? {
-  require wishes.size == @size and wishes.all(wish => 0 <= (wish else 0) < @size)
-  claim if result is some(sorting) { sorting.is_true(@alphabet) and sorting.word.length <= limit }
-
-  sorter = try @sorter
-  plan = try sorter.plan(wishes, limit, plans)
-  var sorting = sorter.turn.repeated(@alphabet, plan.turns)
-  for pause in plan.pauses {
-    sorting.extend(@alphabet, sorter.beat.repeated(@alphabet, pause))
-    sorting.extend(@alphabet, sorter.swap)
-  }
-
-  sorting.extend(@alphabet, sorter.beat.repeated(@alphabet, plan.last_pause))
-
-  // That the plan keeps to the limit is checked here, and not proved.
-  if sorting.word.length <= limit { sorting } else { none }
 }
 
 // Tries each move by itself, since among many moves the random words can miss one that's needed.

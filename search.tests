@@ -2,6 +2,7 @@ import random
 import ./bench/puzzles { gears, with_arm }
 import ./group { Group }
 import ./puzzle { Move }
+import ./sequence { capped }
 import ./tests/samples { cycles, puzzle_of, rotation, shuffled, small_puzzle }
 
 fn empty_tables(puzzle: Puzzle) -> Tables {

@@ -16,6 +16,7 @@ import ./retrace { BadStep, retrace }
 import ./search { Search }
 import ./sequence { Sequence, capped, true_sequence_is_what_its_steps_do }
 import ./word { Alphabet, Word, letters_are_their_steps, letters_of, runs_are_their_letters }
+import ./sorter { Sorter, find_sorter }
 import ./tables { Tables, orbits_give_slots }
 
 // How many rounds `Solver.new` spends on making complete tables cheaper.
@@ -72,6 +73,7 @@ pub type Solver {
   alphabet: Frozen<Alphabet>,
   tables: Tables,
   search: Search,
+  sorter: Sorter?,
   openings: List<Sequence>,
   max_entry_moves: Int,
   max_work: Size,
@@ -81,6 +83,7 @@ pub type Solver {
   claim @tables.are_true(@alphabet) and @tables.are_within(@move_limit())
   claim @tables.have_size(@group.puzzle.size) and @tables.have_slots_for(@group)
   claim are_openings(@openings, @alphabet)
+  claim if @sorter is some(sorter) { sorter.is_true(@alphabet) }
   // No entry is lost, or replaced by one that isn't cheaper.
   claim every pub method {
     @tables.improves_on(old @tables)
@@ -113,17 +116,30 @@ pub fn Solver.start(take puzzle: Puzzle, options: Options = Options {}) -> Solve
   max_entry_moves = capped(options.max_entry_moves)
   alphabet = Frozen.of(Alphabet.new(puzzle, max_entry_moves))
   search = Search.new(puzzle, alphabet, max_entry_moves, options.seed)
+  sorter = find_sorter(puzzle, alphabet)
   openings = find_openings(puzzle, alphabet, options.openings)
   group = Group.new(puzzle, choose_order(puzzle, alphabet, openings))
   orbits = group.orbits()
   tables = Tables.new(puzzle.size, orbits)
   proof orbits_give_slots(tables, group, orbits)
-  Solver { group, alphabet, tables, search, openings, max_entry_moves, max_work: options.max_work }
+  Solver {
+    group,
+    alphabet,
+    tables,
+    search,
+    sorter,
+    openings,
+    max_entry_moves,
+    max_work: options.max_work,
+  }
 }
 
 // Searches for missing and cheaper entries. A round makes a few tries for each entry.
 pub fn Solver.improve(edit self, rounds: Size) {
-  for _ in 0..rounds { @search.run_round(edit @tables) }
+  for _ in 0..rounds {
+    @search.run_round(edit @tables)
+    if edit @sorter is some(sorter) { sorter.fill_once(@alphabet, edit @tables, @max_entry_moves) }
+  }
 }
 
 // Searches until the tables are complete. If it gives up, they keep what it found.
@@ -199,8 +215,8 @@ pub fn Solver.solve(self, target: Permutation) -> Answer fails WrongSize {
     return if @is_complete() { :unreachable } else { :undecided }
   }
 
-  word = look_up(@tables, @alphabet, @openings, target, proof_only(@group)) else return :undecided
-  direct = without_detours(@puzzle(), @alphabet, @search.cheaper_of(word, target))
+  word = @word_for(target) else return :undecided
+  direct = without_detours(@puzzle(), @alphabet, word)
   proof true_sequence_is_what_its_steps_do(
     Sequence { word: direct, effect: target.destinations },
     @alphabet,
@@ -315,9 +331,8 @@ fn Solver.solve_request(self, request: Request) -> LabelAnswer {
     :out_of_work => return :too_hard
   }
 
-  word = look_up(@tables, @alphabet, @openings, target, proof_only(@group)) else return :undecided
-  cheaper = @search.cheaper_of(word, target)
-  direct = without_repeats(@puzzle(), @alphabet, request.start, cheaper)
+  word = @word_for(target) else return :undecided
+  direct = without_repeats(@puzzle(), @alphabet, request.start, word)
   var steps = @alphabet.steps(direct)
   spec whole = steps
   proof runs_are_their_letters(@alphabet, direct.runs)
@@ -327,6 +342,20 @@ fn Solver.solve_request(self, request: Request) -> LabelAnswer {
   proof beginning_is_no_worse(puzzle, request.start, whole, steps.size)
   proof new_rows_are_direct(puzzle, request.start, steps)
   :solved(Fit { cost: @puzzle().cost_of(steps), rearrangement: @puzzle().effect_of(steps), steps })
+}
+
+// Reads the moves for a reachable target off the tables, and sorts it by hand if that's cheaper.
+// Returns none if the tables can't solve it yet.
+fn Solver.word_for(self, target: Permutation) -> Word? {
+  proved require @group.contains(target.destinations)
+  claim if @has_full_tables() { result is some(word) and word.cost <= @bound() }
+  claim if result is some(word) {
+    @alphabet.is_true(word) and @alphabet.effect_of(word.runs) == target.destinations
+  }
+
+  word = try look_up(@tables, @alphabet, @openings, target, proof_only(@group))
+  sorter = @sorter else return word
+  sorter.cheaper_of(@alphabet, word, target, @max_entry_moves)
 }
 
 // What `solve` claims of its moves and their cost.

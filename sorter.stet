@@ -1,17 +1,23 @@
-// Plans how to sort a one-way carousel as a person would: swap the items as they pass the arm, and
+// Sorts a one-way carousel by hand, as a person would: swap the items as they pass the arm, and
 // then turn on until the wheels are right. Many items are on their way at once, where the tables
-// have to move one at a time.
+// have to move one at a time. That fills entries which the search misses, and beats some answers.
 //
 // The machine goes by beats. A beat is a turn, and a swap too if the arm reaches across two of the
 // turn's cycles, since that joins them into one. The belt is the beat's cycle that passes the arm.
 // Its slots go around with it, and are numbered from the arm at the start.
 import ./mapping { has_size, identity, inverted }
+import ./permutation { Permutation }
 import ./puzzle { Puzzle }
-import ./sequence { Sequence }
-import ./word { Alphabet, Run }
+import ./sequence { Sequence, capped }
+import ./tables { Tables }
+import ./word { Alphabet, Run, Word }
+
+// How many plans are compared for one entry. Comparing them all would take longer than the rounds
+// that go on to improve it.
+const plans_per_entry = 8
 
 // The most moves that a plan may have.
-pub type Length = Int where 0 <= it <= 1 << 32
+type Length = Int where 0 <= it <= 1 << 32
 
 type Cost = Int where it >= 0
 
@@ -30,9 +36,9 @@ type Belt { gap: Size, ring_size: Size, slots: List<Int>, rank_of: List<Int> }
 // `lap` turns without a swap leave the belt's items where they were, and any sort takes under
 // `longest_sort` beats.
 pub type Sorter {
-  pub readonly turn: Sequence,
-  pub readonly beat: Sequence,
-  pub readonly swap: Sequence,
+  turn: Sequence,
+  beat: Sequence,
+  swap: Sequence,
   turn_cost: Cost,
   swap_cost: Cost,
   is_joined: Bool,
@@ -40,10 +46,11 @@ pub type Sorter {
   places: List<Place>,
   lap: Size,
   longest_sort: Size,
+  has_filled_tables: Bool = false,
 } where lap > 0
 
 // Make `turns` turns, then each of `pauses` beats and a swap, and then `last_pause` beats.
-pub data Plan { turns: Int, pauses: List<Int>, last_pause: Int }
+type Plan { turns: Int, pauses: List<Int>, last_pause: Int }
 
 // The belt's number among the cycles. The others go by one of their positions.
 const on_belt = -1
@@ -135,10 +142,82 @@ fn new_belt(size: Size, gap: Size) -> Belt {
   Belt { gap, ring_size, slots, rank_of: inverted(slots) }
 }
 
+// Fills each missing entry that can be sorted in `max_entry_moves`, since the search's random tries
+// can miss those of a geared carousel for good. This leaves nothing to chance, so only the first
+// call does anything.
+pub fn Sorter.fill_once(edit self, alphabet: Alphabet, edit tables: Tables, max_entry_moves: Int) {
+  proved require @is_true(alphabet)
+  proved require tables.are_true(alphabet) and tables.are_within(max_entry_moves)
+  claim @is_true(alphabet) and tables.improves_on(old tables)
+  claim tables.are_true(alphabet) and tables.are_within(max_entry_moves)
+
+  if @has_filled_tables { return }
+  @has_filled_tables = true
+
+  var wishes = List<Int?>.filled(@places.size, none)
+  for level in 0..tables.list.size {
+    invariant tables.improves_on(old tables)
+    invariant tables.are_true(alphabet) and tables.are_within(max_entry_moves)
+
+    base = tables.list[level].base
+    for source in copy tables.list[level].sources {
+      if tables.list[level].entries[source] is not none { continue }
+      wishes[source] = base
+      if @sort(alphabet, wishes, max_entry_moves, plans_per_entry) is some(sorting) {
+        _ = tables.offer(sorting)
+      }
+
+      wishes[source] = none
+    }
+
+    wishes[base] = base
+  }
+}
+
+// Returns the word that the tables gave for the target, or else the moves that sort the items by
+// hand, if those cost less.
+pub fn Sorter.cheaper_of(
+  self,
+  alphabet: Alphabet,
+  take word: Word,
+  target: Permutation,
+  max_entry_moves: Int,
+) -> Word {
+  proved require @is_true(alphabet)
+  proved require alphabet.is_true(word) and alphabet.effect_of(word.runs) == target.destinations
+  claim alphabet.is_true(result) and alphabet.effect_of(result.runs) == target.destinations
+  claim result.cost <= (old word).cost
+
+  limit = capped(max(word.length, max_entry_moves))
+  wishes = target.destinations.map(to => some(to))
+  sorting = @sort(alphabet, wishes, limit, @places.size) else return word
+  is_better = sorting.effect == target.destinations and sorting.word.cost < word.cost
+  if is_better { sorting.word } else { word }
+}
+
+// Spells out the plan for these wishes, if there is one.
+fn Sorter.sort(self, alphabet: Alphabet, wishes: [Int?], limit: Length, plans: Size) -> Sequence? {
+  require wishes.size == @places.size and wishes.all(wish => 0 <= (wish else 0) < @places.size)
+  proved require @is_true(alphabet)
+  claim if result is some(sorting) { sorting.is_true(alphabet) and sorting.word.length <= limit }
+
+  plan = try @plan(wishes, limit, plans)
+  var sorting = @turn.repeated(alphabet, plan.turns)
+  for pause in plan.pauses {
+    sorting.extend(alphabet, @beat.repeated(alphabet, pause))
+    sorting.extend(alphabet, @swap)
+  }
+
+  sorting.extend(alphabet, @beat.repeated(alphabet, plan.last_pause))
+
+  // That the plan keeps to the limit is checked here, and not proved.
+  if sorting.word.length <= limit { sorting } else { none }
+}
+
 // A plan of at most `limit` moves that sends each item where `wishes` says, or anywhere if that's
 // none. The belt can stop at any offset that suits the wheels, and each is a different job of
 // sorting. This takes the cheapest of the first `offsets` of them that are within the limit.
-pub fn Sorter.plan(self, wishes: [Int?], limit: Length, offsets: Size) -> Plan? {
+fn Sorter.plan(self, wishes: [Int?], limit: Length, offsets: Size) -> Plan? {
   proved require are_wishes(wishes, @places.size)
   claim never panics
   claim terminates
@@ -287,7 +366,7 @@ spec fn Belt.can_sort(self, distances: [Int]) -> Bool {
 }
 
 // Whether there's a wish for each position, and each names one if anything.
-pub spec fn are_wishes(wishes: [Int?], size: Int) -> Bool {
+spec fn are_wishes(wishes: [Int?], size: Int) -> Bool {
   wishes.size == size and every wish in wishes { 0 <= (wish else 0) < size }
 }
 

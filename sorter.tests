@@ -2,7 +2,6 @@ import random
 import ./bench/puzzles { gears, with_arm }
 import ./group { Group }
 import ./mapping { follow }
-import ./permutation { Permutation }
 import ./puzzle { Move }
 import ./tests/samples { cycles, puzzle_of, rotation, shuffled, two_way }
 
