@@ -160,6 +160,20 @@ pub fn Solver.complete(edit self) fails GaveUp {
   }
 }
 
+// What every answer promises of its steps and their cost.
+spec fn is_fair(puzzle: Puzzle, steps: [Step], cost: Int) -> Bool {
+  // Each step names a move, and only reverses one that has a reverse cost.
+  are_permitted = every step in steps { puzzle.allows(step) }
+
+  // Each does something, and is the cheapest step with that effect, or the first of those.
+  are_preferred = every step in steps { puzzle.prefers(step) }
+
+  // No stretch of them comes to nothing.
+  are_direct = puzzle.is_direct(steps)
+
+  are_permitted and are_preferred and are_direct and cost == steps.sum(step => puzzle.price(step))
+}
+
 // Finds moves whose effect is the target. To undo a scramble, pass its inverse.
 pub fn Solver.solve(self, target: Permutation) -> Answer fails WrongSize {
   spec puzzle = @puzzle()
@@ -175,19 +189,14 @@ pub fn Solver.solve(self, target: Permutation) -> Answer fails WrongSize {
   ]
   claim fails == (target.size() != puzzle.size)
 
-  // The moves give exactly the target, are permitted, and cost what the solution says.
+  // The moves give exactly the target.
   claim if succeeds and result is :solved(solution) {
     puzzle.outcome(solution.steps) == target.destinations
-      and (every step in solution.steps {
-        step.move < puzzle.moves.size
-          and (puzzle.moves[step.move].reverse_cost is not none or not step.is_reversed)
-      })
-      and solution.cost == solution.steps.sum(step => puzzle.price(step))
   }
 
-  // None of them come to nothing, and none has a cheaper move that's just like it.
+  // They're permitted, preferred, direct and rightly priced.
   claim if succeeds and result is :solved(solution) {
-    puzzle.is_direct(solution.steps) and every step in solution.steps { puzzle.prefers(step) }
+    is_fair(puzzle, solution.steps, solution.cost)
   }
 
   claim if succeeds and result is :solved(solution) and @has_full_tables() {
@@ -241,7 +250,9 @@ pub fn Solver.solve_labels<Label: Key + Copy + Shown>(
       and makes_a_fit(start, wanted, fit.rearrangement.destinations)
   }
 
-  claim if succeeds and result is :solved(fit) { @are_fair_moves(fit) }
+  // They're permitted, preferred, direct and rightly priced.
+  claim if succeeds and result is :solved(fit) { is_fair(puzzle, fit.steps, fit.cost) }
+  claim if succeeds and result is :solved(fit) and @has_full_tables() { fit.cost <= @bound() }
 
   // They stop at the first row that fits, and pass through no row twice.
   claim if succeeds and result is :solved(fit) {
@@ -358,15 +369,6 @@ fn Solver.word_for(self, target: Permutation) -> Word? {
   sorter.cheaper_of(@alphabet, word, target, @max_entry_moves)
 }
 
-// What `solve` claims of its moves and their cost.
-pub spec fn Solver.are_fair_moves(self, fit: Fit) -> Bool {
-  puzzle = @puzzle()
-  (every step in fit.steps { puzzle.allows(step) and puzzle.prefers(step) })
-    and puzzle.is_direct(fit.steps)
-    and fit.cost == fit.steps.sum(step => puzzle.price(step))
-    and (if @has_full_tables() { fit.cost <= @bound() })
-}
-
 // Retraces the steps, which puts every item back where it was before them. It looks for no cheaper
 // route, and doesn't use the tables.
 pub fn Solver.way_back(self, steps: [Step]) -> Solution fails BadStep {
@@ -388,11 +390,8 @@ pub fn Solver.way_back(self, steps: [Step]) -> Solution fails BadStep {
     puzzle.outcome(steps + result.steps) == range_list(0, puzzle.size)
   }
 
-  claim if succeeds { result.cost == result.steps.sum(step => puzzle.price(step)) }
-  claim if succeeds {
-    puzzle.is_direct(result.steps)
-      and every step in result.steps { puzzle.allows(step) and puzzle.prefers(step) }
-  }
+  // The moves are permitted, preferred, direct and rightly priced.
+  claim if succeeds { is_fair(puzzle, result.steps, result.cost) }
 
   // It takes no other route, unless some stretch of the steps comes to nothing.
   claim if succeeds and puzzle.is_direct(steps) { puzzle.retraces(result.steps, steps) }
@@ -414,6 +413,11 @@ pub fn Solver.is_complete(self) -> Bool {
 // Whether there's a slot for all that the verified group can do, and each slot has an entry.
 pub spec fn Solver.has_full_tables(self) -> Bool {
   @tables.have_slots_for(@group) and @tables.are_full()
+}
+
+// Whether the fit's moves are fair, and within the bound once there is one.
+pub spec fn Solver.are_fair_moves(self, fit: Fit) -> Bool {
+  is_fair(@puzzle(), fit.steps, fit.cost) and (if @has_full_tables() { fit.cost <= @bound() })
 }
 
 pub spec fn Solver.move_limit(self) -> Int { @max_entry_moves }
