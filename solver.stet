@@ -1,23 +1,28 @@
 // Builds the tables for a puzzle, and answers targets from them.
 import big
-import ./detours { beginning_is_no_worse, new_rows_are_direct, without_detours, without_repeats }
+import ./detours {
+  beginning_is_no_worse, new_rows_are_direct, row_after, without_detours, without_repeats,
+}
 import ./fitting { choose_target, is_out_of_reach }
 import ./group { Group }
 import ./lookup { cost_overflows, look_up }
+import ./mapping { arranged }
 import ./openings { are_openings, find_openings }
 import ./order { choose_order }
 import ./permutation { Permutation }
 import ./puzzle { Puzzle, Step }
 import ./request {
   Request, TooFew, WrongLength, can_be_asked, has_no_freedom, make_one_row, makes_a_fit,
-  no_freedom_is_exact, numbers_fit_as_labels, new_rows_are_new_labels, same_row_fits,
+  request_speaks_for_labels, same_row_fits,
 }
 import ./retrace { BadStep, retrace }
 import ./search { Search }
 import ./sequence { Sequence, capped, true_sequence_is_what_its_steps_do }
-import ./word { Alphabet, Word, letters_are_their_steps, letters_of, runs_are_their_letters }
 import ./sorter { Sorter, find_sorter }
 import ./tables { Tables, orbits_give_slots }
+import ./word { Alphabet, Word, letters_are_their_steps, letters_of, runs_are_their_letters }
+
+part proofs/stopping
 
 // How many rounds `Solver.new` spends on making complete tables cheaper.
 const polishing_rounds = 20
@@ -280,31 +285,11 @@ pub fn Solver.solve_labels<Label: Key + Copy + Shown>(
   claim if succeeds and result is :too_hard { not has_no_freedom(start, wanted) }
 
   request = Request.new(@puzzle().size, start, wanted)
-  prove every steps: List<Step> {
-    request.is_fit_after(puzzle.outcome(steps)) == makes_a_fit(start, wanted, puzzle.outcome(steps))
-  } by {
-    numbers_fit_as_labels(request, start, wanted, puzzle.outcome(steps))
-  }
-
-  proof numbers_fit_as_labels(request, start, wanted, range_list(0, puzzle.size))
-  prove if has_no_freedom(start, wanted) { request.is_exact() } by {
-    no_freedom_is_exact(request, start, wanted)
-  }
-
-  answer = @solve_request(request)
-  prove if answer is :solved(fit) {
-    every end in 1..=fit.steps.size, first in 0..end {
-      not make_one_row(start, puzzle.outcome(fit.steps[..first]), puzzle.outcome(fit.steps[..end]))
-    }
-  } by {
-    if answer is :solved(fit) {
-      new_rows_are_new_labels(request, start, wanted, puzzle, fit.steps)
-    }
-  }
-
-  answer
+  proof request_speaks_for_labels(request, start, wanted, puzzle)
+  @solve_request(request)
 }
 
+// The same, once the labels have been checked and numbered.
 fn Solver.solve_request(self, request: Request) -> LabelAnswer {
   spec puzzle = @puzzle()
 
@@ -345,13 +330,8 @@ fn Solver.solve_request(self, request: Request) -> LabelAnswer {
   word = @word_for(target) else return :undecided
   direct = without_repeats(@puzzle(), @alphabet, request.start, word)
   var steps = @alphabet.steps(direct)
-  spec whole = steps
-  proof runs_are_their_letters(@alphabet, direct.runs)
-  proof letters_are_their_steps(@alphabet, letters_of(direct.runs))
-  proof same_row_fits(request, target.destinations, puzzle.outcome(whole))
   steps.truncate(request.steps_needed(@puzzle(), steps))
-  proof beginning_is_no_worse(puzzle, request.start, whole, steps.size)
-  proof new_rows_are_direct(puzzle, request.start, steps)
+  proof stopping_early_is_fair(@alphabet, request, target, direct, steps.size)
   :solved(Fit { cost: @puzzle().cost_of(steps), rearrangement: @puzzle().effect_of(steps), steps })
 }
 

@@ -1,7 +1,7 @@
 // Proves that what holds of a request's numbers holds of the user's labels.
 part of request
 
-pub proof fn numbers_fit_as_labels<Label: Exact + Equal>(
+proof fn numbers_fit_as_labels<Label: Exact + Equal>(
   request: Request,
   start: [Label],
   wanted: [Label?],
@@ -27,7 +27,7 @@ proof fn same_labels_are_same_numbers<Label: Exact + Equal>(
   opposite_undoes(first, start.size)
 }
 
-pub proof fn new_rows_are_new_labels<Label: Exact + Equal>(
+proof fn new_rows_are_new_labels<Label: Exact + Equal>(
   request: Request,
   start: [Label],
   wanted: [Label?],
@@ -47,13 +47,49 @@ pub proof fn new_rows_are_new_labels<Label: Exact + Equal>(
   }
 }
 
-pub proof fn no_freedom_is_exact<Label: Exact + Equal>(
+proof fn no_freedom_is_exact<Label: Exact + Equal>(
   request: Request,
   start: [Label],
   wanted: [Label?],
 ) {
   require request.stands_for(start, wanted), has_no_freedom(start, wanted)
   claim request.is_exact()
+}
+
+// All of the above, for whatever steps are made on this puzzle.
+pub proof fn request_speaks_for_labels<Label: Exact + Equal>(
+  request: Request,
+  start: [Label],
+  wanted: [Label?],
+  puzzle: Puzzle,
+) {
+  spec unmoved = range_list(0, puzzle.size)
+
+  require request.stands_for(start, wanted), start.size == puzzle.size
+
+  claim request.is_fit_after(unmoved) == makes_a_fit(start, wanted, unmoved) by {
+    numbers_fit_as_labels(request, start, wanted, unmoved)
+  }
+
+  claim every steps: List<Step> {
+    request.is_fit_after(puzzle.outcome(steps)) == makes_a_fit(start, wanted, puzzle.outcome(steps))
+  } by {
+    numbers_fit_as_labels(request, start, wanted, puzzle.outcome(steps))
+  }
+
+  claim every steps: List<Step> {
+    if puzzle.never_repeats(request.start, steps) {
+      every end in 1..=steps.size, first in 0..end {
+        not make_one_row(start, puzzle.outcome(steps[..first]), puzzle.outcome(steps[..end]))
+      }
+    }
+  } by {
+    new_rows_are_new_labels(request, start, wanted, puzzle, steps)
+  }
+
+  claim if has_no_freedom(start, wanted) { request.is_exact() } by {
+    no_freedom_is_exact(request, start, wanted)
+  }
 }
 
 pub proof fn same_row_fits(request: Request, first: [Int], second: [Int]) {
