@@ -2,7 +2,7 @@
 // is proved to cover every product of the permutations that it covers.
 import ./chain { Edge, Level, can_sift, covers, sifts }
 import ./mapping {
-  compose, composed, composing_is_associative, fits, follow, has_size, is_identity,
+  compose, composed, composing_is_associative, is_in_range, follow, check_range, is_identity,
 }
 
 part proofs/closure
@@ -11,7 +11,7 @@ part proofs/closure
 // changes whether it's covered. So it covers products and inverses.
 pub spec fn is_closed(levels: [Level], size: Int) -> Bool {
   covers(levels, 0, range_list(0, size)) and every first: List<Int>, second: List<Int> {
-    if fits(first, size) and fits(second, size) and covers(levels, 0, second) {
+    if is_in_range(first, size) and is_in_range(second, size) and covers(levels, 0, second) {
       covers(levels, 0, composed(first, second)) == covers(levels, 0, first)
     }
   }
@@ -61,10 +61,10 @@ pub spec fn is_well_shaped(level: Level, size: Int) -> Bool {
     and level.cosets[0].outward == range_list(0, size)
     and level.cosets[0].homeward == range_list(0, size)
     and (every slot in level.coset_at { (slot else 0) < level.cosets.size })
-    and (every generator in level.generators { fits(generator.mapping, size) })
+    and (every generator in level.generators { is_in_range(generator.mapping, size) })
     and every coset in level.cosets {
-      fits(coset.outward, size)
-        and fits(coset.homeward, size)
+      is_in_range(coset.outward, size)
+        and is_in_range(coset.homeward, size)
         and composed(coset.homeward, coset.outward) == range_list(0, size)
     }
 }
@@ -73,7 +73,10 @@ fn check_shape(level: Level, size: Size) -> Bool {
   claim if result { is_well_shaped(level, size) }
 
   for coset in level.cosets {
-    if not has_size(coset.outward, size) or not has_size(coset.homeward, size) { return false }
+    if not check_range(coset.outward, size) or not check_range(coset.homeward, size) {
+      return false
+    }
+
     if not is_identity(compose(coset.homeward, coset.outward)) { return false }
   }
 
@@ -84,7 +87,7 @@ fn check_shape(level: Level, size: Size) -> Bool {
     and is_identity(level.cosets[0].outward)
     and is_identity(level.cosets[0].homeward)
     and level.coset_at.all(slot => (slot else 0) < level.cosets.size)
-    and level.generators.all(generator => has_size(generator.mapping, size))
+    and level.generators.all(generator => check_range(generator.mapping, size))
 }
 
 // The coset that's listed for a position takes the base's item there, and the base has the first.

@@ -5,7 +5,9 @@ import ./audit {
 }
 import ./cells { Cells, are_cells_of, covered_keeps_cells, rule_out, stay_in_cells }
 import ./chain { Level, covers }
-import ./mapping { compose, composed, composing_is_associative, fits, is_shuffle, opposite_undoes }
+import ./mapping {
+  compose, composed, composing_is_associative, is_in_range, is_shuffle, opposite_undoes,
+}
 import ./request { Request }
 
 part proofs/exhausting
@@ -33,7 +35,7 @@ pub fn backtrack(
   spec size = request.start.size
 
   proved require can_search(levels, size) and are_cells_of(cells, levels, size)
-  proved require fits(sources, size) and depth <= levels.size
+  proved require is_in_range(sources, size) and depth <= levels.size
 
   claim if result is :found(fit) { fit.size == size and request.is_fit(fit) }
   claim if result is :found(fit) { leads_to(levels, depth, sources, fit) }
@@ -95,7 +97,7 @@ fn is_like_a_dead_end(
   spec size = request.start.size
 
   proved require can_search(levels, size) and are_cells_of(cells, levels, size)
-  proved require fits(sources, size) and depth <= levels.size
+  proved require is_in_range(sources, size) and depth <= levels.size
   proved require are_dead_ends(dead_ends, levels, request, depth)
 
   claim if result { has_no_fit(levels, request, depth, sources) }
@@ -121,7 +123,7 @@ fn is_like_a_dead_end(
 
 spec fn are_dead_ends(dead_ends: [DeadEnd], levels: [Level], request: Request, depth: Int) -> Bool {
   every dead_end in dead_ends {
-    fits(dead_end.sources, request.start.size)
+    is_in_range(dead_end.sources, request.start.size)
       and has_no_fit(levels, request, depth, dead_end.sources)
   }
 }

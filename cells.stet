@@ -1,7 +1,7 @@
 // A cell is a set of positions whose items the rest of a chain can only move among themselves. If a
 // cell has fewer of some label than are wanted in it, there's no need to search any further.
 import ./chain { Level, can_sift, covers }
-import ./mapping { composed, fits, identity, is_shuffle }
+import ./mapping { composed, is_in_range, identity, is_shuffle }
 import ./request { Request }
 
 part proofs/counting
@@ -48,7 +48,7 @@ fn cells_from(cell_of: [Int]) -> Cells {
 
 // Joins cells until the mapping takes no item out of its own.
 fn merge_along(edit cell_of: List<Int>, mapping: [Int]) {
-  proved require fits(mapping, cell_of.size)
+  proved require is_in_range(mapping, cell_of.size)
   claim cell_of.size == (old cell_of).size and keeps_cells(cell_of, mapping)
   claim every other: List<Int> {
     if keeps_cells(old cell_of, other) { keeps_cells(cell_of, other) }
@@ -116,7 +116,7 @@ pub spec fn rule_out(cell_of: [Int], request: Request, sources: [Int]) -> Bool {
 }
 
 pub spec fn keeps_cells(cell_of: [Int], mapping: [Int]) -> Bool {
-  fits(mapping, cell_of.size) and every from, to in mapping { cell_of[from] == cell_of[to] }
+  is_in_range(mapping, cell_of.size) and every from, to in mapping { cell_of[from] == cell_of[to] }
 }
 
 pub spec fn stay_in_cells(cell_of: [Int], levels: [Level], depth: Int) -> Bool {

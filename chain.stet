@@ -4,7 +4,7 @@
 // Each level of a chain is about one position, its base, and covers the reachable permutations that
 // leave the bases of all earlier levels alone.
 import random
-import ./mapping { compose, composed, fits, follow, identity, inverted, is_identity }
+import ./mapping { compose, composed, is_in_range, follow, identity, inverted, is_identity }
 
 const guesses_per_level = 3
 
@@ -68,8 +68,8 @@ pub fn sifts(levels: [Level], depth: Size, mapping: [Int]) -> Bool {
 
   var rest = copy mapping
   for at in depth..levels.size {
-    invariant if can_sift(levels, mapping.size) and fits(mapping, mapping.size) {
-      fits(rest, mapping.size)
+    invariant if can_sift(levels, mapping.size) and is_in_range(mapping, mapping.size) {
+      is_in_range(rest, mapping.size)
     }
 
     level = levels[at]
@@ -86,7 +86,9 @@ pub spec fn can_sift(levels: [Level], size: Int) -> Bool {
     0 <= level.base < size
       and level.coset_at.size == size
       and (every slot in level.coset_at { (slot else 0) < level.cosets.size })
-      and every coset in level.cosets { fits(coset.outward, size) and fits(coset.homeward, size) }
+      and every coset in level.cosets {
+        is_in_range(coset.outward, size) and is_in_range(coset.homeward, size)
+      }
   }
 }
 

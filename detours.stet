@@ -1,7 +1,7 @@
 // Cuts detours out of an answer. Words already cancel a move against its opposite, but three or
 // more different moves can also undo each other, and only following the row of items shows that.
 import ./mapping {
-  arrange, arranged, arranging_keeps_apart, arranging_twice, composed, fits, identity,
+  arrange, arranged, arranging_keeps_apart, arranging_twice, composed, is_in_range, identity,
   items_are_carried, opposite_undoes, row_shows_mapping,
 }
 import ./puzzle { Puzzle, Step }
@@ -37,7 +37,7 @@ pub fn without_detours(puzzle: Puzzle, alphabet: Alphabet, take start: Word) -> 
 // cost, and never passes through a row twice. It may put like items in another order.
 pub fn without_repeats(puzzle: Puzzle, alphabet: Alphabet, row: [Int], take start: Word) -> Word {
   proved require identical(alphabet.puzzle, puzzle) and alphabet.is_true(start)
-  proved require fits(row, puzzle.size)
+  proved require is_in_range(row, puzzle.size)
   claim alphabet.is_true(result) and result.cost <= (old start).cost
   claim row_after(alphabet, row, result.runs) == row_after(alphabet, row, (old start).runs)
   claim puzzle.never_repeats(row, alphabet.spelling(letters_of(result.runs)))
@@ -82,7 +82,7 @@ pub fn direct_steps(puzzle: Puzzle, alphabet: Alphabet, letters: [Run]) -> List<
 // Spells the runs out, and goes back to the first visit whenever a row comes up again.
 fn direct_letters(puzzle: Puzzle, alphabet: Alphabet, row: [Int], runs: [Run]) -> List<Run> {
   proved require identical(alphabet.puzzle, puzzle) and alphabet.can_make_all(runs)
-  proved require fits(row, puzzle.size)
+  proved require is_in_range(row, puzzle.size)
   claim is_shortcut(alphabet, row, result, letters_of(runs))
   claim never panics except [prelude.Int.abs]
 
@@ -111,11 +111,12 @@ fn direct_letters(puzzle: Puzzle, alphabet: Alphabet, row: [Int], runs: [Run]) -
       prove letter == letter_of(run) and alphabet.is_letter(letter)
       proof rows_join(alphabet, row, before, [letter])
       proof effect_is_a_shuffle(alphabet, [letter])
-      prove fits(puzzle.change(alphabet.step_of(letter)), state.size) and spare.size == state.size
+      prove is_in_range(puzzle.change(alphabet.step_of(letter)), state.size)
+        and spare.size == state.size
       arrange(state, puzzle.mapping_of(alphabet.step_of(letter)), edit spare)
       swap(edit state, edit spare)
       prove state == row_after(alphabet, row, before + [letter])
-      prove fits(state, puzzle.size)
+      prove is_in_range(state, puzzle.size)
       letters.push(letter)
       now = fingerprint(state)
       if find_detour(puzzle, alphabet, letters, trail, state, now, proof_only(row)) is some(first) {
@@ -144,7 +145,7 @@ fn find_detour(
   row: ProofOnly<List<Int>>,
 ) -> Size? {
   proved require identical(alphabet.puzzle, puzzle) and alphabet.are_letters(letters)
-  proved require fits(row, puzzle.size) and state == row_after(alphabet, row, letters)
+  proved require is_in_range(row, puzzle.size) and state == row_after(alphabet, row, letters)
   proved require trail.fingerprints.size == letters.size
   claim if result is some(first) {
     first < letters.size and row_after(alphabet, row, letters[..first]) == state
@@ -182,7 +183,7 @@ pub spec fn row_after(alphabet: Alphabet, row: [Int], runs: [Run]) -> [Int] {
 }
 
 fn fingerprint(row: [Int]) -> u64 {
-  proved require fits(row, row.size)
+  proved require is_in_range(row, row.size)
   claim never panics
   claim result == fingerprint_of(row)
 

@@ -2,7 +2,7 @@
 import big
 import ./audit { can_search, is_closed, is_indexed, passes_audit }
 import ./chain { Level, build_chain, can_sift, covers, sifts }
-import ./mapping { composed, fits, opposite, opposite_undoes }
+import ./mapping { composed, is_in_range, opposite, opposite_undoes }
 import ./permutation { Permutation }
 import ./puzzle { Puzzle, Step }
 
@@ -91,7 +91,7 @@ pub fn Group.orbits(self) -> List<Orbit> {
 
 pub spec fn Group.contains(self, mapping: [Int]) -> Bool {
   opaque
-  fits(mapping, @puzzle.size) and covers(@levels, 0, mapping)
+  is_in_range(mapping, @puzzle.size) and covers(@levels, 0, mapping)
 }
 
 pub spec fn is_inside(orbit: Orbit, size: Int) -> Bool {

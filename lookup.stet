@@ -1,6 +1,6 @@
 // Reads answers off the tables.
 import ./group { Group, contains_inverse, contains_outcome }
-import ./mapping { composed, fits, follow }
+import ./mapping { composed, is_in_range, follow }
 import ./openings { are_openings }
 import ./permutation { Permutation }
 import ./sequence { Sequence, true_sequence_is_what_its_steps_do }
@@ -92,7 +92,7 @@ fn trace_route(
   to_beat: i128?,
   start: ProofOnly<List<Int>>,
 ) -> i128? {
-  proved require fits(start, start.size) and can_follow(tables, start.size)
+  proved require is_in_range(start, start.size) and can_follow(tables, start.size)
   proved require route.size == tables.list.size
     and every level, each_table in tables.list { start.get(each_table.base) == route[level] }
   claim never panics except [cost_overflows]

@@ -4,7 +4,7 @@
 part proofs/composing
 
 // Whether the mapping has `size` positions, and sends each of them to one of those.
-pub spec fn fits(mapping: [Int], size: Int) -> Bool {
+pub spec fn is_in_range(mapping: [Int], size: Int) -> Bool {
   mapping.size == size and every position in mapping { 0 <= position < size }
 }
 
@@ -25,7 +25,7 @@ pub spec fn arranged(row: [Int], mapping: [Int]) -> [Int] {
   opaque
 
   claim result.size == mapping.size
-  claim if fits(row, mapping.size) { fits(result, mapping.size) }
+  claim if is_in_range(row, mapping.size) { is_in_range(result, mapping.size) }
 
   composed(opposite(mapping), row)
 }
@@ -34,19 +34,19 @@ pub spec fn arranged(row: [Int], mapping: [Int]) -> [Int] {
 pub spec fn opposite(mapping: [Int]) -> [Int] {
   opaque
 
-  claim fits(result, mapping.size)
+  claim is_in_range(result, mapping.size)
 
   range_list(0, mapping.size).map(to => mapping.find(to) else to)
 }
 
 pub spec fn is_shuffle(mapping: [Int], size: Int) -> Bool {
-  fits(mapping, size) and is_one_to_one(mapping)
+  is_in_range(mapping, size) and is_one_to_one(mapping)
 }
 
 // Whether each of the two undoes the other.
 pub spec fn are_opposite(a: [Int], b: [Int]) -> Bool {
-  fits(a, a.size)
-    and fits(b, a.size)
+  is_in_range(a, a.size)
+    and is_in_range(b, a.size)
     and (every from, to in a { b[to] == from })
     and every to, from in b { a[from] == to }
 }
@@ -57,7 +57,7 @@ pub spec fn commute(a: [Int], b: [Int]) -> Bool { composed(a, b) == composed(b, 
 // What doing the mapping `times` times comes to.
 pub spec fn repeated(mapping: [Int], times: Int) -> [Int] {
   claim result.size == mapping.size
-  claim if fits(mapping, mapping.size) { fits(result, mapping.size) }
+  claim if is_in_range(mapping, mapping.size) { is_in_range(result, mapping.size) }
 
   if times <= 0 { return range_list(0, mapping.size) }
   composed(repeated(mapping, times - 1), mapping)
@@ -68,8 +68,9 @@ pub spec fn comes_back(mapping: [Int], times: Int, position: Int) -> Bool {
   repeated(mapping, times).get(position) == position
 }
 
-pub fn has_size(mapping: [Int], size: Size) -> Bool {
-  claim result == fits(mapping, size)
+// Tests `is_in_range` at run time.
+pub fn check_range(mapping: [Int], size: Size) -> Bool {
+  claim result == is_in_range(mapping, size)
 
   mapping.size == size and mapping.all(position => 0 <= position < size)
 }
@@ -118,7 +119,7 @@ pub fn compose(first: [Int], second: [Int]) -> List<Int> {
 
 // Moves the row's items by the mapping, and writes the new row over `moved`.
 pub fn arrange(row: [Int], mapping: [Int], edit moved: [Int]) {
-  require moved.size == row.size and has_size(mapping, row.size)
+  require moved.size == row.size and check_range(mapping, row.size)
   claim never panics
   claim if is_shuffle(mapping, row.size) { moved == arranged(row, mapping) }
 
@@ -133,7 +134,7 @@ pub data Cycle { start: Int, length: Int }
 
 // The cycles that move something.
 pub fn cycles_of(mapping: [Int]) -> List<Cycle> {
-  spec is_permutation = fits(mapping, mapping.size) and is_one_to_one(mapping)
+  spec is_permutation = is_in_range(mapping, mapping.size) and is_one_to_one(mapping)
 
   claim every cycle in result { cycle.length > 1 }
   claim if is_permutation {

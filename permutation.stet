@@ -1,13 +1,14 @@
 // Rearrangements of the positions 0, 1, 2 and so on, which is how moves and targets are given.
 import ./mapping {
-  commute, compose, composed, composing_is_associative, fits, identity, is_one_to_one, repeated,
+  commute, compose, composed, composing_is_associative, is_in_range, identity, is_one_to_one,
+  repeated,
 }
 
 part proofs/turning
 
 // The item at position i goes to `destinations[i]`, and position i gets the item at `sources[i]`.
 pub type Permutation { pub readonly destinations: List<Int>, pub readonly sources: List<Int> }
-  claim fits(@destinations, @destinations.size) and fits(@sources, @destinations.size)
+  claim is_in_range(@destinations, @destinations.size) and is_in_range(@sources, @destinations.size)
   claim every from, to in @destinations { @sources[to] == from }
   claim every to, from in @sources { @destinations[from] == to }
 
@@ -32,7 +33,7 @@ pub fn Permutation.identity(size: Size) -> Permutation {
 
 // Sends the item at position i to `destinations[i]`.
 pub fn Permutation.from_destinations(destinations: [Int]) -> Permutation fails NotAPermutation {
-  claim succeeds == (fits(destinations, destinations.size) and is_one_to_one(destinations))
+  claim succeeds == (is_in_range(destinations, destinations.size) and is_one_to_one(destinations))
   claim if succeeds { result.destinations == destinations }
 
   var sources = List.filled(destinations.size, -1)
@@ -53,7 +54,7 @@ pub fn Permutation.from_destinations(destinations: [Int]) -> Permutation fails N
 // Brings the item at `sources[i]` to position i. So if you number the items by where they start,
 // `sources` is the order that they end in.
 pub fn Permutation.from_sources(sources: [Int]) -> Permutation fails NotAPermutation {
-  claim succeeds == (fits(sources, sources.size) and is_one_to_one(sources))
+  claim succeeds == (is_in_range(sources, sources.size) and is_one_to_one(sources))
   claim if succeeds { result.sources == sources }
 
   Permutation.from_destinations(sources).inverse()
@@ -108,7 +109,7 @@ pub fn Permutation.apply<T: Copy>(self, items: [T]) -> List<T> {
 
 // What doing this `turns` times comes to, or undoing it if that's negative.
 pub spec fn Permutation.turned(self, turns: Int) -> [Int] {
-  claim fits(result, @destinations.size)
+  claim is_in_range(result, @destinations.size)
 
   if turns >= 0 { repeated(@destinations, turns) } else { repeated(@sources, -turns) }
 }

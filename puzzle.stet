@@ -1,5 +1,5 @@
 // A set of permitted moves, and what a list of steps does and costs.
-import ./mapping { are_opposite, arranged, composed, fits, follow, identity, is_one_to_one }
+import ./mapping { are_opposite, arranged, composed, is_in_range, follow, identity, is_one_to_one }
 import ./permutation { Permutation }
 
 // A move can be made in reverse only if it has a `reverse_cost`.
@@ -99,7 +99,7 @@ spec fn suits(move: Move, size: Int) -> Bool {
 
 // Where the item from each position is after the steps. A step that names no move does nothing.
 pub spec fn Puzzle.outcome(self, steps: [Step]) -> [Int] {
-  claim fits(result, @size) and is_one_to_one(result)
+  claim is_in_range(result, @size) and is_one_to_one(result)
 
   last = steps.last() else return range_list(0, @size)
   before = @outcome(steps[..steps.size - 1])
@@ -168,7 +168,7 @@ pub spec fn Puzzle.allows(self, step: Step) -> Bool {
 
 // Where the item from each position is after one step.
 pub spec fn Puzzle.change(self, step: Step) -> [Int] {
-  claim fits(result, @size)
+  claim is_in_range(result, @size)
 
   move = @moves.get(step.move) else return range_list(0, @size)
   if step.is_reversed { move.effect.sources } else { move.effect.destinations }

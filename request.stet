@@ -1,6 +1,7 @@
 // A request by labels: a starting row, and a wanted row in which positions may be left open.
 import ./mapping {
-  arranged, fits, follow, identity, is_identity, is_shuffle, items_are_carried, opposite_undoes,
+  arranged, is_in_range, follow, identity, is_identity, is_shuffle, items_are_carried,
+  opposite_undoes,
 }
 import ./permutation { Permutation }
 import ./puzzle { Puzzle, Step }
@@ -9,7 +10,7 @@ part proofs/labels
 
 // The labels are replaced by numbers. A label's number is one of the positions that start with it.
 pub type Request { pub readonly start: List<Int>, pub readonly wanted: List<Int?> }
-  claim fits(@start, @start.size) and @wanted.size == @start.size
+  claim is_in_range(@start, @start.size) and @wanted.size == @start.size
   claim every label in @wanted { 0 <= (label else 0) < @start.size }
 
 pub type Row = starting | wanted
@@ -86,7 +87,7 @@ pub fn Request.new<Label: Key + Copy + Shown>(
 
 // A request from the same start, for just the labels that these sources bring.
 pub fn Request.for_labels_of(self, sources: [Int]) -> Request {
-  proved require fits(sources, @start.size)
+  proved require is_in_range(sources, @start.size)
   claim result.start == @start and result.wanted == sources.map(source => @start.get(source))
 
   Request { start: @start, wanted: sources.map(source => some(@start[source])) }
@@ -131,7 +132,7 @@ pub fn Request.only_target(self) -> Permutation? {
 
   claim if result is some(target) {
     every other: List<Int> {
-      if fits(other, @start.size) and @is_fit_after(other) { other == target.destinations }
+      if is_in_range(other, @start.size) and @is_fit_after(other) { other == target.destinations }
     }
   }
 

@@ -5,7 +5,7 @@
 // The machine goes by beats. A beat is a turn, and a swap too if the arm reaches across two of the
 // turn's cycles, since that joins them into one. The belt is the beat's cycle that passes the arm.
 // Its slots go around with it, and are numbered from the arm at the start.
-import ./mapping { has_size, identity, inverted }
+import ./mapping { check_range, identity, inverted }
 import ./permutation { Permutation }
 import ./puzzle { Puzzle }
 import ./sequence { Sequence, capped }
@@ -30,8 +30,8 @@ type Place { cycle: Int, phase: Size, circle: Size } where circle > 0
 type Belt { gap: Size, ring_size: Size, slots: List<Int>, rank_of: List<Int> }
   where gap < slots.size
     and ring_size > 0
-    and has_size(slots, slots.size)
-    and has_size(rank_of, slots.size)
+    and check_range(slots, slots.size)
+    and check_range(rank_of, slots.size)
 
 // `lap` turns without a swap leave the belt's items where they were, and any sort takes under
 // `longest_sort` beats.

@@ -1,7 +1,7 @@
 // Words are sequences of moves in a compact form, in which moves cancel as they're joined.
 import ./mapping {
-  are_opposite, commute, compose, composed, composing_is_associative, cycles_of, fits, is_identity,
-  is_shuffle, period, period_is_a_full_circle,
+  are_opposite, commute, compose, composed, composing_is_associative, cycles_of, is_in_range,
+  is_identity, is_shuffle, period, period_is_a_full_circle,
 }
 import ./permutation { Permutation, laps_do_nothing, products_commute, turns_add_up, turns_commute }
 import ./puzzle { Puzzle, Step, rank }
@@ -308,7 +308,7 @@ pub spec fn Alphabet.is_true(self, word: Word) -> Bool {
 
 // Where the item from each position is after the runs.
 pub spec fn Alphabet.effect_of(self, runs: [Run]) -> [Int] {
-  claim fits(result, @puzzle.size)
+  claim is_in_range(result, @puzzle.size)
 
   last = runs.last() else return range_list(0, @puzzle.size)
   composed(@effect_of(runs[..runs.size - 1]), @change(last))
@@ -355,7 +355,7 @@ spec fn Alphabet.has_letters_of(self, letters: [Run], axis: Size) -> Bool {
 pub spec fn Alphabet.change(self, run: Run) -> [Int] { @turned(run.axis, run.turns) }
 
 spec fn Alphabet.turned(self, axis: Int, turns: Int) -> [Int] {
-  claim fits(result, @puzzle.size)
+  claim is_in_range(result, @puzzle.size)
 
   known = @axes.get(axis) else return range_list(0, @puzzle.size)
   known.effect.turned(turns)

@@ -10,8 +10,8 @@ part of audit
 
 spec fn absorbs(levels: [Level], size: Int, depth: Int, extra: [Int]) -> Bool {
   opaque
-  fits(extra, size) and every mapping: List<Int> {
-    if fits(mapping, size) {
+  is_in_range(extra, size) and every mapping: List<Int> {
+    if is_in_range(mapping, size) {
       covers(levels, depth, composed(mapping, extra)) == covers(levels, depth, mapping)
     }
   }
@@ -20,7 +20,9 @@ spec fn absorbs(levels: [Level], size: Int, depth: Int, extra: [Int]) -> Bool {
 spec fn absorbs_all_it_covers(levels: [Level], size: Int, depth: Int) -> Bool {
   opaque
   every extra: List<Int> {
-    if fits(extra, size) and covers(levels, depth, extra) { absorbs(levels, size, depth, extra) }
+    if is_in_range(extra, size) and covers(levels, depth, extra) {
+      absorbs(levels, size, depth, extra)
+    }
   }
 }
 
@@ -31,11 +33,11 @@ proof fn absorbs_identity(levels: [Level], size: Int, depth: Int) {
 
 // If a level absorbs `second`, it absorbs `first` exactly when it absorbs their product.
 proof fn absorbs_product(levels: [Level], size: Int, depth: Int, first: [Int], second: [Int]) {
-  require fits(first, size), absorbs(levels, size, depth, second)
+  require is_in_range(first, size), absorbs(levels, size, depth, second)
   claim absorbs(levels, size, depth, composed(first, second)) == absorbs(levels, size, depth, first)
 
   prove every mapping: List<Int> {
-    if fits(mapping, size) {
+    if is_in_range(mapping, size) {
       covers(levels, depth, composed(mapping, composed(first, second)))
         == covers(levels, depth, composed(mapping, first))
     }
@@ -53,7 +55,7 @@ proof fn generator_keeps_cover(
   mapping: [Int],
 ) {
   require 0 <= depth < levels.size, is_well_shaped(levels[depth], size)
-  require fits(generator, size), fits(mapping, size)
+  require is_in_range(generator, size), is_in_range(mapping, size)
   require round_trip_is_covered(levels, depth, generator, mapping[levels[depth].base])
   require absorbs_all_it_covers(levels, size, depth + 1)
   claim covers(levels, depth, composed(mapping, generator)) == covers(levels, depth, mapping)
@@ -96,7 +98,7 @@ proof fn absorbs_own_generators(levels: [Level], size: Int, depth: Int) {
     absorbs(levels, size, depth, generator.mapping)
   } by {
     prove every mapping: List<Int> {
-      if fits(mapping, size) {
+      if is_in_range(mapping, size) {
         covers(levels, depth, composed(mapping, generator.mapping))
           == covers(levels, depth, mapping)
       }
@@ -162,7 +164,7 @@ proof fn absorbs_next_generators(
 proof fn absorbs_deeper(levels: [Level], size: Int, depth: Int, deeper: Int, extra: [Int]) {
   require is_sound(levels, size), 0 <= deeper <= levels.size
   require deeper == levels.size or absorbs_generators(levels, size, depth, levels[deeper])
-  require fits(extra, size), covers(levels, deeper, extra)
+  require is_in_range(extra, size), covers(levels, deeper, extra)
   claim absorbs(levels, size, depth, extra)
   decreases levels.size - deeper
 
@@ -199,7 +201,9 @@ proof fn each_level_absorbs(levels: [Level], size: Int, depth: Int) {
   }
 
   prove every extra: List<Int> {
-    if fits(extra, size) and covers(levels, depth, extra) { absorbs(levels, size, depth, extra) }
+    if is_in_range(extra, size) and covers(levels, depth, extra) {
+      absorbs(levels, size, depth, extra)
+    }
   } by {
     absorbs_deeper(levels, size, depth, depth, extra)
   }
@@ -224,8 +228,8 @@ pub proof fn covers_identity(levels: [Level], size: Int, depth: Int) {
 
 pub proof fn covers_product(levels: [Level], size: Int, depth: Int, first: [Int], second: [Int]) {
   require can_search(levels, size), 0 <= depth <= levels.size
-  require fits(first, size), covers(levels, depth, first)
-  require fits(second, size), covers(levels, depth, second)
+  require is_in_range(first, size), covers(levels, depth, first)
+  require is_in_range(second, size), covers(levels, depth, second)
   claim covers(levels, depth, composed(first, second))
 
   each_level_absorbs(levels, size, depth)
@@ -233,7 +237,7 @@ pub proof fn covers_product(levels: [Level], size: Int, depth: Int, first: [Int]
 
 pub proof fn covers_through_coset(levels: [Level], size: Int, depth: Int, rest: [Int], at: Int) {
   require can_search(levels, size), 0 <= depth < levels.size, 0 <= at < levels[depth].cosets.size
-  require fits(rest, size), covers(levels, depth + 1, rest)
+  require is_in_range(rest, size), covers(levels, depth + 1, rest)
   claim covers(levels, depth, composed(rest, levels[depth].cosets[at].outward))
 
   level = levels[depth]

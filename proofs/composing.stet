@@ -3,13 +3,13 @@
 part of mapping
 
 pub proof fn composing_is_associative(a: [Int], b: [Int], c: [Int], size: Int) {
-  require fits(a, size), fits(b, size), fits(c, size)
+  require is_in_range(a, size), is_in_range(b, size), is_in_range(c, size)
   claim composed(composed(a, b), c) == composed(a, composed(b, c))
-  claim fits(composed(a, b), size) and fits(composed(b, c), size)
+  claim is_in_range(composed(a, b), size) and is_in_range(composed(b, c), size)
 }
 
 proof fn repeats_add_up(mapping: [Int], first: Int, second: Int) {
-  require fits(mapping, mapping.size), first >= 0, second >= 0
+  require is_in_range(mapping, mapping.size), first >= 0, second >= 0
   claim composed(repeated(mapping, first), repeated(mapping, second))
     == repeated(mapping, first + second)
   decreases second
@@ -25,7 +25,7 @@ spec fn is_passed(mapping: [Int], start: Int, times: Int, position: Int) -> Bool
 }
 
 proof fn passed_comes_back(mapping: [Int], start: Int, length: Int, times: Int, position: Int) {
-  require fits(mapping, mapping.size), length >= 0, comes_back(mapping, length, start)
+  require is_in_range(mapping, mapping.size), length >= 0, comes_back(mapping, length, start)
   require is_passed(mapping, start, times, position)
   claim comes_back(mapping, length, position)
   decreases times
@@ -38,7 +38,7 @@ proof fn passed_comes_back(mapping: [Int], start: Int, length: Int, times: Int, 
 }
 
 proof fn whole_cycle_comes_back(mapping: [Int], start: Int, length: Int) {
-  require fits(mapping, mapping.size), length >= 0, comes_back(mapping, length, start)
+  require is_in_range(mapping, mapping.size), length >= 0, comes_back(mapping, length, start)
   claim every position in 0..mapping.size {
     if is_passed(mapping, start, length, position) { comes_back(mapping, length, position) }
   } by {
@@ -55,7 +55,10 @@ proof fn dividing_is_transitive(a: Int, b: Int, c: Int) {
 }
 
 proof fn comes_back_again(mapping: [Int], length: Int, laps: Int, position: Int) {
-  require fits(mapping, mapping.size), length > 0, laps >= 0, comes_back(mapping, length, position)
+  require is_in_range(mapping, mapping.size),
+    length > 0,
+    laps >= 0,
+    comes_back(mapping, length, position)
   claim comes_back(mapping, laps * length, position)
   decreases laps
 
@@ -66,7 +69,7 @@ proof fn comes_back_again(mapping: [Int], length: Int, laps: Int, position: Int)
 }
 
 pub proof fn period_is_a_full_circle(mapping: [Int], cycles: [Cycle], steps: Int) {
-  require fits(mapping, mapping.size), steps > 0
+  require is_in_range(mapping, mapping.size), steps > 0
   require every position in 0..mapping.size { is_accounted_for(mapping, cycles, position) }
   require every cycle in cycles { divides(cycle.length, steps) }
   claim repeated(mapping, steps) == range_list(0, mapping.size)

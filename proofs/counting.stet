@@ -69,7 +69,7 @@ proof fn shortage_rules_out(
 
 pub proof fn covered_keeps_cells(cell_of: [Int], levels: [Level], depth: Int, mapping: [Int]) {
   require stay_in_cells(cell_of, levels, depth), 0 <= depth <= levels.size
-  require fits(mapping, cell_of.size), covers(levels, depth, mapping)
+  require is_in_range(mapping, cell_of.size), covers(levels, depth, mapping)
   claim keeps_cells(cell_of, mapping)
   decreases levels.size - depth
 

@@ -52,7 +52,7 @@ proof fn cells_rule_out(
 proof fn split_at_coset(levels: [Level], depth: Int, sources: [Int], rest: [Int], at: Int) {
   require 0 <= depth < levels.size, 0 <= at < levels[depth].cosets.size
   require is_well_shaped(levels[depth], sources.size), is_indexed(levels[depth], sources.size)
-  require fits(sources, sources.size), is_shuffle(rest, sources.size)
+  require is_in_range(sources, sources.size), is_shuffle(rest, sources.size)
   require covers(levels, depth, rest), coset_of(levels, depth, rest) == at
   claim rest[levels[depth].base] == levels[depth].cosets[at].outward[levels[depth].base]
   claim is_shuffle(composed(rest, levels[depth].cosets[at].homeward), sources.size)
@@ -70,7 +70,7 @@ proof fn one_coset(levels: [Level], request: Request, depth: Int, sources: [Int]
   require 0 <= depth < levels.size, 0 <= at < levels[depth].cosets.size
   require can_search(levels, sources.size),
     is_well_shaped(levels[depth], sources.size),
-    fits(sources, sources.size)
+    is_in_range(sources, sources.size)
   claim if not request.allows(
     levels[depth].base,
     sources[levels[depth].cosets[at].outward[levels[depth].base]],
@@ -122,7 +122,7 @@ proof fn leads_to_itself(levels: [Level], depth: Int, sources: [Int]) {
 
 proof fn leads_through_coset(levels: [Level], depth: Int, sources: [Int], at: Int, later: [Int]) {
   require 0 <= depth < levels.size, 0 <= at < levels[depth].cosets.size
-  require can_search(levels, sources.size), fits(sources, sources.size)
+  require can_search(levels, sources.size), is_in_range(sources, sources.size)
   require leads_to(levels, depth + 1, composed(levels[depth].cosets[at].outward, sources), later)
   claim leads_to(levels, depth, sources, later)
 
@@ -157,7 +157,7 @@ proof fn twin_has_no_fit(
   spec size = request.start.size
 
   require can_search(levels, size), 0 <= depth <= levels.size
-  require fits(dead_end, size), fits(sources, size), twin.size == size
+  require is_in_range(dead_end, size), is_in_range(sources, size), twin.size == size
   require has_no_fit(levels, request, depth, dead_end), leads_to(levels, depth, dead_end, twin)
   require same_labels.start == request.start, same_labels.is_fit(twin)
   require same_labels.wanted == sources.map(source => request.start.get(source))

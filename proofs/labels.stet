@@ -7,7 +7,7 @@ proof fn numbers_fit_as_labels<Label: Exact + Equal>(
   wanted: [Label?],
   mapping: [Int],
 ) {
-  require request.stands_for(start, wanted), fits(mapping, start.size)
+  require request.stands_for(start, wanted), is_in_range(mapping, start.size)
   claim request.is_fit_after(mapping) == makes_a_fit(start, wanted, mapping)
 }
 

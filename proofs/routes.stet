@@ -52,7 +52,7 @@ spec fn is_route(tables: Tables, start: [Int], route: [Int]) -> Bool {
 spec fn can_follow(tables: Tables, size: Int) -> Bool {
   every each_table in tables.list {
     each_table.entries.size == size and every entry in each_table.entries {
-      if entry is some(sequence) { fits(sequence.effect, size) }
+      if entry is some(sequence) { is_in_range(sequence.effect, size) }
     }
   }
 }
@@ -162,7 +162,7 @@ proof fn route_leaves_nothing(tables: Tables, group: Group, alphabet: Alphabet, 
 }
 
 proof fn nothing_left_is_the_target(target: Permutation, effect: [Int]) {
-  require fits(effect, target.destinations.size)
+  require is_in_range(effect, target.destinations.size)
   require composed(target.sources, effect) == range_list(0, target.destinations.size)
   claim effect == target.destinations
 }

@@ -36,7 +36,7 @@ pub proof fn laps_do_nothing(effect: Permutation, circle: Int, turns: Int, laps:
 }
 
 pub proof fn turns_commute(other: [Int], effect: Permutation, turns: Int) {
-  require fits(other, effect.destinations.size), commute(other, effect.destinations)
+  require is_in_range(other, effect.destinations.size), commute(other, effect.destinations)
   claim commute(other, effect.turned(turns))
   decreases max(turns, -turns)
 
@@ -50,12 +50,14 @@ pub proof fn turns_commute(other: [Int], effect: Permutation, turns: Int) {
 }
 
 proof fn inverse_commutes(other: [Int], effect: Permutation) {
-  require fits(other, effect.destinations.size), commute(other, effect.destinations)
+  require is_in_range(other, effect.destinations.size), commute(other, effect.destinations)
   claim commute(other, effect.sources)
 }
 
 pub proof fn products_commute(other: [Int], first: [Int], second: [Int]) {
-  require fits(other, other.size), fits(first, other.size), fits(second, other.size)
+  require is_in_range(other, other.size),
+    is_in_range(first, other.size),
+    is_in_range(second, other.size)
   require commute(other, first), commute(other, second)
   claim commute(other, composed(first, second))
 
