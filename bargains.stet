@@ -9,7 +9,7 @@ import ./tables { Table, Tables }
 
 // A table, with the sources of its entries from the cheapest up, and the cells that are left after
 // it. The base comes first, since an item that's there already costs nothing.
-type Stage { level: Size, sources: List<Int>, cells: read Cells }
+type Stage { table_number: Size, sources: List<Int>, cells: read Cells }
 
 // Returns the source of each position's item in the cheapest fit that it finds. `cells` are those
 // of `levels`, which the tables were made from.
@@ -42,16 +42,17 @@ pub fn find_bargain(
   best
 }
 
+// A level whose base comes right by itself has no table, and so no stage.
 fn stages_of(tables: Tables, levels: [Level], cells: [Cells]) -> List<Stage> {
   var stages = List<Stage>()
-  for depth, chain_level in levels {
-    level = tables.level_of[chain_level.base]
-    slots = tables.list.get(level) else continue
+  for depth, level in levels {
+    table_number = tables.table_of[level.base]
+    slots = tables.list.get(table_number) else continue
     priced = slots.sources.filter_map(
       source => slots.entries[source].map(entry => (entry.word.cost, source))
     )
     sources = [slots.base] + priced.sorted().map(((_, source)) => source)
-    stages.push(Stage { level, sources, cells: cells[depth + 1] })
+    stages.push(Stage { table_number, sources, cells: cells[depth + 1] })
   }
 
   stages
@@ -73,7 +74,13 @@ fn descend(
   var cost = paid
   for stage in stages {
     if to_beat is some(limit) and cost >= limit { return none }
-    cost += try take_cheapest(tables.list[stage.level], stage, request, edit sources, edit work)
+    cost += try take_cheapest(
+      tables.list[stage.table_number],
+      stage,
+      request,
+      edit sources,
+      edit work,
+    )
   }
 
   if to_beat is some(limit) and cost >= limit { return none }

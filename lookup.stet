@@ -68,13 +68,13 @@ pub fn look_up(
   spec best_start = composed(target.sources, best.effect)
   proof opening_stays_in_group(tables, group, alphabet, target, best)
   var word = best.word
-  for level, source in best_route {
+  for number, source in best_route {
     invariant alphabet.is_true(word)
-      and word.cost <= best.word.cost + price_to(tables, best_start, level)
+      and word.cost <= best.word.cost + price_to(tables, best_start, number)
     invariant composed(target.sources, alphabet.effect_of(word.runs))
-      == rest_at(tables, best_start, level)
+      == rest_at(tables, best_start, number)
 
-    if tables.list[level].entries[source] is some(entry) { alphabet.append(edit word, entry.word) }
+    if tables.list[number].entries[source] is some(entry) { alphabet.append(edit word, entry.word) }
   }
 
   proof route_leaves_nothing(tables, group, alphabet, best_start)
@@ -94,7 +94,7 @@ fn trace_route(
 ) -> i128? {
   proved require is_in_range(start, start.size) and can_follow(tables, start.size)
   proved require route.size == tables.list.size
-    and every level, each_table in tables.list { start.get(each_table.base) == route[level] }
+    and every number, each_table in tables.list { start.get(each_table.base) == route[number] }
   claim never panics except [cost_overflows]
   claim if result is some(cost) {
     is_route(tables, start, route) and cost == paid + price_to(tables, start, tables.list.size)
@@ -105,19 +105,19 @@ fn trace_route(
   claim if to_beat is none and has_entries(tables, start, tables.list.size) { result is not none }
 
   var cost = paid
-  for level, each_table in tables.list {
-    invariant has_entries(tables, start, level) and cost == paid + price_to(tables, start, level)
+  for number, each_table in tables.list {
+    invariant has_entries(tables, start, number) and cost == paid + price_to(tables, start, number)
     invariant every at, position in route {
-      position == source_at(tables, start, min(at, level), at)
+      position == source_at(tables, start, min(at, number), at)
     }
 
     invariant every position in route { 0 <= position < start.size }
 
     if to_beat is some(limit) and cost >= limit { return none }
-    if route[level] == each_table.base { continue }
-    entry = try each_table.entries[route[level]]
+    if route[number] == each_table.base { continue }
+    entry = try each_table.entries[route[number]]
     cost = cost.checked_add(entry.word.cost) else cost_overflows()
-    follow(edit route[level + 1..], entry.effect)
+    follow(edit route[number + 1..], entry.effect)
   }
 
   if to_beat is some(limit) and cost >= limit { none } else { cost }

@@ -82,15 +82,17 @@ pub fn Search.run_round(edit self, edit tables: Tables) {
 
   @ceilings = tables.ceilings()
   @try_letters(edit tables)
-  for level in 0..tables.list.size {
+  for number in 0..tables.list.size {
     invariant tables.improves_on(old tables) and @can_build_on(tables)
 
     @try_walk(edit tables)
-    for _ in 0..tables.list[level].sources.size {
-      for _ in 0..products_per_entry { @try_product(edit tables, level) }
+    for _ in 0..tables.list[number].sources.size {
+      for _ in 0..products_per_entry { @try_product(edit tables, number) }
 
       if @tricks.pick(edit @rng) is some(trick) { @try_setups(edit tables, copy trick) }
-      if any_entry(tables, level, edit @rng) is some(entry) { @try_setups(edit tables, copy entry) }
+      if any_entry(tables, number, edit @rng) is some(entry) {
+        @try_setups(edit tables, copy entry)
+      }
     }
   }
 
@@ -179,9 +181,9 @@ fn Search.try_setups(edit self, edit tables: Tables, trick: Sequence) {
     follow(edit sources, mapping)
     follow(edit destinations, mapping)
 
-    first = destinations.find_min_by(position => tables.level_of[position]) else return
+    first = destinations.find_min_by(position => tables.table_of[position]) else return
     cost = before.cost + trick.word.cost + after.cost
-    if not tables.wants(tables.level_of[destinations[first]], sources[first], cost) { continue }
+    if not tables.wants(tables.table_of[destinations[first]], sources[first], cost) { continue }
 
     @sift(edit tables, @with_setup(trick, setup[..=at]))
   }
@@ -214,28 +216,33 @@ fn Search.random_letters(edit self) -> List<Int> {
   letters
 }
 
-// Tries an entry of this level together with one of the same level or a deeper one.
-fn Search.try_product(edit self, edit tables: Tables, level: Size) {
+// Tries an entry of this table together with one of the same table or a deeper one.
+fn Search.try_product(edit self, edit tables: Tables, number: Size) {
   proved require @can_build_on(tables)
   claim tables.improves_on(old tables) and @can_build_on(tables)
 
-  other_level = if @rng.chance(0.5) { level } else { level + @rng.below(tables.list.size - level) }
-  (first_level, second_level) = if @rng.chance(0.5) {
-    (level, other_level)
+  other_number = if @rng.chance(0.5) {
+    number
   } else {
-    (other_level, level)
+    number + @rng.below(tables.list.size - number)
   }
 
-  first = any_entry(tables, first_level, edit @rng) else return
-  second = any_entry(tables, second_level, edit @rng) else return
+  (first_number, second_number) = if @rng.chance(0.5) {
+    (number, other_number)
+  } else {
+    (other_number, number)
+  }
+
+  first = any_entry(tables, first_number, edit @rng) else return
+  second = any_entry(tables, second_number, edit @rng) else return
   var product = copy first
   product.extend(@alphabet, second)
   @sift(edit tables, product)
 }
 
-// A random one of the entries that the level has so far.
-fn any_entry(tables: Tables, level: Size, edit rng: random.Rng) -> read Sequence? {
-  Table { sources, entries, .. } = tables.list[level]
+// A random one of the entries that the table has so far.
+fn any_entry(tables: Tables, number: Size, edit rng: random.Rng) -> read Sequence? {
+  Table { sources, entries, .. } = tables.list[number]
   if entries[sources[rng.below(sources.size)]] is some(entry) { return entry }
 
   // Without this, a table with few entries would waste nearly all of its tries, and stay that way.
@@ -243,31 +250,31 @@ fn any_entry(tables: Tables, level: Size, edit rng: random.Rng) -> read Sequence
   try entries[try rng.choice(found)]
 }
 
-// Offers the sequence at the first level that it disturbs. Then it puts that level right with an
-// entry, which gives a candidate for a deeper level, and so on until it's too dear or too long.
+// Offers the sequence to the first table whose base it disturbs. Then it puts that base right with
+// an entry, which gives a candidate for a deeper table, and so on until it's too dear or too long.
 fn Search.sift(edit self, edit tables: Tables, take start: Sequence) {
   proved require @can_build_on(tables) and start.is_true(@alphabet)
   claim tables.improves_on(old tables) and @can_build_on(tables)
 
   var candidate = start
-  for level in 0..tables.list.size {
+  for number in 0..tables.list.size {
     invariant candidate.is_true(@alphabet) and @can_build_on(tables)
 
-    base = tables.list[level].base
+    base = tables.list[number].base
     strayed_to = candidate.effect[base]
     if strayed_to == base { continue }
     cost = candidate.word.cost
     if candidate.word.length > @reach { return }
-    if @ceilings[level] is some(ceiling) and cost >= ceiling { return }
+    if @ceilings[number] is some(ceiling) and cost >= ceiling { return }
 
     source = candidate.effect.find(base) else panic("an effect is a permutation")
-    if tables.wants(level, source, cost) and tables.offer(candidate) { @tricks.offer(candidate) }
-    if tables.wants(level, strayed_to, cost)
+    if tables.wants(number, source, cost) and tables.offer(candidate) { @tricks.offer(candidate) }
+    if tables.wants(number, strayed_to, cost)
         and candidate.inverse(@alphabet, @reach) is some(inverse) {
       _ = tables.offer(inverse)
     }
 
-    entry = tables.list[level].entries[strayed_to] else return
+    entry = tables.list[number].entries[strayed_to] else return
     candidate.extend(@alphabet, entry)
   }
 }

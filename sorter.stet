@@ -155,13 +155,13 @@ pub fn Sorter.fill_once(edit self, alphabet: Alphabet, edit tables: Tables, max_
   @has_filled_tables = true
 
   var wishes = List<Int?>.filled(@places.size, none)
-  for level in 0..tables.list.size {
+  for number in 0..tables.list.size {
     invariant tables.improves_on(old tables)
     invariant tables.are_true(alphabet) and tables.are_within(max_entry_moves)
 
-    base = tables.list[level].base
-    for source in copy tables.list[level].sources {
-      if tables.list[level].entries[source] is not none { continue }
+    base = tables.list[number].base
+    for source in copy tables.list[number].sources {
+      if tables.list[number].entries[source] is not none { continue }
       wishes[source] = base
       if @sort(alphabet, wishes, max_entry_moves, plans_per_entry) is some(sorting) {
         _ = tables.offer(sorting)

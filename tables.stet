@@ -9,19 +9,19 @@ part proofs/slots
 // `sources`, which are the other positions that such an item can be at.
 pub data Table { base: Int, sources: List<Int>, entries: List<Sequence?> }
 
-// `level_of[p]` is the place in the list of the table whose base is p, or the list's size if none
-// is.
-pub type Tables { pub readonly list: List<Table>, pub readonly level_of: List<Size> }
+// A table's number is its place in the list. `table_of[p]` is the number of the table whose base is
+// p, or the list's size if none is.
+pub type Tables { pub readonly list: List<Table>, pub readonly table_of: List<Size> }
   claim every pub method { @improves_on(old self) }
-  claim every level, each_table in @list {
+  claim every number, each_table in @list {
     every source, entry in each_table.entries {
-      if entry is some(sequence) { belongs_at(@list, level, source, sequence.effect) }
+      if entry is some(sequence) { belongs_at(@list, number, source, sequence.effect) }
     }
   }
 
 pub fn Tables.new(size: Size, orbits: [Orbit]) -> Tables {
   claim result.list.size == orbits.size
-    and every level, orbit in orbits { is_table_for(result.list[level], orbit) }
+    and every number, orbit in orbits { is_table_for(result.list[number], orbit) }
   claim if every orbit in orbits { is_inside(orbit, size) } { result.have_size(size) }
   claim every each_table in result.list {
     every entry in each_table.entries { entry is none }
@@ -33,32 +33,32 @@ pub fn Tables.new(size: Size, orbits: [Orbit]) -> Tables {
     entries: List<Sequence?>.filled(size, none),
   })
 
-  var level_of = List<Size>.filled(size, orbits.size)
-  for level, orbit in orbits { level_of[orbit.base] = level }
-  Tables { list, level_of }
+  var table_of = List<Size>.filled(size, orbits.size)
+  for number, orbit in orbits { table_of[orbit.base] = number }
+  Tables { list, table_of }
 }
 
 // Stores the sequence in the first table whose base it disturbs, unless the entry there is as
 // cheap. Returns whether it was stored.
 pub fn Tables.offer(edit self, sequence: Sequence) -> Bool {
   claim result or identical(self, old self)
-  claim every level, each_table in @list {
+  claim every number, each_table in @list {
     every source, entry in each_table.entries {
-      entry == sequence or entry == (old @list)[level].entries[source]
+      entry == sequence or entry == (old @list)[number].entries[source]
     }
   }
 
-  level = @list.find_where(each_table => sequence.effect[each_table.base] != each_table.base)
+  number = @list.find_where(each_table => sequence.effect[each_table.base] != each_table.base)
     else return false
-  source = sequence.effect.find(@list[level].base) else panic("an effect is a permutation")
-  if not @wants(level, source, sequence.word.cost) { return false }
-  @list[level].entries[source] = sequence
+  source = sequence.effect.find(@list[number].base) else panic("an effect is a permutation")
+  if not @wants(number, source, sequence.word.cost) { return false }
+  @list[number].entries[source] = sequence
   true
 }
 
 // Whether a sequence of this cost would be stored as this entry.
-pub fn Tables.wants(self, level: Size, source: Int, cost: i128) -> Bool {
-  entry = @list[level].entries[source] else return true
+pub fn Tables.wants(self, number: Size, source: Int, cost: i128) -> Bool {
+  entry = @list[number].entries[source] else return true
   cost < entry.word.cost
 }
 
@@ -69,16 +69,16 @@ pub fn Tables.missing(self) -> Int {
   @list.sum(each_table => each_table.sources.count(source => each_table.entries[source] is none))
 }
 
-// For each level, the most that the entries from there on cost, or none while one is missing.
+// For each table, the most that the entries from there on cost, or none while one is missing.
 pub fn Tables.ceilings(self) -> List<i128?> {
   var ceilings = List<i128?>.filled(@list.size, none), ceiling: i128 = 0
-  for level, each_table in reverse @list {
+  for number, each_table in reverse @list {
     for source in each_table.sources {
       entry = each_table.entries[source] else return ceilings
       ceiling = max(ceiling, entry.word.cost)
     }
 
-    ceilings[level] = ceiling
+    ceilings[number] = ceiling
   }
 
   ceilings
@@ -168,8 +168,8 @@ pub spec fn Tables.have_slots_for(self, group: Group) -> Bool {
 // Whether the first table whose base the mapping disturbs has a slot for putting that right. Only
 // the identity may disturb no base.
 pub spec fn Tables.have_slot_for(self, mapping: [Int]) -> Bool {
-  (every level, each_table in @list {
-    if @are_left_alone(level, mapping) {
+  (every number, each_table in @list {
+    if @are_left_alone(number, mapping) {
       mapping.get(each_table.base) is some(to)
         and (to == each_table.base or each_table.sources.has(to))
     }
@@ -178,8 +178,8 @@ pub spec fn Tables.have_slot_for(self, mapping: [Int]) -> Bool {
 
 // Whether the mapping leaves the bases of the first `count` tables alone.
 pub spec fn Tables.are_left_alone(self, count: Int, mapping: [Int]) -> Bool {
-  every level, each_table in @list {
-    level >= count or mapping.get(each_table.base) == each_table.base
+  every number, each_table in @list {
+    number >= count or mapping.get(each_table.base) == each_table.base
   }
 }
 
@@ -194,8 +194,8 @@ pub spec fn Tables.are_full(self) -> Bool {
 // Whether each of the earlier entries is either still there, or was replaced by a cheaper one.
 pub spec fn Tables.improves_on(self, earlier: Tables) -> Bool {
   opaque
-  @list.size == earlier.list.size and every level, before in earlier.list {
-    after = @list[level]
+  @list.size == earlier.list.size and every number, before in earlier.list {
+    after = @list[number]
     after.base == before.base
       and after.sources == before.sources
       and after.entries.size == before.entries.size
@@ -223,10 +223,10 @@ pub proof fn full_tables_stay_full(earlier: Tables, later: Tables) {
   claim later.are_full()
 }
 
-// The effect brings the item at `source` to this level's base, and leaves the earlier bases alone.
-spec fn belongs_at(list: [Table], level: Int, source: Int, effect: [Int]) -> Bool {
-  0 <= level < list.size
-    and source != list[level].base
-    and effect.get(source) == list[level].base
-    and every earlier in 0..level { effect.get(list[earlier].base) == list[earlier].base }
+// The effect brings the item at `source` to this table's base, and leaves the earlier bases alone.
+spec fn belongs_at(list: [Table], number: Int, source: Int, effect: [Int]) -> Bool {
+  0 <= number < list.size
+    and source != list[number].base
+    and effect.get(source) == list[number].base
+    and every earlier in 0..number { effect.get(list[earlier].base) == list[earlier].base }
 }

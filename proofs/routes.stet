@@ -16,23 +16,23 @@ spec fn rest_at(tables: Tables, start: [Int], count: Int) -> [Int] {
   composed(before, entry.effect)
 }
 
-spec fn entry_for(tables: Tables, level: Int, rest: [Int]) -> Sequence? {
-  each_table = try tables.list.get(level)
+spec fn entry_for(tables: Tables, number: Int, rest: [Int]) -> Sequence? {
+  each_table = try tables.list.get(number)
   try each_table.entries.get(try rest.get(each_table.base))
 }
 
-// Where the item that belongs at this level's base is, once the first `count` tables are used.
-spec fn source_at(tables: Tables, start: [Int], count: Int, level: Int) -> Int {
-  each_table = tables.list.get(level) else return -1
+// Where the item that belongs at this table's base is, once the first `count` tables are used.
+spec fn source_at(tables: Tables, start: [Int], count: Int, number: Int) -> Int {
+  each_table = tables.list.get(number) else return -1
   rest_at(tables, start, count).get(each_table.base) else -1
 }
 
 // Whether each of the first `count` tables finds its base right already, or has the entry for it.
 spec fn has_entries(tables: Tables, start: [Int], count: Int) -> Bool {
-  every level, each_table in tables.list {
-    level >= count
-      or source_at(tables, start, level, level) == each_table.base
-      or entry_for(tables, level, rest_at(tables, start, level)) is not none
+  every number, each_table in tables.list {
+    number >= count
+      or source_at(tables, start, number, number) == each_table.base
+      or entry_for(tables, number, rest_at(tables, start, number)) is not none
   }
 }
 
@@ -46,7 +46,7 @@ spec fn price_to(tables: Tables, start: [Int], count: Int) -> Int {
 spec fn is_route(tables: Tables, start: [Int], route: [Int]) -> Bool {
   has_entries(tables, start, tables.list.size)
     and route.size == tables.list.size
-    and every level, source in route { source == source_at(tables, start, level, level) }
+    and every number, source in route { source == source_at(tables, start, number, number) }
 }
 
 spec fn can_follow(tables: Tables, size: Int) -> Bool {

@@ -4,7 +4,7 @@ part of tables
 
 pub proof fn orbits_give_slots(tables: Tables, group: Group, orbits: [Orbit]) {
   require tables.list.size == orbits.size
-  require every level, orbit in orbits { is_table_for(tables.list[level], orbit) }
+  require every number, orbit in orbits { is_table_for(tables.list[number], orbit) }
   require every mapping: List<Int> {
     if group.contains(mapping) { is_placed_by(orbits, mapping) }
   }
