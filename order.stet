@@ -1,9 +1,8 @@
 // Chooses the order in which positions are put right.
 import ./mapping { identity }
-import ./puzzle { Puzzle }
+import ./puzzle { Puzzle, tracks }
 import ./request { Request }
 import ./sequence { Sequence }
-import ./tricks { tracks }
 import ./word { Alphabet }
 
 // How much of its say an opening keeps, each time that a position which it disturbs is chosen.
@@ -51,9 +50,9 @@ pub fn choose_order(puzzle: Puzzle, alphabet: Alphabet, openings: [Sequence]) ->
   }
 }
 
-// Whether each position is on a carousel's wheel, which is a track that only a one-way move turns.
-// If the other moves are more than a small arm, it's too hard to turn a wheel and restore the rest,
-// so nothing counts as one.
+// Whether each position is on a carousel's wheel, which is a track that only one move turns, where
+// that move is hard to undo. If the other moves are more than a small arm, it takes too much to
+// turn a wheel and restore the rest, so nothing counts as one.
 fn find_wheels(puzzle: Puzzle, alphabet: Alphabet) -> List<Bool> {
   proved require identical(alphabet.puzzle, puzzle)
 
@@ -62,7 +61,7 @@ fn find_wheels(puzzle: Puzzle, alphabet: Alphabet) -> List<Bool> {
     for from, to in puzzle.mapping_of(alphabet.step_of(letter)) {
       if from == to { continue }
       axes_at[from].add(letter.axis)
-      if alphabet.is_one_way(letter, puzzle.size) { is_driven[from] = true }
+      if alphabet.is_hard_to_undo(letter, puzzle.size) { is_driven[from] = true }
     }
   }
 

@@ -93,6 +93,26 @@ pub fn Puzzle.describe(self, steps: [Step]) -> Text {
   steps.map(step => "{@moves[step.move].name}{if step.is_reversed { "'" } else { "" }}").join(" ")
 }
 
+// A track is a set of positions that an item can travel among, such as a cube's corners. This names
+// each position's track by the lowest position on it.
+pub fn tracks(puzzle: Puzzle) -> List<Int> {
+  var track_of = identity(puzzle.size)
+  for start in 0..puzzle.size {
+    if track_of[start] != start { continue }
+    var waiting: List<Int> = [start]
+    while waiting.pop() is some(position) {
+      for move in puzzle.moves {
+        next = move.effect.destinations[position]
+        if track_of[next] == start { continue }
+        track_of[next] = start
+        waiting.push(next)
+      }
+    }
+  }
+
+  track_of
+}
+
 spec fn suits(move: Move, size: Int) -> Bool {
   move.effect.destinations.size == size and move.cost >= 0 and (move.reverse_cost else 0) >= 0
 }

@@ -39,3 +39,8 @@ test "a move of the wrong size, or with a negative cost, is refused" {
   expect Puzzle.new(2, [free, Move { ..free, cost: -1 }]) fails :negative_cost(1)
   expect Puzzle.new(2, [Move { ..free, reverse_cost: -1 }]) fails :negative_cost(0)
 }
+
+test "a track is named by its lowest position" {
+  turn = Move { name: "turn", effect: Permutation.from_cycles(6, [[0, 2, 4], [1, 3, 5]]) }
+  expect tracks(Puzzle.new(6, [turn])) == [0, 1, 0, 1, 0, 1]
+}

@@ -130,11 +130,11 @@ fn Search.try_walk(edit self, edit tables: Tables) {
 fn Search.try_undoing(edit self, lead: Sequence, letter: Int) {
   proved require lead.is_true(@alphabet)
 
-  var lap = lead
-  @add_letter(edit lap, letter)
-  laps = period(cycles_of(lap.effect), @max_entry_moves / max(lap.word.length, 1)) else return
-  cost = (laps - 1) * lap.word.cost + lead.word.cost
-  length = (laps - 1) * lap.word.length + lead.word.length
+  var both = lead
+  @add_letter(edit both, letter)
+  times = period(cycles_of(both.effect), @max_entry_moves / max(both.word.length, 1)) else return
+  cost = (times - 1) * both.word.cost + lead.word.cost
+  length = (times - 1) * both.word.length + lead.word.length
 
   // A small gain isn't worth it, since going around one move's circle undoes a whole run at once.
   if @letters[letter].undoing is some(known)
@@ -142,7 +142,7 @@ fn Search.try_undoing(edit self, lead: Sequence, letter: Int) {
     return
   }
 
-  var undoing = lap.repeated(@alphabet, laps - 1)
+  var undoing = both.repeated(@alphabet, times - 1)
   undoing.extend(@alphabet, lead)
   @letters[letter].undoing = undoing
 }

@@ -55,7 +55,8 @@ type Plan { turns: Int, pauses: List<Int>, last_pause: Int }
 // The belt's number among the cycles. The others go by one of their positions.
 const on_belt = -1
 
-// Of all the one-way moves and single swaps, this takes the two that can sort the most items.
+// Of all the turns that are hard to undo, and all the single swaps, this takes the two that can
+// sort the most items.
 pub fn find_sorter(puzzle: Puzzle, alphabet: Alphabet) -> Sorter? {
   proved require identical(alphabet.puzzle, puzzle)
   claim if result is some(sorter) { sorter.is_true(alphabet) }
@@ -68,7 +69,7 @@ pub fn find_sorter(puzzle: Puzzle, alphabet: Alphabet) -> Sorter? {
     mapping = puzzle.mapping_of(alphabet.step_of(swap))
     [near, far] = identity(puzzle.size).filter(at => mapping[at] != at) else continue
     for turn in letters {
-      if not alphabet.is_one_way(turn, puzzle.size) { continue }
+      if not alphabet.is_hard_to_undo(turn, puzzle.size) { continue }
       sorter = new_sorter(puzzle, alphabet, turn, swap, near, far)
       if sorter.belt.ring_size > (best?.belt.ring_size else 0) { best = sorter }
     }
@@ -337,8 +338,9 @@ fn Belt.distances(self, goals: [Int?]) -> List<Int>? {
   distances
 }
 
-// Swaps the two items at the arm whenever one has to pass the other, until a whole lap needs no
-// swap. Returns the beats before each swap and their sum, unless that's over the limit.
+// Swaps the two items at the arm whenever one has to pass the other, until the belt goes all the
+// way around with no swap. Returns the beats before each swap and their sum, unless that's over the
+// limit.
 fn Belt.sort(self, take start: List<Int>, limit: Length) -> (List<Int>, Length)? {
   proved require @can_sort(start)
 

@@ -1,15 +1,14 @@
 // A stock of tricks, which are sequences that disturb few positions. The deep tables need those,
 // since their entries have to leave nearly everything alone.
 import random
-import ./mapping { cycles_of, identity }
-import ./puzzle { Puzzle }
+import ./mapping { cycles_of }
+import ./puzzle { Puzzle, tracks }
 import ./sequence { Sequence }
 import ./word { Alphabet }
 
 const capacity = 64
 
-// A track is a set of positions that an item can travel among, such as a cube's corners. Two tricks
-// have the same shape if they have cycles of the same lengths on the same tracks.
+// Two tricks have the same shape if they have cycles of the same lengths on the same tracks.
 type Trick { disturbed: Int, shape: List<(Int, Int)>, sequence: Sequence }
 
 // `list` has the cheapest trick of each shape, with those that disturb the fewest positions first.
@@ -48,23 +47,4 @@ pub fn Tricks.pick(self, edit rng: random.Rng) -> read Sequence? {
 
 pub spec fn Tricks.are_true(self, alphabet: Alphabet) -> Bool {
   every trick in @list { trick.sequence.is_true(alphabet) }
-}
-
-// Names each position's track by the lowest position on it.
-pub fn tracks(puzzle: Puzzle) -> List<Int> {
-  var track_of = identity(puzzle.size)
-  for start in 0..puzzle.size {
-    if track_of[start] != start { continue }
-    var waiting: List<Int> = [start]
-    while waiting.pop() is some(position) {
-      for move in puzzle.moves {
-        next = move.effect.destinations[position]
-        if track_of[next] == start { continue }
-        track_of[next] = start
-        waiting.push(next)
-      }
-    }
-  }
-
-  track_of
 }

@@ -9,8 +9,6 @@ fn costing(cost: Int, lists: [List<Int>]) -> Sequence {
   Sequence { word: Word { cost }, effect: cycles(6, lists).destinations }
 }
 
-expect tracks(two_rings()) == [0, 1, 0, 1, 0, 1]
-
 test "the cheapest trick of each shape is kept, with the smallest first" {
   var tricks = Tricks.new(two_rings()), rng = random.new(1)
   tricks.offer(costing(1, []))

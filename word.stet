@@ -198,13 +198,13 @@ pub fn Alphabet.can_undo(self, run: Run) -> Bool {
   @axes[run.axis].backward is not none or @axes[run.axis].period is not none
 }
 
-// Whether no step undoes the letter for less than it costs to make `lap` more of it.
-pub fn Alphabet.is_one_way(self, letter: Run, lap: Size) -> Bool {
+// Whether no step undoes the letter, or the one that does costs more than making it `times` times.
+pub fn Alphabet.is_hard_to_undo(self, letter: Run, times: Size) -> Bool {
   proved require @is_letter(letter)
 
   axis = @axes[letter.axis]
   opposite = if letter.turns > 0 { axis.backward else return true } else { axis.forward }
-  opposite.cost > lap * @cost_of(letter)
+  opposite.cost > times * @cost_of(letter)
 }
 
 // The word that undoes this one, if each of its runs can be undone.
