@@ -19,7 +19,8 @@ const plans_per_entry = 8
 // The most moves that a plan may have.
 type Length = Int where 0 <= it <= 1 << 32
 
-type Cost = Int where it >= 0
+// A number of beats between stops, which may be just over the limit.
+type Stride = Int where 0 < it <= (1 << 32) + 1
 
 // A position is `phase` beats on from the first of its cycle. After `circle` beats, an item is back
 // where it was, or where the arm can take it back.
@@ -34,23 +35,32 @@ type Belt { gap: Size, ring_size: Size, slots: List<Int>, rank_of: List<Int> }
     and check_range(rank_of, slots.size)
 
 // `lap` turns without a swap leave the belt's items where they were, and any sort takes under
-// `longest_sort` beats.
+// `longest_sort` beats. The turn and the swap are single moves, so their costs fit in 64 bits, and
+// a plan's in 128.
 pub type Sorter {
   turn: Sequence,
   beat: Sequence,
   swap: Sequence,
-  turn_cost: Cost,
-  swap_cost: Cost,
   is_joined: Bool,
   belt: Belt,
   places: List<Place>,
   lap: Size,
   longest_sort: Size,
   has_filled_tables: Bool = false,
-} where lap > 0
+}
+  where lap > 0
+    and 0 <= turn.word.cost <= Int.max_value()
+    and 0 <= swap.word.cost <= Int.max_value()
 
 // Make `turns` turns, then each of `pauses` beats and a swap, and then `last_pause` beats.
 type Plan { turns: Int, pauses: List<Int>, last_pause: Int }
+
+// A plan, with what it costs and how many moves it has.
+type Quote { plan: Plan, cost: i128, moves: Int }
+
+// A stop is a number of beats after which the wheels are right, and swaps can do the rest. They
+// come at `first`, and at every `stride` from there.
+type Stops { first: Length, stride: Stride }
 
 // The belt's number among the cycles. The others go by one of their positions.
 const on_belt = -1
@@ -116,8 +126,6 @@ fn new_sorter(
     turn: turning,
     beat,
     swap: Sequence.of_letters(puzzle, alphabet, [swap]),
-    turn_cost: Int(alphabet.cost_of(turn)),
-    swap_cost: Int(alphabet.cost_of(swap)),
     is_joined,
     belt,
     places: places.map(place => place else panic("every position is on a cycle")),
@@ -189,20 +197,32 @@ pub fn Sorter.cheaper_of(
   claim alphabet.is_true(result) and alphabet.effect_of(result.runs) == target.destinations
   claim result.cost <= (old word).cost
 
+  // An answer isn't held to the limit on an entry, so it may be as long as the one that it
+  // replaces.
   limit = capped(max(word.length, max_entry_moves))
+
+  // A target is only sorted once, so it's worth comparing a plan for every offset of the belt.
+  // There are no more of those than there are positions.
+  max_plans = @places.size
   wishes = target.destinations.map(to => some(to))
-  sorting = @sort(alphabet, wishes, limit, @places.size) else return word
+  sorting = @sort(alphabet, wishes, limit, max_plans) else return word
   is_better = sorting.effect == target.destinations and sorting.word.cost < word.cost
   if is_better { sorting.word } else { word }
 }
 
 // Spells out the plan for these wishes, if there is one.
-fn Sorter.sort(self, alphabet: Alphabet, wishes: [Int?], limit: Length, plans: Size) -> Sequence? {
+fn Sorter.sort(
+  self,
+  alphabet: Alphabet,
+  wishes: [Int?],
+  limit: Length,
+  max_plans: Size,
+) -> Sequence? {
   require wishes.size == @places.size and wishes.all(wish => 0 <= (wish else 0) < @places.size)
   proved require @is_true(alphabet)
   claim if result is some(sorting) { sorting.is_true(alphabet) and sorting.word.length <= limit }
 
-  plan = try @plan(wishes, limit, plans)
+  plan = try @plan(wishes, limit, max_plans)
   var sorting = @turn.repeated(alphabet, plan.turns)
   for pause in plan.pauses {
     sorting.extend(alphabet, @beat.repeated(alphabet, pause))
@@ -216,47 +236,69 @@ fn Sorter.sort(self, alphabet: Alphabet, wishes: [Int?], limit: Length, plans: S
 }
 
 // A plan of at most `limit` moves that sends each item where `wishes` says, or anywhere if that's
-// none. The belt can stop at any offset that suits the wheels, and each is a different job of
-// sorting. This takes the cheapest of the first `offsets` of them that are within the limit.
-fn Sorter.plan(self, wishes: [Int?], limit: Length, offsets: Size) -> Plan? {
+// none. Each stop leaves the belt at another offset, and so is a different job of sorting. This
+// takes the cheapest of the first `max_plans` that are within the limit.
+fn Sorter.plan(self, wishes: [Int?], limit: Length, max_plans: Size) -> Plan? {
   proved require are_wishes(wishes, @places.size)
   claim never panics
   claim terminates
 
-  (first, stride) = try @timing(wishes, limit)
-  circle = common_circle(stride, @belt.slots.size, limit)
-  var best: Plan? = none, best_price: (i128, Int)? = none, left = offsets
-  for least in first..=min(first + circle, limit) by stride {
-    if left == 0 or (best_price is some((cost, _)) and i128(least) * @turn_cost > cost) { break }
+  Stops { first, stride } = try @stops(wishes, limit)
 
-    // A long wait for the wheels is made of plain turns, since a beat may have a swap in it.
-    spare = max(least - @longest_sort, 0)
-    turns = spare - spare % @lap
-    offset = least - turns
-    distances = try @belt.distances(@goals(wishes, offset))
-    (pauses, busy) = @belt.sort(distances, limit) else continue
-    beats = if busy <= offset { offset } else { busy + (offset - busy).floor_mod(circle) }
+  // After this many beats the belt is at the same offset again, so later stops bring no new job.
+  period = common_circle(stride, @belt.slots.size, limit)
+  var best: Quote? = none, plans_left = max_plans
+  for stop in first..=min(first + period, limit) by stride {
+    if plans_left == 0 { break }
 
-    // If there's a swap in every beat, then making one more leaves that one out.
-    swaps = if @is_joined { beats - pauses.size } else { pauses.size }
-    if turns + beats + swaps > limit { continue }
-    left -= 1
-    price = @price(turns + beats, swaps)
-    if best_price is some(known) and known <= price { continue }
-    (best, best_price) = (Plan { turns, pauses, last_pause: beats - busy }, price)
+    // Just turning this far, with no swaps, already costs more.
+    if best is some(known) and @cost_of(stop, 0) > known.cost { break }
+
+    quote = @quote(wishes, stop, period, limit) else continue
+    plans_left -= 1
+    if best is some(known) and (known.cost, known.moves) <= (quote.cost, quote.moves) { continue }
+    best = quote
   }
 
-  best
+  (try best).plan
 }
 
-// What these cost, and how many moves they are.
-fn Sorter.price(self, turns: Int, swaps: Int) -> (i128, Int) {
-  (i128(turns) * @turn_cost + i128(swaps) * @swap_cost, turns + swaps)
+// The plan that ends at this stop, or whole periods later if the swaps take longer than that.
+// Returns none if it's over the limit.
+fn Sorter.quote(self, wishes: [Int?], stop: Length, period: Stride, limit: Length) -> Quote? {
+  proved require are_wishes(wishes, @places.size)
+
+  turns = @plain_turns(stop)
+  beats_to_stop = stop - turns
+  distances = try @belt.distances(@goals(wishes, beats_to_stop))
+  (pauses, beats_to_sort) = try @belt.sort(distances, limit)
+  overrun = max(beats_to_sort - beats_to_stop, 0)
+  beats = beats_to_stop + overrun.ceil_div(period) * period
+
+  // If there's a swap in every beat, then making one more leaves that one out.
+  swaps = if @is_joined { beats - pauses.size } else { pauses.size }
+  moves = turns + beats + swaps
+  if moves > limit { return none }
+
+  plan = Plan { turns, pauses, last_pause: beats - beats_to_sort }
+  Quote { plan, cost: @cost_of(turns + beats, swaps), moves }
 }
 
-// The fewest beats after which only swaps are left to do, and how many more it takes until that's
-// so again.
-fn Sorter.timing(self, wishes: [Int?], limit: Length) -> (Length, Stride)? {
+// A long wait for the wheels is made of plain turns, since a beat may have a swap in it. They come
+// in whole laps, so that they don't disturb the belt, and leave enough beats for any sort.
+fn Sorter.plain_turns(self, stop: Length) -> Length {
+  claim result <= stop
+
+  waiting = max(stop - @longest_sort, 0)
+  waiting - waiting % @lap
+}
+
+fn Sorter.cost_of(self, turns: Int, swaps: Int) -> i128 {
+  turns * @turn.word.cost + swaps * @swap.word.cost
+}
+
+// Returns none if there's no stop within the limit.
+fn Sorter.stops(self, wishes: [Int?], limit: Length) -> Stops? {
   proved require are_wishes(wishes, @places.size)
 
   var first: Length = 0, stride: Stride = 1
@@ -275,10 +317,8 @@ fn Sorter.timing(self, wishes: [Int?], limit: Length) -> (Length, Stride)? {
     stride = next_stride
   }
 
-  (first, stride)
+  Stops { first, stride }
 }
-
-type Stride = Int where 0 < it <= (1 << 32) + 1
 
 // How many beats it takes both circles to come around. All that are over the limit are alike, and
 // count as one more than it.
