@@ -33,14 +33,17 @@ pub fn choose_target(
     return if group.has(target) { :chosen(target) } else { :none_fits }
   }
 
-  // Half of the work is kept back for the search that can rule a request out.
+  // The search for a bargain may spend half of the work. The one that can rule a request out gets
+  // all that it didn't spend.
   cells = find_cells(group.levels, group.puzzle.size)
-  var work: Int = max_work / 2
+  bargain_share = max_work / 2
+  var work: Int = bargain_share
   if find_bargain(tables, group.levels, cells, openings, request, edit work) is some(sources) {
     return :chosen(member_of(group, sources))
   }
 
-  match find_fit(group, cells, openings, request, work + max_work - max_work / 2) {
+  spent = bargain_share - work
+  match find_fit(group, cells, openings, request, max_work - spent) {
     :found(sources) => :chosen(member_of(group, sources))
     :none_fits => :none_fits
     :out_of_work => :out_of_work
@@ -61,10 +64,14 @@ fn find_fit(
   claim if result is :found(sources) { request.is_fit(sources) }
   claim if result is :none_fits { is_out_of_reach(group.puzzle, request) }
 
+  // The work has to cover the first try, then the new chain, and then a second try. If that leaves
+  // nothing for the second, the first gets it all.
   size = group.puzzle.size
-  rebuilding = group.levels.sum(level => level.cosets.size) * group.levels.size * size
-  can_rebuild = max_work > 2 * rebuilding
-  var work: Int = if can_rebuild { rebuilding } else { max_work }
+  rebuilding = work_to_build(group)
+  first_try = rebuilding
+  second_try = max_work - first_try - rebuilding
+  can_rebuild = second_try > 0
+  var work: Int = if can_rebuild { first_try } else { max_work }
   finding = backtrack(group.levels, cells, request, 0, identity(size), edit work)
 
   // Any chain of the group covers all that the moves can do, so either one can rule a request out.
@@ -73,7 +80,7 @@ fn find_fit(
 
   reordered = Group.new(group.puzzle, search_order(request, cells[0].cell_of, openings))
   proof no_fit_is_out_of_reach(reordered, request)
-  work = max_work - 2 * rebuilding
+  work = second_try
   backtrack(
     reordered.levels,
     find_cells(reordered.levels, size),
@@ -82,6 +89,12 @@ fn find_fit(
     identity(size),
     edit work,
   )
+}
+
+// Estimates how many positions are looked at to build another chain for the group. For each coset,
+// a mapping of every position is sifted through every level.
+fn work_to_build(group: Group) -> Int {
+  group.levels.sum(level => level.cosets.size) * group.levels.size * group.puzzle.size
 }
 
 // The searches only follow moves, which is checked here and not proved.
