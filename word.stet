@@ -194,7 +194,7 @@ fn Word.add_totals(edit self, next: Word) {
 }
 
 // A one-way move is undone by going on around its circle, unless that circle is too long.
-pub fn Alphabet.can_undo(self, run: Run) -> Bool {
+fn Alphabet.can_undo(self, run: Run) -> Bool {
   @axes[run.axis].backward is not none or @axes[run.axis].period is not none
 }
 
