@@ -86,11 +86,17 @@ pub fn Puzzle.mapping_of(self, step: Step) -> [Int] {
   if step.is_reversed { effect.sources } else { effect.destinations }
 }
 
-// The steps' names with spaces between them, and an apostrophe after each reverse move.
-pub fn Puzzle.describe(self, steps: [Step]) -> Text {
-  require steps.all(step => step.move < @moves.size)
+// The steps' names with spaces between them, and an apostrophe after each reverse move. Each has
+// to name one of the moves.
+pub inline fn Puzzle.describe(self, steps: [Step]) -> Text {
+  // A `require` on the whole list would give every caller a slow-guard warning. So each step is
+  // checked here, and `inline` lets a caller that mustn't panic prove that the check passes.
+  names = steps.map(step => {
+    move = @moves.get(step.move) else panic("a step names no move")
+    "{move.name}{if step.is_reversed { "'" } else { "" }}"
+  })
 
-  steps.map(step => "{@moves[step.move].name}{if step.is_reversed { "'" } else { "" }}").join(" ")
+  names.join(" ")
 }
 
 // A track is a set of positions that an item can travel among, such as a cube's corners. This names

@@ -1,3 +1,6 @@
+import sim
+import tasks
+
 fn carousel() -> Puzzle {
   Puzzle.new(4, [
     Move {
@@ -17,6 +20,12 @@ test "steps are made from first to last, and each is paid for" {
   expect puzzle.effect_of(steps).apply(["a", "b", "c", "d"]) == ["d", "b", "c", "a"]
   expect puzzle.cost_of(steps) == 10
   expect puzzle.describe(steps) == "turn swap turn'"
+}
+
+test "a step that names no move can't be described" {
+  sim.allow_panics(1)
+  steps = [Step { move: 0 }, Step { move: 2 }]
+  expect tasks.isolated(() => carousel().describe(steps)) fails tasks.StopReport { .. }
 }
 
 test "no steps do nothing, for free" {
