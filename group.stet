@@ -1,7 +1,7 @@
 // The arrangements that a puzzle's moves can reach.
 import big
 import ./audit { can_search, is_closed, is_indexed, passes_audit }
-import ./chain { Level, build_chain, can_sift, covers, sifts }
+import ./chain { Level, build_chain, covers, sifts }
 import ./mapping { composed, is_in_range, opposite, opposite_undoes }
 import ./permutation { Permutation }
 import ./puzzle { Puzzle, Step }
@@ -10,8 +10,6 @@ part proofs/orbits
 
 pub type Group { pub readonly puzzle: Puzzle, pub readonly levels: List<Level> }
   claim is_closed(@levels, @puzzle.size) and covers_moves(@levels, @puzzle)
-  claim can_sift(@levels, @puzzle.size)
-    and every level in @levels { is_indexed(level, @puzzle.size) }
   claim can_search(@levels, @puzzle.size)
 
 // The positions whose items can be brought to `base` without disturbing any earlier base. They
