@@ -111,12 +111,9 @@ fn direct_letters(puzzle: Puzzle, alphabet: Alphabet, row: [Int], runs: [Run]) -
       prove letter == letter_of(run) and alphabet.is_letter(letter)
       proof rows_join(alphabet, row, before, [letter])
       proof effect_is_a_shuffle(alphabet, [letter])
-      prove is_in_range(puzzle.change(alphabet.step_of(letter)), state.size)
-        and spare.size == state.size
       arrange(state, puzzle.mapping_of(alphabet.step_of(letter)), edit spare)
       swap(edit state, edit spare)
       prove state == row_after(alphabet, row, before + [letter])
-      prove is_in_range(state, puzzle.size)
       letters.push(letter)
       now = fingerprint(state)
       if find_detour(puzzle, alphabet, letters, trail, state, now, proof_only(row)) is some(first) {

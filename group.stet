@@ -59,6 +59,7 @@ pub fn Group.orbits(self) -> List<Orbit> {
 
   var orbits = List<Orbit>()
   for depth, level in @levels {
+    // The orbits so far account for all that the levels above this one do.
     invariant every mapping: List<Int> {
       if @contains(mapping) { is_sifted_to(@levels, depth, orbits, mapping) }
     }

@@ -37,7 +37,6 @@ pub fn look_up(
   var best_opening: Size? = none
   var best_cost: i128? = none
   for at, opening in openings {
-    invariant route.size == items.size and best_route.size == items.size
     invariant every source in best_route { 0 <= source < group.puzzle.size }
     invariant (best_opening is none) == (best_cost is none)
     invariant if tables.are_full() and at > 0 {
@@ -66,7 +65,6 @@ pub fn look_up(
 
   best = openings[try best_opening]
   spec best_start = composed(target.sources, best.effect)
-  proof opening_stays_in_group(tables, group, alphabet, target, best)
   var word = best.word
   for number, source in best_route {
     invariant alphabet.is_true(word)

@@ -159,10 +159,6 @@ pub fn cycles_of(mapping: [Int]) -> List<Cycle> {
     while not is_seen[position] {
       decreases is_seen.count(seen => not seen)
       invariant length >= 0 and position == repeated(mapping, length)[start]
-      invariant length == 0 or is_seen[start]
-      invariant every other in 0..mapping.size {
-        if was_seen[other] { is_seen[other] }
-      }
 
       invariant every other in 0..mapping.size {
         if is_seen[other] { was_seen[other] or is_passed(mapping, start, length, other) }
@@ -180,7 +176,6 @@ pub fn cycles_of(mapping: [Int]) -> List<Cycle> {
       length += 1
     }
 
-    prove if is_permutation { position == start }
     if length > 1 { cycles.push(Cycle { start, length }) }
     prove if is_permutation {
       every other in 0..mapping.size {

@@ -165,7 +165,6 @@ pub fn Sorter.fill_once(edit self, alphabet: Alphabet, edit tables: Tables, max_
 
   var wishes = List<Int?>.filled(@places.size, none)
   for number in 0..tables.list.size {
-    invariant tables.improves_on(old tables)
     invariant tables.are_true(alphabet) and tables.are_within(max_entry_moves)
 
     base = tables.list[number].base

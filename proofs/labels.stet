@@ -1,16 +1,6 @@
 // Proves that what holds of a request's numbers holds of the user's labels.
 part of request
 
-proof fn numbers_fit_as_labels<Label: Exact + Equal>(
-  request: Request,
-  start: [Label],
-  wanted: [Label?],
-  mapping: [Int],
-) {
-  require request.stands_for(start, wanted), is_in_range(mapping, start.size)
-  claim request.is_fit_after(mapping) == makes_a_fit(start, wanted, mapping)
-}
-
 proof fn same_labels_are_same_numbers<Label: Exact + Equal>(
   request: Request,
   start: [Label],
@@ -47,16 +37,8 @@ proof fn new_rows_are_new_labels<Label: Exact + Equal>(
   }
 }
 
-proof fn no_freedom_is_exact<Label: Exact + Equal>(
-  request: Request,
-  start: [Label],
-  wanted: [Label?],
-) {
-  require request.stands_for(start, wanted), has_no_freedom(start, wanted)
-  claim request.is_exact()
-}
-
-// All of the above, for whatever steps are made on this puzzle.
+// What's true of the request's numbers is true of the labels, whatever steps are made on the
+// puzzle.
 pub proof fn request_speaks_for_labels<Label: Exact + Equal>(
   request: Request,
   start: [Label],
@@ -67,14 +49,10 @@ pub proof fn request_speaks_for_labels<Label: Exact + Equal>(
 
   require request.stands_for(start, wanted), start.size == puzzle.size
 
-  claim request.is_fit_after(unmoved) == makes_a_fit(start, wanted, unmoved) by {
-    numbers_fit_as_labels(request, start, wanted, unmoved)
-  }
+  claim request.is_fit_after(unmoved) == makes_a_fit(start, wanted, unmoved)
 
   claim every steps: List<Step> {
     request.is_fit_after(puzzle.outcome(steps)) == makes_a_fit(start, wanted, puzzle.outcome(steps))
-  } by {
-    numbers_fit_as_labels(request, start, wanted, puzzle.outcome(steps))
   }
 
   claim every steps: List<Step> {
@@ -87,9 +65,7 @@ pub proof fn request_speaks_for_labels<Label: Exact + Equal>(
     new_rows_are_new_labels(request, start, wanted, puzzle, steps)
   }
 
-  claim if has_no_freedom(start, wanted) { request.is_exact() } by {
-    no_freedom_is_exact(request, start, wanted)
-  }
+  claim if has_no_freedom(start, wanted) { request.is_exact() }
 }
 
 pub proof fn same_row_fits(request: Request, first: [Int], second: [Int]) {
