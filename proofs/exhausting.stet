@@ -113,6 +113,9 @@ proof fn all_cosets(levels: [Level], request: Request, depth: Int, sources: [Int
 
 proof fn leads_to_itself(levels: [Level], depth: Int, sources: [Int]) {
   require can_search(levels, sources.size), 0 <= depth <= levels.size
+
+  // `leads_to` only goes over the lists that code can hold, and a lemma's may be longer.
+  require sources.size <= Size.max_items()
   claim leads_to(levels, depth, sources, sources)
 
   covers_identity(levels, sources.size, depth)
