@@ -10,8 +10,9 @@ import ./word { Alphabet, Word, letters_of }
 part proofs/routes
 
 // Takes the opening from which the tables finish most cheaply. Returns none if every opening leads
-// to a missing entry.
-pub fn look_up(
+// to a missing entry. Most of an answer's time is spent here, so it's built with vector
+// instructions.
+pub simd fn look_up(
   tables: Tables,
   alphabet: Alphabet,
   openings: [Sequence],
