@@ -23,4 +23,4 @@ None.
 - A request by labels is checked in this order: the starting row's length, the wanted row's length, and the counts of the labels.
 - A dear single move is tried as an opening even if it isn't among the `openings` cheapest sequences. If only such a move fits, the answer costs no more than it does, but may not be the cheapest.
 - The way back refuses a step that no permitted single step undoes, even in a stretch that comes to nothing. A step of mine that reverses a one-way move is accepted, since the move itself undoes it.
-- A move that does nothing is never used in an answer.
+- Even with a `max_work` of 0, a request by labels reads the tables and openings, and spells out its answer. A long search repeats the work of `Solver.start` in an order that suits the request, and is charged an estimate for that.
