@@ -133,6 +133,20 @@ pub spec fn Puzzle.outcome(self, steps: [Step]) -> [Int] {
   composed(before, if last.is_reversed { move.effect.sources } else { move.effect.destinations })
 }
 
+// What every answer promises of its steps and their cost.
+pub spec fn Puzzle.is_fair(self, steps: [Step], cost: Int) -> Bool {
+  // Each step names a move, and only reverses one that has a reverse cost.
+  are_permitted = every step in steps { @allows(step) }
+
+  // Each does something, and is the cheapest step with that effect, or the first of those.
+  are_preferred = every step in steps { @prefers(step) }
+
+  // No stretch of them comes to nothing.
+  are_direct = @is_direct(steps)
+
+  are_permitted and are_preferred and are_direct and cost == steps.sum(step => @price(step))
+}
+
 // Whether the step does something, and is the cheapest way to do that, or the first of those.
 pub spec fn Puzzle.prefers(self, step: Step) -> Bool {
   opaque

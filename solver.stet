@@ -165,20 +165,6 @@ pub fn Solver.complete(edit self) fails GaveUp {
   }
 }
 
-// What every answer promises of its steps and their cost.
-spec fn is_fair(puzzle: Puzzle, steps: [Step], cost: Int) -> Bool {
-  // Each step names a move, and only reverses one that has a reverse cost.
-  are_permitted = every step in steps { puzzle.allows(step) }
-
-  // Each does something, and is the cheapest step with that effect, or the first of those.
-  are_preferred = every step in steps { puzzle.prefers(step) }
-
-  // No stretch of them comes to nothing.
-  are_direct = puzzle.is_direct(steps)
-
-  are_permitted and are_preferred and are_direct and cost == steps.sum(step => puzzle.price(step))
-}
-
 // Finds moves whose effect is the target. To undo a scramble, pass its inverse.
 pub fn Solver.solve(self, target: Permutation) -> Answer fails WrongSize {
   spec puzzle = @puzzle()
@@ -201,7 +187,7 @@ pub fn Solver.solve(self, target: Permutation) -> Answer fails WrongSize {
 
   // They're permitted, preferred, direct and rightly priced.
   claim if succeeds and result is :solved(solution) {
-    is_fair(puzzle, solution.steps, solution.cost)
+    puzzle.is_fair(solution.steps, solution.cost)
   }
 
   claim if succeeds and result is :solved(solution) and @has_full_tables() {
@@ -256,7 +242,7 @@ pub fn Solver.solve_labels<Label: Key + Copy + Shown>(
   }
 
   // They're permitted, preferred, direct and rightly priced.
-  claim if succeeds and result is :solved(fit) { is_fair(puzzle, fit.steps, fit.cost) }
+  claim if succeeds and result is :solved(fit) { puzzle.is_fair(fit.steps, fit.cost) }
   claim if succeeds and result is :solved(fit) and @has_full_tables() { fit.cost <= @bound() }
 
   // They stop at the first row that fits, and pass through no row twice.
@@ -371,7 +357,7 @@ pub fn Solver.way_back(self, steps: [Step]) -> Solution fails BadStep {
   }
 
   // The moves are permitted, preferred, direct and rightly priced.
-  claim if succeeds { is_fair(puzzle, result.steps, result.cost) }
+  claim if succeeds { puzzle.is_fair(result.steps, result.cost) }
 
   // It takes no other route, unless some stretch of the steps comes to nothing.
   claim if succeeds and puzzle.is_direct(steps) { puzzle.retraces(result.steps, steps) }
@@ -397,7 +383,7 @@ pub spec fn Solver.has_full_tables(self) -> Bool {
 
 // Whether the fit's moves are fair, and within the bound once there is one.
 pub spec fn Solver.are_fair_moves(self, fit: Fit) -> Bool {
-  is_fair(@puzzle(), fit.steps, fit.cost) and (if @has_full_tables() { fit.cost <= @bound() })
+  @puzzle().is_fair(fit.steps, fit.cost) and (if @has_full_tables() { fit.cost <= @bound() })
 }
 
 pub spec fn Solver.move_limit(self) -> Int { @max_entry_moves }

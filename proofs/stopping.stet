@@ -22,7 +22,7 @@ proof fn stopping_early_is_fair(
 
   claim request.is_fit_after(puzzle.outcome(whole))
   claim puzzle.never_repeats(request.start, whole[..count])
-  claim is_fair(puzzle, whole[..count], cost) and cost <= word.cost
+  claim puzzle.is_fair(whole[..count], cost) and cost <= word.cost
 
   runs_are_their_letters(alphabet, word.runs)
   letters_are_their_steps(alphabet, letters_of(word.runs))
